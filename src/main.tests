@@ -2,7 +2,7 @@
 import json
 import server/access_test { Customer }
 import server/request_search
-import server/scenarios { Reply, TestClient, anonymous, as_user, kill, start }
+import server/scenarios { Reply, TestClient, anonymous, as_user, kill, start, wait }
 
 fn with_server(scenario: fn()) { scenarios.run(main, scenario) }
 
@@ -44,6 +44,22 @@ test "a season is saved once for each idempotency key, and survives a crash" wit
   })
 }
 
+test "every member sees the seasons, newest first, and which are over" with scenarios {
+  with_server(() => {
+    (hal, ann) = (sign_up("hal"), sign_up("ann"))
+    short = host_season(hal, hours: 1).text_at("id")
+    long = host_season(hal, hours: 2).text_at("id")
+    wait(1h)
+
+    first = ann.get("/seasons?limit=1")
+    expect first.text_at("items.0.id") == long and first.json_at("items.0.is_over") == "false"
+    second = ann.get("/seasons?from={first.text_at("next")}")
+    expect second.int_at("items.size") == 1 and second.json_at("items.0.is_over") == "true"
+    expect ann.get("/seasons/{short}").json_at("is_over") == "true"
+    expect ann.get("/seasons/missing").status() == 404
+  })
+}
+
 // The next two tests find each route by themselves, and start from what this sets up.
 fn set_up_customer(name: Str) -> Customer {
   (owner, spare) = (sign_up(name), log_in(name))
@@ -52,7 +68,7 @@ fn set_up_customer(name: Str) -> Customer {
 
 test "each route keeps players apart" with scenarios {
   set_time_limit(5m)
-  access_test.run(with_server, set_up_customer)
+  access_test.run(with_server, set_up_customer, [:shared("/seasons/*")])
 }
 
 // This sends thousands of generated requests, and fails if one breaks a rule in state.stet, causes

@@ -1,19 +1,31 @@
 // The routes for seasons. Any member may host one, and every member may see them all.
+import error
 import json { Json }
 import server/http { Created, Reply, Request, Response, SignedIn }
 import server/verbs { Verbs }
+import ./paging { Page, Wanted }
 import ./state { Budget, database, Season, SeasonName }
 
-pub fn add_routes(edit router: http.Router<Text>) { router.write("POST /seasons", create) }
+pub fn add_routes(edit router: http.Router<Text>) {
+  router.write("POST /seasons", create)
+  router.read("GET /seasons", list)
+  router.read("GET /seasons/:id", show)
+}
 
 type Hours = Int where 1 <= it <= 87_600  // ten years
 
 data NewSeason is Json { name: SeasonName, furniture_budget: Budget, length_hours: Hours }
 
-data SeasonView is Json { id: Text, name: Text, furniture_budget: Int, ends: Moment }
+data SeasonView is Json { id: Text, name: Text, furniture_budget: Int, ends: Moment, is_over: Bool }
 
-fn view(id: Str, season: Season) -> SeasonView {
-  SeasonView { id, name: season.name, furniture_budget: season.furniture_budget, ends: season.ends }
+fn view(id: Str, season: Season, now: Moment) -> SeasonView {
+  SeasonView {
+    id,
+    name: season.name,
+    furniture_budget: season.furniture_budget,
+    ends: season.ends,
+    is_over: season.is_over(now),
+  }
 }
 
 fn create(caller: SignedIn<Text>, request: Request, new: NewSeason) -> Response {
@@ -27,6 +39,21 @@ fn create(caller: SignedIn<Text>, request: Request, new: NewSeason) -> Response 
     }
 
     state.seasons.insert(id, season)
-    Created(view(id, season)).respond()
+    Created(view(id, season, tx.now)).respond()
   })
+}
+
+// The newest come first.
+fn list(_: SignedIn<Text>, request: Request, wanted: Wanted) -> Page<SeasonView> {
+  now = Clock.now()
+  database.read(request, state => {
+    page = state.seasons.all()
+      .reversed()
+      .page(wanted.from, wanted.limit, (id, season) => view(id, season, now))
+    Page { items: page.items, next: page.next }
+  })
+}
+
+fn show(_: SignedIn<Text>, id: Str) -> SeasonView {
+  view(id, error.found(database.state().seasons.get(id)), Clock.now())
 }

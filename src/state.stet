@@ -7,6 +7,8 @@ pub type Budget = Int where 0 <= it <= 1_000
 
 pub data Season { name: SeasonName, host: Text, furniture_budget: Budget, ends: Moment }
 
+pub fn Season.is_over(self, now: Moment) -> Bool { now >= @ends }
+
 pub data SeasonIndexes { host: store.Index<Text> }
 
 pub SeasonIndexes is store.Indexes<Text, Season> {
