@@ -51,12 +51,6 @@ pub fn squares() -> List<Square> {
   List.filled_by(side * side, at => Square { x: at % side, y: at / side })
 }
 
-// Returns the first square that has this tile.
-pub fn Room.find(self, tile: Tile) -> Square? {
-  at = try @tiles.find(tile)
-  Square { x: at % side, y: at / side }
-}
-
 // Reads a map, which has a row of symbols for each row of tiles.
 pub fn parse(map: [Text]) -> Room? {
   if map.size != side { return none }

@@ -17,7 +17,7 @@ fn seen_from(x: Coordinate, y: Coordinate, facing: Direction) -> List<(Int, Int)
 }
 
 test "a map is read row by row" {
-  expect sample().find(:cheese) == Square { x: 6, y: 3 }
+  expect sample().tile(Square { x: 6, y: 3 }) == :cheese
   expect sample().tile(Square { x: 3, y: 1 }) == :stool
   expect sample().cost() == 3
 }

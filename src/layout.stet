@@ -1,0 +1,89 @@
+// A furnished room with its cats' patrols, and what makes one legal.
+import error
+import json { Json }
+import server/store
+import ./room { Direction, Pose, Room, Square, Tile }
+
+const max_cats = 3
+const max_beats = 12
+
+// What a cat does in one turn of its patrol.
+pub table Beat | facing: Direction | walks: Bool {
+  north        | :north            | true
+  east         | :east             | true
+  south        | :south            | true
+  west         | :west             | true
+  look_north   | :north            | false
+  look_east    | :east             | false
+  look_south   | :south            | false
+  look_west    | :west             | false
+}
+
+pub type Beats = List<Beat> where 1 <= it.size <= max_beats
+
+// The beats repeat for ever, so they have to end where they start.
+pub data Patrol is Json { start: Square, beats: Beats }
+
+// Before the first turn a cat faces the way of its first beat, since its last would give away the
+// end of the patrol.
+pub fn Patrol.first_pose(self) -> Pose { Pose { at: @start, facing: @beats[0].facing } }
+
+pub type Patrols = List<Patrol> where 1 <= it.size <= max_cats
+
+// A layout as its owner writes it.
+pub data Draft is Json { map: List<Text>, patrols: Patrols }
+
+// Only `Draft.to_layout` makes one. It has no JSON, so that no reply can hold its patrols by
+// accident.
+pub type Layout {
+  pub readonly room: Room,
+  pub readonly hole: Square,
+  pub readonly cheese: Square,
+  pub readonly patrols: Patrols,
+}
+
+pub Layout is store.Row
+
+pub fn Draft.to_layout(self) -> Layout {
+  furnished = room.parse(@map)
+    else fail refusal("The map must be 8 rows of 8 symbols, each one of . # n H C", "bad_map")
+
+  hole = only(furnished, :hole)
+  cheese = only(furnished, :cheese)
+  if not hole.is_by_wall() { fail refusal("The hole must be by a wall.", "bad_map") }
+  for cat, patrol in @patrols { check_patrol(furnished, cat, patrol) }
+
+  Layout { room: furnished, hole, cheese, patrols: @patrols }
+}
+
+fn only(furnished: Room, wanted: Tile) -> Square {
+  [at] = room.squares().filter(at => furnished.tile(at) == wanted)
+    else fail refusal("The map must have exactly one {wanted}.", "bad_map")
+
+  at
+}
+
+fn check_patrol(furnished: Room, cat: Int, patrol: Patrol) {
+  var at = patrol.start
+  if not furnished.tile(at).is_clear {
+    fail refusal("Patrol {cat} starts on furniture or in the hole.", "bad_patrol")
+  }
+
+  for index, beat in patrol.beats {
+    if not beat.walks { continue }
+    at = at.next(beat.facing)
+      else fail refusal("Beat {index} of patrol {cat} walks into a wall.", "bad_patrol")
+    if not furnished.tile(at).is_clear {
+      fail refusal("Beat {index} of patrol {cat} walks into a {furnished.tile(at)}.", "bad_patrol")
+    }
+  }
+
+  if at != patrol.start {
+    fail refusal("Patrol {cat} doesn't end where it starts.", "bad_patrol")
+  }
+}
+
+// For a layout or a plan that's well formed, but against the rules of the game.
+pub fn refusal(reason: error.Sentence, code: error.Sentence) -> error.Error {
+  error.new(422, reason, code)
+}

@@ -1,0 +1,32 @@
+import ./samples { draft, idle_cat, patrol }
+
+fn why_refused(given: Draft) -> Text {
+  _ = given.to_layout() catch e { return e.public_message() }
+  ""
+}
+
+test "a legal draft becomes a layout" {
+  layout = draft(".H ...C", [patrol(2, 1, "east look_north west")]).to_layout()
+  expect layout.hole == Square { x: 1, y: 0 } and layout.cheese == Square { x: 3, y: 1 }
+}
+
+test "a map has one cheese, and one hole by a wall" {
+  expect why_refused(draft(each("H", "HCC"), [idle_cat()]))
+    == "The map must have exactly one cheese."
+  expect why_refused(draft(each("C", "HHC"), [idle_cat()])) == "The map must have exactly one hole."
+  expect why_refused(draft("C .H", [idle_cat()])) == "The hole must be by a wall."
+}
+
+fn why_patrol_refused(x: room.Coordinate, words: Str) -> Text {
+  why_refused(draft("H.n.#.C", [idle_cat(), patrol(x, 0, words)]))
+}
+
+test "a patrol is a loop over clear squares" {
+  expect why_patrol_refused(each(0, 2, 4), "look_east")
+    == "Patrol 1 starts on furniture or in the hole."
+  expect why_patrol_refused(1, "north south") == "Beat 0 of patrol 1 walks into a wall."
+  expect why_patrol_refused(1, "west east") == "Beat 0 of patrol 1 walks into a hole."
+  expect why_patrol_refused(3, "look_east east west") == "Beat 1 of patrol 1 walks into a crate."
+  expect why_patrol_refused(3, "west east") == "Beat 0 of patrol 1 walks into a stool."
+  expect why_patrol_refused(3, "south") == "Patrol 1 doesn't end where it starts."
+}
