@@ -1,0 +1,85 @@
+// Plays a mouse's plan against a layout. The same two always give the same replay.
+import ./cats { Cat }
+import ./layout { Layout, refusal }
+import ./room { Room, Square }
+
+pub const turn_limit = 40
+
+pub type Action = north | east | south | west | wait
+
+// One action for each turn.
+pub type Plan = List<Action> where it.size <= turn_limit
+
+// `gave_up` is for a plan that ends before the mouse is home with the cheese.
+pub type Outcome = escaped | spotted | pounced | gave_up
+
+// How things stand between two turns. The cats are in the order of their patrols.
+pub data Scene { mouse: Square, has_cheese: Bool, cats: List<Cat> }
+
+// The first scene is the opening, and there's one more for each turn that was played.
+pub data Replay { scenes: List<Scene>, outcome: Outcome }
+
+// Returns none if a wall or a crate is in the way.
+pub fn destination(room: Room, from: Square, action: Action) -> Square? {
+  to = try match action {
+    :north => from.next(:north)
+    :east => from.next(:east)
+    :south => from.next(:south)
+    :west => from.next(:west)
+    :wait => some(from)
+  }
+
+  if room.tile(to).admits_mouse { to } else { none }
+}
+
+// Refuses a plan that's surely a slip. It looks only at the map, so it gives no patrol away.
+pub fn check_plan(room: Room, hole: Square, plan: Plan) {
+  var at = hole
+  for index, action in plan {
+    at = destination(room, at, action)
+      else fail refusal("Turn {index + 1} steps into a wall or a crate.", "bad_plan")
+  }
+}
+
+pub fn opening(layout: Layout) -> Scene {
+  Scene {
+    mouse: layout.hole,
+    has_cheese: false,
+    cats: layout.patrols.map(patrol => Cat { pose: patrol.first_pose() }),
+  }
+}
+
+// The mouse and the cats all move at once.
+pub fn Scene.next(self, layout: Layout, action: Action) -> Scene {
+  cats = List.filled_by(@cats.size, i => @cats[i].next(layout.patrols[i]))
+  wanted = destination(layout.room, @mouse, action) else @mouse
+
+  // A cat that comes head on stops the mouse where it is, and lands on it.
+  mouse = if any_moves(@cats, cats, from: wanted, to: @mouse) { @mouse } else { wanted }
+  Scene { mouse, has_cheese: @has_cheese or mouse == layout.cheese, cats }
+}
+
+fn any_moves(before: [Cat], after: [Cat], from: Square, to: Square) -> Bool {
+  for i, cat in before {
+    if cat.pose.at == from and after[i].pose.at == to { return true }
+  }
+
+  false
+}
+
+// Returns none if the raid goes on.
+pub fn Scene.ending(self, layout: Layout) -> Outcome? {
+  if @cats.any(cat => cat.pose.at == @mouse) { return :pounced }
+  if @cats.any(cat => cat.sees(layout.room, @mouse)) { return :spotted }
+  if @has_cheese and @mouse == layout.hole { :escaped } else { none }
+}
+
+pub fn play(layout: Layout, plan: Plan) -> Replay {
+  var scenes: List<Scene> = [opening(layout)]
+  for turn, action in plan {
+    scenes.push(scenes[turn].next(layout, action))
+    if scenes[turn + 1].ending(layout) is some(outcome) { return Replay { scenes, outcome } }
+  }
+
+  Replay { scenes, outcome: :gave_up }
+}
