@@ -1,21 +1,49 @@
 // How a cat moves from one turn to the next.
 import ./layout { Patrol }
-import ./room { Pose, Room, Square }
+import ./room { Direction, Pose, Room, Square }
 
-// `beat` is the next one that it will play.
-pub data Cat { pose: Pose, beat: Size = 0 }
+const meal_turns = 3
 
-pub fn Cat.sees(self, room: Room, target: Square) -> Bool { room.sees(@pose, target) }
-
-pub fn Cat.next(self, patrol: Patrol) -> Cat {
-  beat = patrol.beats[@beat]
-  turned = Pose { at: @pose.at, facing: beat.facing }
-  Cat {
-    pose: if beat.walks { forward(turned) } else { turned },
-    beat: (@beat + 1) % patrol.beats.size,
-  }
+pub data Cat {
+  pose: Pose,
+  post: Square,         // Where its patrol has got to. Only a crumb draws it away from there.
+  beat: Size = 0,       // The next one that it will play.
+  meal_left: Size = 0,  // The turns of its meal that remain, counting this one.
 }
 
-fn forward(pose: Pose) -> Pose {
-  Pose { ..pose, at: pose.at.next(pose.facing) else panic("a cat's way never leads into a wall") }
+pub fn Cat.new(patrol: Patrol) -> Cat { Cat { pose: patrol.first_pose(), post: patrol.start } }
+
+pub fn Cat.is_eating(self) -> Bool { @meal_left > 0 }
+
+// A cat that's eating has its head down.
+pub fn Cat.sees(self, room: Room, target: Square) -> Bool {
+  not @is_eating() and room.sees(@pose, target)
+}
+
+pub fn Cat.next(self, room: Room, patrol: Patrol, crumbs: [Square]) -> Cat {
+  if @meal_left > 1 { return Cat { ..self, meal_left: @meal_left - 1 } }
+  if crumbs.has(@pose.at) { return Cat { ..self, meal_left: meal_turns } }
+
+  awake = Cat { ..self, meal_left: 0 }
+  if crumbs.any(crumb => room.sees(@pose, crumb)) { return awake.stepped(@pose.facing) }
+  if @pose.at != @post { return awake.stepped(@way_back()) }
+  awake.on_patrol(patrol)
+}
+
+fn Cat.on_patrol(self, patrol: Patrol) -> Cat {
+  beat = patrol.beats[@beat]
+  pose = if beat.walks { @stepped(beat.facing).pose } else { Pose { ..@pose, facing: beat.facing } }
+  Cat { pose, post: pose.at, beat: (@beat + 1) % patrol.beats.size }
+}
+
+// A cat only follows a crumb that's straight ahead, so it's always in a clear line with its post.
+fn Cat.way_back(self) -> Direction {
+  if @post.x > @pose.at.x { return :east }
+  if @post.x < @pose.at.x { return :west }
+  if @post.y > @pose.at.y { :south } else { :north }
+}
+
+fn Cat.stepped(self, facing: Direction) -> Cat {
+  at = @pose.at.next(facing) else panic("a cat's way never leads into a wall")
+  Cat { ..self, pose: Pose { at, facing } }
 }

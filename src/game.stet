@@ -4,17 +4,21 @@ import ./layout { Layout, refusal }
 import ./room { Room, Square }
 
 pub const turn_limit = 40
+const max_crumbs = 3
 
-pub type Action = north | east | south | west | wait
+// `crumb` spends the turn dropping one where the mouse stands.
+pub type Action = north | east | south | west | wait | crumb
 
 // One action for each turn.
-pub type Plan = List<Action> where it.size <= turn_limit
+pub type Plan = List<Action>
+  where it.size <= turn_limit and it.count(action => action is :crumb) <= max_crumbs,
+    "may have at most 40 turns and 3 crumbs"
 
 // `gave_up` is for a plan that ends before the mouse is home with the cheese.
 pub type Outcome = escaped | spotted | pounced | gave_up
 
 // How things stand between two turns. The cats are in the order of their patrols.
-pub data Scene { mouse: Square, has_cheese: Bool, cats: List<Cat> }
+pub data Scene { mouse: Square, has_cheese: Bool, cats: List<Cat>, crumbs: List<Square> = [] }
 
 // The first scene is the opening, and there's one more for each turn that was played.
 pub data Replay { scenes: List<Scene>, outcome: Outcome }
@@ -26,7 +30,7 @@ pub fn destination(room: Room, from: Square, action: Action) -> Square? {
     :east => from.next(:east)
     :south => from.next(:south)
     :west => from.next(:west)
-    :wait => some(from)
+    :wait | :crumb => some(from)
   }
 
   if room.tile(to).admits_mouse { to } else { none }
@@ -42,21 +46,21 @@ pub fn check_plan(room: Room, hole: Square, plan: Plan) {
 }
 
 pub fn opening(layout: Layout) -> Scene {
-  Scene {
-    mouse: layout.hole,
-    has_cheese: false,
-    cats: layout.patrols.map(patrol => Cat { pose: patrol.first_pose() }),
-  }
+  Scene { mouse: layout.hole, has_cheese: false, cats: layout.patrols.map(patrol => Cat(patrol)) }
 }
 
-// The mouse and the cats all move at once.
+// The mouse and the cats all move at once, so a cat can't notice a crumb until the next turn.
 pub fn Scene.next(self, layout: Layout, action: Action) -> Scene {
-  cats = List.filled_by(@cats.size, i => @cats[i].next(layout.patrols[i]))
+  cats = List.filled_by(@cats.size, i => @cats[i].next(layout.room, layout.patrols[i], @crumbs))
   wanted = destination(layout.room, @mouse, action) else @mouse
 
   // A cat that comes head on stops the mouse where it is, and lands on it.
   mouse = if any_moves(@cats, cats, from: wanted, to: @mouse) { @mouse } else { wanted }
-  Scene { mouse, has_cheese: @has_cheese or mouse == layout.cheese, cats }
+
+  var crumbs =
+    @crumbs.filter(crumb => not cats.any(cat => cat.is_eating() and cat.pose.at == crumb))
+  if action is :crumb { crumbs.push_unique(mouse) }
+  Scene { mouse, has_cheese: @has_cheese or mouse == layout.cheese, cats, crumbs }
 }
 
 fn any_moves(before: [Cat], after: [Cat], from: Square, to: Square) -> Bool {

@@ -1,4 +1,6 @@
 import error
+import ./layout { Patrol }
+import ./room { Pose }
 import ./samples { idle_cat, pantry, patrol, plan }
 
 // Returns the outcome, and the turn that it came on.
@@ -52,4 +54,41 @@ test "a plan that steps into a wall or a crate is refused" {
     layout.hole,
     plan(each("north", "wait west", "east east")),
   ) fails error.Error { status: 422, .. }
+}
+
+// This cat looks up the second column on every fourth turn.
+fn glancing_cat() -> Patrol { patrol(1, 2, "look_south look_south look_south look_north") }
+
+test "a cat leaves its patrol for a crumb, eats it, goes back and carries on" {
+  replay = play(pantry("H.C", [glancing_cat()]), plan("east crumb west {"wait ".repeat(12)}"))
+  cats = replay.scenes.map(scene => scene.cats[0])
+  expect cats[4..].map(cat => Int(cat.pose.at.y)) == [2, 1, 0, 0, 0, 0, 1, 2, 2, 2, 2, 2]
+  expect cats[6..11].map(cat => cat.is_eating()) == [false, true, true, true, false]
+  expect replay.scenes[6].crumbs == [Square { x: 1, y: 0 }] and replay.scenes[7].crumbs.is_empty()
+  expect cats[14].pose.facing == :south and cats[15].pose.facing == :north
+}
+
+test "a cat that's eating sees nothing" {
+  layout =
+    pantry("Hn.C n", [patrol(2, 2, "look_south look_south look_south look_south look_north")])
+  cat = Cat {
+    pose: Pose { at: Square { x: 2, y: 2 }, facing: :north },
+    post: Square { x: 2, y: 2 },
+  }
+
+  scene = Scene { mouse: Square { x: 2, y: 0 }, has_cheese: false, cats: [cat] }
+  expect scene.ending(layout) == :spotted
+  expect Scene { ..scene, cats: [Cat { ..cat, meal_left: 1 }] }.ending(layout) is none
+}
+
+test "a crumb behind furniture lures nobody" {
+  replay = play(pantry("H.C .#", [glancing_cat()]), plan("east crumb west {"wait ".repeat(12)}"))
+  expect replay.scenes.all(scene => scene.cats[0].pose.at == Square { x: 1, y: 2 })
+}
+
+test "a crumb throws a patrol out of step" {
+  layout = pantry("H.C", [glancing_cat()])
+  rest = "west {"wait ".repeat(12)} east east west west"
+  expect result_of(layout, "east wait {rest}") == (:spotted, 16)
+  expect result_of(layout, "east crumb {rest}") == (:escaped, 19)
 }

@@ -15,15 +15,6 @@ pub table Direction | dx: Int | dy: Int {
   west              | -1      | 0
 }
 
-pub fn Direction.opposite(self) -> Direction {
-  match self {
-    :north => :south
-    :east => :west
-    :south => :north
-    :west => :east
-  }
-}
-
 // Returns none where there's a wall.
 pub fn Square.next(self, direction: Direction) -> Square? {
   Square { x: try Coordinate.of(@x + direction.dx), y: try Coordinate.of(@y + direction.dy) }
