@@ -51,6 +51,8 @@ pub fn opening(layout: Layout) -> Scene {
 
 // The mouse and the cats all move at once, so a cat can't notice a crumb until the next turn.
 pub fn Scene.next(self, layout: Layout, action: Action) -> Scene {
+  claim is_fair_turn(layout, self, result)
+
   cats = List.filled_by(@cats.size, i => @cats[i].next(layout.room, layout.patrols[i], @crumbs))
   wanted = destination(layout.room, @mouse, action) else @mouse
 
@@ -73,17 +75,80 @@ fn any_moves(before: [Cat], after: [Cat], from: Square, to: Square) -> Bool {
 
 // Returns none if the raid goes on.
 pub fn Scene.ending(self, layout: Layout) -> Outcome? {
+  claim (result is some(:pounced | :spotted)) == not @is_safe(layout)
+  claim if result is some(:spotted) { @is_in_plain_sight(layout) }
+  claim if result is some(:escaped) { @has_cheese and @mouse == layout.hole }
+  claim result is not some(:gave_up)
+
   if @cats.any(cat => cat.pose.at == @mouse) { return :pounced }
   if @cats.any(cat => cat.sees(layout.room, @mouse)) { return :spotted }
   if @has_cheese and @mouse == layout.hole { :escaped } else { none }
 }
 
 pub fn play(layout: Layout, plan: Plan) -> Replay {
+  claim 1 <= result.scenes.size <= plan.size + 1
+  claim are_fair_turns(layout, result.scenes)
+  claim if result.outcome is :spotted {
+    result.scenes[result.scenes.size - 1].is_in_plain_sight(layout)
+  }
+
+  claim if result.outcome is :escaped { is_clean_theft(layout, result.scenes) }
+
   var scenes: List<Scene> = [opening(layout)]
   for turn, action in plan {
+    invariant scenes.size == turn + 1 and scenes[0].mouse == layout.hole
+    invariant are_fair_turns(layout, scenes)
+    invariant every i in 1..scenes.size { scenes[i].is_safe(layout) }
+    invariant if scenes[turn].has_cheese { scenes.any(scene => scene.mouse == layout.cheese) }
+
     scenes.push(scenes[turn].next(layout, action))
     if scenes[turn + 1].ending(layout) is some(outcome) { return Replay { scenes, outcome } }
   }
 
   Replay { scenes, outcome: :gave_up }
+}
+
+// The rest is what the claims above mean.
+
+// The mouse moves one square at most, not onto a crate and not through a cat, and it only gets the
+// cheese by standing on it.
+spec fn is_fair_turn(layout: Layout, before: Scene, after: Scene) -> Bool {
+  (after.mouse.x - before.mouse.x).abs() + (after.mouse.y - before.mouse.y).abs() <= 1
+    and (after.mouse == before.mouse or layout.room.tile(after.mouse) is not :crate)
+    and after.has_cheese == (before.has_cheese or after.mouse == layout.cheese)
+    and after.cats.size == before.cats.size
+    and every i in 0..before.cats.size { not is_swap(before, after, i) }
+}
+
+spec fn is_swap(before: Scene, after: Scene, cat: Int) -> Bool {
+  after.mouse != before.mouse
+    and before.cats.get(cat)?.pose.at == after.mouse
+    and after.cats.get(cat)?.pose.at == before.mouse
+}
+
+spec fn are_fair_turns(layout: Layout, scenes: [Scene]) -> Bool {
+  every i in 1..scenes.size { is_fair_turn(layout, scenes[i - 1], scenes[i]) }
+}
+
+// A cat that isn't eating faces the mouse, with no furniture between them or over the mouse.
+spec fn Scene.is_in_plain_sight(self, layout: Layout) -> Bool {
+  any cat in @cats {
+    cat.meal_left == 0
+      and room.is_ahead(cat.pose, @mouse)
+      and layout.room.is_open_between(cat.pose.at, @mouse)
+  }
+}
+
+spec fn Scene.is_safe(self, layout: Layout) -> Bool {
+  not @is_in_plain_sight(layout) and every cat in @cats { cat.pose.at != @mouse }
+}
+
+// The mouse goes from the hole to the cheese and back in time, and is never touched or seen.
+pub spec fn is_clean_theft(layout: Layout, scenes: [Scene]) -> Bool {
+  1 <= scenes.size <= 40 + 1
+    and scenes[0].mouse == layout.hole
+    and scenes[scenes.size - 1].mouse == layout.hole
+    and scenes.any(scene => scene.mouse == layout.cheese)
+    and are_fair_turns(layout, scenes)
+    and every i in 1..scenes.size { scenes[i].is_safe(layout) }
 }
