@@ -1,5 +1,7 @@
 import error
-import ./layout { Patrol }
+import random
+import ./model { Spot }
+import ./layout { Draft, Patrol }
 import ./room { Pose }
 import ./samples { idle_cat, pantry, patrol, plan }
 
@@ -91,4 +93,55 @@ test "a crumb throws a patrol out of step" {
   rest = "west {"wait ".repeat(12)} east east west west"
   expect result_of(layout, "east wait {rest}") == (:spotted, 16)
   expect result_of(layout, "east crumb {rest}") == (:escaped, 19)
+}
+
+fn spot(at: Square) -> Spot { Spot { x: at.x, y: at.y } }
+
+// The mouse mostly dodges the cats, so that raids last long enough for crumbs to be eaten.
+fn random_plan(edit rng: random.Rng, given: Draft) -> Plan {
+  var actions = List<Action>(), world = model.new_world(given)
+  for _ in 0..turn_limit {
+    var choices = copy Action.all[..]
+    if actions.count(action => action is :crumb) == max_crumbs or rng.below(3) > 0 {
+      choices.retain(action => action is not :crumb)
+    }
+
+    rng.shuffle(edit choices)
+    careful =
+      choices.first_where(action => world.after(given, action.name).ending is "gave_up" | "escaped")
+    chosen = if rng.below(20) > 0 and careful is some(action) { action } else { choices[0] }
+    actions.push(chosen)
+    world = world.after(given, chosen.name)
+  }
+
+  actions
+}
+
+test "random raids go just as they do in the model" {
+  var rng = random.new(1), outcomes = Set<Outcome>(), meals = 0
+  for _ in 0..5_000 {
+    given = samples.random_draft(edit rng)
+    actions = random_plan(edit rng, given)
+    replay = play(given.to_layout(), actions)
+
+    var world = model.new_world(given)
+    for turn, scene in replay.scenes {
+      expect world.ending == "gave_up"
+      if turn > 0 { world = world.after(given, actions[turn - 1].name) }
+      expect spot(scene.mouse) == world.mouse and scene.has_cheese == world.has_cheese
+      expect scene.crumbs.map(crumb => spot(crumb)) == world.crumbs
+      for i, cat in scene.cats {
+        expect spot(cat.pose.at) == world.cats[i].at
+          and cat.pose.facing.name == world.cats[i].facing
+        expect cat.meal_left == world.cats[i].meal
+        if cat.meal_left == 1 { meals += 1 }
+      }
+    }
+
+    expect replay.outcome.name == world.ending
+    if replay.outcome is :gave_up { expect replay.scenes.size == actions.size + 1 }
+    outcomes.add(replay.outcome)
+  }
+
+  expect outcomes.size == Outcome.all.size and meals > 200  // The raids reached every rule.
 }

@@ -1,4 +1,5 @@
 // Short ways for tests to write layouts and plans.
+import random { Rng }
 import ./game { Action, Plan }
 import ./layout { Beat, Beats, Draft, Layout, Patrol, Patrols }
 import ./room { Coordinate, Square }
@@ -26,4 +27,43 @@ pub fn pantry(top_rows: Str, patrols: Patrols) -> Layout {
 // The actions are words, as in "east wait west".
 pub fn plan(words: Str) -> Plan {
   words.words().map(word => Action.from_name(word) else panic("no such action"))
+}
+
+// Returns a legal draft, which may have no safe route.
+pub fn random_draft(edit rng: Rng) -> Draft {
+  clutter = rng.below(30)
+  loop {
+    var symbols = List.filled_by(64, _ => if rng.below(100) >= clutter {
+      "."
+    } else if rng.below(3) == 0 {
+      "n"
+    } else {
+      "#"
+    })
+
+    symbols[rng.below(64)] = "C"
+    symbols[rng.below(64)] = "H"
+    map = List.filled_by(8, y => symbols[y * 8..y * 8 + 8].join(""))
+    candidate = Draft {
+      map,
+      patrols: List.filled_by(1 + rng.below(3), _ => random_patrol(edit rng)),
+    }
+
+    _ = candidate.to_layout() catch _ { continue }
+    return candidate
+  }
+}
+
+// The cat wanders off, and comes back the same way.
+fn random_patrol(edit rng: Rng) -> Patrol {
+  out = List.filled_by(1 + rng.below(6), _ => Beat.all[rng.below(8)])
+  back = out.reversed().map(beat => match beat {
+    :north => Beat.south
+    :east => Beat.west
+    :south => Beat.north
+    :west => Beat.east
+    else => Beat.all[4 + rng.below(4)]
+  })
+
+  Patrol { start: Square { x: rng.below(8), y: rng.below(8) }, beats: out + back }
 }
