@@ -1,4 +1,5 @@
 // Plays a mouse's plan against a layout. The same two always give the same replay.
+import json { Json }
 import ./cats { Cat }
 import ./layout { Layout, refusal }
 import ./room { Room, Square }
@@ -8,6 +9,7 @@ const max_crumbs = 3
 
 // `crumb` spends the turn dropping one where the mouse stands.
 pub type Action = north | east | south | west | wait | crumb
+pub Action is Json
 
 // One action for each turn.
 pub type Plan = List<Action>

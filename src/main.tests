@@ -3,6 +3,8 @@ import json
 import server/access_test { Customer }
 import server/request_search
 import server/scenarios { Reply, TestClient, anonymous, as_user, kill, start, wait }
+import ./layout { Draft }
+import ./samples { draft, patrol }
 
 fn with_server(scenario: fn()) { scenarios.run(main, scenario) }
 
@@ -60,9 +62,55 @@ test "every member sees the seasons, newest first, and which are over" with scen
   })
 }
 
+// The cat looks across the mouse's way on the first turn of every four.
+fn glancing(top_rows: Str = "H.C") -> Draft {
+  draft(top_rows, [patrol(1, 5, "look_north look_east look_east look_east")])
+}
+
+fn furnish(owner: TestClient, season: Str, given: Draft = glancing()) -> Reply {
+  owner.put("/seasons/{season}/pantry", json.encode(given))
+}
+
+test "a pantry opens with a safe route, and its owner can revise it" with scenarios {
+  with_server(() => {
+    (ann, bo) = (sign_up("ann"), sign_up("bo"))
+    season = host_season(bo, budget: 3).text_at("id")
+    opened = furnish(ann, season)
+    expect opened.int_at("revision") == 1
+    expect opened.json_at("safe_route") == `["wait","east","east","west","west"]`
+    expect furnish(ann, season).int_at("revision") == 1  // Nothing changed.
+
+    revised = furnish(ann, season, glancing("H.C#n"))
+    expect revised.int_at("revision") == 2 and revised.int_at("furniture_cost") == 3
+    expect ann.get("/seasons/{season}/pantry").body == revised.body
+    expect bo.get("/seasons/{season}/pantry").status() == 404
+  })
+}
+
+test "a refused layout leaves the pantry as it was" with scenarios {
+  with_server(() => {
+    ann = sign_up("ann")
+    season = host_season(ann, budget: 4).text_at("id")
+    expect furnish(ann, season, glancing("H#C #")).text_at("error") == "no_safe_route"
+    expect ann.get("/seasons/{season}/pantry").status() == 404
+
+    opened = furnish(ann, season)
+    expect furnish(ann, season, glancing("H#C #")).status() == 422
+    expect furnish(ann, season, glancing("H.C##n")).text_at("error") == "over_budget"
+    expect furnish(ann, season, glancing("H")).text_at("error") == "bad_map"
+    expect furnish(ann, season, draft("HC", [patrol(4, 4, "east")])).text_at("error")
+      == "bad_patrol"
+    expect furnish(ann, "missing").status() == 404
+    wait(24h)
+    expect furnish(ann, season, glancing("HC")).text_at("error") == "season_over"
+    expect ann.get("/seasons/{season}/pantry").body == opened.body
+  })
+}
+
 // The next two tests find each route by themselves, and start from what this sets up.
 fn set_up_customer(name: Str) -> Customer {
   (owner, spare) = (sign_up(name), log_in(name))
+  _ = furnish(owner, host_season(owner).text_at("id"))
   Customer { people: [owner], leavers: [(spare, spare.new_request("POST", "/logout", ""))] }
 }
 

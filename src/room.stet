@@ -57,6 +57,20 @@ pub fn parse(map: [Text]) -> Room? {
   Room { tiles }
 }
 
+pub fn Room.to_map(self) -> List<Text> { draw(at => @tile(at).symbol) }
+
+// Returns a row of text for each row of squares.
+pub fn draw(symbol_at: fn(Square) -> Char) -> List<Text> {
+  var rows = List<Text>()
+  for y in 0..side {
+    var row = ""
+    for x in 0..side { row.push_char(symbol_at(Square { x, y })) }
+    rows.push(row)
+  }
+
+  rows
+}
+
 // Where a cat is, and which way it looks.
 pub data Pose { at: Square, facing: Direction }
 

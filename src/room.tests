@@ -20,6 +20,7 @@ test "a map is read row by row" {
   expect sample().tile(Square { x: 6, y: 3 }) == :cheese
   expect sample().tile(Square { x: 3, y: 1 }) == :stool
   expect sample().cost() == 3
+  expect sample().to_map() == map
 }
 
 test "a map of the wrong shape, or with an unknown symbol, is refused" {

@@ -4,12 +4,22 @@ import json { Json }
 import server/http { Created, Reply, Request, Response, SignedIn }
 import server/verbs { Verbs }
 import ./paging { Page, Wanted }
-import ./state { Budget, database, Season, SeasonName }
+import ./state { Budget, database, Season, SeasonName, State }
 
 pub fn add_routes(edit router: http.Router<Text>) {
   router.write("POST /seasons", create)
   router.read("GET /seasons", list)
   router.read("GET /seasons/:id", show)
+}
+
+// Returns a season that may still be played in.
+pub fn running(state: State, id: Str, now: Moment) -> Season {
+  season = error.found(state.seasons.get(id))
+  if season.is_over(now) {
+    fail error.conflict("The season has ended.", code: "season_over")
+  }
+
+  season
 }
 
 type Hours = Int where 1 <= it <= 87_600  // ten years

@@ -1,6 +1,8 @@
 // The stored data, and the rules that every change to it follows.
 import server/saved_state { Tx }
 import server/store
+import ./game { Plan }
+import ./layout { Layout }
 
 pub type SeasonName = Text where 1 <= it.char_count() <= 80
 pub type Budget = Int where 0 <= it <= 1_000
@@ -15,21 +17,48 @@ pub SeasonIndexes is store.Indexes<Text, Season> {
   fn add_keys(edit self, _id: Text, season: Season) { @host.add(season.host) }
 }
 
+// The season and the owner.
+pub type PantryKey = (Text, Text)
+
+// `revision` is the one that new raids get.
+pub data Pantry { owner_name: Text, revision: Int }
+
+// The season, the owner, and a number that counts up from 1.
+pub type RevisionKey = (Text, Text, Int)
+
+// A layout that a pantry has opened with. It's kept for good, for the raids that watched it.
+pub data Revision { layout: Layout, safe_route: Plan }
+
+pub data RevisionIndexes { owner: store.Index<Text> }
+
+pub RevisionIndexes is store.Indexes<RevisionKey, Revision> {
+  fn add_keys(edit self, key: RevisionKey, _revision: Revision) { @owner.add(key.1) }
+}
+
 pub type State {
   pub seasons: store.Table<Text, Season, store.InMemory, SeasonIndexes> = store.Table(),
+  pub pantries: store.Table<PantryKey, Pantry> = store.Table(),
+  pub revisions: store.Table<RevisionKey, Revision, store.InMemory, RevisionIndexes> =
+    store.Table(),
 }
 
 pub State is store.Tables
 
 pub const database = saved_state.Database<State>.new()
 
+pub fn State.revision(self, key: RevisionKey) -> Revision {
+  @revisions.get(key) else panic("a revision that a row names is never removed")
+}
+
 pub State is saved_state.Stored {
   keeps_members = true
 
   // This runs after every change, whichever route made it. If a rule is broken, nothing is saved.
   fn rules(before: State, after: State, edit tx: Tx) {
-    State { seasons: _ } = after  // A new table won't compile until it's listed here.
+    // A new table won't compile until it's listed here.
+    State { seasons: _, pantries: _, revisions: _ } = after
     season_rules(before, after, edit tx)
+    pantry_rules(before, after, edit tx)
     quota_rules(after, edit tx)
   }
 }
@@ -39,11 +68,48 @@ fn season_rules(before: State, after: State, edit tx: Tx) {
   tx.guard_rule("a season's terms never change", are_fixed)
 }
 
+fn pantry_rules(before: State, after: State, edit tx: Tx) {
+  State { seasons, pantries, revisions, .. } = after
+
+  are_fixed = revisions.all_old_rows(before.revisions, _ => false)
+  tx.guard_rule("a layout never changes once it has opened", are_fixed)
+
+  are_safe = revisions.all_changes(before.revisions, (_, _, new) => {
+    new is some(opened) and game.play(opened.layout, opened.safe_route).outcome is :escaped
+  })
+
+  tx.guard_rule("a layout opens only with a safe route", are_safe)
+
+  are_allowed = revisions.all_changes(before.revisions, ((id, owner, _), _, new) => {
+    owner == tx.user_id
+      and seasons.get(id) is some(season)
+      and tx.now < season.ends
+      and new is some(opened)
+      and opened.layout.room.cost() <= season.furniture_budget
+  })
+
+  tx.guard_rule("only its owner furnishes a pantry, in season and within budget", are_allowed)
+
+  are_opened = pantries.all_changes(before.pantries, ((id, owner), old_pantry, new) => {
+    new is some(pantry)
+      and (old_pantry?.revision == pantry.revision
+        or (owner == tx.user_id and revisions.has((id, owner, pantry.revision))))
+  })
+
+  tx.guard_rule("a pantry has a layout that its owner opened", are_opened)
+}
+
 // A request may break these, and then gets 409 with the message.
 fn quota_rules(after: State, edit tx: Tx) {
   tx.guard_rule(
     "a member hosts at most 1,000 seasons",
     after.seasons.count_by(it => it.host, tx.user_id) <= 1_000,
     message: "You have hosted too many seasons.",
+  )
+
+  tx.guard_rule(
+    "a member opens at most 10,000 layouts",
+    after.revisions.count_by(it => it.owner, tx.user_id) <= 10_000,
+    message: "You have opened too many layouts.",
   )
 }

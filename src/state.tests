@@ -1,5 +1,6 @@
 // These tests break each rule in `State.rules` on purpose. The routes never do, so nothing else
 // would notice if a rule were weakened or removed.
+import ./samples { idle_cat, pantry, plan }
 
 const season = Season {
   name: "Spring",
@@ -8,16 +9,26 @@ const season = Season {
   ends: Moment.epoch() + 1h,
 }
 
+// Each of these maps has the same safe route.
+fn revision(top_rows: Str = "HC") -> Revision {
+  Revision { layout: pantry(top_rows, [idle_cat()]), safe_route: plan("east west") }
+}
+
 fn mid_season() -> State {
   var state = State {}
   state.seasons.insert("s", season)
+  for owner in ["ann", "bo"] {
+    state.revisions.insert(("s", owner, 1), revision())
+    state.pantries.insert(("s", owner), Pantry { owner_name: owner, revision: 1 })
+  }
+
   state
 }
 
 // Returns the rule that `user_id` breaks by making this edit in mid-season, or "" if there's none.
-fn broken_by(user_id: Str, make_edit: fn(edit State)) -> Text {
+fn broken_by(user_id: Str, make_edit: fn(edit State), now: Moment = Moment.epoch()) -> Text {
   before = mid_season()
-  var after = copy before, tx = saved_state.fake_tx(user_id, Moment.epoch())
+  var after = copy before, tx = saved_state.fake_tx(user_id, now)
   make_edit(edit after)
   saved_state.run_rules(before, after, edit tx)
   if tx.broken_rule is some(broken) { "{broken.text()}" } else { "" }
@@ -35,4 +46,43 @@ test "a member hosts at most 1,000 seasons" {
   expect broken_by("hal", state => for i in 0..999 { state.seasons.insert("{i}", season) }) == ""
   expect broken_by("hal", state => for i in 0..1_000 { state.seasons.insert("{i}", season) })
     == "You have hosted too many seasons."
+}
+
+fn revise(edit state: State, take opened: Revision, number: Int = 2) {
+  state.revisions.put(("s", "ann", number), opened)
+}
+
+test "a layout never changes once it has opened" {
+  rule = "a layout never changes once it has opened"
+  expect broken_by("ann", state => revise(edit state, revision("HC#"), 1)) == rule
+  expect broken_by("ann", state => state.revisions.remove(("s", "ann", 1))) == rule
+}
+
+test "a layout opens only with a safe route" {
+  expect broken_by("ann", state => revise(edit state, revision("H.C")))
+    == "a layout opens only with a safe route"
+}
+
+test "only its owner furnishes a pantry, in season and within budget" {
+  rule = "only its owner furnishes a pantry, in season and within budget"
+  expect broken_by("ann", state => revise(edit state, revision("HC##"))) == ""
+  expect broken_by("ann", state => revise(edit state, revision("HC##n"))) == rule
+  expect broken_by("bo", state => revise(edit state, revision())) == rule
+  expect broken_by("ann", state => revise(edit state, revision()), now: season.ends) == rule
+}
+
+test "a pantry has a layout that its owner opened" {
+  rule = "a pantry has a layout that its owner opened"
+  expect broken_by("ann", state => state.pantries.put(("s", "ann"), Pantry {
+    owner_name: "ann",
+    revision: 2,
+  })) == rule
+
+  expect broken_by("ann", state => state.pantries.remove(("s", "ann"))) == rule
+}
+
+test "a member opens at most 10,000 layouts" {
+  expect broken_by("ann", state => for i in 2..=10_000 { revise(edit state, revision(), i) }) == ""
+  expect broken_by("ann", state => for i in 2..=10_001 { revise(edit state, revision(), i) })
+    == "You have opened too many layouts."
 }
