@@ -11,6 +11,7 @@ import server/members
 import server/saved_state
 import ./accounts
 import ./pantries
+import ./raids
 import ./seasons
 import ./state { database }
 
@@ -18,6 +19,7 @@ fn add_routes(edit router: http.Router<Text>) {
   accounts.add_routes(edit router)
   seasons.add_routes(edit router)
   pantries.add_routes(edit router)
+  raids.add_routes(edit router)
   router.health("/healthz", () => true)
 }
 

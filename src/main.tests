@@ -107,11 +107,59 @@ test "a refused layout leaves the pantry as it was" with scenarios {
   })
 }
 
+// Ann and Bo each have a pantry in a season that lasts a day.
+data Rivals { season: Text, ann: TestClient, bo: TestClient }
+
+fn rivals() -> Rivals {
+  (ann, bo) = (sign_up("ann"), sign_up("bo"))
+  season = host_season(ann).text_at("id")
+  expect furnish(ann, season).status() == 200 and furnish(bo, season).status() == 200
+  Rivals { season, ann, bo }
+}
+
+fn watch(raider: TestClient, season: Str, owner: Str) -> Reply {
+  raider.post("/seasons/{season}/raids", json.object().put("owner", owner).finish())
+}
+
+test "a raider watches six turns, and only the two sides can see the raid" with scenarios {
+  with_server(() => {
+    Rivals { season, ann, bo } = rivals()
+    raid = watch(bo, season, "ann")
+    id = raid.text_at("id")
+    expect raid.status() == 201 and raid.text_at("map.0") == "H.C....."
+    expect raid.int_at("watched.size") == 7 and raid.text_at("watched.5.cats.0.facing") == "north"
+    expect not raid.contains("look_") and not raid.contains("safe_route")
+
+    for side in [ann, bo] {
+      expect side.get("/raids/{id}").body == raid.body
+      expect side.get("/raids").text_at("items.0.raider") == "bo"
+    }
+
+    cy = sign_up("cy")
+    expect cy.get("/raids/{id}").status() == 404 and cy.get("/raids").int_at("items.size") == 0
+  })
+}
+
+test "a raider needs a pantry, somebody else's to raid, and a season that's running"
+    with scenarios {
+  with_server(() => {
+    Rivals { season, bo, .. } = rivals()
+    expect watch(sign_up("cy"), season, "ann").text_at("error") == "no_pantry"
+    expect watch(bo, season, "bo").text_at("error") == "own_pantry"
+    expect watch(bo, season, "cy").status() == 404 and watch(bo, season, "nobody").status() == 404
+    wait(24h)
+    expect watch(bo, season, "ann").text_at("error") == "season_over"
+  })
+}
+
 // The next two tests find each route by themselves, and start from what this sets up.
 fn set_up_customer(name: Str) -> Customer {
-  (owner, spare) = (sign_up(name), log_in(name))
-  _ = furnish(owner, host_season(owner).text_at("id"))
-  Customer { people: [owner], leavers: [(spare, spare.new_request("POST", "/logout", ""))] }
+  (owner, raider, spare) = (sign_up(name), sign_up("{name}-raider"), log_in(name))
+  season = host_season(owner).text_at("id")
+  _ = furnish(owner, season)
+  _ = furnish(raider, season)
+  _ = watch(raider, season, name)
+  Customer { people: [owner, raider], leavers: [(spare, spare.new_request("POST", "/logout", ""))] }
 }
 
 test "each route keeps players apart" with scenarios {

@@ -35,16 +35,41 @@ pub RevisionIndexes is store.Indexes<RevisionKey, Revision> {
   fn add_keys(edit self, key: RevisionKey, _revision: Revision) { @owner.add(key.1) }
 }
 
+// `revision` is the one that the raider watched.
+pub data Raid { season: Text, owner: Text, raider: Text, revision: Int }
+
+pub fn Raid.revision_key(self) -> RevisionKey { (@season, @owner, @revision) }
+
+pub data RaidIndexes {
+  side: store.Index<Text>,
+  raider: store.Index<Text>,
+  waiting: store.Index<(Text, Text, Text)>,  // by season, owner and raider
+}
+
+pub RaidIndexes is store.Indexes<Text, Raid> {
+  fn add_keys(edit self, _id: Text, raid: Raid) {
+    @side.add(raid.owner)
+    @side.add(raid.raider)
+    @raider.add(raid.raider)
+    @waiting.add_unique((raid.season, raid.owner, raid.raider))
+  }
+}
+
 pub type State {
   pub seasons: store.Table<Text, Season, store.InMemory, SeasonIndexes> = store.Table(),
   pub pantries: store.Table<PantryKey, Pantry> = store.Table(),
   pub revisions: store.Table<RevisionKey, Revision, store.InMemory, RevisionIndexes> =
     store.Table(),
+  pub raids: store.Table<Text, Raid, store.InMemory, RaidIndexes> = store.Table(),
 }
 
 pub State is store.Tables
 
 pub const database = saved_state.Database<State>.new()
+
+pub fn State.pantry(self, key: PantryKey) -> Pantry {
+  @pantries.get(key) else panic("both sides of a raid have a pantry, which is never removed")
+}
 
 pub fn State.revision(self, key: RevisionKey) -> Revision {
   @revisions.get(key) else panic("a revision that a row names is never removed")
@@ -56,9 +81,10 @@ pub State is saved_state.Stored {
   // This runs after every change, whichever route made it. If a rule is broken, nothing is saved.
   fn rules(before: State, after: State, edit tx: Tx) {
     // A new table won't compile until it's listed here.
-    State { seasons: _, pantries: _, revisions: _ } = after
+    State { seasons: _, pantries: _, revisions: _, raids: _ } = after
     season_rules(before, after, edit tx)
     pantry_rules(before, after, edit tx)
+    raid_rules(before, after, edit tx)
     quota_rules(after, edit tx)
   }
 }
@@ -99,6 +125,29 @@ fn pantry_rules(before: State, after: State, edit tx: Tx) {
   tx.guard_rule("a pantry has a layout that its owner opened", are_opened)
 }
 
+fn raid_rules(before: State, after: State, edit tx: Tx) {
+  State { seasons, pantries, raids, .. } = after
+
+  are_allowed = raids.all_changes(before.raids, (_, _, new) => {
+    new is some(raid)
+      and raid.raider == tx.user_id
+      and raid.owner != raid.raider
+      and seasons.get(raid.season) is some(season)
+      and tx.now < season.ends
+  })
+
+  tx.guard_rule("only its raider moves a raid on, in season and against someone else", are_allowed)
+
+  keep_layouts = raids.all_changes(before.raids, (_, old_raid, new) => match (old_raid, new) {
+    (none, some(raid)) => pantries.get((raid.season, raid.owner))?.revision == raid.revision
+    (some(was), some(raid)) =>
+      was.revision_key() == raid.revision_key() and was.raider == raid.raider
+    (_, none) => false
+  })
+
+  tx.guard_rule("a raid keeps the layout that was open when it began", keep_layouts)
+}
+
 // A request may break these, and then gets 409 with the message.
 fn quota_rules(after: State, edit tx: Tx) {
   tx.guard_rule(
@@ -111,5 +160,11 @@ fn quota_rules(after: State, edit tx: Tx) {
     "a member opens at most 10,000 layouts",
     after.revisions.count_by(it => it.owner, tx.user_id) <= 10_000,
     message: "You have opened too many layouts.",
+  )
+
+  tx.guard_rule(
+    "a member makes at most 100,000 raids",
+    after.raids.count_by(it => it.raider, tx.user_id) <= 100_000,
+    message: "You have made too many raids.",
   )
 }

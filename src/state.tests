@@ -14,6 +14,8 @@ fn revision(top_rows: Str = "HC") -> Revision {
   Revision { layout: pantry(top_rows, [idle_cat()]), safe_route: plan("east west") }
 }
 
+const raid = Raid { season: "s", owner: "ann", raider: "bo", revision: 1 }
+
 fn mid_season() -> State {
   var state = State {}
   state.seasons.insert("s", season)
@@ -22,6 +24,7 @@ fn mid_season() -> State {
     state.pantries.insert(("s", owner), Pantry { owner_name: owner, revision: 1 })
   }
 
+  state.raids.insert("r", raid)
   state
 }
 
@@ -85,4 +88,22 @@ test "a member opens at most 10,000 layouts" {
   expect broken_by("ann", state => for i in 2..=10_000 { revise(edit state, revision(), i) }) == ""
   expect broken_by("ann", state => for i in 2..=10_001 { revise(edit state, revision(), i) })
     == "You have opened too many layouts."
+}
+
+const return_raid = Raid { ..raid, owner: "bo", raider: "ann" }
+
+test "only its raider moves a raid on, in season and against someone else" {
+  rule = "only its raider moves a raid on, in season and against someone else"
+  expect broken_by("ann", state => state.raids.insert("q", return_raid)) == ""
+  expect broken_by("bo", state => state.raids.insert("q", return_raid)) == rule
+  expect broken_by("ann", state => state.raids.insert("q", return_raid), now: season.ends) == rule
+  expect broken_by("ann", state => state.raids.insert("q", Raid { ..raid, raider: "ann" })) == rule
+  expect broken_by("bo", state => state.raids.remove("r")) == rule
+}
+
+test "a raid keeps the layout that was open when it began" {
+  rule = "a raid keeps the layout that was open when it began"
+  expect broken_by("ann", state => state.raids.insert("q", Raid { ..return_raid, revision: 2 }))
+    == rule
+  expect broken_by("bo", state => state.raids.put("r", Raid { ..raid, revision: 2 })) == rule
 }

@@ -1,0 +1,14 @@
+// Who may see a raid, and who may play it.
+import error
+import ./state { Raid, State }
+
+// Anyone but the two sides gets 404, as if there were no such raid.
+pub fn raid_to_see(state: State, member: Str, id: Str) -> Raid {
+  claim if succeeds {
+    state.raids.row(id) == result and (member == result.raider or member == result.owner)
+  }
+
+  raid = error.found(state.raids.get(id))
+  if member != raid.raider and member != raid.owner { fail error.not_found() }
+  raid
+}

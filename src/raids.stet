@@ -1,0 +1,58 @@
+// The routes for raids. A raid begins when its raider watches a pantry, which fixes its layout.
+import error
+import json { Json }
+import server/http { Request, Response, SignedIn }
+import server/verbs { Verbs }
+import ./access
+import ./paging { Page, Wanted }
+import ./raid_view { RaidView, Summary }
+import ./seasons
+import ./state { database, Raid }
+
+pub fn add_routes(edit router: http.Router<Text>) {
+  router.write("POST /seasons/:id/raids", watch)
+  router.read("GET /raids", list)
+  router.read("GET /raids/:id", show)
+}
+
+// `owner` is a player's name.
+data Target is Json { owner: Text }
+
+// A raider who already has a raid waiting on this pantry gets that one again.
+fn watch(caller: SignedIn<Text>, request: Request, id: Str, target: Target) -> Response {
+  database.write(request, caller, (state, tx) => {
+    _ = seasons.running(state, id, tx.now)
+    owner = error.found(tx.members.by_name(target.owner)).id
+    pantry = error.found(state.pantries.get((id, owner)))
+    if owner == tx.user_id {
+      fail error.conflict("You can't raid your own pantry.", code: "own_pantry")
+    }
+
+    if not state.pantries.has((id, tx.user_id)) {
+      fail error.conflict("Open a pantry of your own first.", code: "no_pantry")
+    }
+
+    if state.raids.find(it => it.waiting, (id, owner, tx.user_id)) is some((raid_id, waiting)) {
+      return http.json_of(200, raid_view.in_full(state, raid_id, waiting))
+    }
+
+    raid_id = tx.new_id()
+    raid = Raid { season: id, owner, raider: tx.user_id, revision: pantry.revision }
+    state.raids.insert(raid_id, raid)
+    http.json_of(201, raid_view.in_full(state, raid_id, raid))
+  })
+}
+
+// The raids that the caller is on either side of, with the newest first.
+fn list(caller: SignedIn<Text>, request: Request, wanted: Wanted) -> Page<Summary> {
+  database.read(request, state => {
+    raids = state.raids.all_with_key(it => it.side, caller.id).reversed()
+    page = raids.page(wanted.from, wanted.limit, (id, raid) => raid_view.summary(state, id, raid))
+    Page { items: page.items, next: page.next }
+  })
+}
+
+fn show(caller: SignedIn<Text>, id: Str) -> RaidView {
+  state = database.state()
+  raid_view.in_full(state, id, access.raid_to_see(state, caller.id, id))
+}
