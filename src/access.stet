@@ -12,3 +12,14 @@ pub fn raid_to_see(state: State, member: Str, id: Str) -> Raid {
   if member != raid.raider and member != raid.owner { fail error.not_found() }
   raid
 }
+
+pub fn raid_to_play(state: State, member: Str, id: Str) -> Raid {
+  claim if succeeds { state.raids.row(id) == result and member == result.raider }
+
+  raid = raid_to_see(state, member, id)
+  if member != raid.raider {
+    fail error.forbidden("Only the raider sends the plan.", code: "not_raider")
+  }
+
+  raid
+}

@@ -18,6 +18,7 @@ pub type Plan = List<Action>
 
 // `gave_up` is for a plan that ends before the mouse is home with the cheese.
 pub type Outcome = escaped | spotted | pounced | gave_up
+pub Outcome is Json
 
 // How things stand between two turns. The cats are in the order of their patrols.
 pub data Scene { mouse: Square, has_cheese: Bool, cats: List<Cat>, crumbs: List<Square> = [] }

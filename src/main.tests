@@ -152,12 +152,71 @@ test "a raider needs a pantry, somebody else's to raid, and a season that's runn
   })
 }
 
+// Two plans for the `glancing` layout.
+const patient = "wait east east west west"
+const hasty = "east east west west"
+
+fn submit(raider: TestClient, raid: Str, words: Str) -> Reply {
+  raider.post("/raids/{raid}/plan", json.object().put("plan", words.words().list()).finish())
+}
+
+test "a plan is played once, and both sides get the same replay" with scenarios {
+  with_server(() => {
+    Rivals { season, ann, bo } = rivals()
+    id = watch(bo, season, "ann").text_at("id")
+    expect submit(ann, id, hasty).status() == 403
+      and submit(sign_up("cy"), id, hasty).status() == 404
+
+    raid = submit(bo, id, hasty)
+    expect raid.text_at("outcome") == "spotted" and raid.int_at("replay.size") == 2
+    expect raid.text_at("replay.1.picture.0") == "HXC....."
+    expect submit(bo, id, patient).text_at("error") == "already_played"
+
+    kill()
+    start([])
+    for side in [ann, bo] { expect side.get("/raids/{id}").body == raid.body }
+  })
+}
+
+test "a raid uses the layout that was watched, and the next one gets the revision" with scenarios {
+  with_server(() => {
+    Rivals { season, ann, bo } = rivals()
+    watched = watch(bo, season, "ann")
+    expect furnish(ann, season, glancing("H#C")).int_at("revision") == 2
+    again = watch(bo, season, "ann")
+    expect again.status() == 200 and again.body == watched.body
+    expect submit(bo, watched.text_at("id"), patient).text_at("outcome") == "escaped"
+
+    next = watch(bo, season, "ann")
+    expect next.int_at("revision") == 2 and next.text_at("map.0") == "H#C....."
+    expect submit(bo, next.text_at("id"), patient).text_at("error") == "bad_plan"
+  })
+}
+
+test "a refused plan doesn't use up the raid, but the season's end does" with scenarios {
+  with_server(() => {
+    Rivals { season, ann, bo } = rivals()
+    (id, late) = (watch(bo, season, "ann").text_at("id"), watch(ann, season, "bo").text_at("id"))
+    for words in ["wait ".repeat(41), "crumb ".repeat(4), "fly"] {
+      expect submit(bo, id, words).status() == 400
+    }
+
+    expect submit(bo, id, "north").status() == 422
+    expect submit(bo, id, "crumb ".repeat(3) + "wait ".repeat(37)).int_at("replay.size") == 41
+
+    wait(24h)
+    expect submit(ann, late, patient).text_at("error") == "season_over"
+    expect ann.get("/raids/{id}").text_at("outcome") == "gave_up"
+  })
+}
+
 // The next two tests find each route by themselves, and start from what this sets up.
 fn set_up_customer(name: Str) -> Customer {
   (owner, raider, spare) = (sign_up(name), sign_up("{name}-raider"), log_in(name))
   season = host_season(owner).text_at("id")
   _ = furnish(owner, season)
   _ = furnish(raider, season)
+  _ = submit(raider, watch(raider, season, name).text_at("id"), hasty)
   _ = watch(raider, season, name)
   Customer { people: [owner, raider], leavers: [(spare, spare.new_request("POST", "/logout", ""))] }
 }

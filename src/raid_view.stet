@@ -3,15 +3,25 @@ import format
 import json { Json }
 import ./frames { Frame }
 import ./state { Raid, State }
-import ./game
+import ./game { Outcome, Plan }
 
-pub data Summary is Json { id: Text, season: Text, owner: Text, raider: Text, revision: Int }
+// The optional fields here and below are left out until the raid has been played.
+pub data Summary is Json {
+  id: Text,
+  season: Text,
+  owner: Text,
+  raider: Text,
+  revision: Int,
+  outcome: Outcome?,
+}
 
 pub data RaidView is Json {
   summary: format.Flat<Summary>,
   map: List<Text>,
   turn_limit: Int,
   watched: List<Frame>,
+  plan: Plan?,
+  replay: List<Frame>?,
 }
 
 pub fn summary(state: State, id: Str, raid: Raid) -> Summary {
@@ -21,6 +31,7 @@ pub fn summary(state: State, id: Str, raid: Raid) -> Summary {
     owner: state.pantry((raid.season, raid.owner)).owner_name,
     raider: state.pantry((raid.season, raid.raider)).owner_name,
     revision: raid.revision,
+    outcome: raid.played?.outcome,
   }
 }
 
@@ -31,5 +42,9 @@ pub fn in_full(state: State, id: Str, raid: Raid) -> RaidView {
     map: layout.room.to_map(),
     turn_limit: game.turn_limit,
     watched: frames.watched(layout),
+    plan: raid.played?.plan,
+    replay: raid.played.map(
+      played => frames.of_scenes(layout, game.play(layout, played.plan).scenes)
+    ),
   }
 }

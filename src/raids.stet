@@ -4,13 +4,15 @@ import json { Json }
 import server/http { Request, Response, SignedIn }
 import server/verbs { Verbs }
 import ./access
+import ./game { Plan }
 import ./paging { Page, Wanted }
 import ./raid_view { RaidView, Summary }
 import ./seasons
-import ./state { database, Raid }
+import ./state { database, Played, Raid }
 
 pub fn add_routes(edit router: http.Router<Text>) {
   router.write("POST /seasons/:id/raids", watch)
+  router.write("POST /raids/:id/plan", play)
   router.read("GET /raids", list)
   router.read("GET /raids/:id", show)
 }
@@ -40,6 +42,27 @@ fn watch(caller: SignedIn<Text>, request: Request, id: Str, target: Target) -> R
     raid = Raid { season: id, owner, raider: tx.user_id, revision: pantry.revision }
     state.raids.insert(raid_id, raid)
     http.json_of(201, raid_view.in_full(state, raid_id, raid))
+  })
+}
+
+data Submission is Json { plan: Plan }
+
+// If the plan is refused, the raid goes on waiting for another.
+fn play(caller: SignedIn<Text>, request: Request, id: Str, submission: Submission) -> Response {
+  plan = submission.plan
+  database.write(request, caller, (state, tx) => {
+    var raid = access.raid_to_play(state, tx.user_id, id)
+    if raid.played is not none {
+      fail error.conflict("This raid has been played.", code: "already_played")
+    }
+
+    _ = seasons.running(state, raid.season, tx.now)
+
+    layout = state.revision(raid.revision_key()).layout
+    game.check_plan(layout.room, layout.hole, plan)
+    raid.played = Played { plan, outcome: game.play(layout, plan).outcome }
+    state.raids.put(id, raid)
+    http.json_of(200, raid_view.in_full(state, id, raid))
   })
 }
 

@@ -1,7 +1,7 @@
 // The stored data, and the rules that every change to it follows.
 import server/saved_state { Tx }
 import server/store
-import ./game { Plan }
+import ./game { Outcome, Plan }
 import ./layout { Layout }
 
 pub type SeasonName = Text where 1 <= it.char_count() <= 80
@@ -35,8 +35,11 @@ pub RevisionIndexes is store.Indexes<RevisionKey, Revision> {
   fn add_keys(edit self, key: RevisionKey, _revision: Revision) { @owner.add(key.1) }
 }
 
+// The replay isn't stored, since the plan and the layout always give the same one.
+pub data Played { plan: Plan, outcome: Outcome }
+
 // `revision` is the one that the raider watched.
-pub data Raid { season: Text, owner: Text, raider: Text, revision: Int }
+pub data Raid { season: Text, owner: Text, raider: Text, revision: Int, played: Played? = none }
 
 pub fn Raid.revision_key(self) -> RevisionKey { (@season, @owner, @revision) }
 
@@ -51,7 +54,7 @@ pub RaidIndexes is store.Indexes<Text, Raid> {
     @side.add(raid.owner)
     @side.add(raid.raider)
     @raider.add(raid.raider)
-    @waiting.add_unique((raid.season, raid.owner, raid.raider))
+    if raid.played is none { @waiting.add_unique((raid.season, raid.owner, raid.raider)) }
   }
 }
 
@@ -126,7 +129,7 @@ fn pantry_rules(before: State, after: State, edit tx: Tx) {
 }
 
 fn raid_rules(before: State, after: State, edit tx: Tx) {
-  State { seasons, pantries, raids, .. } = after
+  State { seasons, pantries, revisions, raids } = after
 
   are_allowed = raids.all_changes(before.raids, (_, _, new) => {
     new is some(raid)
@@ -146,6 +149,18 @@ fn raid_rules(before: State, after: State, edit tx: Tx) {
   })
 
   tx.guard_rule("a raid keeps the layout that was open when it began", keep_layouts)
+
+  are_played_once = raids.all_old_rows(before.raids, raid => raid.played is none)
+  tx.guard_rule("a raid is played only once", are_played_once)
+
+  are_true = raids.all_changes(before.raids, (_, _, new) => {
+    raid = new else return true
+    played = raid.played else return true
+    revisions.get(raid.revision_key()) is some(watched)
+      and game.play(watched.layout, played.plan).outcome == played.outcome
+  })
+
+  tx.guard_rule("a raid's outcome is what its plan does on the layout that was watched", are_true)
 }
 
 // A request may break these, and then gets 409 with the message.

@@ -16,6 +16,10 @@ fn revision(top_rows: Str = "HC") -> Revision {
 
 const raid = Raid { season: "s", owner: "ann", raider: "bo", revision: 1 }
 
+fn played(words: Str, outcome: Outcome) -> Raid {
+  Raid { ..raid, played: Played { plan: plan(words), outcome } }
+}
+
 fn mid_season() -> State {
   var state = State {}
   state.seasons.insert("s", season)
@@ -25,6 +29,7 @@ fn mid_season() -> State {
   }
 
   state.raids.insert("r", raid)
+  state.raids.insert("done", played("wait", :gave_up))
   state
 }
 
@@ -106,4 +111,15 @@ test "a raid keeps the layout that was open when it began" {
   expect broken_by("ann", state => state.raids.insert("q", Raid { ..return_raid, revision: 2 }))
     == rule
   expect broken_by("bo", state => state.raids.put("r", Raid { ..raid, revision: 2 })) == rule
+}
+
+test "a raid is played only once" {
+  expect broken_by("bo", state => state.raids.put("done", played("east west", :escaped)))
+    == "a raid is played only once"
+}
+
+test "a raid's outcome is what its plan does on the layout that was watched" {
+  expect broken_by("bo", state => state.raids.put("r", played("east", :gave_up))) == ""
+  expect broken_by("bo", state => state.raids.put("r", played("east", :escaped)))
+    == "a raid's outcome is what its plan does on the layout that was watched"
 }
