@@ -210,6 +210,43 @@ test "a refused plan doesn't use up the raid, but the season's end does" with sc
   })
 }
 
+// Raids Ann's pantry, and returns the points that went to the raider and to her.
+fn raid_ann(raider: TestClient, season: Str, words: Str) -> (Int, Int) {
+  raid = submit(raider, watch(raider, season, "ann").text_at("id"), words)
+  (raid.int_at("points.to_raider"), raid.int_at("points.to_owner"))
+}
+
+fn standings(player: TestClient, season: Str) -> List<Text> {
+  page = player.get("/seasons/{season}/standings")
+  List.filled_by(page.int_at("items.size"), i => {
+    "{page.int_at("items.{i}.rank")} {page.text_at("items.{i}.owner")} {page.int_at("items.{i}.points")}"
+  })
+}
+
+test "each raider plays for three points on each layout" with scenarios {
+  with_server(() => {
+    Rivals { season, ann, bo } = rivals()
+    cy = sign_up("cy")
+    _ = furnish(cy, season)
+    other_season = host_season(cy).text_at("id")
+    _ = furnish(cy, other_season)
+    expect standings(ann, season).sorted() == ["1 ann 0", "1 bo 0", "1 cy 0"]
+
+    expect [hasty, patient, patient, hasty].map(words => raid_ann(bo, season, words))
+      == [(0, 1), (2, 0), (0, 0), (0, 0)]
+    expect [hasty, "", hasty, hasty, patient].map(words => raid_ann(cy, season, words))
+      == [(0, 1), (0, 1), (0, 1), (0, 0), (0, 0)]
+    expect standings(ann, season) == ["1 ann 4", "2 bo 2", "3 cy 0"]
+
+    _ = furnish(ann, season, glancing("H.C#"))
+    expect raid_ann(bo, season, patient) == (3, 0)
+    wait(24h)
+    expect standings(cy, season) == ["1 bo 5", "2 ann 4", "3 cy 0"]
+    expect standings(cy, other_season) == ["1 cy 0"]
+    expect cy.get("/seasons/missing/standings").status() == 404
+  })
+}
+
 // The next two tests find each route by themselves, and start from what this sets up.
 fn set_up_customer(name: Str) -> Customer {
   (owner, raider, spare) = (sign_up(name), sign_up("{name}-raider"), log_in(name))

@@ -2,6 +2,7 @@
 import format
 import json { Json }
 import ./frames { Frame }
+import ./score { Award }
 import ./state { Raid, State }
 import ./game { Outcome, Plan }
 
@@ -13,6 +14,7 @@ pub data Summary is Json {
   raider: Text,
   revision: Int,
   outcome: Outcome?,
+  points: Award?,
 }
 
 pub data RaidView is Json {
@@ -32,6 +34,7 @@ pub fn summary(state: State, id: Str, raid: Raid) -> Summary {
     raider: state.pantry((raid.season, raid.raider)).owner_name,
     revision: raid.revision,
     outcome: raid.played?.outcome,
+    points: raid.played?.award,
   }
 }
 

@@ -7,8 +7,9 @@ import ./access
 import ./game { Plan }
 import ./paging { Page, Wanted }
 import ./raid_view { RaidView, Summary }
+import ./score { Points }
 import ./seasons
-import ./state { database, Played, Raid }
+import ./state { database, Played, Raid, State }
 
 pub fn add_routes(edit router: http.Router<Text>) {
   router.write("POST /seasons/:id/raids", watch)
@@ -60,10 +61,27 @@ fn play(caller: SignedIn<Text>, request: Request, id: Str, submission: Submissio
 
     layout = state.revision(raid.revision_key()).layout
     game.check_plan(layout.room, layout.hole, plan)
-    raid.played = Played { plan, outcome: game.play(layout, plan).outcome }
+    outcome = game.play(layout, plan).outcome
+    paid = Points.of(state.raids.sum_by(it => it.paid, raid.purse_key()))
+      else panic("a purse is never overpaid")
+    raid.played = Played { plan, outcome, award: score.award(outcome, paid) }
     state.raids.put(id, raid)
+    pay_out(edit state, raid)
     http.json_of(200, raid_view.in_full(state, id, raid))
   })
+}
+
+fn pay_out(edit state: State, raid: Raid) {
+  award = raid.award()
+  has_raider = state.pantries.update((raid.season, raid.raider), pantry => {
+    pantry.raid_points += award.to_raider
+  })
+
+  has_owner = state.pantries.update((raid.season, raid.owner), pantry => {
+    pantry.guard_points += award.to_owner
+  })
+
+  if not (has_raider and has_owner) { panic("both sides of a raid have a pantry") }
 }
 
 // The raids that the caller is on either side of, with the newest first.

@@ -10,6 +10,7 @@ pub fn add_routes(edit router: http.Router<Text>) {
   router.write("POST /seasons", create)
   router.read("GET /seasons", list)
   router.read("GET /seasons/:id", show)
+  router.read("GET /seasons/:id/standings", standings)
 }
 
 // Returns a season that may still be played in.
@@ -66,4 +67,36 @@ fn list(_: SignedIn<Text>, request: Request, wanted: Wanted) -> Page<SeasonView>
 
 fn show(_: SignedIn<Text>, id: Str) -> SeasonView {
   view(id, error.found(database.state().seasons.get(id)), Clock.now())
+}
+
+data Standing is Json {
+  rank: Int,
+  owner: Text,
+  revision: Int,
+  points: Int,
+  raid_points: Int,
+  guard_points: Int,
+}
+
+// Every open pantry of a season, with the leader first. Players with equal points share a rank.
+fn standings(_: SignedIn<Text>, request: Request, id: Str, wanted: Wanted) -> Page<Standing> {
+  database.read(request, state => {
+    _ = error.found(state.seasons.get(id))
+    page = state.pantries
+      .all_by(it => it.standing)
+      .under(id)
+      .page(wanted.from, wanted.limit, (_, pantry) => {
+        ahead = state.pantries.all_by(it => it.standing).under(id).before((id, -pantry.points()))
+        Standing {
+          rank: ahead.count() + 1,
+          owner: pantry.owner_name,
+          revision: pantry.revision,
+          points: pantry.points(),
+          raid_points: pantry.raid_points,
+          guard_points: pantry.guard_points,
+        }
+      })
+
+    Page { items: page.items, next: page.next }
+  })
 }

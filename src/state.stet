@@ -3,6 +3,7 @@ import server/saved_state { Tx }
 import server/store
 import ./game { Outcome, Plan }
 import ./layout { Layout }
+import ./score { Award }
 
 pub type SeasonName = Text where 1 <= it.char_count() <= 80
 pub type Budget = Int where 0 <= it <= 1_000
@@ -21,7 +22,18 @@ pub SeasonIndexes is store.Indexes<Text, Season> {
 pub type PantryKey = (Text, Text)
 
 // `revision` is the one that new raids get.
-pub data Pantry { owner_name: Text, revision: Int }
+pub data Pantry { owner_name: Text, revision: Int, raid_points: Int = 0, guard_points: Int = 0 }
+
+pub fn Pantry.points(self) -> Int { @raid_points + @guard_points }
+
+// The points are negated, so that a season's leader comes first.
+pub data PantryIndexes { standing: store.Index<(Text, Int)> }
+
+pub PantryIndexes is store.Indexes<PantryKey, Pantry> {
+  fn add_keys(edit self, key: PantryKey, pantry: Pantry) {
+    @standing.add((key.0, -pantry.points()))
+  }
+}
 
 // The season, the owner, and a number that counts up from 1.
 pub type RevisionKey = (Text, Text, Int)
@@ -36,17 +48,25 @@ pub RevisionIndexes is store.Indexes<RevisionKey, Revision> {
 }
 
 // The replay isn't stored, since the plan and the layout always give the same one.
-pub data Played { plan: Plan, outcome: Outcome }
+pub data Played { plan: Plan, outcome: Outcome, award: Award }
 
 // `revision` is the one that the raider watched.
 pub data Raid { season: Text, owner: Text, raider: Text, revision: Int, played: Played? = none }
 
 pub fn Raid.revision_key(self) -> RevisionKey { (@season, @owner, @revision) }
 
+// The season, the owner, the revision and the raider.
+pub type PurseKey = (Text, Text, Int, Text)
+
+pub fn Raid.purse_key(self) -> PurseKey { (@season, @owner, @revision, @raider) }
+
+pub fn Raid.award(self) -> Award { @played?.award else Award { to_raider: 0, to_owner: 0 } }
+
 pub data RaidIndexes {
   side: store.Index<Text>,
   raider: store.Index<Text>,
   waiting: store.Index<(Text, Text, Text)>,  // by season, owner and raider
+  paid: store.Index<PurseKey>,
 }
 
 pub RaidIndexes is store.Indexes<Text, Raid> {
@@ -54,13 +74,14 @@ pub RaidIndexes is store.Indexes<Text, Raid> {
     @side.add(raid.owner)
     @side.add(raid.raider)
     @raider.add(raid.raider)
+    @paid.add_amount(raid.purse_key(), raid.award().total())
     if raid.played is none { @waiting.add_unique((raid.season, raid.owner, raid.raider)) }
   }
 }
 
 pub type State {
   pub seasons: store.Table<Text, Season, store.InMemory, SeasonIndexes> = store.Table(),
-  pub pantries: store.Table<PantryKey, Pantry> = store.Table(),
+  pub pantries: store.Table<PantryKey, Pantry, store.InMemory, PantryIndexes> = store.Table(),
   pub revisions: store.Table<RevisionKey, Revision, store.InMemory, RevisionIndexes> =
     store.Table(),
   pub raids: store.Table<Text, Raid, store.InMemory, RaidIndexes> = store.Table(),
@@ -88,6 +109,7 @@ pub State is saved_state.Stored {
     season_rules(before, after, edit tx)
     pantry_rules(before, after, edit tx)
     raid_rules(before, after, edit tx)
+    score_rules(before, after, edit tx)
     quota_rules(after, edit tx)
   }
 }
@@ -161,6 +183,38 @@ fn raid_rules(before: State, after: State, edit tx: Tx) {
   })
 
   tx.guard_rule("a raid's outcome is what its plan does on the layout that was watched", are_true)
+}
+
+fn score_rules(before: State, after: State, edit tx: Tx) {
+  State { pantries, raids, .. } = after
+
+  raid_points_add_up = raids.totals_match(
+    before.raids,
+    key: raid => (raid.season, raid.raider),
+    amount: raid => raid.award().to_raider,
+    totals: pantries,
+    totals_before: before.pantries,
+    total: pantry => pantry.raid_points,
+  )
+
+  guard_points_add_up = raids.totals_match(
+    before.raids,
+    key: raid => (raid.season, raid.owner),
+    amount: raid => raid.award().to_owner,
+    totals: pantries,
+    totals_before: before.pantries,
+    total: pantry => pantry.guard_points,
+  )
+  tx.guard_rule(
+    "a player's points are those that raids awarded",
+    raid_points_add_up and guard_points_add_up,
+  )
+
+  are_in_purse = raids.all_changes(before.raids, (_, _, new) => {
+    new is some(raid) and raids.sum_by(it => it.paid, raid.purse_key()) <= score.purse
+  })
+
+  tx.guard_rule("a purse is never overpaid", are_in_purse)
 }
 
 // A request may break these, and then gets 409 with the message.

@@ -16,8 +16,16 @@ fn revision(top_rows: Str = "HC") -> Revision {
 
 const raid = Raid { season: "s", owner: "ann", raider: "bo", revision: 1 }
 
-fn played(words: Str, outcome: Outcome) -> Raid {
-  Raid { ..raid, played: Played { plan: plan(words), outcome } }
+fn played(
+  words: Str,
+  outcome: Outcome,
+  to_raider: score.Points = 0,
+  to_owner: score.Points = 0,
+) -> Raid {
+  Raid {
+    ..raid,
+    played: Played { plan: plan(words), outcome, award: Award { to_raider, to_owner } },
+  }
 }
 
 fn mid_season() -> State {
@@ -122,4 +130,21 @@ test "a raid's outcome is what its plan does on the layout that was watched" {
   expect broken_by("bo", state => state.raids.put("r", played("east", :gave_up))) == ""
   expect broken_by("bo", state => state.raids.put("r", played("east", :escaped)))
     == "a raid's outcome is what its plan does on the layout that was watched"
+}
+
+fn steal(edit state: State, id: Str, awarded: score.Points, credited: Int) {
+  state.raids.put(id, played("east west", :escaped, to_raider: awarded))
+  _ = state.pantries.update(("s", "bo"), row => { row.raid_points += credited })
+}
+
+test "a player's points are those that raids awarded" {
+  rule = "a player's points are those that raids awarded"
+  expect broken_by("bo", state => steal(edit state, "r", 3, 3)) == ""
+  expect broken_by("bo", state => steal(edit state, "r", 3, each(0, 4))) == rule
+  expect broken_by("bo", state => state.raids.put("r", played("", :gave_up, to_owner: 1))) == rule
+}
+
+test "a purse is never overpaid" {
+  expect broken_by("bo", state => for id in ["r", "q"] { steal(edit state, id, 2, 2) })
+    == "a purse is never overpaid"
 }

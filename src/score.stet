@@ -1,0 +1,29 @@
+// Each raider plays for a purse of points on each layout.
+import json { Json }
+import ./game { Outcome }
+
+pub const purse = 3
+
+pub type Points = Int where 0 <= it <= purse
+
+pub data Award is Json { to_raider: Points, to_owner: Points }
+
+pub fn Award.total(self) -> Size { @to_raider + @to_owner }
+
+// A failed raid hands the owner a point, and a theft takes all that's left. `paid` is what this
+// raider's earlier raids on this layout have paid out.
+pub fn award(outcome: Outcome, paid: Points) -> Award {
+  claim paid + result.to_raider + result.to_owner <= 3
+  claim if outcome is :escaped { result.to_owner == 0 } else { result.to_raider == 0 }
+  claim if paid < 3 { result.to_raider + result.to_owner > 0 }
+
+  left = purse - paid
+  if outcome is :escaped {
+    Award { to_raider: left, to_owner: 0 }
+  } else {
+    Award { to_raider: 0, to_owner: min(left, 1) }
+  }
+}
+
+expect award(:escaped, 1) == Award { to_raider: 2, to_owner: 0 }
+expect award(:spotted, 0) == Award { to_raider: 0, to_owner: 1 }
