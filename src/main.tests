@@ -1,5 +1,6 @@
 // These tests run the real server on a simulated network, disk and clock.
 import json
+import tasks
 import server/access_test { Customer }
 import server/request_search
 import server/scenarios { Reply, TestClient, anonymous, as_user, kill, start, wait }
@@ -244,6 +245,59 @@ test "each raider plays for three points on each layout" with scenarios {
     expect standings(cy, season) == ["1 bo 5", "2 ann 4", "3 cy 0"]
     expect standings(cy, other_season) == ["1 cy 0"]
     expect cy.get("/seasons/missing/standings").status() == 404
+  })
+}
+
+// With `only: []` there are no faults, and just the order of the server's tasks changes.
+test "of two plans that are sent at once, only one is played" with scenarios {
+  with_server(() => {
+    Rivals { season, bo, .. } = rivals()
+    id = watch(bo, season, "ann").text_at("id")
+    plans = [patient, hasty]
+    statuses = simulate(only: [], () => tasks.map_index(2, i => submit(bo, id, plans[i]).status()))
+
+    expect statuses.sorted() == [200, 409]
+    expect standings(bo, season)
+      == if statuses[0] == 200 { ["1 bo 3", "2 ann 0"] } else { ["1 ann 1", "2 bo 0"] }
+  })
+}
+
+test "two watches that race a revision get one raid, which plays as they saw it" with scenarios {
+  with_server(() => {
+    Rivals { season, ann, bo } = rivals()
+    later_glance = draft("H.C", [patrol(1, 5, "look_east look_north look_east")])
+    replies = simulate(only: [], () => tasks.map_index(3, i => {
+      if i == 1 { furnish(ann, season, later_glance) } else { watch(bo, season, "ann") }
+    }))
+
+    expect replies[0].body == replies[2].body and bo.get("/raids").int_at("items.size") == 1
+    saw_first_layout = replies[0].text_at("watched.1.cats.0.facing") == "north"
+    expect submit(bo, replies[0].text_at("id"), patient).text_at("outcome")
+      == if saw_first_layout { "escaped" } else { "spotted" }
+  })
+}
+
+// This runs many times, with a crash, a power loss or a disk fault at each write and sync in turn.
+test "whatever fails, a raid that was answered is kept, and a retry doesn't score twice"
+    with scenarios {
+  with_server(() => {
+    Rivals { season, ann, bo } = rivals()
+    raids = [
+      (bo, watch(bo, season, "ann").text_at("id"), patient),
+      (ann, watch(ann, season, "bo").text_at("id"), hasty),
+    ]
+    replies = simulate(() => tasks.map_index(2, i => submit(raids[i].0, raids[i].1, raids[i].2)))
+
+    for i, (raider, id, words) in raids {
+      if replies[i].end is :status(200) {
+        expect raider.get("/raids/{id}").body == replies[i].body
+      } else {
+        was_saved = raider.get("/raids/{id}").contains("outcome")
+        expect submit(raider, id, words).status() == if was_saved { 409 } else { 200 }
+      }
+    }
+
+    expect standings(bo, season) == ["1 bo 4", "2 ann 0"]
   })
 }
 
