@@ -41,24 +41,26 @@ fn show(caller: SignedIn<Text>, id: Str) -> OwnPantry {
 
 // If the new layout is refused, the pantry stays open with the one that it had.
 fn furnish(caller: SignedIn<Text>, request: Request, id: Str, draft: Draft) -> Response {
-  layout = draft.to_layout()
-  route = request.compute(() => search.safe_route(layout))
+  proposed = draft.to_layout()
+  solution = request.compute(() => search.solve(proposed))
   database.write(request, caller, (state, tx) => {
     budget = seasons.running(state, id, tx.now).furniture_budget
-    if layout.room.cost() > budget {
-      fail refusal(
-        "The furniture costs {layout.room.cost()}, and the budget is {budget}.",
-        "over_budget",
-      )
-    }
-
-    safe_route = route else fail refusal(
+    solved = solution else fail refusal(
       "No mouse could fetch the cheese in {game.turn_limit} turns without using crumbs.",
       "no_safe_route",
     )
 
+    cost = solved.layout.room.cost()
+    if cost > budget {
+      fail refusal("The furniture costs {cost}, and the budget is {budget}.", "over_budget")
+    }
+
     member = tx.members.get(tx.user_id) else panic("the caller is a member")
-    revise(edit state, id, tx.user_id, member.name, Revision { layout, safe_route })
+    revise(edit state, id, tx.user_id, member.name, Revision {
+      layout: solved.layout,
+      safe_route: solved.route,
+    })
+
     http.json_of(200, own_pantry(state, id, tx.user_id))
   })
 }

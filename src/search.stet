@@ -7,8 +7,14 @@ const moves: List<Action> = [:wait, :north, :east, :south, :west]
 
 data Attempt { scene: Scene, actions: List<Action> }
 
+// A layout that may open, with the route that shows it.
+pub type Solved { pub readonly layout: Layout, pub readonly route: Plan }
+  claim game.play(@layout, @route).outcome is :escaped
+
+pub fn solve(layout: Layout) -> Solved? { Solved { layout, route: try safe_route(layout) } }
+
 // Returns one of the shortest plans that steal the cheese without using a crumb.
-pub fn safe_route(layout: Layout) -> Plan? {
+fn safe_route(layout: Layout) -> Plan? {
   claim if result is some(route) { game.play(layout, route).outcome is :escaped }
 
   route = try shortest_escape(layout)

@@ -52,6 +52,7 @@ pub data Played { plan: Plan, outcome: Outcome, award: Award }
 
 // `revision` is the one that the raider watched.
 pub data Raid { season: Text, owner: Text, raider: Text, revision: Int, played: Played? = none }
+  where owner != raider
 
 pub fn Raid.revision_key(self) -> RevisionKey { (@season, @owner, @revision) }
 
@@ -103,122 +104,152 @@ pub State is saved_state.Stored {
   keeps_members = true
 
   // This runs after every change, whichever route made it. If a rule is broken, nothing is saved.
+  // Each `proved require` also says that no route can break its rule.
   fn rules(before: State, after: State, edit tx: Tx) {
     // A new table won't compile until it's listed here.
-    State { seasons: _, pantries: _, revisions: _, raids: _ } = after
-    season_rules(before, after, edit tx)
-    pantry_rules(before, after, edit tx)
-    raid_rules(before, after, edit tx)
-    score_rules(before, after, edit tx)
-    quota_rules(after, edit tx)
+    State { seasons, pantries: _, revisions, raids } = after
+
+    kept_seasons = tx.keeps_rule(
+      "a season's terms never change",
+      seasons.all_old_rows(before.seasons, _ => false),
+    )
+    proved require kept_seasons
+
+    kept_layouts = tx.keeps_rule(
+      "a layout never changes once it has opened",
+      revisions.all_old_rows(before.revisions, _ => false),
+    )
+    proved require kept_layouts
+
+    kept_safe =
+      tx.keeps_rule("a layout opens only with a safe route", new_layouts_are_safe(before, after))
+    proved require kept_safe
+
+    kept_terms = tx.keeps_rule(
+      "only its owner furnishes a pantry, in season and within budget",
+      new_layouts_are_allowed(before, after, tx),
+    )
+    proved require kept_terms
+
+    kept_opened = tx.keeps_rule(
+      "a pantry has a layout that its owner opened",
+      pantries_have_opened_layouts(before, after, tx),
+    )
+    proved require kept_opened
+
+    kept_raider = tx.keeps_rule(
+      "only its raider moves a raid on, and only in season",
+      raids_are_allowed(before, after, tx),
+    )
+    proved require kept_raider
+
+    kept_watched = tx.keeps_rule(
+      "a raid keeps the layout that was open when it began",
+      raids_keep_their_layouts(before, after),
+    )
+    proved require kept_watched
+
+    kept_once = tx.keeps_rule(
+      "a raid is played only once",
+      raids.all_old_rows(before.raids, raid => raid.played is none),
+    )
+    proved require kept_once
+
+    kept_outcome = tx.keeps_rule(
+      "a raid's outcome is what its plan does on the layout that was watched",
+      outcomes_are_true(before, after),
+    )
+    proved require kept_outcome
+
+    kept_points =
+      tx.keeps_rule("a player's points are those that raids awarded", points_add_up(before, after))
+    proved require kept_points
+
+    tx.guard_rule("a purse is never overpaid", awards_fit_purses(before, after))
+    guard_quotas(after, edit tx)
   }
 }
 
-fn season_rules(before: State, after: State, edit tx: Tx) {
-  are_fixed = after.seasons.all_old_rows(before.seasons, _ => false)
-  tx.guard_rule("a season's terms never change", are_fixed)
-}
-
-fn pantry_rules(before: State, after: State, edit tx: Tx) {
-  State { seasons, pantries, revisions, .. } = after
-
-  are_fixed = revisions.all_old_rows(before.revisions, _ => false)
-  tx.guard_rule("a layout never changes once it has opened", are_fixed)
-
-  are_safe = revisions.all_changes(before.revisions, (_, _, new) => {
+fn new_layouts_are_safe(before: State, after: State) -> Bool {
+  after.revisions.all_changes(before.revisions, (_, _, new) => {
     new is some(opened) and game.play(opened.layout, opened.safe_route).outcome is :escaped
   })
+}
 
-  tx.guard_rule("a layout opens only with a safe route", are_safe)
-
-  are_allowed = revisions.all_changes(before.revisions, ((id, owner, _), _, new) => {
+fn new_layouts_are_allowed(before: State, after: State, tx: Tx) -> Bool {
+  after.revisions.all_changes(before.revisions, ((id, owner, _), _, new) => {
     owner == tx.user_id
-      and seasons.get(id) is some(season)
+      and after.seasons.get(id) is some(season)
       and tx.now < season.ends
       and new is some(opened)
       and opened.layout.room.cost() <= season.furniture_budget
   })
+}
 
-  tx.guard_rule("only its owner furnishes a pantry, in season and within budget", are_allowed)
-
-  are_opened = pantries.all_changes(before.pantries, ((id, owner), old_pantry, new) => {
+fn pantries_have_opened_layouts(before: State, after: State, tx: Tx) -> Bool {
+  after.pantries.all_changes(before.pantries, ((id, owner), old_pantry, new) => {
     new is some(pantry)
       and (old_pantry?.revision == pantry.revision
-        or (owner == tx.user_id and revisions.has((id, owner, pantry.revision))))
+        or (owner == tx.user_id and after.revisions.has((id, owner, pantry.revision))))
   })
-
-  tx.guard_rule("a pantry has a layout that its owner opened", are_opened)
 }
 
-fn raid_rules(before: State, after: State, edit tx: Tx) {
-  State { seasons, pantries, revisions, raids } = after
-
-  are_allowed = raids.all_changes(before.raids, (_, _, new) => {
+fn raids_are_allowed(before: State, after: State, tx: Tx) -> Bool {
+  after.raids.all_changes(before.raids, (_, _, new) => {
     new is some(raid)
       and raid.raider == tx.user_id
-      and raid.owner != raid.raider
-      and seasons.get(raid.season) is some(season)
+      and after.seasons.get(raid.season) is some(season)
       and tx.now < season.ends
   })
-
-  tx.guard_rule("only its raider moves a raid on, in season and against someone else", are_allowed)
-
-  keep_layouts = raids.all_changes(before.raids, (_, old_raid, new) => match (old_raid, new) {
-    (none, some(raid)) => pantries.get((raid.season, raid.owner))?.revision == raid.revision
-    (some(was), some(raid)) =>
-      was.revision_key() == raid.revision_key() and was.raider == raid.raider
-    (_, none) => false
-  })
-
-  tx.guard_rule("a raid keeps the layout that was open when it began", keep_layouts)
-
-  are_played_once = raids.all_old_rows(before.raids, raid => raid.played is none)
-  tx.guard_rule("a raid is played only once", are_played_once)
-
-  are_true = raids.all_changes(before.raids, (_, _, new) => {
-    raid = new else return true
-    played = raid.played else return true
-    revisions.get(raid.revision_key()) is some(watched)
-      and game.play(watched.layout, played.plan).outcome == played.outcome
-  })
-
-  tx.guard_rule("a raid's outcome is what its plan does on the layout that was watched", are_true)
 }
 
-fn score_rules(before: State, after: State, edit tx: Tx) {
-  State { pantries, raids, .. } = after
+fn raids_keep_their_layouts(before: State, after: State) -> Bool {
+  after.raids.all_changes(before.raids, (_, old_raid, new) => match (old_raid, new) {
+    (none, some(raid)) => after.pantries.get((raid.season, raid.owner))?.revision == raid.revision
+    (some(was), some(raid)) => Raid { ..was, played: raid.played } == raid
+    (_, none) => false
+  })
+}
 
-  raid_points_add_up = raids.totals_match(
+fn outcomes_are_true(before: State, after: State) -> Bool {
+  after.raids.all_changes(before.raids, (_, _, new) => {
+    raid = new else return true
+    played = raid.played else return true
+    after.revisions.get((raid.season, raid.owner, raid.revision)) is some(watched)
+      and game.play(watched.layout, played.plan).outcome == played.outcome
+  })
+}
+
+fn points_add_up(before: State, after: State) -> Bool {
+  raid_points_add_up = after.raids.totals_match(
     before.raids,
     key: raid => (raid.season, raid.raider),
     amount: raid => raid.award().to_raider,
-    totals: pantries,
+    totals: after.pantries,
     totals_before: before.pantries,
     total: pantry => pantry.raid_points,
   )
 
-  guard_points_add_up = raids.totals_match(
+  guard_points_add_up = after.raids.totals_match(
     before.raids,
     key: raid => (raid.season, raid.owner),
     amount: raid => raid.award().to_owner,
-    totals: pantries,
+    totals: after.pantries,
     totals_before: before.pantries,
     total: pantry => pantry.guard_points,
   )
-  tx.guard_rule(
-    "a player's points are those that raids awarded",
-    raid_points_add_up and guard_points_add_up,
-  )
 
-  are_in_purse = raids.all_changes(before.raids, (_, _, new) => {
-    new is some(raid) and raids.sum_by(it => it.paid, raid.purse_key()) <= score.purse
+  raid_points_add_up and guard_points_add_up
+}
+
+fn awards_fit_purses(before: State, after: State) -> Bool {
+  after.raids.all_changes(before.raids, (_, _, new) => {
+    new is some(raid) and after.raids.sum_by(it => it.paid, raid.purse_key()) <= score.purse
   })
-
-  tx.guard_rule("a purse is never overpaid", are_in_purse)
 }
 
 // A request may break these, and then gets 409 with the message.
-fn quota_rules(after: State, edit tx: Tx) {
+fn guard_quotas(after: State, edit tx: Tx) {
   tx.guard_rule(
     "a member hosts at most 1,000 seasons",
     after.seasons.count_by(it => it.host, tx.user_id) <= 1_000,

@@ -105,12 +105,11 @@ test "a member opens at most 10,000 layouts" {
 
 const return_raid = Raid { ..raid, owner: "bo", raider: "ann" }
 
-test "only its raider moves a raid on, in season and against someone else" {
-  rule = "only its raider moves a raid on, in season and against someone else"
+test "only its raider moves a raid on, and only in season" {
+  rule = "only its raider moves a raid on, and only in season"
   expect broken_by("ann", state => state.raids.insert("q", return_raid)) == ""
   expect broken_by("bo", state => state.raids.insert("q", return_raid)) == rule
   expect broken_by("ann", state => state.raids.insert("q", return_raid), now: season.ends) == rule
-  expect broken_by("ann", state => state.raids.insert("q", Raid { ..raid, raider: "ann" })) == rule
   expect broken_by("bo", state => state.raids.remove("r")) == rule
 }
 
