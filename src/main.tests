@@ -211,6 +211,27 @@ test "a refused plan doesn't use up the raid, but the season's end does" with sc
   })
 }
 
+test "a comic shows what was watched, and then the replay" with scenarios {
+  with_server(() => {
+    Rivals { season, ann, bo } = rivals()
+    id = watch(bo, season, "ann").text_at("id")
+    watching = bo.get("/raids/{id}/comic")
+    expect watching.contains("is watching")
+      and watching.contains("turn 6")
+      and not watching.contains("turn 7")
+
+    _ = submit(bo, id, hasty)
+    expect ann.get("/raids/{id}/comic").body.lines()[..5] == [
+      "In ann's pantry, bo's mouse was spotted.",
+      "",
+      "start               turn 1: east",
+      "m | C . . . . .     H X C . . . . .",
+      ". | . . . . . .     . | . . . . . .",
+    ]
+    expect sign_up("cy").get("/raids/{id}/comic").status() == 404
+  })
+}
+
 // Raids Ann's pantry, and returns the points that went to the raider and to her.
 fn raid_ann(raider: TestClient, season: Str, words: Str) -> (Int, Int) {
   raid = submit(raider, watch(raider, season, "ann").text_at("id"), words)

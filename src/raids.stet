@@ -4,6 +4,7 @@ import json { Json }
 import server/http { Request, Response, SignedIn }
 import server/verbs { Verbs }
 import ./access
+import ./comic
 import ./game { Plan }
 import ./paging { Page, Wanted }
 import ./raid_view { RaidView, Summary }
@@ -16,6 +17,7 @@ pub fn add_routes(edit router: http.Router<Text>) {
   router.write("POST /raids/:id/plan", play)
   router.read("GET /raids", list)
   router.read("GET /raids/:id", show)
+  router.read("GET /raids/:id/comic", show_comic)
 }
 
 // `owner` is a player's name.
@@ -96,4 +98,8 @@ fn list(caller: SignedIn<Text>, request: Request, wanted: Wanted) -> Page<Summar
 fn show(caller: SignedIn<Text>, id: Str) -> RaidView {
   state = database.state()
   raid_view.in_full(state, id, access.raid_to_see(state, caller.id, id))
+}
+
+fn show_comic(caller: SignedIn<Text>, id: Str) -> Response {
+  http.text(200, comic.draw(show(caller, id)))
 }
