@@ -20,3 +20,25 @@
    nobody but the two of us sees a raid.
 6. Nobody gets more furniture than the host allowed, or plays after the season has ended.
 7. Points come only from raids, and one raider's raids on one layout never pay out more than three.
+
+## Other rules
+- A season starts when it's made, and its terms never change. Its budget is 0 to 1,000, its length is
+  1 to 87,600 hours, and its name has 1 to 80 characters. The host may play too.
+- After a season ends, its standings and raids can still be read. A raid that was only watched stays
+  unplayed, and scores nothing.
+- A refused layout leaves the pantry open with the one that it had. Sending the current layout again
+  isn't a revision.
+- A raider has one unplayed raid on a pantry at a time, and watching again returns it. To give it up,
+  send an empty plan, which counts as a failed raid. The owner can see it too.
+- A plan that steps into a wall or a crate is refused, and the raid goes on waiting. Actions that come
+  after the raid has ended are ignored.
+- Once a layout's three points are paid out, a raider may still raid it, for nothing.
+- At turn 0 a cat faces the way of its first beat.
+- Cats may share a square, and don't block each other's sight. The cheese and crumbs don't either.
+- A cat notices a crumb from the turn after it's dropped, and eats one that it's standing on. If
+  another cat eats the crumb first, it turns back. A crumb under a stool or in the hole is wasted.
+- Replays are worked out from the saved layout and plan, so a change to how the game plays would
+  change old ones.
+- Players with equal points share a rank.
+- Accounts can't be deleted or renamed. A member may host 1,000 seasons, open 10,000 layouts and make
+  100,000 raids in all.

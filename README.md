@@ -1,4 +1,137 @@
 # Cats in the Pantry
 
-A stealth game for two absent opponents, served over HTTP. One lays out looping cat patrols, and the
-other plots a mouse's route through them.
+A stealth game for two absent opponents, served over HTTP. You furnish a small pantry and give its
+cats looping patrols. Then you watch somebody else's from the mousehole, and send in a whole plan for
+stealing their cheese. The service plays it, and you both get the replay.
+
+## Run it
+
+    stet build
+    tmp/main
+
+It listens on 127.0.0.1:8080 and saves to data/. Set HOST, PORT and DATA to change those, and HOSTS
+to the names that it's reached by.
+
+## A first raid
+
+Ann hosts a season, and she and Bo each open a pantry:
+
+    api=127.0.0.1:8080
+    field() { sed -E "s/.*\"$1\":\"([^\"]*)\".*/\1/"; }
+    join() { curl -s $api/join -d "name=$1&password=a+long+password" | field token; }
+    ann="Authorization: Bearer $(join ann)"
+    bo="Authorization: Bearer $(join bo)"
+
+    season=$(curl -s $api/seasons -H "$ann" \
+      --json '{"name": "Winter", "furniture_budget": 20, "length_hours": 168}' | field id)
+
+    for player in "$ann" "$bo"; do
+      curl -s -X PUT $api/seasons/$season/pantry -H "$player" --json '{
+        "map": ["........",
+                ".##.#.#.",
+                "Hn....C.",
+                ".##.#.#.",
+                "........",
+                "........",
+                "........",
+                "........"],
+        "patrols": [
+          {"start": {"x": 3, "y": 5},
+           "beats": ["look_east", "look_east", "look_south", "look_north"]},
+          {"start": {"x": 5, "y": 0},
+           "beats": ["east", "east", "south", "north", "west", "west", "look_south", "look_south"]}
+        ]}'
+    done
+
+Bo watches Ann's, and tries his luck:
+
+    raid=$(curl -s $api/seasons/$season/raids -H "$bo" --json '{"owner": "ann"}' | field id)
+    curl -s $api/raids/$raid/comic -H "$bo"
+
+    curl -s $api/raids/$raid/plan -H "$bo" -o /dev/null --json '{"plan":
+      ["east", "east", "east", "east", "east", "east", "west", "west", "west", "west", "west", "west"]}'
+    curl -s $api/raids/$raid/comic -H "$ann"
+    curl -s $api/seasons/$season/standings -H "$ann"
+
+## The game
+
+**A pantry** is 8 squares by 8. x counts east and y counts south, from 0 at the top left. It has one
+cheese (`C`), one mousehole by a wall (`H`), and as much furniture as the season's budget allows:
+
+| Furniture | Cost | Cats | The mouse |
+|-|-|-|-|
+| `#` crate | 2 | can't pass it or see through it | can't pass it |
+| `n` stool | 1 | can't pass it, or see through or under it | can hide under it |
+
+The hole hides the mouse as a stool does.
+
+**A patrol** is 1 to 12 beats that end where they start, and repeat. A beat is a step (`north`,
+`east`, `south`, `west`), or a turn on the spot (`look_north` and so on). A pantry has 1 to 3 cats.
+Each sees in a straight line, the way that it last stepped or looked, up to the furniture or the wall.
+
+**A pantry opens** only if the service finds a way to fetch the cheese back to the hole within 40
+turns, without crumbs. Its owner is shown that route, and may revise the pantry at any time.
+
+**A raider** needs an open pantry in the same season. They see the map and the first 6 turns, but not
+the patrols. The raid starts again from turn 0, on the layout that they watched. A plan has up to 40
+actions: `north`, `east`, `south`, `west`, `wait` and, up to 3 times, `crumb`. In each turn the mouse
+and the cats move at once, and then the raid ends if the mouse is:
+
+| Outcome | |
+|-|-|
+| `pounced` | on a cat's square. One that tries to swap squares with a cat is caught where it stood |
+| `spotted` | in a cat's sight |
+| `escaped` | back in the hole with the cheese |
+| `gave_up` | at the end of its plan |
+
+**A crumb** lands where the mouse stands. A cat that sees one leaves its patrol and walks up to it. It
+then eats for 3 turns, seeing nothing, walks back, and carries on from the beat where it left off.
+
+**Points.** Each raider plays for 3 points on each layout. A failed raid hands 1 of them to the owner,
+and a theft takes what's left. A revised layout puts 3 more at stake.
+
+## Routes
+
+All but the first two need `Authorization: Bearer TOKEN`. Bodies are JSON.
+
+| Route | |
+|-|-|
+| `POST /join`, `POST /login` | `{name, password}` gives a `token`. `POST /logout` ends it |
+| `POST /seasons` | Host one: `{name, furniture_budget, length_hours}` |
+| `GET /seasons`, `GET /seasons/:id` | Seasons, newest first |
+| `GET /seasons/:id/standings` | Everyone with a pantry to raid, by points |
+| `PUT /seasons/:id/pantry` | Open or revise yours: `{map, patrols}`. `GET` shows it |
+| `POST /seasons/:id/raids` | Watch a pantry, which begins a raid: `{owner}` |
+| `POST /raids/:id/plan` | Play it: `{plan}` |
+| `GET /raids` | Your raids, and those on you, newest first |
+| `GET /raids/:id` | The frames that were `watched`, and once it's played, the `outcome` and `replay` |
+| `GET /raids/:id/comic` | The same as a comic strip, in plain text |
+
+A list gives `items` and `next`, and takes `?limit=` and `?from=NEXT`. A refusal gives an `error` code
+and a `message`. It's 400 for a malformed body, 422 for a layout or a plan that's against the rules,
+and 409 for one that comes at the wrong time.
+
+## What's proved, and what's tested
+
+**Proved,** of every replay that the game works out:
+- The mouse is only spotted by a cat that faces it, with no furniture between them or over the mouse.
+- The mouse never swaps squares with a cat, steps onto a crate or moves more than one square.
+- A mouse that escapes went from the hole to the cheese and back within 40 turns, and was never on a
+  cat's square or in plain sight of one that wasn't eating.
+
+**Proved,** of every route that saves:
+- A layout is saved only with a route that escapes. That holds because each route that the search
+  finds is checked, by playing it, on every call.
+- A raid is given the layout that's open when it begins. That layout never changes, the raid is played
+  once, and its saved outcome is what its saved plan does there.
+- Only its owner furnishes a pantry, and within the budget. Only its raider plays a raid. Neither
+  happens after the season's end, by the server's clock.
+- A player's points are the sum of what raids awarded them.
+
+**Checked on every change:** one raider's raids on one layout pay out at most 3 points, and the quotas.
+
+**Only tested:** how cats follow patrols and crumbs, and that the search finds a route whenever there's
+one without crumbs, both against a separate model of the rules. So are reading a map, what makes a
+layout legal, what furniture costs, who may read a raid or a patrol, that the frames show the watched
+layout and no more than they should, and that races, crashes and disk faults lose no raid and
+score none twice.

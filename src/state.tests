@@ -147,3 +147,13 @@ test "a purse is never overpaid" {
   expect broken_by("bo", state => for id in ["r", "q"] { steal(edit state, id, 2, 2) })
     == "a purse is never overpaid"
 }
+
+fn add_raids(edit state: State, count: Int) {
+  for i in 0..count { state.raids.insert("{i}", played("", :gave_up)) }
+}
+
+test "a member makes at most 100,000 raids" {
+  set_time_limit(120s)
+  expect broken_by("bo", state => add_raids(edit state, 99_998)) == ""  // Bo has made two already.
+  expect broken_by("bo", state => add_raids(edit state, 99_999)) == "You have made too many raids."
+}

@@ -1,4 +1,6 @@
-// Runs the built server, for what a simulation can't show: real sockets, files and time.
+// Runs the built server, for what a simulation can't show: real sockets, files and time. It sends
+// the largest season, layout and plan that the game allows.
+//
 // It starts in an empty folder, with the program's path in PROGRAM and its address in URL.
 import exec
 import json { Json }
@@ -9,7 +11,12 @@ import web
 data Login is Json { name: Text, password: Text }
 data Joined is Json { token: Text }
 data Terms is Json { name: Text, furniture_budget: Int, length_hours: Int }
-data Season is Json { id: Text }
+data Made is Json { id: Text }
+data Square is Json { x: Int, y: Int }
+data Patrol is Json { start: Square, beats: List<Text> }
+data Draft is Json { map: List<Text>, patrols: List<Patrol> }
+data Frame is Json { picture: List<Text> }
+data Raid is Json { outcome: Text, replay: List<Frame> }
 
 // Starts the server, and waits until it says that it's ready.
 fn start() -> exec.Child {
@@ -20,18 +27,46 @@ fn start() -> exec.Child {
   server
 }
 
-fn main() {
+fn join(name: Str) -> web.Client {
   url = settings.url("URL") else panic("URL isn't set")
-  var api = web.Client { site: web.site(url) }, server = start()
-  login = Login { name: "ann", password: "a long password" }
-  token = api.post_json<Joined>("/join", json.encode(login)).token
-  api.auth = web.bearer_from_secret(copy token, url)
+  var player = web.Client { site: web.site(url) }
+  login = Login { name, password: "a long password" }
+  token = player.post_json<Joined>("/join", json.encode(login)).token
+  player.auth = web.bearer_from_secret(copy token, url)
+  player
+}
 
-  // The session is really on the disk.
+// Three cats with twelve beats each face the south wall, so the search has the whole room to try.
+fn furnish(owner: web.Client, season: Str, top_rows: [Str]) {
+  var map = top_rows.map(row => "{row}")
+  map.grow_to(8, "........")
+  patrol = Patrol { start: Square { x: 7, y: 7 }, beats: List.filled(12, "look_south") }
+  body = json.encode(Draft { map, patrols: List.filled(3, patrol) })
+  _ = owner.request("/seasons/{season}/pantry", web.Request { method: "PUT", body: :json(body) })
+}
+
+fn main() {
+  var server = start()
+  (ann, bo) = (join("ann"), join("bo"))
+  terms = Terms { name: "a".repeat(80), furniture_budget: 1_000, length_hours: 87_600 }
+  season = ann.post_json<Made>("/seasons", json.encode(terms)).id
+
+  // A cheese that's walled in makes the longest search.
+  var refusal = 0
+  furnish(ann, season, ["H.....#C", ".......#"]) catch e { refusal = e.status }
+  if refusal != 422 { panic("a pantry with no safe route wasn't refused") }
+  furnish(ann, season, ["HC......"])
+  furnish(bo, season, ["HC......"])
+
+  id = bo.post_json<Made>("/seasons/{season}/raids", `{"owner":"ann"}`).id
+  plan = "south crumb east crumb east crumb west north {"wait ".repeat(31)} west".words().list()
+  raid = bo.post_json<Raid>("/raids/{id}/plan", json.object().put("plan", plan).finish())
+  if raid.outcome != "escaped" or raid.replay.size != 41 { panic("the longest plan didn't escape") }
+
+  // The raid is really on the disk.
   _ = exec.stop(server, :kill, 0s)
   server = start()
-  terms = Terms { name: "a".repeat(80), furniture_budget: 1_000, length_hours: 87_600 }
-  _ = api.post_json<Season>("/seasons", json.encode(terms))
+  if ann.get_json<Raid>("/raids/{id}") != raid { panic("the replay is lost") }
 
   // On Windows, :term is a kill.
   stopped = exec.stop(server, :term, 10s)
