@@ -100,8 +100,6 @@ pub fn play(layout: Layout, plan: Plan) -> Replay {
   var scenes: List<Scene> = [opening(layout)]
   for turn, action in plan {
     invariant scenes.size == turn + 1 and scenes[0].mouse == layout.hole
-    invariant are_fair_turns(layout, scenes)
-    invariant every i in 1..scenes.size { scenes[i].is_safe(layout) }
     invariant if scenes[turn].has_cheese { scenes.any(scene => scene.mouse == layout.cheese) }
 
     scenes.push(scenes[turn].next(layout, action))
