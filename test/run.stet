@@ -37,12 +37,13 @@ fn join(name: Str) -> web.Client {
 }
 
 // Three cats with twelve beats each face the south wall, so the search has the whole room to try.
-fn furnish(owner: web.Client, season: Str, top_rows: [Str]) {
+// Returns the reply's status.
+fn furnish(owner: web.Client, season: Str, top_rows: [Str]) -> u16? {
   var map = top_rows.map(row => "{row}")
   map.grow_to(8, "........")
   patrol = Patrol { start: Square { x: 7, y: 7 }, beats: List.filled(12, "look_south") }
   body = json.encode(Draft { map, patrols: List.filled(3, patrol) })
-  _ = owner.request("/seasons/{season}/pantry", web.Request { method: "PUT", body: :json(body) })
+  owner.send("/seasons/{season}/pantry", web.Request { method: "PUT", body: :json(body) }).status()
 }
 
 fn main() {
@@ -52,11 +53,13 @@ fn main() {
   season = ann.post_json<Made>("/seasons", json.encode(terms)).id
 
   // A cheese that's walled in makes the longest search.
-  var refusal = 0
-  furnish(ann, season, ["H.....#C", ".......#"]) catch e { refusal = e.status }
-  if refusal != 422 { panic("a pantry with no safe route wasn't refused") }
-  furnish(ann, season, ["HC......"])
-  furnish(bo, season, ["HC......"])
+  if furnish(ann, season, ["H.....#C", ".......#"]) != 422 {
+    panic("a pantry with no safe route wasn't refused")
+  }
+
+  if furnish(ann, season, ["HC......"]) != 200 or furnish(bo, season, ["HC......"]) != 200 {
+    panic("a pantry didn't open")
+  }
 
   id = bo.post_json<Made>("/seasons/{season}/raids", `{"owner":"ann"}`).id
   plan = "south crumb east crumb east crumb west north {"wait ".repeat(31)} west".words().list()
