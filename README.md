@@ -127,8 +127,9 @@ and 409 for one that comes at the wrong time.
 - Only its owner furnishes a pantry, and within the budget. Only its raider plays a raid. Neither
   happens after the season's end, by the server's clock.
 - A player's points are the sum of what raids awarded them.
+- One raider's raids on one layout pay out at most 3 points.
 
-**Checked on every change:** one raider's raids on one layout pay out at most 3 points, and the quotas.
+**Checked on every change:** the quotas.
 
 **Only tested:** how cats follow patrols and crumbs, and that the search finds a route whenever there's
 one without crumbs, both against a separate model of the rules. So are reading a map, what makes a

@@ -64,8 +64,7 @@ fn play(caller: SignedIn<Text>, request: Request, id: Str, submission: Submissio
     layout = state.revision(raid.revision_key()).layout
     game.check_plan(layout.room, layout.hole, plan)
     outcome = game.play(layout, plan).outcome
-    paid = Points.of(state.raids.sum_by(it => it.paid, raid.purse_key()))
-      else panic("a purse is never overpaid")
+    paid = Points.of(state.paid_from(raid.purse_key())) else panic("a purse is never overpaid")
     raid.played = Played { plan, outcome, award: score.award(outcome, paid) }
     state.raids.put(id, raid)
     pay_out(edit state, raid)

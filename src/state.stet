@@ -1,4 +1,6 @@
 // The stored data, and the rules that every change to it follows.
+part purses
+
 import server/saved_state { Tx }
 import server/store
 import ./game { Outcome, Plan }
@@ -67,7 +69,7 @@ pub data RaidIndexes {
   side: store.Index<Text>,
   raider: store.Index<Text>,
   waiting: store.Index<(Text, Text, Text)>,  // by season, owner and raider
-  paid: store.Index<PurseKey>,
+  paid: store.Index<(PurseKey, Int)>,        // by purse, and the points that the raid paid out
 }
 
 pub RaidIndexes is store.Indexes<Text, Raid> {
@@ -75,7 +77,7 @@ pub RaidIndexes is store.Indexes<Text, Raid> {
     @side.add(raid.owner)
     @side.add(raid.raider)
     @raider.add(raid.raider)
-    @paid.add_amount(raid.purse_key(), raid.award().total())
+    @paid.add((raid.purse_key(), raid.award().total()))
     if raid.played is none { @waiting.add_unique((raid.season, raid.owner, raid.raider)) }
   }
 }
@@ -165,7 +167,9 @@ pub State is saved_state.Stored {
       tx.keeps_rule("a player's points are those that raids awarded", points_add_up(before, after))
     proved require kept_points
 
-    tx.guard_rule("a purse is never overpaid", awards_fit_purses(before, after))
+    kept_purse = tx.keeps_rule("a purse is never overpaid", awards_fit_purses(before, after))
+    proved require kept_purse
+
     guard_quotas(after, edit tx)
   }
 }
@@ -240,12 +244,6 @@ fn points_add_up(before: State, after: State) -> Bool {
   )
 
   raid_points_add_up and guard_points_add_up
-}
-
-fn awards_fit_purses(before: State, after: State) -> Bool {
-  after.raids.all_changes(before.raids, (_, _, new) => {
-    new is some(raid) and after.raids.sum_by(it => it.paid, raid.purse_key()) <= score.purse
-  })
 }
 
 // A request may break these, and then gets 409 with the message.

@@ -143,9 +143,30 @@ test "a player's points are those that raids awarded" {
   expect broken_by("bo", state => state.raids.put("r", played("", :gave_up, to_owner: 1))) == rule
 }
 
+// Saves one of Bo's raids on Ann, and credits both of them with its award.
+fn settle(edit state: State, id: Str, settled: Raid) {
+  state.raids.put(id, settled)
+  award = settled.award()
+  _ = state.pantries.update(("s", "bo"), row => { row.raid_points += award.to_raider })
+  _ = state.pantries.update(("s", "ann"), row => { row.guard_points += award.to_owner })
+}
+
+fn fail_raids(edit state: State, count: Int) {
+  for i in 0..count { settle(edit state, "{i}", played("", :gave_up, to_owner: 1)) }
+}
+
 test "a purse is never overpaid" {
-  expect broken_by("bo", state => for id in ["r", "q"] { steal(edit state, id, 2, 2) })
-    == "a purse is never overpaid"
+  rule = "a purse is never overpaid"
+  expect broken_by("bo", state => for id in ["r", "q"] { steal(edit state, id, 2, 2) }) == rule
+  expect broken_by("bo", state => fail_raids(edit state, 3)) == ""
+  expect broken_by("bo", state => fail_raids(edit state, 4)) == rule
+  expect broken_by("bo", state => {
+    fail_raids(edit state, 1)
+    steal(edit state, "r", 3, 3)
+  }) == rule
+
+  expect broken_by("bo", state => settle(edit state, "r", played("east west", :escaped, 3, 1)))
+    == rule
 }
 
 fn add_raids(edit state: State, count: Int) {

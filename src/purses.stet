@@ -1,0 +1,47 @@
+// What one raider's raids on one layout have paid out, and the rules about that.
+part of state
+
+// This counts raids, since a proof can follow an index's counts through a change, but not its
+// `sum_by`.
+pub fn State.paid_from(self, purse: PurseKey) -> Int {
+  @raids.count_by(it => it.paid, (purse, 1))
+    + 2 * @raids.count_by(it => it.paid, (purse, 2))
+    + 3 * @raids.count_by(it => it.paid, (purse, 3))
+}
+
+// `paid_from` wouldn't count a raid that paid more than 3 by itself.
+fn awards_fit_purses(before: State, after: State) -> Bool {
+  after.raids.all_changes(before.raids, (_, _, new) => {
+    new is some(raid)
+      and raid.award().total() <= 3
+      and (raid.played is none or after.paid_from(raid.purse_key()) <= 3)
+  })
+}
+
+// The route and the rules both trust `paid_from`, so these two show that it adds up the raids
+// themselves. The second covers each save that the rules allow, short of 2^40 raids.
+pub proof fn purses_start_unpaid(purse: PurseKey) { claim State {}.paid_from(purse) == 0 }
+
+pub fn paid_from_follows_raids(
+  edit state: State,
+  id: Text,
+  raid: Raid,
+  purse: PurseKey,
+) -> ProofOnly<Bool> {
+  claim result
+
+  if state.raids.size() > 1 << 40 or raid.award().total() > 3 { return proof_only(true) }
+  if state.raids.get(id) is some(was) and was.played is not none { return proof_only(true) }
+
+  before = state.paid_from(purse)
+  state.raids.put(id, raid)
+  after = state.paid_from(purse)
+  prove after == before + paid_by(raid, purse) by { cases raid.award().total() }
+  proof_only(after == before + paid_by(raid, purse))
+}
+
+spec fn paid_by(raid: Raid, purse: PurseKey) -> Int {
+  played = raid.played else return 0
+  if (raid.season, raid.owner, raid.revision, raid.raider) != purse { return 0 }
+  played.award.to_raider + played.award.to_owner
+}
