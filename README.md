@@ -127,7 +127,9 @@ and 409 for one that comes at the wrong time.
 - Only its owner furnishes a pantry, and within the budget. Only its raider plays a raid. Neither
   happens after the season's end, by the server's clock.
 - A player's points are the sum of what raids awarded them.
-- One raider's raids on one layout pay out at most 3 points.
+- One raider's raids on one layout pay out at most 3 points. A theft pays the raider all that's left
+  of them, and the owner nothing. Any other raid pays the owner 1 if any are left, and the raider
+  nothing.
 
 **Checked on every change:** the quotas.
 

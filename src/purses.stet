@@ -18,6 +18,21 @@ fn awards_fit_purses(before: State, after: State) -> Bool {
   })
 }
 
+// A theft empties the purse for the raider. Any other raid pays the owner 1, unless it's empty.
+// This doesn't call `score.award`, or a slip there would change the rule along with the route.
+fn awards_fit_outcomes(before: State, after: State) -> Bool {
+  after.raids.all_changes(before.raids, (_, _, new) => {
+    raid = new else return true
+    Played { outcome, award, .. } = raid.played else return true
+    is_empty = after.paid_from(raid.purse_key()) == 3
+    if outcome is :escaped {
+      award.to_owner == 0 and is_empty
+    } else {
+      award.to_raider == 0 and (award.to_owner == 1 or (award.to_owner == 0 and is_empty))
+    }
+  })
+}
+
 // The route and the rules both trust `paid_from`, so these two show that it adds up the raids
 // themselves. The second covers each save that the rules allow, short of 2^40 raids.
 pub proof fn purses_start_unpaid(purse: PurseKey) { claim State {}.paid_from(purse) == 0 }

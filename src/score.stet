@@ -16,6 +16,7 @@ pub fn award(outcome: Outcome, paid: Points) -> Award {
   claim paid + result.to_raider + result.to_owner <= 3
   claim if outcome is :escaped { result.to_owner == 0 } else { result.to_raider == 0 }
   claim if paid < 3 { result.to_raider + result.to_owner > 0 }
+  claim if outcome is :escaped { paid + result.to_raider == 3 } else { result.to_owner <= 1 }
 
   left = purse - paid
   if outcome is :escaped {

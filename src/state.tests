@@ -126,7 +126,7 @@ test "a raid is played only once" {
 }
 
 test "a raid's outcome is what its plan does on the layout that was watched" {
-  expect broken_by("bo", state => state.raids.put("r", played("east", :gave_up))) == ""
+  expect broken_by("bo", state => settle(edit state, "r", played("east", :gave_up, 0, 1))) == ""
   expect broken_by("bo", state => state.raids.put("r", played("east", :escaped)))
     == "a raid's outcome is what its plan does on the layout that was watched"
 }
@@ -169,8 +169,25 @@ test "a purse is never overpaid" {
     == rule
 }
 
+test "a raid's points follow from its outcome" {
+  rule = "a raid's points follow from its outcome"
+  (failures, to_raider, to_owner) = (each(0..=3), each(0..=3), each(0..=3))
+  left = 3 - failures
+  if to_raider + to_owner > left { return }  // That overpays the purse, which is another rule.
+
+  (words, outcome, due) =
+    each(("east west", Outcome.escaped, (left, 0)), ("east", Outcome.gave_up, (0, min(left, 1))))
+
+  expect broken_by("bo", state => {
+    fail_raids(edit state, failures)
+    settle(edit state, "r", played(words, outcome, to_raider, to_owner))
+  }) == if (to_raider, to_owner) == due { "" } else { rule }
+}
+
+// The first raid empties the purse, so the rest pay nothing.
 fn add_raids(edit state: State, count: Int) {
-  for i in 0..count { state.raids.insert("{i}", played("", :gave_up)) }
+  steal(edit state, "0", 3, 3)
+  for i in 1..count { state.raids.insert("{i}", played("", :gave_up)) }
 }
 
 test "a member makes at most 100,000 raids" {
