@@ -113,6 +113,9 @@ and 409 for one that comes at the wrong time.
 
 ## What's proved, and what's tested
 
+**Proved,** of every layout: each patrol is a loop that keeps off the furniture and the hole, and no
+such loop is refused for where it goes.
+
 **Proved,** of every replay that the game works out:
 - The mouse is only spotted by a cat that faces it, with no furniture between them or over the mouse.
 - The mouse never swaps squares with a cat, steps onto a crate or moves more than one square.
@@ -135,6 +138,6 @@ and 409 for one that comes at the wrong time.
 
 **Only tested:** how cats follow patrols and crumbs, and that the search finds a route whenever there's
 one without crumbs, both against a separate model of the rules. So are reading a map, what makes a
-layout legal, what furniture costs, who may read a raid or a patrol, that the frames show the watched
+map legal, what furniture costs, who may read a raid or a patrol, that the frames show the watched
 layout and no more than they should, and that races, crashes and disk faults lose no raid and
 score none twice.

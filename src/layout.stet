@@ -41,6 +41,8 @@ pub type Layout {
   pub readonly cheese: Square,
   pub readonly patrols: Patrols,
 }
+  claim @room.tile(@hole) is :hole and @room.tile(@cheese) is :cheese
+  claim every patrol in @patrols { patrol.is_loop_in(@room) }
 
 pub Layout is store.Row
 
@@ -57,6 +59,8 @@ pub fn Draft.to_layout(self) -> Layout {
 }
 
 fn only(furnished: Room, wanted: Tile) -> Square {
+  claim if succeeds { furnished.tile(result) == wanted }
+
   [at] = room.squares().filter(at => furnished.tile(at) == wanted)
     else fail refusal("The map must have exactly one {wanted}.", "bad_map")
 
@@ -64,12 +68,20 @@ fn only(furnished: Room, wanted: Tile) -> Square {
 }
 
 fn check_patrol(furnished: Room, cat: Int, patrol: Patrol) {
+  claim succeeds == patrol.is_loop_in(furnished)
+
   var at = patrol.start
   if not furnished.tile(at).is_clear {
     fail refusal("Patrol {cat} starts on furniture or in the hole.", "bad_patrol")
   }
 
   for index, beat in patrol.beats {
+    invariant at.x == patrol.x_after(index) and at.y == patrol.y_after(index)
+    invariant every played in 0..=index { patrol.is_clear_after(played, furnished) }
+
+    prove patrol.x_after(index + 1) == at.x + if beat.walks { beat.facing.dx } else { 0 }
+    prove patrol.y_after(index + 1) == at.y + if beat.walks { beat.facing.dy } else { 0 }
+    prove if patrol.is_loop_in(furnished) { patrol.is_clear_after(index + 1, furnished) }
     if not beat.walks { continue }
     at = at.next(beat.facing)
       else fail refusal("Beat {index} of patrol {cat} walks into a wall.", "bad_patrol")
@@ -86,4 +98,31 @@ fn check_patrol(furnished: Room, cat: Int, patrol: Patrol) {
 // For a layout or a plan that's well formed, but against the rules of the game.
 pub fn refusal(reason: error.Sentence, code: error.Sentence) -> error.Error {
   error.new(422, reason, code)
+}
+
+// The rest is what the claims above mean.
+
+// The patrol keeps to the floor and the cheese, and ends where it starts.
+pub spec fn Patrol.is_loop_in(self, furnished: Room) -> Bool {
+  @x_after(@beats.size) == @start.x
+    and @y_after(@beats.size) == @start.y
+    and every played in 0..=@beats.size { @is_clear_after(played, furnished) }
+}
+
+spec fn Patrol.is_clear_after(self, played: Int, furnished: Room) -> Bool {
+  (x, y) = (@x_after(played), @y_after(played))
+  0 <= x < 8 and 0 <= y < 8 and furnished.tile(Square { x, y }) is :floor | :cheese
+}
+
+// Where a patrol has got to after its first few beats.
+pub spec fn Patrol.x_after(self, played: Int) -> Int {
+  @start.x + @count(:east, played) - @count(:west, played)
+}
+
+pub spec fn Patrol.y_after(self, played: Int) -> Int {
+  @start.y + @count(:south, played) - @count(:north, played)
+}
+
+spec fn Patrol.count(self, wanted: Beat, played: Int) -> Int {
+  @beats[..played.clamp(0, @beats.size)].count(beat => beat == wanted)
 }

@@ -9,6 +9,17 @@ pub fn State.paid_from(self, purse: PurseKey) -> Int {
     + 3 * @raids.count_by(it => it.paid, (purse, 3))
 }
 
+// The rules' proofs are slow to work this claim out by themselves.
+pub fn State.save_played(edit self, id: Str, raid: Raid) {
+  claim if (old self).raids.row(id) is some(was)
+      and was.played is none
+      and (old self).paid_from(raid.purse_key()) + raid.award().total() <= 3 {
+    @paid_from(raid.purse_key()) == (old self).paid_from(raid.purse_key()) + raid.award().total()
+  }
+
+  @raids.put(id, raid)
+}
+
 // `paid_from` wouldn't count a raid that paid more than 3 by itself.
 fn awards_fit_purses(before: State, after: State) -> Bool {
   after.raids.all_changes(before.raids, (_, _, new) => {

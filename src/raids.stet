@@ -66,7 +66,7 @@ fn play(caller: SignedIn<Text>, request: Request, id: Str, submission: Submissio
     outcome = game.play(layout, plan).outcome
     paid = Points.of(state.paid_from(raid.purse_key())) else panic("a purse is never overpaid")
     raid.played = Played { plan, outcome, award: score.award(outcome, paid) }
-    state.raids.put(id, raid)
+    state.save_played(id, raid)
     pay_out(edit state, raid)
     http.json_of(200, raid_view.in_full(state, id, raid))
   })
