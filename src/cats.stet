@@ -21,12 +21,22 @@ pub fn Cat.sees(self, room: Room, target: Square) -> Bool {
 }
 
 pub fn Cat.next(self, room: Room, patrol: Patrol, crumbs: [Square]) -> Cat {
+  proved require patrol.is_loop_in(room) and @is_on_course(room, patrol)
+  claim result.is_on_course(room, patrol)
+  claim @pose.at.steps_to(result.pose.at) <= 1
+  claim never panics
+
   if @meal_left > 1 { return Cat { ..self, meal_left: @meal_left - 1 } }
   if crumbs.has(@pose.at) { return Cat { ..self, meal_left: meal_turns } }
 
   awake = Cat { ..self, meal_left: 0 }
   if crumbs.any(crumb => room.sees(@pose, crumb)) { return awake.stepped(@pose.facing) }
   if @pose.at != @post { return awake.stepped(@way_back()) }
+
+  spec beat = patrol.beats[@beat]
+  prove patrol.is_clear_after(@beat + 1, room)
+  prove patrol.x_after(@beat + 1) == @post.x + if beat.walks { beat.facing.dx } else { 0 }
+  prove patrol.y_after(@beat + 1) == @post.y + if beat.walks { beat.facing.dy } else { 0 }
   awake.on_patrol(patrol)
 }
 
@@ -46,4 +56,16 @@ fn Cat.way_back(self) -> Direction {
 fn Cat.stepped(self, facing: Direction) -> Cat {
   at = @pose.at.next(facing) else panic("a cat's way never leads into a wall")
   Cat { ..self, pose: Pose { at, facing } }
+}
+
+// The cat is clear of the furniture, and its post is where its patrol has got to. If a crumb has
+// drawn it away, it faces along an open line between the two, and so can always walk back.
+pub spec fn Cat.is_on_course(self, room: Room, patrol: Patrol) -> Bool {
+  at = @pose.at
+  room.tile(at) is :floor | :cheese
+    and @beat < patrol.beats.size
+    and @post.x == patrol.x_after(@beat)
+    and @post.y == patrol.y_after(@beat)
+    and if @pose.facing is :north | :south { at.x == @post.x } else { at.y == @post.y }
+    and room.is_open_between(@post, at)
 }

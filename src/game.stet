@@ -49,11 +49,15 @@ pub fn check_plan(room: Room, hole: Square, plan: Plan) {
 }
 
 pub fn opening(layout: Layout) -> Scene {
+  claim result.has_cats_on_course(layout)
+
   Scene { mouse: layout.hole, has_cheese: false, cats: layout.patrols.map(patrol => Cat(patrol)) }
 }
 
 // The mouse and the cats all move at once, so a cat can't notice a crumb until the next turn.
 pub fn Scene.next(self, layout: Layout, action: Action) -> Scene {
+  proved require @has_cats_on_course(layout)
+  claim result.has_cats_on_course(layout)
   claim is_fair_turn(layout, self, result)
 
   cats = List.filled_by(@cats.size, i => @cats[i].next(layout.room, layout.patrols[i], @crumbs))
@@ -90,7 +94,9 @@ pub fn Scene.ending(self, layout: Layout) -> Outcome? {
 
 pub fn play(layout: Layout, plan: Plan) -> Replay {
   claim 1 <= result.scenes.size <= plan.size + 1
+  claim never panics
   claim are_fair_turns(layout, result.scenes)
+  claim every scene in result.scenes { scene.has_cats_off_furniture(layout) }
   claim if result.outcome is :spotted {
     result.scenes[result.scenes.size - 1].is_in_plain_sight(layout)
   }
@@ -100,6 +106,7 @@ pub fn play(layout: Layout, plan: Plan) -> Replay {
   var scenes: List<Scene> = [opening(layout)]
   for turn, action in plan {
     invariant scenes.size == turn + 1 and scenes[0].mouse == layout.hole
+    invariant scenes[turn].has_cats_on_course(layout)
     invariant if scenes[turn].has_cheese { scenes.any(scene => scene.mouse == layout.cheese) }
 
     scenes.push(scenes[turn].next(layout, action))
@@ -112,13 +119,23 @@ pub fn play(layout: Layout, plan: Plan) -> Replay {
 // The rest is what the claims above mean.
 
 // The mouse moves one square at most, not onto a crate and not through a cat, and it only gets the
-// cheese by standing on it.
+// cheese by standing on it. Each cat moves one square at most.
 spec fn is_fair_turn(layout: Layout, before: Scene, after: Scene) -> Bool {
-  (after.mouse.x - before.mouse.x).abs() + (after.mouse.y - before.mouse.y).abs() <= 1
+  before.mouse.steps_to(after.mouse) <= 1
     and (after.mouse == before.mouse or layout.room.tile(after.mouse) is not :crate)
     and after.has_cheese == (before.has_cheese or after.mouse == layout.cheese)
     and after.cats.size == before.cats.size
     and every i in 0..before.cats.size { not is_swap(before, after, i) }
+    and every i, cat in before.cats { cat.pose.at.steps_to(after.cats[i].pose.at) <= 1 }
+}
+
+pub spec fn Scene.has_cats_on_course(self, layout: Layout) -> Bool {
+  @cats.size == layout.patrols.size
+    and every i, cat in @cats { cat.is_on_course(layout.room, layout.patrols[i]) }
+}
+
+spec fn Scene.has_cats_off_furniture(self, layout: Layout) -> Bool {
+  every cat in @cats { layout.room.tile(cat.pose.at) is :floor | :cheese }
 }
 
 spec fn is_swap(before: Scene, after: Scene, cat: Int) -> Bool {

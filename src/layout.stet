@@ -109,7 +109,7 @@ pub spec fn Patrol.is_loop_in(self, furnished: Room) -> Bool {
     and every played in 0..=@beats.size { @is_clear_after(played, furnished) }
 }
 
-spec fn Patrol.is_clear_after(self, played: Int, furnished: Room) -> Bool {
+pub spec fn Patrol.is_clear_after(self, played: Int, furnished: Room) -> Bool {
   (x, y) = (@x_after(played), @y_after(played))
   0 <= x < 8 and 0 <= y < 8 and furnished.tile(Square { x, y }) is :floor | :cheese
 }

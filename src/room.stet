@@ -90,6 +90,10 @@ pub fn Room.sees(self, cat: Pose, target: Square) -> Bool {
   }
 }
 
+pub spec fn Square.steps_to(self, other: Square) -> Int {
+  (other.x - @x).abs() + (other.y - @y).abs()
+}
+
 pub spec fn is_ahead(cat: Pose, target: Square) -> Bool {
   match cat.facing {
     :north => target.x == cat.at.x and target.y < cat.at.y

@@ -30,9 +30,15 @@ fn safe_route(layout: Layout) -> Plan? {
 fn shortest_escape(layout: Layout) -> Plan? {
   var attempts: List<Attempt> = [Attempt { scene: game.opening(layout), actions: [] }]
   for _ in 0..game.turn_limit {
+    invariant every attempt in attempts { attempt.scene.has_cats_on_course(layout) }
+
     var survivors = Map<(Square, Bool), Attempt>()
     for attempt in attempts {
+      invariant every _, kept in survivors { kept.scene.has_cats_on_course(layout) }
+
       for move in moves {
+        invariant every _, kept in survivors { kept.scene.has_cats_on_course(layout) }
+
         if game.destination(layout.room, attempt.scene.mouse, move) is none { continue }
         scene = attempt.scene.next(layout, move)
         place = (scene.mouse, scene.has_cheese)
