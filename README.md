@@ -118,6 +118,8 @@ such loop is refused for where it goes.
 
 **Proved,** of every replay that the game works out:
 - The mouse is only spotted by a cat that faces it, with no furniture between them or over the mouse.
+- A crumb makes no difference to a cat unless the cat stands on it, or faces it with no furniture
+  between them or over the crumb.
 - The mouse never swaps squares with a cat, steps onto a crate or moves more than one square.
 - A cat moves one square at most, and is never on furniture, in the hole or in a wall. That includes
   its way to a crumb and back.

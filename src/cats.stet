@@ -25,6 +25,7 @@ pub fn Cat.next(self, room: Room, patrol: Patrol, crumbs: [Square]) -> Cat {
   claim result.is_on_course(room, patrol)
   claim @pose.at.steps_to(result.pose.at) <= 1
   claim never panics
+  claim terminates
 
   if @meal_left > 1 { return Cat { ..self, meal_left: @meal_left - 1 } }
   if crumbs.has(@pose.at) { return Cat { ..self, meal_left: meal_turns } }

@@ -59,6 +59,9 @@ pub fn Scene.next(self, layout: Layout, action: Action) -> Scene {
   proved require @has_cats_on_course(layout)
   claim result.has_cats_on_course(layout)
   claim is_fair_turn(layout, self, result)
+  claim every i, cat in @cats {
+    result.cats[i] == cat.next(layout.room, layout.patrols[i], @crumbs)
+  }
 
   cats = List.filled_by(@cats.size, i => @cats[i].next(layout.room, layout.patrols[i], @crumbs))
   wanted = destination(layout.room, @mouse, action) else @mouse
@@ -95,8 +98,15 @@ pub fn Scene.ending(self, layout: Layout) -> Outcome? {
 pub fn play(layout: Layout, plan: Plan) -> Replay {
   claim 1 <= result.scenes.size <= plan.size + 1
   claim never panics
+  claim terminates
   claim are_fair_turns(layout, result.scenes)
   claim every scene in result.scenes { scene.has_cats_off_furniture(layout) }
+  claim every scene in result.scenes { scene.has_cats_on_course(layout) }
+  claim result.scenes[0] == opening(layout)
+  claim every i in 1..result.scenes.size {
+    result.scenes[i] == result.scenes[i - 1].next(layout, plan[i - 1])
+  }
+
   claim if result.outcome is :spotted {
     result.scenes[result.scenes.size - 1].is_in_plain_sight(layout)
   }
@@ -114,6 +124,26 @@ pub fn play(layout: Layout, plan: Plan) -> Replay {
   }
 
   Replay { scenes, outcome: :gave_up }
+}
+
+// A cat's turn depends only on the crumbs that it's standing on, or faces with no furniture in the
+// way. So it makes no difference where any others are, or where the mouse is.
+pub proof fn hidden_crumbs_lure_no_cat(layout: Layout, a: Scene, b: Scene, action: Action, i: Int) {
+  require a.has_cats_on_course(layout), b.has_cats_on_course(layout)
+  require 0 <= i < a.cats.size, a.cats[i] == b.cats[i]
+  require every at: Square {
+    if at == a.cats[i].pose.at or is_in_line_of_sight(layout, a.cats[i], at) {
+      a.crumbs.has(at) == b.crumbs.has(at)
+    }
+  }
+
+  claim a.next(layout, action).cats[i] == b.next(layout, action).cats[i]
+
+  cat = a.cats[i]
+  prove a.crumbs.any(crumb => layout.room.sees(cat.pose, crumb))
+    == b.crumbs.any(crumb => layout.room.sees(cat.pose, crumb))
+  prove cat.next(layout.room, layout.patrols[i], a.crumbs)
+    == cat.next(layout.room, layout.patrols[i], b.crumbs)
 }
 
 // The rest is what the claims above mean.
@@ -151,10 +181,12 @@ spec fn are_fair_turns(layout: Layout, scenes: [Scene]) -> Bool {
 // A cat that isn't eating faces the mouse, with no furniture between them or over the mouse.
 spec fn Scene.is_in_plain_sight(self, layout: Layout) -> Bool {
   any cat in @cats {
-    cat.meal_left == 0
-      and room.is_ahead(cat.pose, @mouse)
-      and layout.room.is_open_between(cat.pose.at, @mouse)
+    cat.meal_left == 0 and is_in_line_of_sight(layout, cat, @mouse)
   }
+}
+
+spec fn is_in_line_of_sight(layout: Layout, cat: Cat, at: Square) -> Bool {
+  room.is_ahead(cat.pose, at) and layout.room.is_open_between(cat.pose.at, at)
 }
 
 spec fn Scene.is_safe(self, layout: Layout) -> Bool {

@@ -77,12 +77,14 @@ pub data Pose { at: Square, facing: Direction }
 // A cat sees straight ahead, up to the first square that isn't clear. That leaves out its own.
 pub fn Room.sees(self, cat: Pose, target: Square) -> Bool {
   claim result == (is_ahead(cat, target) and @is_open_between(cat.at, target))
+  claim terminates
 
   var at = cat.at
   loop {
     invariant at == cat.at or is_ahead(cat, at)
     invariant @is_open_between(cat.at, at)
     invariant not (is_ahead(cat, target) and lies_between(cat.at, target, at))
+    decreases side - cat.at.steps_to(at)
 
     at = at.next(cat.facing) else return false
     if not @tile(at).is_clear { return false }
