@@ -123,6 +123,8 @@ such loop is refused for where it goes.
 - The mouse never swaps squares with a cat, steps onto a crate or moves more than one square.
 - A cat moves one square at most, and is never on furniture, in the hole or in a wall. That includes
   its way to a crumb and back.
+- The mouse follows its plan, and crumbs appear only where it drops them. The raid ends on the first
+  turn that it's caught or home with the cheese, and with the outcome for that.
 - A mouse that escapes went from the hole to the cheese and back within 40 turns, and was never on a
   cat's square or in plain sight of one that wasn't eating.
 
@@ -142,6 +144,6 @@ such loop is refused for where it goes.
 
 **Only tested:** how cats follow patrols and crumbs, and that the search finds a route whenever there's
 one without crumbs, both against a separate model of the rules. So are reading a map, what makes a
-map legal, what furniture costs, who may read a raid or a patrol, that the frames show the watched
+map legal, who may read a raid or a patrol, that the frames show the watched
 layout and no more than they should, and that races, crashes and disk faults lose no raid and
 score none twice.

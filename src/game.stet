@@ -59,6 +59,7 @@ pub fn Scene.next(self, layout: Layout, action: Action) -> Scene {
   proved require @has_cats_on_course(layout)
   claim result.has_cats_on_course(layout)
   claim is_fair_turn(layout, self, result)
+  claim is_as_planned(layout, self, action, result)
   claim every i, cat in @cats {
     result.cats[i] == cat.next(layout.room, layout.patrols[i], @crumbs)
   }
@@ -87,7 +88,8 @@ fn any_moves(before: [Cat], after: [Cat], from: Square, to: Square) -> Bool {
 pub fn Scene.ending(self, layout: Layout) -> Outcome? {
   claim (result is some(:pounced | :spotted)) == not @is_safe(layout)
   claim if result is some(:spotted) { @is_in_plain_sight(layout) }
-  claim if result is some(:escaped) { @has_cheese and @mouse == layout.hole }
+  claim (result is some(:pounced)) == @is_under_a_cat()
+  claim (result is some(:escaped)) == (@is_safe(layout) and @has_cheese and @mouse == layout.hole)
   claim result is not some(:gave_up)
 
   if @cats.any(cat => cat.pose.at == @mouse) { return :pounced }
@@ -111,7 +113,15 @@ pub fn play(layout: Layout, plan: Plan) -> Replay {
     result.scenes[result.scenes.size - 1].is_in_plain_sight(layout)
   }
 
+  claim if result.outcome is :pounced { result.scenes[result.scenes.size - 1].is_under_a_cat() }
   claim if result.outcome is :escaped { is_clean_theft(layout, result.scenes) }
+
+  // A raid ends at the first turn that settles it, and only gives up if no turn of the plan does.
+  claim every i in 1..result.scenes.size - 1 { result.scenes[i].is_unsettled(layout) }
+  claim if result.outcome is :gave_up {
+    result.scenes.size == plan.size + 1
+      and every i in 1..result.scenes.size { result.scenes[i].is_unsettled(layout) }
+  }
 
   var scenes: List<Scene> = [opening(layout)]
   for turn, action in plan {
@@ -159,6 +169,22 @@ spec fn is_fair_turn(layout: Layout, before: Scene, after: Scene) -> Bool {
     and every i, cat in before.cats { cat.pose.at.steps_to(after.cats[i].pose.at) <= 1 }
 }
 
+// The mouse goes where the action says, unless a wall or a crate is there, or a cat catches it
+// where it stood. A crumb only appears when it's dropped, and then under the mouse.
+spec fn is_as_planned(layout: Layout, before: Scene, action: Action, after: Scene) -> Bool {
+  x = before.mouse.x + match action { :east => 1; :west => -1; else => 0 }
+  y = before.mouse.y + match action { :south => 1; :north => -1; else => 0 }
+  is_open = 0 <= x < 8 and 0 <= y < 8 and layout.room.tile(Square { x, y }) is not :crate
+  has_arrived = after.mouse.x == x and after.mouse.y == y
+  is_stopped = after.mouse == before.mouse and (not is_open or after.is_under_a_cat())
+
+  (has_arrived or is_stopped)
+    and (action is not :crumb or after.crumbs.has(after.mouse))
+    and every crumb in after.crumbs {
+      before.crumbs.has(crumb) or (action is :crumb and crumb == after.mouse)
+    }
+}
+
 pub spec fn Scene.has_cats_on_course(self, layout: Layout) -> Bool {
   @cats.size == layout.patrols.size
     and every i, cat in @cats { cat.is_on_course(layout.room, layout.patrols[i]) }
@@ -190,7 +216,13 @@ spec fn is_in_line_of_sight(layout: Layout, cat: Cat, at: Square) -> Bool {
 }
 
 spec fn Scene.is_safe(self, layout: Layout) -> Bool {
-  not @is_in_plain_sight(layout) and every cat in @cats { cat.pose.at != @mouse }
+  not @is_in_plain_sight(layout) and not @is_under_a_cat()
+}
+
+spec fn Scene.is_under_a_cat(self) -> Bool { any cat in @cats { cat.pose.at == @mouse } }
+
+spec fn Scene.is_unsettled(self, layout: Layout) -> Bool {
+  @is_safe(layout) and not (@has_cheese and @mouse == layout.hole)
 }
 
 // The mouse goes from the hole to the cheese and back in time, and is never touched or seen.

@@ -36,7 +36,11 @@ pub data Room { tiles: [Tile; side * side] }
 
 pub fn Room.tile(self, at: Square) -> Tile { @tiles[at.y * side + at.x] }
 
-pub fn Room.cost(self) -> Int { @tiles.sum(tile => tile.cost) }
+pub fn Room.cost(self) -> Int {
+  claim result == 2 * @tiles.count(tile => tile is :crate) + @tiles.count(tile => tile is :stool)
+
+  @tiles.sum(tile => tile.cost)
+}
 
 pub fn squares() -> List<Square> {
   List.filled_by(side * side, at => Square { x: at % side, y: at / side })
