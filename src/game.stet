@@ -172,8 +172,18 @@ spec fn is_fair_turn(layout: Layout, before: Scene, after: Scene) -> Bool {
 // The mouse goes where the action says, unless a wall or a crate is there, or a cat catches it
 // where it stood. A crumb only appears when it's dropped, and then under the mouse.
 spec fn is_as_planned(layout: Layout, before: Scene, action: Action, after: Scene) -> Bool {
-  x = before.mouse.x + match action { :east => 1; :west => -1; else => 0 }
-  y = before.mouse.y + match action { :south => 1; :north => -1; else => 0 }
+  x = before.mouse.x + match action {
+    :east => 1
+    :west => -1
+    else => 0
+  }
+
+  y = before.mouse.y + match action {
+    :south => 1
+    :north => -1
+    else => 0
+  }
+
   is_open = 0 <= x < 8 and 0 <= y < 8 and layout.room.tile(Square { x, y }) is not :crate
   has_arrived = after.mouse.x == x and after.mouse.y == y
   is_stopped = after.mouse == before.mouse and (not is_open or after.is_under_a_cat())
@@ -219,7 +229,9 @@ spec fn Scene.is_safe(self, layout: Layout) -> Bool {
   not @is_in_plain_sight(layout) and not @is_under_a_cat()
 }
 
-spec fn Scene.is_under_a_cat(self) -> Bool { any cat in @cats { cat.pose.at == @mouse } }
+spec fn Scene.is_under_a_cat(self) -> Bool {
+  any cat in @cats { cat.pose.at == @mouse }
+}
 
 spec fn Scene.is_unsettled(self, layout: Layout) -> Bool {
   @is_safe(layout) and not (@has_cheese and @mouse == layout.hole)

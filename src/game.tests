@@ -97,31 +97,11 @@ test "a crumb throws a patrol out of step" {
 
 fn spot(at: Square) -> Spot { Spot { x: at.x, y: at.y } }
 
-// The mouse mostly dodges the cats, so that raids last long enough for crumbs to be eaten.
-fn random_plan(edit rng: random.Rng, given: Draft) -> Plan {
-  var actions = List<Action>(), world = model.new_world(given)
-  for _ in 0..turn_limit {
-    var choices = copy Action.all[..]
-    if actions.count(action => action is :crumb) == max_crumbs or rng.below(3) > 0 {
-      choices.retain(action => action is not :crumb)
-    }
-
-    rng.shuffle(edit choices)
-    careful =
-      choices.first_where(action => world.after(given, action.name).ending is "gave_up" | "escaped")
-    chosen = if rng.below(20) > 0 and careful is some(action) { action } else { choices[0] }
-    actions.push(chosen)
-    world = world.after(given, chosen.name)
-  }
-
-  actions
-}
-
 test "random raids go just as they do in the model" {
   var rng = random.new(1), outcomes = Set<Outcome>(), meals = 0
   for _ in 0..5_000 {
     given = samples.random_draft(edit rng)
-    actions = random_plan(edit rng, given)
+    actions = samples.random_plan(edit rng, given)
     replay = play(given.to_layout(), actions)
 
     var world = model.new_world(given)

@@ -4,8 +4,10 @@ import tasks
 import server/access_test { Customer }
 import server/request_search
 import server/scenarios { Reply, TestClient, anonymous, as_user, kill, start, wait }
+import server/two_worlds
 import ./layout { Draft }
 import ./samples { draft, patrol }
+import ./search
 
 fn with_server(scenario: fn()) { scenarios.run(main, scenario) }
 
@@ -266,6 +268,108 @@ test "each raider plays for three points on each layout" with scenarios {
     expect standings(cy, season) == ["1 bo 5", "2 ann 4", "3 cy 0"]
     expect standings(cy, other_season) == ["1 cy 0"]
     expect cy.get("/seasons/missing/standings").status() == 404
+  })
+}
+
+// The next four tests each play a scene in two worlds, with a different secret in each. Then the
+// outsiders try every route, and all that they were ever sent has to be the same, byte for byte.
+
+// For eight turns, these two look alike. The first cat then takes a walk or repeats itself, and the
+// second gets in the way of the shortest route or doesn't, so the safe routes differ too.
+fn alike_for_eight_turns() -> (Draft, Draft) {
+  glance = "look_north look_east look_east look_east"
+  stare = "look_south ".repeat(8)
+  (
+    draft("H....C ...#", [patrol(1, 5, glance), patrol(2, 6, "look_south")]),
+    draft("H....C ...#", [
+      patrol(1, 5, "{glance} {glance} south north"),
+      patrol(2, 6, "{stare} look_north"),
+    ]),
+  )
+}
+
+test "a raider learns nothing of the beats that they haven't seen" with scenarios {
+  set_time_limit(5m)
+  (first, second) = alike_for_eight_turns()
+  expect search.solve(first.to_layout())?.route != search.solve(second.to_layout())?.route
+
+  // A plan that the test makes up may play a ninth turn, which rightly shows the difference.
+  two_worlds.run(with_server, except: ["POST /raids/:id/plan"], scene: worlds => {
+    Rivals { season, ann, bo } = rivals()
+    _ = worlds.secretly_either(
+      owner: ann,
+      outsiders: [bo],
+      () => furnish(ann, season, first),
+      () => furnish(ann, season, second),
+    )
+
+    id = watch(bo, season, "ann").text_at("id")
+    expect watch(bo, season, "ann").status() == 200
+    expect bo.get("/raids/{id}").status() == 200 and bo.get("/raids/{id}/comic").status() == 200
+
+    // This would be spotted on turn 9 in one world, and only later steps into the crate.
+    expect submit(bo, id, "{"wait ".repeat(6)} east east wait east south").status() == 422
+    expect submit(bo, id, "wait ".repeat(41)).status() == 400
+    expect submit(bo, id, "wait east east crumb east east east west").int_at("replay.size") == 9
+    expect submit(bo, id, "wait ".repeat(40)).status() == 409
+
+    // The turns that come after the mouse is caught aren't played.
+    caught = submit(bo, watch(bo, season, "ann").text_at("id"), "east {"wait ".repeat(39)}")
+    expect caught.int_at("replay.size") == 2
+
+    expect watch(bo, season, "ann").status() == 201
+    worlds.also_get(["/raids?limit=1", "/seasons/{season}/standings?limit=1"])
+  })
+}
+
+test "a raider learns nothing of a layout that opened after they watched" with scenarios {
+  set_time_limit(5m)
+
+  // Watching again rightly shows the new layout.
+  two_worlds.run(with_server, except: ["POST /seasons/:id/raids"], scene: worlds => {
+    Rivals { season, ann, bo } = rivals()
+    id = watch(bo, season, "ann").text_at("id")
+    _ = worlds.secretly_either(
+      owner: ann,
+      outsiders: [bo],
+      () => furnish(ann, season, glancing("H#C")),
+      () => furnish(ann, season, draft("HnC", [patrol(4, 4, "east west")])),
+    )
+
+    expect watch(bo, season, "ann").status() == 200
+    expect submit(bo, id, "{"wait ".repeat(12)} {patient}").text_at("outcome") == "escaped"
+  })
+}
+
+test "nobody else can tell that a pantry is being watched" with scenarios {
+  set_time_limit(5m)
+  two_worlds.run(with_server, worlds => {
+    Rivals { season, ann, bo } = rivals()
+    cy = sign_up("cy")
+    _ = furnish(cy, season)
+    id = worlds
+      .secretly(owner: bo, outsiders: [cy, anonymous()], () => watch(bo, season, "ann"))
+      .text_at("id")
+
+    expect submit(cy, id, hasty).status() == 404
+    expect watch(cy, season, "ann").status() == 201
+  })
+}
+
+test "nobody else learns more of a raid than its points" with scenarios {
+  set_time_limit(5m)
+  two_worlds.run(with_server, worlds => {
+    Rivals { season, ann, bo } = rivals()
+    (cy, id) = (sign_up("cy"), watch(bo, season, "ann").text_at("id"))
+    _ = furnish(cy, season)
+    _ = worlds.secretly_either(
+      owner: ann,
+      outsiders: [cy, anonymous()],
+      () => submit(bo, id, hasty),
+      () => submit(bo, id, "wait crumb"),
+    )
+
+    expect standings(cy, season)[0] == "1 ann 1"
   })
 }
 

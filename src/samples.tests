@@ -2,6 +2,7 @@
 import random { Rng }
 import ./game { Action, Plan }
 import ./layout { Beat, Beats, Draft, Layout, Patrol, Patrols }
+import ./model
 import ./room { Coordinate, Square }
 
 // The beats are words, as in "east look_north west".
@@ -66,4 +67,24 @@ fn random_patrol(edit rng: Rng) -> Patrol {
   })
 
   Patrol { start: Square { x: rng.below(8), y: rng.below(8) }, beats: out + back }
+}
+
+// The mouse mostly dodges the cats, so that raids last long enough for crumbs to be eaten.
+pub fn random_plan(edit rng: Rng, given: Draft) -> Plan {
+  var actions = List<Action>(), world = model.new_world(given)
+  for _ in 0..game.turn_limit {
+    var choices = copy Action.all[..]
+    if actions.count(action => action is :crumb) == 3 or rng.below(3) > 0 {
+      choices.retain(action => action is not :crumb)
+    }
+
+    rng.shuffle(edit choices)
+    careful =
+      choices.first_where(action => world.after(given, action.name).ending is "gave_up" | "escaped")
+    chosen = if rng.below(20) > 0 and careful is some(action) { action } else { choices[0] }
+    actions.push(chosen)
+    world = world.after(given, chosen.name)
+  }
+
+  actions
 }
