@@ -20,6 +20,8 @@
    nobody but the two of us sees a raid.
 6. Nobody gets more furniture than the host allowed, or plays after the season has ended.
 7. Points come only from raids, and one raider's raids on one layout never pay out more than three.
+   A failed raid never pays its raider, and a theft never pays the owner.
+8. My old raids replay as they did when they were played, whatever a later release changes.
 
 ## Other rules
 - A season starts when it's made, and its terms never change. Its budget is 0 to 1,000, its length is
@@ -37,8 +39,8 @@
 - Cats may share a square, and don't block each other's sight. The cheese and crumbs don't either.
 - A cat notices a crumb from the turn after it's dropped, and eats one that it's standing on. If
   another cat eats the crumb first, it turns back. A crumb under a stool or in the hole is wasted.
-- Replays are worked out from the saved layout and plan, so a change to how the game plays would
-  change old ones.
+- Replays are worked out from the saved layout and plan. If one ever ended differently from its
+  saved outcome, that raid and its comic would get 500. The list and the standings would still work.
 - Players with equal points share a rank.
 - Accounts can't be deleted or renamed. A member may host 1,000 seasons, open 10,000 layouts and make
   100,000 raids in all.

@@ -140,7 +140,8 @@ such loop is refused for where it goes.
   of them, and the owner nothing. Any other raid pays the owner 1 if any are left, and the raider
   nothing.
 
-**Checked on every change:** the quotas.
+**Checked on every change:** the quotas. **Checked on every read:** a replay ends with its raid's
+saved outcome. That later releases play old raids the same way is tested, against 78 recorded ones.
 
 **Only tested:** how cats follow patrols and crumbs, and that the search finds a route whenever there's
 one without crumbs, both against a separate model of the rules. So are reading a map, what makes a

@@ -2,9 +2,10 @@
 import format
 import json { Json }
 import ./frames { Frame }
+import ./game { Outcome, Plan, Replay }
+import ./layout { Layout }
 import ./score { Award }
-import ./state { Raid, State }
-import ./game { Outcome, Plan }
+import ./state { Played, Raid, State }
 
 // The optional fields here and below are left out until the raid has been played.
 pub data Summary is Json {
@@ -46,8 +47,13 @@ pub fn in_full(state: State, id: Str, raid: Raid) -> RaidView {
     turn_limit: game.turn_limit,
     watched: frames.watched(layout),
     plan: raid.played?.plan,
-    replay: raid.played.map(
-      played => frames.of_scenes(layout, game.play(layout, played.plan).scenes)
-    ),
+    replay: raid.played.map(played => frames.of_scenes(layout, replay(layout, played).scenes)),
   }
+}
+
+// A raid may have been saved by an older release, so the rules on saved data can't vouch for this.
+fn replay(layout: Layout, played: Played) -> Replay {
+  again = game.play(layout, played.plan)
+  if again.outcome != played.outcome { panic("the game has changed since this raid was played") }
+  again
 }

@@ -1,4 +1,6 @@
 import random { Rng }
+import sim
+import tasks
 import ./game
 import ./layout { Beat, Draft, Patrol }
 import ./model
@@ -6,21 +8,35 @@ import ./samples
 import ./state { Pantry, Played, Revision }
 import ./comic
 
-// All that a raider is sent of a raid on this layout, which is still waiting if there's no plan.
-fn shown(given: Draft, plan: Plan?) -> (Text, Text) {
-  layout = given.to_layout() catch e { panic("the sample isn't legal: {e}") }
+// Bo's raid on Ann's pantry.
+fn view_of(layout: Layout, played: Played?) -> RaidView {
   var state = State {}
   for name in ["ann", "bo"] {
     state.pantries.insert(("s", name), Pantry { owner_name: name, revision: 1 })
   }
 
   state.revisions.insert(("s", "ann", 1), Revision { layout, safe_route: [] })
+  in_full(state, "r", Raid { season: "s", owner: "ann", raider: "bo", revision: 1, played })
+}
+
+test "a replay that doesn't end as the raid was saved is never shown" {
+  layout = samples.pantry("HC", [samples.idle_cat()])
+  outcome = each(Outcome.all)
+  played = Played { plan: samples.plan("east west"), outcome, award: score.award(outcome, 0) }
+  if outcome is not :escaped { sim.allow_panics(1) }
+  was_shown = tasks.isolated(() => view_of(layout, played).replay is not none) catch _ { false }
+  expect was_shown == (outcome is :escaped)
+}
+
+// All that a raider is sent of a raid on this layout, which is still waiting if there's no plan.
+fn shown(given: Draft, plan: Plan?) -> (Text, Text) {
+  layout = given.to_layout() catch e { panic("the sample isn't legal: {e}") }
   played = plan.map(sent => {
     outcome = game.play(layout, sent).outcome
     Played { plan: sent, outcome, award: score.award(outcome, 0) }
   })
 
-  view = in_full(state, "r", Raid { season: "s", owner: "ann", raider: "bo", revision: 1, played })
+  view = view_of(layout, played)
   (json.encode(view), comic.draw(view))
 }
 
