@@ -1,10 +1,9 @@
 // What players are shown of a scene. That's only what an onlooker could see, and so not how far a
 // cat is through its patrol.
 import json { Json }
-import ./cats { Cat }
 import ./game { Scene }
 import ./layout { Layout }
-import ./room { Direction, Room, Square }
+import ./room { Direction, Pose, Room, Square }
 
 const watched_turns = 6
 
@@ -19,20 +18,47 @@ pub data Frame is Json {
   picture: List<Text>,
 }
 
+// A frame is drawn from one of these and the room alone, so it can't show any more of a patrol.
+pub data Sighting {
+  mouse: Square,
+  has_cheese: Bool,
+  is_caught: Bool,
+  cats: List<CatView>,
+  crumbs: List<Square>,
+}
+
+pub fn Sighting.of(layout: Layout, scene: Scene) -> Sighting {
+  Sighting {
+    mouse: scene.mouse,
+    has_cheese: scene.has_cheese,
+    is_caught: scene.ending(layout) is some(:spotted | :pounced),
+    cats: scene.cats.map(cat => CatView {
+      at: cat.pose.at,
+      facing: cat.pose.facing,
+      is_eating: cat.is_eating(),
+    }),
+    crumbs: scene.crumbs,
+  }
+}
+
+pub fn sightings(layout: Layout, scenes: [Scene]) -> List<Sighting> {
+  scenes.map(scene => Sighting.of(layout, scene))
+}
+
 pub fn of_scenes(layout: Layout, scenes: [Scene]) -> List<Frame> {
-  List.filled_by(scenes.size, turn => {
-    scene = scenes[turn]
+  of_sightings(layout.room, sightings(layout, scenes))
+}
+
+fn of_sightings(furnished: Room, turns: [Sighting]) -> List<Frame> {
+  List.filled_by(turns.size, turn => {
+    seen = turns[turn]
     Frame {
       turn,
-      mouse: scene.mouse,
-      has_cheese: scene.has_cheese,
-      cats: scene.cats.map(cat => CatView {
-        at: cat.pose.at,
-        facing: cat.pose.facing,
-        is_eating: cat.is_eating(),
-      }),
-      crumbs: scene.crumbs,
-      picture: room.draw(at => symbol(layout, scene, at)),
+      mouse: seen.mouse,
+      has_cheese: seen.has_cheese,
+      cats: seen.cats,
+      crumbs: seen.crumbs,
+      picture: room.draw(at => symbol(furnished, seen, at)),
     }
   })
 }
@@ -42,27 +68,31 @@ pub fn watched(layout: Layout) -> List<Frame> {
   of_scenes(layout, game.play(layout, List.filled(watched_turns, game.Action.wait)).scenes)
 }
 
-fn symbol(layout: Layout, scene: Scene, at: Square) -> Char {
-  if at == scene.mouse {
-    if scene.ending(layout) is some(:spotted | :pounced) { return 'X' }
-    return if scene.has_cheese { 'M' } else { 'm' }
+fn symbol(furnished: Room, seen: Sighting, at: Square) -> Char {
+  if at == seen.mouse {
+    if seen.is_caught { return 'X' }
+    return if seen.has_cheese { 'M' } else { 'm' }
   }
 
-  if scene.cats.first_where(cat => cat.pose.at == at) is some(cat) { return cat_symbol(cat) }
-  if scene.crumbs.has(at) and layout.room.tile(at).is_clear { return '*' }
+  if seen.cats.first_where(cat => cat.at == at) is some(cat) { return cat_symbol(cat) }
+  if seen.crumbs.has(at) and furnished.tile(at).is_clear { return '*' }
 
-  tile = layout.room.tile(at)
-  if not (tile is :floor or (tile is :cheese and scene.has_cheese)) { return tile.symbol }
-  match scene.cats.first_where(cat => cat.sees(layout.room, at))?.pose.facing {
+  tile = furnished.tile(at)
+  if not (tile is :floor or (tile is :cheese and seen.has_cheese)) { return tile.symbol }
+  match seen.cats.first_where(cat => cat.sees(furnished, at))?.facing {
     some(:north | :south) => '|'
     some(:east | :west) => '-'
     none => '.'
   }
 }
 
-fn cat_symbol(cat: Cat) -> Char {
-  if cat.is_eating() { return '@' }
-  match cat.pose.facing {
+fn CatView.sees(self, furnished: Room, target: Square) -> Bool {
+  not @is_eating and furnished.sees(Pose { at: @at, facing: @facing }, target)
+}
+
+fn cat_symbol(cat: CatView) -> Char {
+  if cat.is_eating { return '@' }
+  match cat.facing {
     :north => '^'
     :east => '>'
     :south => 'v'

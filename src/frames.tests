@@ -32,3 +32,25 @@ test "watching shows six turns, and nothing of what a patrol does after them" {
     expect seen.size == 7 and seen == watched(longer.to_layout())
   }
 }
+
+test "a frame shows the cats where the scene has them, and marks just the squares that they see" {
+  var rng = random.new(5)
+  for _ in 0..200 {
+    given = samples.random_draft(edit rng)
+    layout = given.to_layout()
+    scenes = game.play(layout, samples.random_plan(edit rng, given)).scenes
+    for turn, frame in of_scenes(layout, scenes) {
+      Scene { mouse, has_cheese, cats, crumbs } = scenes[turn]
+      expect (frame.turn, frame.mouse, frame.has_cheese) == (turn, mouse, has_cheese)
+      expect frame.crumbs == crumbs
+      expect frame.cats.map(cat => (cat.at, cat.facing, cat.is_eating))
+        == cats.map(cat => (cat.pose.at, cat.pose.facing, cat.meal_left > 0))
+
+      for at in room.squares() {
+        drawn = frame.picture[at.y].bytes[at.x]
+        if drawn is not '.' | '|' | '-' { continue }
+        expect (drawn != '.') == cats.any(cat => cat.sees(layout.room, at))
+      }
+    }
+  }
+}
