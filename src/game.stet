@@ -60,6 +60,7 @@ pub fn Scene.next(self, layout: Layout, action: Action) -> Scene {
   claim result.has_cats_on_course(layout)
   claim is_fair_turn(layout, self, result)
   claim is_as_planned(layout, self, action, result)
+  claim result.crumbs == crumbs_after(self, action, result)
   claim every i, cat in @cats {
     result.cats[i] == cat.next(layout.room, layout.patrols[i], @crumbs)
   }
@@ -106,7 +107,8 @@ pub fn play(layout: Layout, plan: Plan) -> Replay {
   claim every scene in result.scenes { scene.has_cats_on_course(layout) }
   claim result.scenes[0] == opening(layout)
   claim every i in 1..result.scenes.size {
-    result.scenes[i] == result.scenes[i - 1].next(layout, plan[i - 1])
+    result.scenes[i - 1].next(layout, plan[i - 1]) returns _
+      and result.scenes[i - 1].next(layout, plan[i - 1]) == result.scenes[i]
   }
 
   claim if result.outcome is :spotted {
@@ -118,6 +120,11 @@ pub fn play(layout: Layout, plan: Plan) -> Replay {
 
   // A raid ends at the first turn that settles it, and only gives up if no turn of the plan does.
   claim every i in 1..result.scenes.size - 1 { result.scenes[i].is_unsettled(layout) }
+  claim if result.outcome is not :gave_up {
+    result.scenes.size > 1
+      and result.scenes[result.scenes.size - 1].ending(layout) == result.outcome
+  }
+
   claim if result.outcome is :gave_up {
     result.scenes.size == plan.size + 1
       and every i in 1..result.scenes.size { result.scenes[i].is_unsettled(layout) }
@@ -193,6 +200,16 @@ spec fn is_as_planned(layout: Layout, before: Scene, action: Action, after: Scen
     and every crumb in after.crumbs {
       before.crumbs.has(crumb) or (action is :crumb and crumb == after.mouse)
     }
+}
+
+// A crumb stays until a cat eats it, and a square has one at most.
+pub spec fn crumbs_after(before: Scene, action: Action, after: Scene) -> [Square] {
+  left = before.crumbs.filter(crumb => not after.has_meal_at(crumb))
+  if action is :crumb and not left.has(after.mouse) { left + [after.mouse] } else { left }
+}
+
+pub spec fn Scene.has_meal_at(self, at: Square) -> Bool {
+  any cat in @cats { cat.meal_left > 0 and cat.pose.at == at }
 }
 
 pub spec fn Scene.has_cats_on_course(self, layout: Layout) -> Bool {

@@ -14,6 +14,7 @@ import ./pantries
 import ./raids
 import ./seasons
 import ./state { database }
+import ./unseen_beats
 
 fn add_routes(edit router: http.Router<Text>) {
   accounts.add_routes(edit router)
