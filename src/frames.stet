@@ -1,11 +1,12 @@
 // What players are shown of a scene. That's only what an onlooker could see, and so not how far a
 // cat is through its patrol.
 import json { Json }
-import ./game { Scene }
+import ./game { Action, Plan, Scene }
 import ./layout { Layout }
 import ./room { Direction, Pose, Room, Square }
 
-const watched_turns = 6
+// A raider watches six turns, as if this were their plan.
+pub const watching: Plan = List.filled(6, Action.wait)
 
 pub data CatView is Json { at: Square, facing: Direction, is_eating: Bool }
 
@@ -65,7 +66,7 @@ fn of_sightings(furnished: Room, turns: [Sighting]) -> List<Frame> {
 
 // What a raider sees from the hole. The raid then starts from the same opening.
 pub fn watched(layout: Layout) -> List<Frame> {
-  of_scenes(layout, game.play(layout, List.filled(watched_turns, game.Action.wait)).scenes)
+  of_scenes(layout, game.play(layout, watching).scenes)
 }
 
 fn symbol(furnished: Room, seen: Sighting, at: Square) -> Char {

@@ -11,10 +11,10 @@ import server/members
 import server/saved_state
 import ./accounts
 import ./pantries
+import ./privacy
 import ./raids
 import ./seasons
 import ./state { database }
-import ./unseen_beats
 
 fn add_routes(edit router: http.Router<Text>) {
   accounts.add_routes(edit router)

@@ -15,7 +15,7 @@ pub fn add_routes(edit router: http.Router<Text>) {
 }
 
 // This has the patrols and the way past them, so it's only for the owner.
-data OwnPantry is Json {
+pub data OwnPantry is Json {
   revision: Int,
   map: List<Text>,
   patrols: Patrols,
@@ -23,7 +23,7 @@ data OwnPantry is Json {
   safe_route: Plan,
 }
 
-fn own_pantry(state: State, season: Str, owner: Str) -> OwnPantry {
+pub fn own_pantry(state: State, season: Str, owner: Str) -> OwnPantry {
   pantry = error.found(state.pantries.get((season, owner)))
   Revision { layout, safe_route } = state.revision((season, owner, pantry.revision))
   OwnPantry {

@@ -94,9 +94,10 @@ fn list(caller: SignedIn<Text>, request: Request, wanted: Wanted) -> Page<Summar
   })
 }
 
-fn show(caller: SignedIn<Text>, id: Str) -> RaidView {
-  state = database.state()
-  raid_view.in_full(state, id, access.raid_to_see(state, caller.id, id))
+fn show(caller: SignedIn<Text>, id: Str) -> RaidView { view(database.state(), caller.id, id) }
+
+pub fn view(state: State, member: Str, id: Str) -> RaidView {
+  raid_view.in_full(state, id, access.raid_to_see(state, member, id))
 }
 
 fn show_comic(caller: SignedIn<Text>, id: Str) -> Response {

@@ -1,0 +1,75 @@
+// Proves that a layout's secrets make no difference to what's shown to anyone but its owner. Each
+// proof makes a reply, swaps the layout and its safe route for any others, and makes it again.
+// Nothing calls this code.
+import error
+import ./comic
+import ./game { Plan }
+import ./layout { Layout }
+import ./pantries
+import ./raid_view
+import ./raids
+import ./state { Revision, RevisionKey, State }
+import ./unseen_beats { are_alike, raids_look_alike }
+import ./frames
+
+type Reply<T> = sent(T) | refused(error.Error)
+
+fn reply<T>(handler: fn() -> T fails error.Error) -> Reply<T> {
+  :sent(handler() catch refusal { return :refused(refusal) })
+}
+
+fn is_raiding(state: State, viewer: Str, id: Str, key: RevisionKey) -> Bool {
+  state.raids.get(id) is some(raid)
+    and raid.raider == viewer
+    and (raid.season, raid.owner, raid.revision) == key
+}
+
+// A raider may learn the six turns that they watched, and as many as their plan lasted.
+fn turns_seen(layout: Layout, plan: Plan) -> Int { max(6, game.play(layout, plan).scenes.size - 1) }
+
+// GET /raids/:id and its comic. Only the raid's raider learns anything of the layout, and then only
+// its map and the turns that they've seen.
+pub fn secrets_change_no_raid(
+  edit state: State,
+  viewer: Str,
+  id: Str,
+  key: RevisionKey,
+  other: Revision,
+) -> ProofOnly<Bool> fails nothing {
+  claim result
+
+  if viewer == key.1 { return proof_only(true) }
+  layout = state.revisions.get(key)?.layout else return proof_only(true)
+  plan: Plan = state.raids.get(id)?.played?.plan else []
+  (is_raider, turns) = (is_raiding(state, viewer, id, key), turns_seen(layout, plan))
+  spec is_secret = not is_raider or are_alike(layout, other.layout, turns)
+
+  before = reply(() => raids.view(state, viewer, id))
+  state.revisions.put(key, other)
+  after = reply(() => raids.view(state, viewer, id))
+  proof {
+    if is_raider and is_secret {
+      raids_look_alike(layout, other.layout, frames.watching, turns)
+      raids_look_alike(layout, other.layout, plan, turns)
+    }
+  }
+
+  proof_only(not is_secret or identical(before, after))
+}
+
+// GET /seasons/:id/pantry.
+pub fn secrets_change_no_pantry(
+  edit state: State,
+  viewer: Str,
+  season: Str,
+  key: RevisionKey,
+  other: Revision,
+) -> ProofOnly<Bool> fails nothing {
+  claim result
+
+  if viewer == key.1 { return proof_only(true) }
+  before = reply(() => pantries.own_pantry(state, season, viewer))
+  state.revisions.put(key, other)
+  after = reply(() => pantries.own_pantry(state, season, viewer))
+  proof_only(identical(before, after))
+}
