@@ -57,6 +57,58 @@ pub fn secrets_change_no_raid(
   proof_only(not is_secret or identical(before, after))
 }
 
+// POST /raids/:id/plan, whether it's played or refused. It also saves the same raid and the same
+// points, which are all that the list of raids and the standings show.
+pub fn secrets_change_no_play(
+  edit state: State,
+  viewer: Str,
+  now: Moment,
+  id: Str,
+  plan: Plan,
+  key: RevisionKey,
+  other: Revision,
+) -> ProofOnly<Bool> fails nothing {
+  claim result
+
+  if viewer == key.1 { return proof_only(true) }
+  layout = state.revisions.get(key)?.layout else return proof_only(true)
+  (is_raider, turns) = (is_raiding(state, viewer, id, key), turns_seen(layout, plan))
+  spec is_secret = not is_raider or are_alike(layout, other.layout, turns)
+
+  var swapped = copy state
+
+  // allow(lost-edit): this copy is only for comparing
+  swapped.revisions.put(key, other)
+  before = reply(() => raids.play_plan(edit state, viewer, now, id, plan))
+  after = reply(() => raids.play_plan(edit swapped, viewer, now, id, plan))
+  proof {
+    if is_raider and is_secret and before is :sent(_) {
+      raids_look_alike(layout, other.layout, frames.watching, turns)
+      raids_look_alike(layout, other.layout, plan, turns)
+    }
+  }
+
+  prove if is_secret and is_raider {
+    identical(layout.room, other.layout.room) and layout.hole == other.layout.hole
+  }
+
+  prove if is_secret { (before is :sent(_)) == (after is :sent(_)) }
+  prove if is_secret { identical(state.raids.row(id), swapped.raids.row(id)) }
+  prove if is_secret { identical(state.raids.contents(), swapped.raids.contents()) }
+  prove if is_secret {
+    identical(state.pantries.contents(), swapped.pantries.contents())
+  }
+
+  prove if is_secret and before is :refused(_) { identical(before, after) }
+  prove if is_secret and not is_raider { identical(before, after) }
+  proof_only(
+    not is_secret
+      or (identical(before, after)
+        and identical(state.raids.contents(), swapped.raids.contents())
+        and identical(state.pantries.contents(), swapped.pantries.contents()))
+  )
+}
+
 // GET /seasons/:id/pantry.
 pub fn secrets_change_no_pantry(
   edit state: State,

@@ -50,26 +50,29 @@ fn watch(caller: SignedIn<Text>, request: Request, id: Str, target: Target) -> R
 
 data Submission is Json { plan: Plan }
 
-// If the plan is refused, the raid goes on waiting for another.
 fn play(caller: SignedIn<Text>, request: Request, id: Str, submission: Submission) -> Response {
-  plan = submission.plan
   database.write(request, caller, (state, tx) => {
-    var raid = access.raid_to_play(state, tx.user_id, id)
-    if raid.played is not none {
-      fail error.conflict("This raid has been played.", code: "already_played")
-    }
-
-    _ = seasons.running(state, raid.season, tx.now)
-
-    layout = state.revision(raid.revision_key()).layout
-    game.check_plan(layout.room, layout.hole, plan)
-    outcome = game.play(layout, plan).outcome
-    paid = Points.of(state.paid_from(raid.purse_key())) else panic("a purse is never overpaid")
-    raid.played = Played { plan, outcome, award: score.award(outcome, paid) }
-    state.save_played(id, raid)
-    pay_out(edit state, raid)
-    http.json_of(200, raid_view.in_full(state, id, raid))
+    http.json_of(200, play_plan(edit state, tx.user_id, tx.now, id, submission.plan))
   })
+}
+
+// If the plan is refused, the raid goes on waiting for another.
+pub fn play_plan(edit state: State, member: Str, now: Moment, id: Str, plan: Plan) -> RaidView {
+  var raid = access.raid_to_play(state, member, id)
+  if raid.played is not none {
+    fail error.conflict("This raid has been played.", code: "already_played")
+  }
+
+  _ = seasons.running(state, raid.season, now)
+
+  layout = state.revision(raid.revision_key()).layout
+  game.check_plan(layout.room, layout.hole, plan)
+  outcome = game.play(layout, plan).outcome
+  paid = Points.of(state.paid_from(raid.purse_key())) else panic("a purse is never overpaid")
+  raid.played = Played { plan, outcome, award: score.award(outcome, paid) }
+  state.save_played(id, raid)
+  pay_out(edit state, raid)
+  raid_view.in_full(state, id, raid)
 }
 
 fn pay_out(edit state: State, raid: Raid) {
