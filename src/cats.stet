@@ -34,10 +34,7 @@ pub fn Cat.next(self, room: Room, patrol: Patrol, crumbs: [Square]) -> Cat {
   if crumbs.any(crumb => room.sees(@pose, crumb)) { return awake.stepped(@pose.facing) }
   if @pose.at != @post { return awake.stepped(@way_back()) }
 
-  spec beat = patrol.beats[@beat]
-  prove patrol.is_clear_after(@beat + 1, room)
-  prove patrol.x_after(@beat + 1) == @post.x + if beat.walks { beat.facing.dx } else { 0 }
-  prove patrol.y_after(@beat + 1) == @post.y + if beat.walks { beat.facing.dy } else { 0 }
+  prove patrol.is_clear_after(@beat + 1, room)  // So its next beat doesn't hit a wall.
   awake.on_patrol(patrol)
 }
 

@@ -159,8 +159,6 @@ pub proof fn hidden_crumbs_lure_no_cat(layout: Layout, a: Scene, b: Scene, actio
   cat = a.cats[i]
   prove a.crumbs.any(crumb => layout.room.sees(cat.pose, crumb))
     == b.crumbs.any(crumb => layout.room.sees(cat.pose, crumb))
-  prove cat.next(layout.room, layout.patrols[i], a.crumbs)
-    == cat.next(layout.room, layout.patrols[i], b.crumbs)
 }
 
 // The rest is what the claims above mean.

@@ -79,9 +79,10 @@ fn check_patrol(furnished: Room, cat: Int, patrol: Patrol) {
     invariant at.x == patrol.x_after(index) and at.y == patrol.y_after(index)
     invariant every played in 0..=index { patrol.is_clear_after(played, furnished) }
 
-    prove patrol.x_after(index + 1) == at.x + if beat.walks { beat.facing.dx } else { 0 }
-    prove patrol.y_after(index + 1) == at.y + if beat.walks { beat.facing.dy } else { 0 }
-    prove if patrol.is_loop_in(furnished) { patrol.is_clear_after(index + 1, furnished) }
+    // Counting the beats agrees with walking them.
+    prove patrol.x_after(index + 1) == at.x + (if beat.walks { beat.facing.dx } else { 0 })
+      and patrol.y_after(index + 1) == at.y + (if beat.walks { beat.facing.dy } else { 0 })
+
     if not beat.walks { continue }
     at = at.next(beat.facing)
       else fail refusal("Beat {index} of patrol {cat} walks into a wall.", "bad_patrol")

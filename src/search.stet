@@ -37,8 +37,6 @@ fn shortest_escape(layout: Layout) -> Plan? {
       invariant every _, kept in survivors { kept.scene.has_cats_on_course(layout) }
 
       for move in moves {
-        invariant every _, kept in survivors { kept.scene.has_cats_on_course(layout) }
-
         if game.destination(layout.room, attempt.scene.mouse, move) is none { continue }
         scene = attempt.scene.next(layout, move)
         place = (scene.mouse, scene.has_cheese)

@@ -157,14 +157,10 @@ proof fn beats_move_on(a: Patrol, from_a: Int, b: Patrol, from_b: Int, count: In
     a.beats[((from_a + 1) % a.beats.size + k).floor_mod(a.beats.size)]
       == b.beats[((from_b + 1) % b.beats.size + k).floor_mod(b.beats.size)]
   } by {
+    // In each patrol, going round early comes to the same beat as going round late.
     prove ((from_a + 1) % a.beats.size + k).floor_mod(a.beats.size)
-        == (from_a + (k + 1)).floor_mod(a.beats.size) by {
-      cases a.beats.size
-    }
-
-    prove ((from_b + 1) % b.beats.size + k).floor_mod(b.beats.size)
-        == (from_b + (k + 1)).floor_mod(b.beats.size) by {
-      cases b.beats.size
-    }
+        == (from_a + (k + 1)).floor_mod(a.beats.size)
+      and ((from_b + 1) % b.beats.size + k).floor_mod(b.beats.size)
+        == (from_b + (k + 1)).floor_mod(b.beats.size)
   }
 }
