@@ -1,5 +1,6 @@
 // These tests run the real server on a simulated network, disk and clock.
 import json
+import random
 import tasks
 import server/access_test { Customer }
 import server/request_search
@@ -268,6 +269,106 @@ test "each raider plays for three points on each layout" with scenarios {
     expect standings(cy, season) == ["1 bo 5", "2 ann 4", "3 cy 0"]
     expect standings(cy, other_season) == ["1 cy 0"]
     expect cy.get("/seasons/missing/standings").status() == 404
+  })
+}
+
+// Every item of a list, fetched one to a page.
+fn all_items(player: TestClient, path: Str, fields: [Str]) -> List<Text> {
+  var items = List<Text>(), from = ""
+  loop {
+    page = player.get("{path}?limit=1&from={from}")
+    if page.int_at("items.size") > 0 {
+      items.push(fields.map(field => page.text_at("items.0.{field}")).join(" "))
+    }
+
+    if page.json_at("next") == "null" { return items }
+    from = page.text_at("next")
+  }
+}
+
+type Player = ann | bo | cy
+data PlainRaid { id: Text, raider: Player, owner: Player, revision: Int, is_played: Bool = false }
+
+// A season as the README describes it. Each list has an item for each player.
+data PlainSeason {
+  revisions: List<Int> = [1, 1, 1],
+  raid_points: List<Int> = [0, 0, 0],
+  guard_points: List<Int> = [0, 0, 0],
+  raids: List<PlainRaid> = [],
+  purses: Map<(Player, Player, Int), Int> = Map(),
+}
+
+// Returns the points that go to the raider and to the owner.
+fn PlainSeason.play(edit self, at: Int, steals: Bool) -> (Int, Int) {
+  PlainRaid { raider, owner, revision, .. } = @raids[at]
+  left = @purses.get((raider, owner, revision)) else 3
+  (to_raider, to_owner) = if steals { (left, 0) } else { (0, min(left, 1)) }
+  @purses[(raider, owner, revision)] = left - to_raider - to_owner
+  @raid_points[Int(raider)] += to_raider
+  @guard_points[Int(owner)] += to_owner
+  @raids[at].is_played = true
+  (to_raider, to_owner)
+}
+
+fn PlainSeason.standings(self) -> List<Text> {
+  points = List.filled_by(3, i => @raid_points[i] + @guard_points[i])
+  Player.all.map(player => {
+    i = Int(player)
+    rank = 1 + points.count(other => other > points[i])
+    "{rank} {player} {@revisions[i]} {points[i]} {@raid_points[i]} {@guard_points[i]}"
+  })
+}
+
+fn PlainSeason.raids_of(self, player: Player) -> List<Text> {
+  @raids
+    .filter(raid => raid.raider == player or raid.owner == player)
+    .reversed()
+    .map(raid => "{raid.id} {raid.raider} {raid.owner} {raid.revision}")
+}
+
+test "a season's raids and standings agree with a plain model" (seed: u64) with scenarios {
+  set_time_limit(120s)
+  with_server(() => {
+    players = Player.all.map(player => sign_up(player.name))
+    season = host_season(players[0]).text_at("id")
+    for player in players { _ = furnish(player, season, glancing("H.C#")) }
+
+    var rng = random.new(seed), plain = PlainSeason {}
+    for _ in 0..40 {
+      i = rng.below(3)
+      (raider, owner) = (Player.all[i], Player.all[(i + 1 + rng.below(2)) % 3])
+      waiting =
+        plain.raids.find_where(it => it.raider == raider and it.owner == owner and not it.is_played)
+
+      if rng.below(8) == 0 {
+        plain.revisions[i] += 1
+        map = if plain.revisions[i] % 2 == 0 { "H.Cn" } else { "H.C#" }
+        expect furnish(players[i], season, glancing(map)).status() == 200
+      } else if waiting is some(at) {
+        steals = rng.below(3) == 0
+        raid = submit(players[i], plain.raids[at].id, if steals { patient } else { hasty })
+        expect (raid.int_at("points.to_raider"), raid.int_at("points.to_owner"))
+          == plain.play(at, steals)
+      } else {
+        id = watch(players[i], season, owner.name).text_at("id")
+        plain.raids.push(PlainRaid { id, raider, owner, revision: plain.revisions[Int(owner)] })
+      }
+
+      if rng.below(20) == 0 {
+        kill()
+        start([])
+      }
+    }
+
+    for player in Player.all {
+      expect all_items(players[Int(player)], "/raids", ["id", "raider", "owner", "revision"])
+        == plain.raids_of(player)
+    }
+
+    columns = ["rank", "owner", "revision", "points", "raid_points", "guard_points"]
+    shown = all_items(players[0], "/seasons/{season}/standings", columns)
+    expect shown.sorted() == plain.standings().sorted()
+    expect shown.map(row => row.bytes[0]).is_sorted()  // The best rank comes first.
   })
 }
 
