@@ -49,6 +49,7 @@ pub fn check_plan(room: Room, hole: Square, plan: Plan) {
 }
 
 pub fn opening(layout: Layout) -> Scene {
+  claim result.mouse == layout.hole and not result.has_cheese and result.crumbs.is_empty()
   claim result.has_cats_on_course(layout)
 
   Scene { mouse: layout.hole, has_cheese: false, cats: layout.patrols.map(patrol => Cat(patrol)) }

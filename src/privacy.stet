@@ -2,7 +2,7 @@
 // proof makes a reply, swaps the layout and its safe route for any others, and makes it again.
 // Nothing calls this code.
 import error
-import ./comic
+import ./frames
 import ./game { Plan }
 import ./layout { Layout }
 import ./pantries
@@ -10,7 +10,6 @@ import ./raid_view
 import ./raids
 import ./state { Revision, RevisionKey, State }
 import ./unseen_beats { are_alike, raids_look_alike }
-import ./frames
 
 type Reply<T> = sent(T) | refused(error.Error)
 
@@ -27,8 +26,8 @@ fn is_raiding(state: State, viewer: Str, id: Str, key: RevisionKey) -> Bool {
 // A raider may learn the six turns that they watched, and as many as their plan lasted.
 fn turns_seen(layout: Layout, plan: Plan) -> Int { max(6, game.play(layout, plan).scenes.size - 1) }
 
-// GET /raids/:id and its comic. Only the raid's raider learns anything of the layout, and then only
-// its map and the turns that they've seen.
+// GET /raids/:id, which is all that its comic is drawn from. Only the raid's raider learns anything
+// of the layout, and then only its map and the turns that they've seen.
 pub fn secrets_change_no_raid(
   edit state: State,
   viewer: Str,
@@ -72,8 +71,7 @@ pub fn secrets_change_no_play(
 
   if viewer == key.1 { return proof_only(true) }
   layout = state.revisions.get(key)?.layout else return proof_only(true)
-  (is_raider, turns) = (is_raiding(state, viewer, id, key), turns_seen(layout, plan))
-  spec is_secret = not is_raider or are_alike(layout, other.layout, turns)
+  is_raider = is_raiding(state, viewer, id, key)
 
   var swapped = copy state
 
@@ -81,6 +79,10 @@ pub fn secrets_change_no_play(
   swapped.revisions.put(key, other)
   before = reply(() => raids.play_plan(edit state, viewer, now, id, plan))
   after = reply(() => raids.play_plan(edit swapped, viewer, now, id, plan))
+
+  // A plan that's refused plays no turns, so it mustn't hint at how they would have gone.
+  turns = turns_seen(layout, if before is :sent(_) { plan } else { [] })
+  spec is_secret = not is_raider or are_alike(layout, other.layout, turns)
   proof {
     if is_raider and is_secret and before is :sent(_) {
       raids_look_alike(layout, other.layout, frames.watching, turns)
