@@ -41,6 +41,8 @@
   another cat eats the crumb first, it turns back. A crumb under a stool or in the hole is wasted.
 - Replays are worked out from the saved layout and plan. If one ever ended differently from its
   saved outcome, that raid and its comic would get 500. The list and the standings would still work.
+- Every member can see each pantry's points and revision number, and so can tell that it was revised,
+  or that a raid on it paid out.
 - Players with equal points share a rank.
 - Accounts can't be deleted or renamed. A member may host 1,000 seasons, open 10,000 layouts and make
   100,000 raids in all.

@@ -113,8 +113,7 @@ and 409 for one that comes at the wrong time.
 
 ## What's proved, and what's tested
 
-**Proved,** of every layout: each patrol is a loop that keeps off the furniture and the hole, and no
-such loop is refused for where it goes.
+**Proved,** of every layout: each patrol is a loop that keeps off the furniture and the hole.
 
 **Proved,** of every replay that the game works out:
 - The mouse is only spotted by a cat that faces it, with no furniture between them or over the mouse.
@@ -128,6 +127,10 @@ such loop is refused for where it goes.
 - A mouse that escapes went from the hole to the cheese and back within 40 turns, and was never on a
   cat's square or in plain sight of one that wasn't eating.
 
+How cats follow patrols and crumbs is only tested, against a separate model of the rules. So is the
+search's finding a route whenever there's one without crumbs. Reading a map, what else makes a layout
+or a plan legal, and drawing a scene as a frame or a comic are only tested too.
+
 **Proved,** of every route that saves:
 - A layout is saved only with a route that escapes. That holds because each route that the search
   finds is checked, by playing it, on every call.
@@ -140,11 +143,21 @@ such loop is refused for where it goes.
   of them, and the owner nothing. Any other raid pays the owner 1 if any are left, and the raider
   nothing.
 
-**Checked on every change:** the quotas. **Checked on every read:** a replay ends with its raid's
-saved outcome. That later releases play old raids the same way is tested, against 78 recorded ones.
+Those trust the store, and say nothing of rows that an older release saved. That valid requests are
+accepted is only tested. So are the lists and the standings, and that races, crashes and disk faults
+lose no raid and score none twice.
 
-**Only tested:** how cats follow patrols and crumbs, and that the search finds a route whenever there's
-one without crumbs, both against a separate model of the rules. So are reading a map, what makes a
-map legal, who may read a raid or a patrol, that the frames show the watched
-layout and no more than they should, and that races, crashes and disk faults lose no raid and
-score none twice.
+**Proved,** of reading a raid, sending a plan and reading a pantry, including their refusals:
+- What a raider is sent of a layout depends only on its map, where its cats start, and their beats for
+  the 6 turns that were watched and any more that the raid lasted. A refused plan adds no turns.
+- Nobody else but its owner is sent anything that depends on a layout.
+- A raid is shown to its two sides, and to nobody else.
+
+Those stop at the functions that make the replies. They trust each route to pass the real caller and
+send what it gets, and say nothing of how long a reply takes. The rest is only tested, by comparing
+every route's whole replies in two worlds that differ in a secret. That covers beginning a raid, the
+comic, the lists and the standings, and that others learn no more of a raid than its points.
+
+**Checked as it runs:** the quotas, on every change, and that a replay ends with its raid's saved
+outcome, whenever one is shown. That a later release plays old raids the same way is only tested,
+against 78 recorded ones.
