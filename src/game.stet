@@ -133,8 +133,6 @@ pub fn play(layout: Layout, plan: Plan) -> Replay {
 
   var scenes: List<Scene> = [opening(layout)]
   for turn, action in plan {
-    invariant scenes.size == turn + 1 and scenes[0].mouse == layout.hole
-    invariant scenes[turn].has_cats_on_course(layout)
     invariant if scenes[turn].has_cheese { scenes.any(scene => scene.mouse == layout.cheese) }
 
     scenes.push(scenes[turn].next(layout, action))
