@@ -156,6 +156,14 @@ test "a raider needs a pantry, somebody else's to raid, and a season that's runn
   })
 }
 
+test "a player whose name is an email address can be raided" with scenarios {
+  with_server(() => {
+    Rivals { season, bo, .. } = rivals()
+    expect furnish(sign_up("cy@example.com"), season).status() == 200
+    expect watch(bo, season, "cy@example.com").status() == 201
+  })
+}
+
 // Two plans for the `glancing` layout.
 const patient = "wait east east west west"
 const hasty = "east east west west"
