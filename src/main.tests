@@ -164,6 +164,32 @@ test "a player whose name is an email address can be raided" with scenarios {
   })
 }
 
+const name_parts: List<Text> = [
+  "cy", "Di", "7", " ", "@", "example.com", ".", "+", "/", "%40", "\"", "é", "ß", "İ", "猫",
+]
+
+test "whoever is in the standings can be raided by the name that's shown there" with scenarios {
+  with_server(() => {
+    Rivals { season, bo, .. } = rivals()
+    var rng = random.new(6)
+    for _ in 0..100 {
+      name = List.filled_by(1 + rng.below(4), _ => name_parts[rng.below(name_parts.size)]).join("")
+      login = json.object().put("name", name).put("password", "a long password").finish()
+      joined = anonymous().post("/join", login)
+      if joined.status() is 400 | 409 { continue }  // It isn't a name, or it's taken.
+      expect furnish(as_user("newcomer").with_login(joined), season).status() == 200
+    }
+
+    owners = all_items(bo, "/seasons/{season}/standings", ["owner"]).filter(name => name != "bo")
+    expect owners.size > 40
+    for owner in owners {
+      raid = watch(bo, season, owner)
+      expect (owner, raid.status()) == (owner, 201)
+      expect raid.text_at("owner") == owner
+    }
+  })
+}
+
 // Two plans for the `glancing` layout.
 const patient = "wait east east west west"
 const hasty = "east east west west"
