@@ -44,5 +44,7 @@
 - Every member can see each pantry's points and revision number, and so can tell that it was revised,
   or that a raid on it paid out.
 - Players with equal points share a rank.
+- A player's name is shown to every member. It may look like an email address, but nothing checks
+  whose that is.
 - Accounts can't be deleted or renamed. A member may host 1,000 seasons, open 10,000 layouts and make
   100,000 raids in all.

@@ -27,7 +27,9 @@ data Target is Json { owner: Text }
 fn watch(caller: SignedIn<Text>, request: Request, id: Str, target: Target) -> Response {
   database.write(request, caller, (state, tx) => {
     _ = seasons.running(state, id, tx.now)
-    owner = error.found(tx.members.by_name(target.owner)).id
+
+    // A name may look like an email address. It's never confirmed, and only picks out a player.
+    owner = error.found(tx.members.any_by_name(target.owner)).id
     pantry = error.found(state.pantries.get((id, owner)))
     if owner == tx.user_id {
       fail error.conflict("You can't raid your own pantry.", code: "own_pantry")
