@@ -248,6 +248,38 @@ test "a refused plan doesn't use up the raid, but the season's end does" with sc
   })
 }
 
+// The reply to a write with an idempotency key is kept in memory for a day, and a replay is the
+// longest reply.
+test "one member can't make the server keep more than 100 MB of replies" with scenarios {
+  set_time_limit(120s)
+  with_server(() => {
+    Rivals { season, ann, bo } = rivals()
+    _ = furnish(ann, season, draft("H.C", List.filled(3, samples.idle_cat())))
+    id = watch(bo, season, "ann").text_at("id")
+    longest = "crumb east crumb east crumb {"wait ".repeat(35)}"
+    first = bo.with_header("idempotency-key", "first")
+    replay = submit(first, id, longest)
+    expect replay.int_at("replay.size") == 41
+
+    var keys = 1
+    loop {
+      status = furnish(bo.with_header("idempotency-key", "key-{keys}"), season).status()
+      if status == 429 { break }
+      expect status == 200
+      keys += 1
+      expect keys * replay.body.size <= 100_000_000
+    }
+
+    // That's room for a raid a minute, all day. Past it, only Bo's new keys are refused.
+    expect keys >= 2 * 24 * 60
+    expect submit(first, id, longest).body == replay.body
+    expect watch(bo, season, "ann").status() == 201
+    expect watch(ann.with_header("idempotency-key", "k"), season, "bo").status() == 201
+    wait(25h)
+    expect host_season(bo.with_header("idempotency-key", "k")).status() == 201
+  })
+}
+
 test "a comic shows what was watched, and then the replay" with scenarios {
   with_server(() => {
     Rivals { season, ann, bo } = rivals()
