@@ -48,3 +48,5 @@
   whose that is.
 - Accounts can't be deleted or renamed. A member may host 1,000 seasons, open 10,000 layouts and make
   100,000 raids in all.
+- A write that repeats an `idempotency-key` header within a day gets the first reply. A member may use
+  5,000 keys in that time, and then a new one gets 429. Writes without a key still work.
