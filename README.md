@@ -122,8 +122,9 @@ and 409 for one that comes at the wrong time.
 - The mouse never swaps squares with a cat, steps onto a crate or moves more than one square.
 - A cat moves one square at most, and is never on furniture, in the hole or in a wall. That includes
   its way to a crumb and back.
-- The mouse follows its plan, and crumbs appear only where it drops them. The raid ends on the first
-  turn that it's caught or home with the cheese, and with the outcome for that.
+- The mouse follows its plan unless it meets a cat head on, and crumbs appear only where it drops
+  them. The raid ends on the first turn that it's caught or home with the cheese, and with the outcome
+  for that.
 - A mouse that escapes went from the hole to the cheese and back within 40 turns, and was never on a
   cat's square or in plain sight of one that wasn't eating.
 

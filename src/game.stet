@@ -173,8 +173,8 @@ spec fn is_fair_turn(layout: Layout, before: Scene, after: Scene) -> Bool {
     and every i, cat in before.cats { cat.pose.at.steps_to(after.cats[i].pose.at) <= 1 }
 }
 
-// The mouse goes where the action says, unless a wall or a crate is there, or a cat catches it
-// where it stood. A crumb only appears when it's dropped, and then under the mouse.
+// The mouse goes where the action says, unless a wall or a crate is there, or a cat comes at it
+// from there. A crumb only appears when it's dropped, and then under the mouse.
 spec fn is_as_planned(layout: Layout, before: Scene, action: Action, after: Scene) -> Bool {
   x = before.mouse.x + match action {
     :east => 1
@@ -190,7 +190,11 @@ spec fn is_as_planned(layout: Layout, before: Scene, action: Action, after: Scen
 
   is_open = 0 <= x < 8 and 0 <= y < 8 and layout.room.tile(Square { x, y }) is not :crate
   has_arrived = after.mouse.x == x and after.mouse.y == y
-  is_stopped = after.mouse == before.mouse and (not is_open or after.is_under_a_cat())
+  is_head_on = any i, cat in before.cats {
+    cat.pose.at.x == x and cat.pose.at.y == y and after.cats.get(i)?.pose.at == before.mouse
+  }
+
+  is_stopped = after.mouse == before.mouse and (not is_open or is_head_on)
 
   (has_arrived or is_stopped)
     and (action is not :crumb or after.crumbs.has(after.mouse))

@@ -43,6 +43,11 @@ test "a mouse that meets a cat head on is caught where it stood" {
   expect replay.scenes[2].mouse == Square { x: 1, y: 0 }
 }
 
+test "a mouse gets away from a cat that steps onto the square that it leaves" {
+  layout = pantry("H.C", [patrol(1, 1, "look_south north south look_south")])
+  expect result_of(layout, "east east wait west west") == (:escaped, 5)
+}
+
 test "a mouse may follow a cat onto the square that it leaves" {
   layout = pantry("H.C", [patrol(1, 0, "south south look_east look_east north north")])
   expect result_of(layout, "east east west west") == (:escaped, 4)
