@@ -122,15 +122,17 @@ and 409 for one that comes at the wrong time.
 - The mouse never swaps squares with a cat, steps onto a crate or moves more than one square.
 - A cat moves one square at most, and is never on furniture, in the hole or in a wall. That includes
   its way to a crumb and back.
+- If the plan has no crumbs, each cat plays its beats in order, one a turn, and starts over at the end.
 - The mouse follows its plan unless it meets a cat head on, and crumbs appear only where it drops
   them. The raid ends on the first turn that it's caught or home with the cheese, and with the outcome
   for that.
 - A mouse that escapes went from the hole to the cheese and back within 40 turns, and was never on a
   cat's square or in plain sight of one that wasn't eating.
 
-How cats follow patrols and crumbs is only tested, against a separate model of the rules. So is the
-search's finding a route whenever there's one without crumbs. Reading a map, what else makes a layout
-or a plan legal, and drawing a scene as a frame or a comic are only tested too.
+How cats go for a crumb, eat it and take up their patrols again is only tested, against a separate
+model of the rules. So is the search's finding a route whenever there's one without crumbs. Reading a
+map, what else makes a layout or a plan legal, and drawing a scene as a frame or a comic are only
+tested too.
 
 **Proved,** of every route that saves:
 - A layout is saved only with a route that escapes. That holds because each route that the search

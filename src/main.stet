@@ -11,6 +11,7 @@ import server/members
 import server/saved_state
 import ./accounts
 import ./pantries
+import ./patrolling
 import ./privacy
 import ./raids
 import ./seasons
