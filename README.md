@@ -154,7 +154,7 @@ lose no raid and score none twice.
 - What a raider is sent of a layout depends only on its map, where its cats start, and their beats for
   the 6 turns that were watched and any more that the raid lasted. A refused plan adds no turns.
 - Nobody else but its owner is sent anything that depends on a layout.
-- A raid is shown to its two sides, and to nobody else.
+- A raid is shown to its two sides, and to nobody else. They both read the same thing.
 
 Those stop at the functions that make the replies. They trust each route to pass the real caller and
 send what it gets, and say nothing of how long a reply takes. The rest is only tested, by comparing

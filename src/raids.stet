@@ -102,6 +102,14 @@ fn list(caller: SignedIn<Text>, request: Request, wanted: Wanted) -> Page<Summar
 fn show(caller: SignedIn<Text>, id: Str) -> RaidView { view(database.state(), caller.id, id) }
 
 pub fn view(state: State, member: Str, id: Str) -> RaidView {
+  claim succeeds
+    == (state.raids.row(id) is some(saved) and (member == saved.raider or member == saved.owner))
+
+  // It's the same for both sides.
+  claim if succeeds and state.raids.row(id) is some(saved) {
+    identical(result, raid_view.in_full(state, id, saved))
+  }
+
   raid_view.in_full(state, id, access.raid_to_see(state, member, id))
 }
 
