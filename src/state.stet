@@ -228,11 +228,12 @@ fn outcomes_are_true(before: State, after: State) -> Bool {
   })
 }
 
+// This doesn't call `Raid.award`, or a slip there would change the rule along with the route.
 fn points_add_up(before: State, after: State) -> Bool {
   raid_points_add_up = after.raids.totals_match(
     before.raids,
     key: raid => (raid.season, raid.raider),
-    amount: raid => raid.award().to_raider,
+    amount: raid => raid.played?.award.to_raider else 0,
     totals: after.pantries,
     totals_before: before.pantries,
     total: pantry => pantry.raid_points,
@@ -241,7 +242,7 @@ fn points_add_up(before: State, after: State) -> Bool {
   guard_points_add_up = after.raids.totals_match(
     before.raids,
     key: raid => (raid.season, raid.owner),
-    amount: raid => raid.award().to_owner,
+    amount: raid => raid.played?.award.to_owner else 0,
     totals: after.pantries,
     totals_before: before.pantries,
     total: pantry => pantry.guard_points,
