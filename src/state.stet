@@ -134,7 +134,7 @@ pub State is saved_state.Stored {
     proved require kept_terms
 
     kept_opened = tx.keeps_rule(
-      "a pantry has a layout that its owner opened",
+      "a pantry has a layout that its owner opened in season",
       pantries_have_opened_layouts(before, after, tx),
     )
     proved require kept_opened
@@ -198,7 +198,10 @@ fn pantries_have_opened_layouts(before: State, after: State, tx: Tx) -> Bool {
   after.pantries.all_changes(before.pantries, ((id, owner), old_pantry, new) => {
     new is some(pantry)
       and (old_pantry?.revision == pantry.revision
-        or (owner == tx.user_id and after.revisions.has((id, owner, pantry.revision))))
+        or (owner == tx.user_id
+          and after.revisions.has((id, owner, pantry.revision))
+          and after.seasons.get(id) is some(season)
+          and tx.now < season.ends))
   })
 }
 

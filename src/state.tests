@@ -36,6 +36,9 @@ fn mid_season() -> State {
     state.pantries.insert(("s", owner), Pantry { owner_name: owner, revision: 1 })
   }
 
+  for number in 1..=2 { state.revisions.insert(("s", "cy", number), revision()) }
+  state.pantries.insert(("s", "cy"), Pantry { owner_name: "cy", revision: 2 })
+
   state.raids.insert("r", raid)
   state.raids.insert("done", played("wait", :gave_up))
   state
@@ -87,14 +90,25 @@ test "only its owner furnishes a pantry, in season and within budget" {
   expect broken_by("ann", state => revise(edit state, revision()), now: season.ends) == rule
 }
 
-test "a pantry has a layout that its owner opened" {
-  rule = "a pantry has a layout that its owner opened"
+test "a pantry has a layout that its owner opened in season" {
+  rule = "a pantry has a layout that its owner opened in season"
   expect broken_by("ann", state => state.pantries.put(("s", "ann"), Pantry {
     owner_name: "ann",
     revision: 2,
   })) == rule
 
   expect broken_by("ann", state => state.pantries.remove(("s", "ann"))) == rule
+}
+
+fn go_back(edit state: State) {
+  state.pantries.put(("s", "cy"), Pantry { owner_name: "cy", revision: 1 })
+}
+
+test "only its owner could put a pantry back to an earlier layout, and only in season" {
+  rule = "a pantry has a layout that its owner opened in season"
+  expect broken_by("cy", go_back) == ""
+  expect broken_by("bo", go_back) == rule
+  expect broken_by("cy", go_back, now: season.ends) == rule
 }
 
 test "a member opens at most 10,000 layouts" {
