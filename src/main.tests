@@ -21,8 +21,8 @@ fn log_in(name: Str) -> TestClient {
     .with_login(anonymous().post("/login", "name={name}&password={name}+password", :form))
 }
 
-fn host_season(host: TestClient, budget: Int = 20, hours: Int = 24) -> Reply {
-  terms = json.object().put("name", "Spring").put("furniture_budget", budget)
+fn host_season(host: TestClient, budget: Int = 20, hours: Int = 24, name: Str = "Spring") -> Reply {
+  terms = json.object().put("name", name).put("furniture_budget", budget)
   host.post("/seasons", terms.put("length_hours", hours).finish())
 }
 
@@ -37,6 +37,18 @@ test "a host sets a season's furniture budget and length" with scenarios {
     expect host_season(hal, budget: -1).status() == 400
     expect host_season(hal, hours: 0).status() == 400
     expect host_season(anonymous()).status() == 401
+  })
+}
+
+test "a season's terms may reach their limits, and no further" with scenarios {
+  with_server(() => {
+    hal = sign_up("hal")
+    expect [-1, 0, 1_000, 1_001].map(budget => host_season(hal, budget: budget).status())
+      == [400, 201, 201, 400]
+    expect [0, 1, 87_600, 87_601].map(hours => host_season(hal, hours: hours).status())
+      == [400, 201, 201, 400]
+    expect [0, 1, 80, 81].map(size => host_season(hal, name: "é".repeat(size)).status())
+      == [400, 201, 201, 400]
   })
 }
 
@@ -108,6 +120,28 @@ test "a refused layout leaves the pantry as it was" with scenarios {
     wait(24h)
     expect furnish(ann, season, glancing("HC")).text_at("error") == "season_over"
     expect ann.get("/seasons/{season}/pantry").body == opened.body
+  })
+}
+
+// This writes its own JSON, since a `Draft` can't be over the limits.
+fn furnish_with_cats(owner: TestClient, season: Str, cats: Int, beats: Int) -> Int {
+  cat = json
+    .object()
+    .object("start", json.object().put("x", 7).put("y", 7))
+    .put("beats", List.filled(beats, "look_south"))
+    .finish()
+
+  (map, patrols) = (json.encode(glancing().map), List.filled(cats, cat).join(","))
+  owner.put("/seasons/{season}/pantry", "\{\"map\":{map},\"patrols\":[{patrols}]}").status()
+}
+
+test "a pantry has 1 to 3 cats, with 1 to 12 beats each" with scenarios {
+  with_server(() => {
+    ann = sign_up("ann")
+    season = host_season(ann).text_at("id")
+    expect [0, 1, 3, 4].map(cats => furnish_with_cats(ann, season, cats, 1)) == [400, 200, 200, 400]
+    expect [0, 1, 12, 13].map(beats => furnish_with_cats(ann, season, 1, beats))
+      == [400, 200, 200, 400]
   })
 }
 
@@ -298,6 +332,16 @@ test "a comic shows what was watched, and then the replay" with scenarios {
       ". | . . . . . .     . | . . . . . .",
     ]
     expect sign_up("cy").get("/raids/{id}/comic").status() == 404
+  })
+}
+
+test "a comic says how its raid ended" with scenarios {
+  with_server(() => {
+    Rivals { season, bo, .. } = rivals()
+    for (words, ending) in [(patient, "got away with the cheese"), ("wait", "gave up")] {
+      id = submit(bo, watch(bo, season, "ann").text_at("id"), words).text_at("id")
+      expect bo.get("/raids/{id}/comic").body.lines()[0] == "In ann's pantry, bo's mouse {ending}."
+    }
   })
 }
 
