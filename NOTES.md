@@ -7,9 +7,20 @@
   raider could lock it all season. An owner may revise at any time, and a raid that has been watched
   keeps its layout.
 - **Who is a host?** Here any member may host a season, and any member may play in it. Nothing stops
-  one person from signing up twice and feeding points to themselves.
+  one person from signing up twice and feeding points to themselves, or from filling the server's
+  memory with accounts, since one at its quota of raids takes about 85 MB. Invitations would.
 - **How is a season won?** The spec has no score. Here each raider plays for three points on each
   layout: a failed raid hands one to the owner, and a theft takes the rest.
+- **Is going back to an earlier layout a new one?** Here it's a new revision, so a raider who has
+  already robbed it can win three points again. It could keep its old purse instead.
+- **May a raider scout by staying in the hole?** Here a plan of 40 waits is safe, and its replay shows
+  every patrol in full, for one point. That's more than "a few turns". The replay could stop after
+  the sixth turn if the mouse hasn't come out.
+- **Is a season's end final?** Here it's read from the server's clock, so setting that back opens the
+  season again. Saving the end would stop that, but then a clock that jumped ahead would end every
+  season for good.
+- **Will the game's rules ever change?** Here no layout records which rules it opened under, so they
+  mustn't. Old replays would change with them.
 
 ## What must always hold
 1. I'm never sent to raid a pantry that can't be robbed within the turn limit.
@@ -19,7 +30,7 @@
 5. A raider learns only the turns that they watched or played. Nobody else sees my patrols, and
    nobody but the two of us sees a raid.
 6. Nobody gets more furniture than the host allowed, or plays after the season has ended.
-7. Points come only from raids, and one raider's raids on one layout never pay out more than three.
+7. Points come only from raids, and one raider's raids on one revision never pay out more than three.
    A failed raid never pays its raider, and a theft never pays the owner.
 8. My old raids replay as they did when they were played, whatever a later release changes.
 
@@ -32,8 +43,8 @@
   isn't a revision.
 - A raider has one unplayed raid on a pantry at a time, and watching again returns it. To give it up,
   send an empty plan, which counts as a failed raid. The owner can see it too.
-- A plan that steps into a wall or a crate is refused, and the raid goes on waiting. Actions that come
-  after the raid has ended are ignored.
+- A plan that steps into a wall or a crate is refused, even if the raid would have ended by then, and
+  the raid goes on waiting. Other actions after its end aren't played, but both sides see the whole plan.
 - Once a layout's three points are paid out, a raider may still raid it, for nothing.
 - At turn 0 a cat faces the way of its first beat.
 - Cats may share a square, and don't block each other's sight. The cheese and crumbs don't either.
@@ -41,6 +52,7 @@
   another cat eats the crumb first, it turns back. A crumb under a stool or in the hole is wasted.
 - Replays are worked out from the saved layout and plan. If one ever ended differently from its
   saved outcome, that raid and its comic would get 500. The list and the standings would still work.
+  One that only went differently on the way would be shown.
 - Every member can see each pantry's points and revision number, and so can tell that it was revised,
   or that a raid on it paid out.
 - Players with equal points share a rank.

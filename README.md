@@ -88,11 +88,11 @@ and the cats move at once, and then the raid ends if the mouse is:
 then eats for 3 turns, seeing nothing, walks back, and carries on from the beat where it left off.
 
 **Points.** Each raider plays for 3 points on each layout. A failed raid hands 1 of them to the owner,
-and a theft takes what's left. A revised layout puts 3 more at stake.
+and a theft takes what's left. Each revision puts 3 more at stake, even one back to an earlier layout.
 
 ## Routes
 
-All but the first two need `Authorization: Bearer TOKEN`. Bodies are JSON.
+All but `/join`, `/login` and `GET /healthz` need `Authorization: Bearer TOKEN`. Bodies are JSON.
 
 | Route | |
 |-|-|
@@ -142,13 +142,13 @@ tested too.
 - Only its owner furnishes a pantry, and within the budget. Only its raider plays a raid. Neither
   happens after the season's end, by the server's clock.
 - A player's points are the sum of what raids awarded them.
-- One raider's raids on one layout pay out at most 3 points. A theft pays the raider all that's left
-  of them, and the owner nothing. Any other raid pays the owner 1 if any are left, and the raider
-  nothing.
+- One raider's raids on one revision of a pantry pay out at most 3 points. A theft pays the raider all
+  that's left of them, and the owner nothing. Any other raid pays the owner 1 if any are left, and the
+  raider nothing.
 
 Those trust the store, and say nothing of rows that an older release saved. That valid requests are
-accepted is only tested. So are the lists and the standings, and that races, crashes and disk faults
-lose no raid and score none twice.
+accepted, and saved as they were sent, is only tested. So are the lists and the standings, and that
+races, crashes and disk faults lose no raid and score none twice.
 
 **Proved,** of reading a raid, sending a plan and reading a pantry, including their refusals:
 - What a raider is sent of a layout depends only on its map, where its cats start, and their beats for
