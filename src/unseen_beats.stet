@@ -125,7 +125,7 @@ proof fn scenes_keep_in_step(
 
   prove next_a.mouse == next_b.mouse
   filter_same(in_a.crumbs, at => not next_a.has_meal_at(at), at => not next_b.has_meal_at(at))
-  prove next_a.crumbs == next_b.crumbs
+  prove next_a.crumbs == next_b.crumbs  // The cats eat the same ones.
 }
 
 proof fn cats_keep_in_step(
