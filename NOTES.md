@@ -1,26 +1,7 @@
 # Notes
 
 ## Open questions about the spec
-- **May a safe route use crumbs?** Here it may not. A pantry that only a crumb can crack is refused,
-  so a raider is never asked to find the one right lure.
-- **Does "between raids" lock a pantry while somebody is planning?** Here it doesn't, since an absent
-  raider could lock it all season. An owner may revise at any time, and a raid that has been watched
-  keeps its layout.
-- **Who is a host?** Here any member may host a season, and any member may play in it. Nothing stops
-  one person from signing up twice and feeding points to themselves, or from filling the server's
-  memory with accounts, since one at its quota of raids takes about 85 MB. Invitations would.
-- **How is a season won?** The spec has no score. Here each raider plays for three points on each
-  layout: a failed raid hands one to the owner, and a theft takes the rest.
-- **Is going back to an earlier layout a new one?** Here it's a new revision, so a raider who has
-  already robbed it can win three points again. It could keep its old purse instead.
-- **May a raider scout by staying in the hole?** Here a plan of 40 waits is safe, and its replay shows
-  every patrol in full, for one point. That's more than "a few turns". The replay could stop after
-  the sixth turn if the mouse hasn't come out.
-- **Is a season's end final?** Here it's read from the server's clock, so setting that back opens the
-  season again. Saving the end would stop that, but then a clock that jumped ahead would end every
-  season for good.
-- **Will the game's rules ever change?** Here no layout records which rules it opened under, so they
-  mustn't. Old replays would change with them.
+None.
 
 ## What must always hold
 1. I'm never sent to raid a pantry that can't be robbed within the turn limit.
@@ -31,10 +12,24 @@
    nobody but the two of us sees a raid.
 6. Nobody gets more furniture than the host allowed, or plays after the season has ended.
 7. Points come only from raids, and one raider's raids on one revision never pay out more than three.
-   A failed raid never pays its raider, and a theft never pays the owner.
+   A theft never pays the owner.
 8. My old raids replay as they did when they were played, whatever a later release changes.
+9. A failed raid pays the owner 1 point if it lasted 6 turns or fewer, and 2 if it lasted longer, or
+   what's left of the purse if that's less. It never pays its raider.
+10. The points that a raid has paid never change.
 
 ## Other rules
+- Anyone may sign up, host a season and play in any season.
+- A safe route uses no crumbs, so a pantry that only a crumb can crack is refused.
+- An owner may revise while a raid waits, and that raid keeps its layout.
+- Each raider has a purse of 3 on each revision. Going back to an earlier layout is a new revision with
+  a new purse, since a shared purse would tell the raider that the hidden beats were the same.
+- A raid lasts until the last turn in its replay, however long its plan is, however it ends and
+  wherever the mouse spent the time.
+- A raid is scored when it's played, by the rule of that day. So a long failed raid from an earlier
+  release may have paid 1, and one that has been waiting since then pays by today's rule.
+- A season's end is read from the server's clock, so setting that back opens the season again.
+- A layout doesn't record which rules it opened under. Old raids must still replay as they did.
 - A season starts when it's made, and its terms never change. Its budget is 0 to 1,000, its length is
   1 to 87,600 hours, and its name has 1 to 80 characters. The host may play too.
 - After a season ends, its standings and raids can still be read. A raid that was only watched stays
@@ -42,7 +37,7 @@
 - A refused layout leaves the pantry open with the one that it had. Sending the current layout again
   isn't a revision.
 - A raider has one unplayed raid on a pantry at a time, and watching again returns it. To give it up,
-  send an empty plan, which counts as a failed raid. The owner can see it too.
+  send an empty plan, which counts as a failed raid of 0 turns. The owner can see it too.
 - A plan that steps into a wall or a crate is refused, even if the raid would have ended by then, and
   the raid goes on waiting. Other actions after its end aren't played, but both sides see the whole plan.
 - Once a layout's three points are paid out, a raider may still raid it, for nothing.
@@ -54,7 +49,7 @@
   saved outcome, that raid and its comic would get 500. The list and the standings would still work.
   One that only went differently on the way would be shown.
 - Every member can see each pantry's points and revision number, and so can tell that it was revised,
-  or that a raid on it paid out.
+  or that a raid on it paid out. A gain of 2 for its owner tells them that the raid was a long one.
 - Players with equal points share a rank.
 - A player's name is shown to every member. It may look like an email address, but nothing checks
   whose that is.
