@@ -658,3 +658,30 @@ test "each route keeps players apart" with scenarios {
 test "no sequence of requests breaks a rule" (seed: request_search.Seed) with scenarios {
   request_search.run(with_server, seed, set_up_customer)
 }
+
+// The pantry of the README's first raid, and a plan that robs it in 14 turns.
+fn readme_pantry(last_row: Str = "........") -> Draft {
+  draft("........ .##.#.#. Hn....C. .##.#.#. . . . {last_row}", [
+    patrol(3, 5, "look_east look_east look_south look_north"),
+    patrol(5, 0, "east east south north west west look_south look_south"),
+  ])
+}
+
+// The last release in which every failed raid paid 1 saved this data, in a scene like these. Ann
+// and Bo each have `readme_pantry`. Bo has played 40 waits on hers, and has a second raid waiting.
+// `old_reply` is what he was sent for the first. Don't record them again with a later release.
+const old_data = embed "old_release/data/"
+const old_reply: [u8] = embed "old_release/first_raid.json"
+
+test "raids that an older release saved keep their points" with scenarios {
+  scenarios.run(main, autostart: false, () => {
+    for (name, bytes) in old_data { scenarios.write_file("data/{name}", bytes) }
+    start([])
+    (ann, bo) = (log_in("ann"), log_in("bo"))
+    raids = bo.get("/raids")
+    (season, first) = (raids.text_at("items.0.season"), raids.text_at("items.1.id"))
+    for side in [ann, bo] { expect side.get("/raids/{first}").bytes() == old_reply }
+    expect standings(bo, season) == ["1 ann 1", "2 bo 0"]
+    expect ann.get("/seasons/{season}/pantry").json_at("map") == json.encode(readme_pantry().map)
+  })
+}
