@@ -87,8 +87,11 @@ and the cats move at once, and then the raid ends if the mouse is:
 **A crumb** lands where the mouse stands. A cat that sees one leaves its patrol and walks up to it. It
 then eats for 3 turns, seeing nothing, walks back, and carries on from the beat where it left off.
 
-**Points.** Each raider plays for 3 points on each layout. A failed raid hands 1 of them to the owner,
-and a theft takes what's left. Each revision puts 3 more at stake, even one back to an earlier layout.
+**Points.** Each raider plays for a purse of 3 points on each layout. A failed raid hands the owner 1
+of them if it lasted 6 turns or fewer, and 2 if it lasted longer, since it then showed more than was
+watched. What counts is the last turn of its replay, and not the length of its plan. If less is left
+than is due, the owner gets what's left. A theft takes all that's left, however long it took. Each
+revision puts 3 more at stake, even one back to an earlier layout.
 
 ## Routes
 
@@ -143,12 +146,14 @@ tested too.
   happens after the season's end, by the server's clock.
 - A player's points are the sum of what raids awarded them.
 - One raider's raids on one revision of a pantry pay out at most 3 points. A theft pays the raider all
-  that's left of them, and the owner nothing. Any other raid pays the owner 1 if any are left, and the
-  raider nothing.
+  that's left of them, and the owner nothing. Any other raid pays the owner 1 if it lasted 6 turns or
+  fewer and 2 if it lasted longer, or what's left if that's less, and the raider nothing.
+- The points that a raid has paid never change.
 
-Those trust the store, and say nothing of rows that an older release saved. That valid requests are
-accepted, and saved as they were sent, is only tested. So are the lists and the standings, and that
-races, crashes and disk faults lose no raid and score none twice.
+Those trust the store, and don't say that the rows an older release saved follow today's rules. When
+every failed raid paid 1, long ones did too, and they keep that. That such data opens and reads as it
+did is only tested, as is that valid requests are accepted, and saved as they were sent. So are the
+lists and the standings, and that races, crashes and disk faults lose no raid and score none twice.
 
 **Proved,** of reading a raid, sending a plan and reading a pantry, including their refusals:
 - What a raider is sent of a layout depends only on its map, where its cats start, and their beats for

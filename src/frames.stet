@@ -6,7 +6,7 @@ import ./layout { Layout }
 import ./room { Direction, Pose, Room, Square }
 
 // A raider watches six turns, as if this were their plan.
-pub const watching: Plan = List.filled(6, Action.wait)
+pub const watching: Plan = List.filled(game.watched_turns, Action.wait)
 
 pub data CatView is Json { at: Square, facing: Direction, is_eating: Bool }
 

@@ -5,6 +5,7 @@ import ./layout { Layout, refusal }
 import ./room { Room, Square }
 
 pub const turn_limit = 40
+pub const watched_turns = 6
 const max_crumbs = 3
 
 // `crumb` spends the turn dropping one where the mouse stands.
@@ -25,6 +26,8 @@ pub data Scene { mouse: Square, has_cheese: Bool, cats: List<Cat>, crumbs: List<
 
 // The first scene is the opening, and there's one more for each turn that was played.
 pub data Replay { scenes: List<Scene>, outcome: Outcome }
+
+pub fn Replay.last_turn(self) -> Int { @scenes.size - 1 }
 
 // Returns none if a wall or a crate is in the way.
 pub fn destination(room: Room, from: Square, action: Action) -> Square? {

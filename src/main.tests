@@ -148,10 +148,10 @@ test "a pantry has 1 to 3 cats, with 1 to 12 beats each" with scenarios {
 // Ann and Bo each have a pantry in a season that lasts a day.
 data Rivals { season: Text, ann: TestClient, bo: TestClient }
 
-fn rivals() -> Rivals {
+fn rivals(given: Draft = glancing()) -> Rivals {
   (ann, bo) = (sign_up("ann"), sign_up("bo"))
   season = host_season(ann).text_at("id")
-  expect furnish(ann, season).status() == 200 and furnish(bo, season).status() == 200
+  for owner in [ann, bo] { expect furnish(owner, season, given).status() == 200 }
   Rivals { season, ann, bo }
 }
 
@@ -382,6 +382,132 @@ test "each raider plays for three points on each layout" with scenarios {
   })
 }
 
+// The pantry of the README's first raid, and a plan that robs it in 14 turns.
+fn readme_pantry(last_row: Str = "........") -> Draft {
+  draft("........ .##.#.#. Hn....C. .##.#.#. . . . {last_row}", [
+    patrol(3, 5, "look_east look_east look_south look_north"),
+    patrol(5, 0, "east east south north west west look_south look_south"),
+  ])
+}
+
+const theft = "east ".repeat(7) + "west ".repeat(7)
+
+// Raids Ann's pantry, and says how and when that ended, and what it paid the raider and her.
+fn report_raid(raider: TestClient, season: Str, words: Str) -> Text {
+  raid = submit(raider, watch(raider, season, "ann").text_at("id"), words)
+  turn = raid.int_at("replay.{raid.int_at("replay.size") - 1}.turn")
+  (to_raider, to_owner) = (raid.int_at("points.to_raider"), raid.int_at("points.to_owner"))
+  "{raid.text_at("outcome")} on {turn} pays {to_raider} and {to_owner}"
+}
+
+test "a look at the whole of each patrol costs more than the theft then brings" with scenarios {
+  with_server(() => {
+    Rivals { season, bo, .. } = rivals(readme_pantry())
+    expect report_raid(bo, season, "wait ".repeat(40)) == "gave_up on 40 pays 0 and 2"
+    expect report_raid(bo, season, theft) == "escaped on 14 pays 1 and 0"
+    expect standings(bo, season) == ["1 ann 2", "2 bo 1"]
+  })
+}
+
+test "a short failure and a long one empty the purse" with scenarios {
+  with_server(() => {
+    Rivals { season, bo, .. } = rivals(readme_pantry())
+    expect report_raid(bo, season, "wait ".repeat(6)) == "gave_up on 6 pays 0 and 1"
+    expect report_raid(bo, season, "wait ".repeat(7)) == "gave_up on 7 pays 0 and 2"
+    expect report_raid(bo, season, theft) == "escaped on 14 pays 0 and 0"
+  })
+}
+
+test "a long plan that's cut short costs one point" with scenarios {
+  with_server(() => {
+    Rivals { season, bo, .. } = rivals(readme_pantry())
+    expect report_raid(bo, season, "east ".repeat(3) + "wait ".repeat(37))
+      == "spotted on 4 pays 0 and 1"
+    expect report_raid(bo, season, theft) == "escaped on 14 pays 2 and 0"
+  })
+}
+
+test "an owner who is due more than is left gets what's left" with scenarios {
+  with_server(() => {
+    Rivals { season, bo, .. } = rivals(readme_pantry())
+    for paid in [2, 1, 0] {
+      expect report_raid(bo, season, "east ".repeat(6) + "west ".repeat(6))
+        == "spotted on 7 pays 0 and {paid}"
+    }
+  })
+}
+
+test "a long look costs two points again on each revision, even of an earlier layout"
+    with scenarios {
+  with_server(() => {
+    Rivals { season, ann, bo } = rivals(readme_pantry())
+    look = "wait ".repeat(39) + "east"
+    expect report_raid(bo, season, look) == "gave_up on 40 pays 0 and 2"
+    expect furnish(ann, season, readme_pantry(last_row: "n")).int_at("revision") == 2
+    expect report_raid(bo, season, look) == "gave_up on 40 pays 0 and 2"
+    expect furnish(ann, season, readme_pantry()).int_at("revision") == 3
+    expect report_raid(bo, season, look) == "gave_up on 40 pays 0 and 2"
+  })
+}
+
+test "a theft at the first try takes the whole purse, however long it took" with scenarios {
+  with_server(() => {
+    Rivals { season, bo, .. } = rivals(readme_pantry())
+    expect report_raid(bo, season, theft) == "escaped on 14 pays 3 and 0"
+  })
+}
+
+test "the seventh turn costs a second point, however the raid fails" with scenarios {
+  (turn, due) = each((6, 1), (7, 2))
+  (outcome, beats, plan_size) = each(
+    ("spotted", "look_north", 40),
+    ("pounced", "north south", 40),
+    ("gave_up", "west east", turn),
+  )
+
+  // The mouse waits on the cheese, behind a cat that looks away until that turn.
+  with_server(() => {
+    cat = patrol(1, 1, "look_south ".repeat(turn - 1) + beats)
+    Rivals { season, bo, .. } = rivals(draft("HC", [cat]))
+    expect report_raid(bo, season, "east " + "wait ".repeat(plan_size - 1))
+      == "{outcome} on {turn} pays 0 and {due}"
+  })
+}
+
+// The last release in which every failed raid paid 1 saved this data, in a scene like these. Ann
+// and Bo each have `readme_pantry`. Bo has played 40 waits on hers, and has a second raid waiting.
+// `old_reply` is what he was sent for the first. Don't record them again with a later release.
+const old_data = embed "old_release/data/"
+const old_reply: [u8] = embed "old_release/first_raid.json"
+
+test "an older release's raids keep their points, and one that waited is scored by today's rule"
+    with scenarios {
+  scenarios.run(main, autostart: false, () => {
+    for (name, bytes) in old_data { scenarios.write_file("data/{name}", bytes) }
+    start([])
+    (ann, bo) = (log_in("ann"), log_in("bo"))
+    raids = bo.get("/raids")
+    (season, first) = (raids.text_at("items.0.season"), raids.text_at("items.1.id"))
+    for side in [ann, bo] { expect side.get("/raids/{first}").bytes() == old_reply }
+    expect standings(bo, season) == ["1 ann 1", "2 bo 0"]
+    expect ann.get("/seasons/{season}/pantry").json_at("map") == json.encode(readme_pantry().map)
+
+    waiting = raids.text_at("items.0.id")
+    second = submit(bo, waiting, "wait ".repeat(40))
+    expect second.json_at("points") == `{"to_raider":0,"to_owner":2}`
+    expect standings(bo, season) == ["1 ann 3", "2 bo 0"]
+
+    kill()
+    start([])
+    for side in [ann, bo] {
+      expect side.get("/raids/{first}").bytes() == old_reply
+      expect side.get("/raids/{waiting}").body == second.body
+    }
+
+    expect standings(bo, season) == ["1 ann 3", "2 bo 0"]
+  })
+}
+
 // Every item of a list, fetched one to a page.
 fn all_items(player: TestClient, path: Str, fields: [Str]) -> List<Text> {
   var items = List<Text>(), from = ""
@@ -409,10 +535,11 @@ data PlainSeason {
 }
 
 // Returns the points that go to the raider and to the owner.
-fn PlainSeason.play(edit self, at: Int, steals: Bool) -> (Int, Int) {
+fn PlainSeason.play(edit self, at: Int, steals: Bool, turns: Int) -> (Int, Int) {
   PlainRaid { raider, owner, revision, .. } = @raids[at]
   left = @purses.get((raider, owner, revision)) else 3
-  (to_raider, to_owner) = if steals { (left, 0) } else { (0, min(left, 1)) }
+  due = if turns >= 7 { 2 } else { 1 }
+  (to_raider, to_owner) = if steals { (left, 0) } else { (0, min(left, due)) }
   @purses[(raider, owner, revision)] = left - to_raider - to_owner
   @raid_points[Int(raider)] += to_raider
   @guard_points[Int(owner)] += to_owner
@@ -455,10 +582,17 @@ test "a season's raids and standings agree with a plain model" (seed: u64) with 
         map = if plain.revisions[i] % 2 == 0 { "H.Cn" } else { "H.C#" }
         expect furnish(players[i], season, glancing(map)).status() == 200
       } else if waiting is some(at) {
-        steals = rng.below(3) == 0
-        raid = submit(players[i], plain.raids[at].id, if steals { patient } else { hasty })
+        // The cat's glance comes round every four turns.
+        (delay, waits) = (4 * rng.below(3), rng.below(14))
+        (words, steals, turns) = match rng.below(3) {
+          0 => ("wait ".repeat(delay) + patient, true, delay + 5)
+          1 => ("wait ".repeat(delay) + hasty, false, delay + 1)
+          else => ("wait ".repeat(waits), false, waits)
+        }
+
+        raid = submit(players[i], plain.raids[at].id, words)
         expect (raid.int_at("points.to_raider"), raid.int_at("points.to_owner"))
-          == plain.play(at, steals)
+          == plain.play(at, steals, turns)
       } else {
         id = watch(players[i], season, owner.name).text_at("id")
         plain.raids.push(PlainRaid { id, raider, owner, revision: plain.revisions[Int(owner)] })
@@ -657,31 +791,4 @@ test "each route keeps players apart" with scenarios {
 // a panic or gets a 500.
 test "no sequence of requests breaks a rule" (seed: request_search.Seed) with scenarios {
   request_search.run(with_server, seed, set_up_customer)
-}
-
-// The pantry of the README's first raid, and a plan that robs it in 14 turns.
-fn readme_pantry(last_row: Str = "........") -> Draft {
-  draft("........ .##.#.#. Hn....C. .##.#.#. . . . {last_row}", [
-    patrol(3, 5, "look_east look_east look_south look_north"),
-    patrol(5, 0, "east east south north west west look_south look_south"),
-  ])
-}
-
-// The last release in which every failed raid paid 1 saved this data, in a scene like these. Ann
-// and Bo each have `readme_pantry`. Bo has played 40 waits on hers, and has a second raid waiting.
-// `old_reply` is what he was sent for the first. Don't record them again with a later release.
-const old_data = embed "old_release/data/"
-const old_reply: [u8] = embed "old_release/first_raid.json"
-
-test "raids that an older release saved keep their points" with scenarios {
-  scenarios.run(main, autostart: false, () => {
-    for (name, bytes) in old_data { scenarios.write_file("data/{name}", bytes) }
-    start([])
-    (ann, bo) = (log_in("ann"), log_in("bo"))
-    raids = bo.get("/raids")
-    (season, first) = (raids.text_at("items.0.season"), raids.text_at("items.1.id"))
-    for side in [ann, bo] { expect side.get("/raids/{first}").bytes() == old_reply }
-    expect standings(bo, season) == ["1 ann 1", "2 bo 0"]
-    expect ann.get("/seasons/{season}/pantry").json_at("map") == json.encode(readme_pantry().map)
-  })
 }

@@ -29,17 +29,21 @@ fn awards_fit_purses(before: State, after: State) -> Bool {
   })
 }
 
-// A theft empties the purse for the raider. Any other raid pays the owner 1, unless it's empty.
-// This doesn't call `score.award`, or a slip there would change the rule along with the route.
+// A theft empties the purse for the raider. Any other raid pays the owner 1, or 2 if it lasted over
+// 6 turns, and only pays less if that empties the purse. This doesn't call `score.award` or
+// `Replay.last_turn`, or a slip there would change the rule along with the route.
 fn awards_fit_outcomes(before: State, after: State) -> Bool {
   after.raids.all_changes(before.raids, (_, _, new) => {
     raid = new else return true
-    Played { outcome, award, .. } = raid.played else return true
+    Played { plan, outcome, award } = raid.played else return true
     is_empty = after.paid_from(raid.purse_key()) == 3
     if outcome is :escaped {
       award.to_owner == 0 and is_empty
     } else {
-      award.to_raider == 0 and (award.to_owner == 1 or (award.to_owner == 0 and is_empty))
+      watched = after.revisions.get((raid.season, raid.owner, raid.revision)) else return false
+      turns = game.play(watched.layout, plan).scenes.size - 1
+      due = if turns <= 6 { 1 } else { 2 }
+      award.to_raider == 0 and (award.to_owner == due or (award.to_owner < due and is_empty))
     }
   })
 }

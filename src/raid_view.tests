@@ -22,7 +22,7 @@ fn view_of(layout: Layout, played: Played?) -> RaidView {
 test "a replay that doesn't end as the raid was saved is never shown" {
   layout = samples.pantry("HC", [samples.idle_cat()])
   outcome = each(Outcome.all)
-  played = Played { plan: samples.plan("east west"), outcome, award: score.award(outcome, 0) }
+  played = Played { plan: samples.plan("east west"), outcome, award: score.award(outcome, 2, 0) }
   if outcome is not :escaped { sim.allow_panics(1) }
   was_shown = tasks.isolated(() => view_of(layout, played).replay is not none) catch _ { false }
   expect was_shown == (outcome is :escaped)
@@ -32,8 +32,9 @@ test "a replay that doesn't end as the raid was saved is never shown" {
 fn shown(given: Draft, plan: Plan?) -> (Text, Text) {
   layout = given.to_layout() catch e { panic("the sample isn't legal: {e}") }
   played = plan.map(sent => {
-    outcome = game.play(layout, sent).outcome
-    Played { plan: sent, outcome, award: score.award(outcome, 0) }
+    raid = game.play(layout, sent)
+    award = score.award(raid.outcome, raid.last_turn(), 0)
+    Played { plan: sent, outcome: raid.outcome, award }
   })
 
   view = view_of(layout, played)

@@ -69,9 +69,10 @@ pub fn play_plan(edit state: State, member: Str, now: Moment, id: Str, plan: Pla
 
   layout = state.revision(raid.revision_key()).layout
   game.check_plan(layout.room, layout.hole, plan)
-  outcome = game.play(layout, plan).outcome
+  replay = game.play(layout, plan)
   paid = Points.of(state.paid_from(raid.purse_key())) else panic("a purse is never overpaid")
-  raid.played = Played { plan, outcome, award: score.award(outcome, paid) }
+  award = score.award(replay.outcome, replay.last_turn(), paid)
+  raid.played = Played { plan, outcome: replay.outcome, award }
   state.save_played(id, raid)
   pay_out(edit state, raid)
   raid_view.in_full(state, id, raid)

@@ -10,21 +10,26 @@ pub data Award is Json { to_raider: Points, to_owner: Points }
 
 pub fn Award.total(self) -> Size { @to_raider + @to_owner }
 
-// A failed raid hands the owner a point, and a theft takes all that's left. `paid` is what this
-// raider's earlier raids on this layout have paid out.
-pub fn award(outcome: Outcome, paid: Points) -> Award {
+// A failed raid hands the owner a point, or two if it lasted more `turns` than were watched. A
+// theft takes all that's left. `paid` is what this raider's earlier raids on this layout have paid
+// out.
+pub fn award(outcome: Outcome, turns: Int, paid: Points) -> Award {
   claim paid + result.to_raider + result.to_owner <= 3
   claim if outcome is :escaped { result.to_owner == 0 } else { result.to_raider == 0 }
   claim if paid < 3 { result.to_raider + result.to_owner > 0 }
-  claim if outcome is :escaped { paid + result.to_raider == 3 } else { result.to_owner <= 1 }
+  claim if outcome is :escaped { paid + result.to_raider == 3 }
+  claim if outcome is not :escaped and turns <= 6 { result.to_owner == min(1, 3 - paid) }
+  claim if outcome is not :escaped and turns >= 7 { result.to_owner == min(2, 3 - paid) }
 
   left = purse - paid
   if outcome is :escaped {
     Award { to_raider: left, to_owner: 0 }
   } else {
-    Award { to_raider: 0, to_owner: min(left, 1) }
+    due = if turns <= game.watched_turns { 1 } else { 2 }
+    Award { to_raider: 0, to_owner: min(left, due) }
   }
 }
 
-expect award(:escaped, 1) == Award { to_raider: 2, to_owner: 0 }
-expect award(:spotted, 0) == Award { to_raider: 0, to_owner: 1 }
+expect award(:escaped, turns: 14, paid: 1) == Award { to_raider: 2, to_owner: 0 }
+expect award(:spotted, turns: 6, paid: 0) == Award { to_raider: 0, to_owner: 1 }
+expect award(:spotted, turns: 7, paid: 0) == Award { to_raider: 0, to_owner: 2 }

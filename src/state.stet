@@ -170,8 +170,10 @@ pub State is saved_state.Stored {
     kept_purse = tx.keeps_rule("a purse is never overpaid", awards_fit_purses(before, after))
     proved require kept_purse
 
-    kept_awards =
-      tx.keeps_rule("a raid's points follow from its outcome", awards_fit_outcomes(before, after))
+    kept_awards = tx.keeps_rule(
+      "a raid's points follow from its outcome and how long it lasted",
+      awards_fit_outcomes(before, after),
+    )
     proved require kept_awards
 
     guard_quotas(after, edit tx)

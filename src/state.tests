@@ -139,6 +139,11 @@ test "a raid is played only once" {
     == "a raid is played only once"
 }
 
+test "the points that a raid has paid never change" {
+  expect broken_by("bo", state => settle(edit state, "done", played("wait", :gave_up, 0, 1)))
+    == "a raid is played only once"
+}
+
 test "a raid's outcome is what its plan does on the layout that was watched" {
   expect broken_by("bo", state => settle(edit state, "r", played("east", :gave_up, 0, 1))) == ""
   expect broken_by("bo", state => state.raids.put("r", played("east", :escaped)))
@@ -183,18 +188,23 @@ test "a purse is never overpaid" {
     == rule
 }
 
-test "a raid's points follow from its outcome" {
-  rule = "a raid's points follow from its outcome"
+test "a raid's points follow from its outcome and how long it lasted" {
+  rule = "a raid's points follow from its outcome and how long it lasted"
   (failures, to_raider, to_owner) = (each(0..=3), each(0..=3), each(0..=3))
   left = 3 - failures
   if to_raider + to_owner > left { return }  // That overpays the purse, which is another rule.
 
-  (words, outcome, due) =
-    each(("east west", Outcome.escaped, (left, 0)), ("east", Outcome.gave_up, (0, min(left, 1))))
+  (waits, words, outcome, due) = each(
+    (0, "east west", Outcome.escaped, (left, 0)),
+    (6, "east west", Outcome.escaped, (left, 0)),
+    (0, "east", Outcome.gave_up, (0, min(left, 1))),
+    (5, "east", Outcome.gave_up, (0, min(left, 1))),
+    (6, "east", Outcome.gave_up, (0, min(left, 2))),
+  )
 
   expect broken_by("bo", state => {
     fail_raids(edit state, failures)
-    settle(edit state, "r", played(words, outcome, to_raider, to_owner))
+    settle(edit state, "r", played("wait ".repeat(waits) + words, outcome, to_raider, to_owner))
   }) == if (to_raider, to_owner) == due { "" } else { rule }
 }
 
