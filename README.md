@@ -12,6 +12,10 @@ stealing their cheese. The service plays it, and you both get the replay.
 It listens on 127.0.0.1:8080 and saves to data/. Set HOST, PORT and DATA to change those, and HOSTS
 to the names that it's reached by.
 
+**Anyone who can reach it may sign up, host and play,** so take care who can. A player can use second
+accounts to feed themselves points. And many accounts can fill the server's memory: one at its quota
+of raids takes about 85 MB, and nothing limits how many there are.
+
 ## A first raid
 
 Ann hosts a season, and she and Bo each open a pantry:
