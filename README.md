@@ -159,6 +159,10 @@ every failed raid paid 1, long ones did too, and they keep that. That such data 
 did is only tested, as is that valid requests are accepted, and saved as they were sent. So are the
 lists and the standings, and that races, crashes and disk faults lose no raid and score none twice.
 
+**Proved,** of the scoring: if a purse has points left, a failed raid that lasts longer than what was
+watched pays the owner more than any later raid on that purse can pay the raider. That says nothing of
+a second account, or of a later revision that keeps the same patrols.
+
 **Proved,** of reading a raid, sending a plan and reading a pantry, including their refusals:
 - What a raider is sent of a layout depends only on its map, where its cats start, and their beats for
   the 6 turns that were watched and any more that the raid lasted. A refused plan adds no turns.

@@ -1,5 +1,6 @@
 // Each raider plays for a purse of points on each layout.
 import json { Json }
+import ./frames
 import ./game { Outcome }
 
 pub const purse = 3
@@ -28,6 +29,22 @@ pub fn award(outcome: Outcome, turns: Int, paid: Points) -> Award {
     due = if turns <= game.watched_turns { 1 } else { 2 }
     Award { to_raider: 0, to_owner: min(left, due) }
   }
+}
+
+// Scouting costs more than it brings: once a raider has failed after more turns than they watched,
+// the owner gains more from that raid than any later one on the same purse can pay the raider.
+pub proof fn scouting_never_pays(
+  scouted: Outcome,
+  turns: Int,
+  paid: Points,
+  later: Outcome,
+  later_turns: Int,
+  paid_by_then: Points,
+) {
+  require scouted is not :escaped, turns > frames.watching.size, paid < purse
+  require paid_by_then >= paid + award(scouted, turns, paid).total()
+
+  claim award(later, later_turns, paid_by_then).to_raider < award(scouted, turns, paid).to_owner
 }
 
 expect award(:escaped, turns: 14, paid: 1) == Award { to_raider: 2, to_owner: 0 }
