@@ -12,18 +12,23 @@ None.
    nobody but the two of us sees a raid.
 6. Nobody gets more furniture than the host allowed, or plays after the season has ended.
 7. Points come only from raids, and one raider's raids on one revision never pay out more than three.
-   A theft never pays the owner.
+   In a league, that's their raids on one pantry in one round. A theft never pays the owner.
 8. My old raids replay as they did when they were played, whatever a later release changes.
 9. A failed raid pays the owner 1 point if it lasted 6 turns or fewer, and 2 if it lasted longer, or
    what's left of the purse if that's less. It never pays its raider.
 10. The points that a raid has paid never change.
+11. Only a league's players furnish, raid or score in it.
+12. All raids on a league's pantry in one round face the same layout, and each is played in that round
+    or never.
+13. Nobody but me learns anything of my queued layout before it opens, not even that there is one.
 
 ## Other rules
-- Anyone may sign up, host a season and play in any season.
+- Anyone may sign up, host a season and play in any season that isn't a league.
 - A safe route uses no crumbs, so a pantry that only a crumb can crack is refused.
 - An owner may revise while a raid waits, and that raid keeps its layout.
-- Each raider has a purse of 3 on each revision. Going back to an earlier layout is a new revision with
-  a new purse, since a shared purse would tell the raider that the hidden beats were the same.
+- Outside a league, each raider has a purse of 3 on each revision. Going back to an earlier layout is a
+  new revision with a new purse, since a shared purse would tell the raider that the hidden beats were
+  the same.
 - A raid lasts until the last turn in its replay, however long its plan is, however it ends and
   wherever the mouse spent the time.
 - A raid is scored when it's played, by the rule of that day. So a long failed raid from an earlier
@@ -36,11 +41,11 @@ None.
   unplayed, and scores nothing.
 - A refused layout leaves the pantry open with the one that it had. Sending the current layout again
   isn't a revision.
-- A raider has one unplayed raid on a pantry at a time, and watching again returns it. To give it up,
+- A raider has one playable raid on a pantry at a time, and watching again returns it. To give it up,
   send an empty plan, which counts as a failed raid of 0 turns. The owner can see it too.
 - A plan that steps into a wall or a crate is refused, even if the raid would have ended by then, and
   the raid goes on waiting. Other actions after its end aren't played, but both sides see the whole plan.
-- Once a layout's three points are paid out, a raider may still raid it, for nothing.
+- Once a purse's three points are paid out, a raider may still raid it, for nothing.
 - At turn 0 a cat faces the way of its first beat.
 - Cats may share a square, and don't block each other's sight. The cheese and crumbs don't either.
 - A cat notices a crumb from the turn after it's dropped, and eats one that it's standing on. If
@@ -54,6 +59,14 @@ None.
 - A player's name is shown to every member. It may look like an email address, but nothing checks
   whose that is.
 - Accounts can't be deleted or renamed. A member may host 1,000 seasons, open 10,000 layouts and make
-  100,000 raids in all.
+  100,000 raids in all. A queued layout counts until it's replaced or canceled, and a lapsed raid counts.
 - A write that repeats an `idempotency-key` header within a day gets the first reply. A member may use
   5,000 keys in that time, and then a new one gets 429. Writes without a key still work.
+- A host names a league's players without asking them. A player needs no pantry to see their targets.
+- A bad map or patrol gets 422 before the season is looked at. The other refusals of a layout come in
+  this order: `season_over`, `not_in_league`, `no_safe_route`, `over_budget`, `last_round`.
+- A plan for a raid that was played gets `already_played`, even after its round or its season.
+- Targets get 404 in a season that isn't a league, even once it has ended.
+- Setting the clock back returns a league to an earlier round, with that round's layouts, purses and
+  unplayed raids. A pantry that was furnished or watched in a later round can't be revised until the
+  clock is there again, and its owner gets 409 `round_over`. So does the plan of a later round's raid.
