@@ -508,6 +508,53 @@ test "an older release's raids keep their points, and one that waited is scored 
   })
 }
 
+// The last release without leagues saved this data. Ann and Bo each opened `readme_pantry`. Bo
+// failed once on hers and watched it again, and then she added a stool. Each line of the replies
+// has a path, and what Ann was sent for it. Don't record them again with a later release.
+const data_before_leagues = embed "before_leagues/data/"
+const replies_before_leagues: Str = embed "before_leagues/replies.txt"
+
+// Returns the id of the season that it has.
+fn start_from_before_leagues() -> Text {
+  for (name, bytes) in data_before_leagues { scenarios.write_file("data/{name}", bytes) }
+  start([])
+  log_in("ann").get("/seasons").text_at("items.0.id")
+}
+
+test "a season from before there were leagues reads exactly as it did" with scenarios {
+  scenarios.run(main, autostart: false, () => {
+    _ = start_from_before_leagues()
+    ann = log_in("ann")
+    expect replies_before_leagues.lines().size == 7
+    for line in replies_before_leagues.lines() {
+      (path, body) = line.cut(' ')
+      expect ann.get(path).body == body
+    }
+  })
+}
+
+test "anyone may play in a season that isn't a league, and a revision opens at once"
+    with scenarios {
+  is_old = each(true, false)
+  scenarios.run(main, autostart: false, () => {
+    saved = start_from_before_leagues()
+    (ann, dee) = (log_in("ann"), sign_up("dee"))
+    season = if is_old { saved } else { host_season(ann).text_at("id") }
+    for player in [ann, dee] {
+      expect furnish(player, season, readme_pantry()).status() == 200
+    }
+
+    expect [theft, theft].map(words => raid_ann(dee, season, words)) == [(3, 0), (0, 0)]
+
+    revised = furnish(ann, season, readme_pantry(last_row: "n"))
+    expect revised.text_at("map.7") == "n......." and not revised.contains("next_layout")
+    expect raid_ann(dee, season, theft) == (3, 0)
+    expect not dee.get("/raids").contains("round")
+    expect not dee.get("/seasons/{season}").contains("league")
+    expect dee.get("/seasons/{season}/targets").status() == 404
+  })
+}
+
 // Every item of a list, fetched one to a page.
 fn all_items(player: TestClient, path: Str, fields: [Str]) -> List<Text> {
   var items = List<Text>(), from = ""

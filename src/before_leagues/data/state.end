@@ -1,0 +1,2 @@
+
+1280356777 8507 14 2 4393
