@@ -2,6 +2,7 @@
 import json
 import random
 import tasks
+import time
 import server/access_test { Customer }
 import server/request_search
 import server/scenarios { Reply, TestClient, anonymous, as_user, kill, start, wait }
@@ -815,6 +816,91 @@ test "whatever fails, a raid that was answered is kept, and a retry doesn't scor
     }
 
     expect standings(bo, season) == ["1 bo 4", "2 ann 0"]
+  })
+}
+
+fn host_league(host: TestClient, players: List<Text>, rounds: Int = 3, hours: Int = 3) -> Reply {
+  terms = json.object().put("name", "Cup").put("furniture_budget", 20).put("length_hours", hours)
+  league = json.object().put("players", players).put("rounds", rounds)
+  host.post("/seasons", terms.object("league", league).finish())
+}
+
+fn moment_at(reply: Reply, path: Str) -> Moment {
+  time.parse(reply.text_at(path)) else panic("that isn't a time")
+}
+
+// Ann hosts three rounds of an hour each, for herself, Bo and Cy. Dee is only a member.
+data Cup {
+  season: Text,
+  starts: Moment,
+  ann: TestClient,
+  bo: TestClient,
+  cy: TestClient,
+  dee: TestClient,
+}
+
+fn new_cup() -> Cup {
+  (ann, bo, cy, dee) = (sign_up("ann"), sign_up("bo"), sign_up("cy"), sign_up("dee"))
+  made = host_league(ann, ["ann", "BO", "cy"])
+  expect made.status() == 201
+  Cup { season: made.text_at("id"), starts: moment_at(made, "ends") - 3h, ann, bo, cy, dee }
+}
+
+// A scene waits for whole milliseconds.
+fn wait_until(moment: Moment) {
+  wait((moment - Clock.now()).round_up(1ms))
+  expect Clock.now().ms() == moment.ms()
+}
+
+test "a league shows its players, and the round that the clock has reached" with scenarios {
+  with_server(() => {
+    Cup { season, starts, dee, .. } = new_cup()
+    for (hours, round) in [(0, 1), (1, 2), (2, 3), (3, 3), (50, 3)] {
+      if hours > 0 { wait_until(starts + 1h * hours) }
+      expected = json.object()
+        .put("players", ["ann", "bo", "cy"])
+        .put("rounds", 3)
+        .put("round", round)
+        .put("round_ends", starts + 1h * round)
+        .finish()
+
+      expect dee.get("/seasons/{season}").json_at("league") == expected
+      expect dee.get("/seasons").json_at("items.0.league") == expected
+    }
+  })
+}
+
+test "a league keeps the host's order, and each member's spelling" with scenarios {
+  with_server(() => {
+    hal = sign_up("hal")
+    for name in ["Zoe", "cy@example.com", "al"] { _ = sign_up(name) }
+    made = host_league(hal, ["zOE", "CY@example.com", "Al"], rounds: 7, hours: 1)
+    expect made.json_at("league.players") == `["Zoe","cy@example.com","al"]`
+    expect made.int_at("league.rounds") == 7 and made.int_at("league.round") == 1
+    expect moment_at(made, "league.round_ends") == moment_at(made, "ends") - 1h + 514s
+  })
+}
+
+test "a league has 2 to 32 different members, and 1 to 100 rounds" with scenarios {
+  with_server(() => {
+    ann = sign_up("ann")
+    names = List.filled_by(33, i => "player{i}")
+    for name in names { _ = sign_up(name) }
+
+    for count in [0, 1, 33] { expect host_league(ann, copy names[..count]).status() == 400 }
+    for rounds in [0, 101] {
+      expect host_league(ann, copy names[..2], rounds).status() == 400
+    }
+
+    expect host_league(ann, ["ann"]).status() == 400
+    for second in ["ANN", "nobody", "", "x".repeat(60_000)] {
+      refused = host_league(ann, ["ann", second])
+      expect refused.status() == 422 and refused.text_at("error") == "bad_players"
+    }
+
+    expect ann.get("/seasons").int_at("items.size") == 0
+    expect host_league(ann, copy names[..2], rounds: 1).status() == 201
+    expect host_league(ann, copy names[..32], rounds: 100).status() == 201
   })
 }
 

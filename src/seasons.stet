@@ -2,7 +2,9 @@
 import error
 import json { Json }
 import server/http { Created, Reply, Request, Response, SignedIn }
+import server/members { Members }
 import server/verbs { Verbs }
+import ./league { Hours, League, Player, Round }
 import ./paging { Page, Wanted }
 import ./state { Budget, database, Season, SeasonName, State }
 
@@ -23,11 +25,27 @@ pub fn running(state: State, id: Str, now: Moment) -> Season {
   season
 }
 
-type Hours = Int where 1 <= it <= 87_600  // ten years
+type PlayerNames = List<Text> where 2 <= it.size <= 32
 
-data NewSeason is Json { name: SeasonName, furniture_budget: Budget, length_hours: Hours }
+data NewLeague { players: PlayerNames, rounds: Round }
 
-data SeasonView is Json { id: Text, name: Text, furniture_budget: Int, ends: Moment, is_over: Bool }
+data NewSeason is Json {
+  name: SeasonName,
+  furniture_budget: Budget,
+  length_hours: Hours,
+  league: NewLeague?,
+}
+
+data LeagueView { players: List<Text>, rounds: Int, round: Int, round_ends: Moment }
+
+data SeasonView is Json {
+  id: Text,
+  name: Text,
+  furniture_budget: Int,
+  ends: Moment,
+  is_over: Bool,
+  league: LeagueView?,
+}
 
 fn view(id: Str, season: Season, now: Moment) -> SeasonView {
   SeasonView {
@@ -36,6 +54,17 @@ fn view(id: Str, season: Season, now: Moment) -> SeasonView {
     furniture_budget: season.furniture_budget,
     ends: season.ends,
     is_over: season.is_over(now),
+    league: season.league.map(terms => league_view(terms, now)),
+  }
+}
+
+fn league_view(terms: League, now: Moment) -> LeagueView {
+  round = terms.round_at(now)
+  LeagueView {
+    players: terms.players.map(player => player.name),
+    rounds: terms.rounds,
+    round,
+    round_ends: terms.round_ends(round),
   }
 }
 
@@ -47,11 +76,33 @@ fn create(caller: SignedIn<Text>, request: Request, new: NewSeason) -> Response 
       host: tx.user_id,
       furniture_budget: new.furniture_budget,
       ends: tx.now + 1h * new.length_hours,
+      league: new.league.map(wanted => League {
+        players: find_players(tx.members, wanted.players),
+        rounds: wanted.rounds,
+        starts: tx.now,
+        hours: new.length_hours,
+      }),
     }
 
     state.seasons.insert(id, season)
     Created(view(id, season, tx.now)).respond()
   })
+}
+
+// As with a raid's `owner`, a name that looks like an email address is never confirmed.
+fn find_players(everyone: Members, names: [Text]) -> List<Player> {
+  var players = List<Player>()
+  for index, name in names {
+    member = everyone.any_by_name(name)
+      else fail error.new(422, "Player {index} isn't a member.", code: "bad_players")
+    if players.any(player => player.id == member.id) {
+      fail error.new(422, "Player {index} has been named already.", code: "bad_players")
+    }
+
+    players.push(Player { id: member.id, name: member.name })
+  }
+
+  players
 }
 
 // The newest come first.

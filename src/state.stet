@@ -5,12 +5,19 @@ import server/saved_state { Tx }
 import server/store
 import ./game { Outcome, Plan }
 import ./layout { Layout }
+import ./league { League }
 import ./score { Award }
 
 pub type SeasonName = Text where 1 <= it.char_count() <= 80
 pub type Budget = Int where 0 <= it <= 1_000
 
-pub data Season { name: SeasonName, host: Text, furniture_budget: Budget, ends: Moment }
+pub data Season {
+  name: SeasonName,
+  host: Text,
+  furniture_budget: Budget,
+  ends: Moment,
+  league: League? = none,
+}
 
 pub fn Season.is_over(self, now: Moment) -> Bool { now >= @ends }
 
