@@ -9,8 +9,6 @@ pub data Player { id: Text, name: Text }
 // `starts` and `hours` are its season's. The players are in the host's order.
 pub data League { players: List<Player>, rounds: Round, starts: Moment, hours: Hours }
 
-pub fn League.has_player(self, member: Str) -> Bool { @players.any(player => player.id == member) }
-
 // This instant belongs to the next round.
 pub fn League.round_ends(self, round: Round) -> Moment {
   @starts + Duration.from_seconds(round * @hours * 3_600 / @rounds)

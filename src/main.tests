@@ -904,6 +904,32 @@ test "a league has 2 to 32 different members, and 1 to 100 rounds" with scenario
   })
 }
 
+fn refusal_of(reply: Reply) -> Text { "{reply.status()} {reply.text_at("error")}" }
+
+// What a member gets for each thing that only a player may do.
+fn refusals_of(member: TestClient, season: Str) -> List<Text> {
+  [furnish(member, season, readme_pantry()), watch(member, season, "bo")].map(refusal_of)
+}
+
+test "other members can read a league, but not play in it, even if they host it" with scenarios {
+  with_server(() => {
+    Cup { season: cup, starts, ann, bo, dee, .. } = new_cup()
+    for_two = host_league(ann, ["bo", "cy"]).text_at("id")
+    for (outsider, season) in [(dee, cup), (ann, for_two)] {
+      expect furnish(bo, season, readme_pantry()).status() == 200
+      expect refusals_of(outsider, season).all(refusal => refusal == "403 not_in_league")
+      expect outsider.get("/seasons/{season}").status() == 200
+      expect standings(outsider, season) == ["1 bo 0"]
+    }
+
+    expect watch(bo, cup, "dee").status() == 404
+    wait_until(starts + 3h)
+    for member in [dee, ann] {
+      expect refusals_of(member, cup).all(refusal => refusal == "409 season_over")
+    }
+  })
+}
+
 // The next two tests find each route by themselves, and start from what this sets up.
 fn set_up_customer(name: Str) -> Customer {
   (owner, raider, spare) = (sign_up(name), sign_up("{name}-raider"), log_in(name))

@@ -44,7 +44,7 @@ fn furnish(caller: SignedIn<Text>, request: Request, id: Str, draft: Draft) -> R
   proposed = draft.to_layout()
   solution = request.compute(() => search.solve(proposed))
   database.write(request, caller, (state, tx) => {
-    budget = seasons.running(state, id, tx.now).furniture_budget
+    budget = seasons.open_to(state, id, tx.user_id, tx.now).furniture_budget
     solved = solution else fail refusal(
       "No mouse could fetch the cheese in {game.turn_limit} turns without using crumbs.",
       "no_safe_route",

@@ -26,7 +26,7 @@ data Target is Json { owner: Text }
 // A raider who already has a raid waiting on this pantry gets that one again.
 fn watch(caller: SignedIn<Text>, request: Request, id: Str, target: Target) -> Response {
   database.write(request, caller, (state, tx) => {
-    _ = seasons.running(state, id, tx.now)
+    _ = seasons.open_to(state, id, tx.user_id, tx.now)
 
     // A name may look like an email address. It's never confirmed, and only picks out a player.
     owner = error.found(tx.members.any_by_name(target.owner)).id

@@ -25,6 +25,16 @@ pub fn running(state: State, id: Str, now: Moment) -> Season {
   season
 }
 
+// Returns a season that this member may still play in.
+pub fn open_to(state: State, id: Str, member: Str, now: Moment) -> Season {
+  season = running(state, id, now)
+  if not season.admits(member) {
+    fail error.forbidden("Only the league's players may do that.", code: "not_in_league")
+  }
+
+  season
+}
+
 type PlayerNames = List<Text> where 2 <= it.size <= 32
 
 data NewLeague { players: PlayerNames, rounds: Round }

@@ -21,6 +21,10 @@ pub data Season {
 
 pub fn Season.is_over(self, now: Moment) -> Bool { now >= @ends }
 
+pub fn Season.admits(self, member: Str) -> Bool {
+  if @league is some(terms) { terms.players.any(player => player.id == member) } else { true }
+}
+
 pub data SeasonIndexes { host: store.Index<Text> }
 
 pub SeasonIndexes is store.Indexes<Text, Season> {
@@ -183,6 +187,12 @@ pub State is saved_state.Stored {
     )
     proved require kept_awards
 
+    kept_players = tx.keeps_rule(
+      "only a league's players furnish, raid or score in it",
+      only_players_play(before, after),
+    )
+    proved require kept_players
+
     guard_quotas(after, edit tx)
   }
 }
@@ -261,6 +271,26 @@ fn points_add_up(before: State, after: State) -> Bool {
   )
 
   raid_points_add_up and guard_points_add_up
+}
+
+// Points are kept in pantries, so nobody scores without one. This doesn't call `Season.admits`, or
+// a slip there would change the rule along with the routes.
+fn only_players_play(before: State, after: State) -> Bool {
+  after.revisions.all_changes(
+    before.revisions,
+    ((id, owner, _), _, _) => may_play(after, id, owner),
+  )
+    and after.pantries.all_changes(before.pantries, ((id, owner), old_pantry, _) => {
+      old_pantry is not none or may_play(after, id, owner)
+    })
+    and after.raids.all_changes(before.raids, (_, old_raid, new) => {
+      old_raid is not none or (new is some(raid) and may_play(after, raid.season, raid.raider))
+    })
+}
+
+fn may_play(state: State, season: Str, member: Str) -> Bool {
+  terms = state.seasons.get(season)?.league else return true
+  terms.players.any(player => player.id == member)
 }
 
 // A request may break these, and then gets 409 with the message.

@@ -1,5 +1,6 @@
 // These tests break each rule in `State.rules` on purpose. The routes never do, so nothing else
 // would notice if a rule were weakened or removed.
+import ./league { Player }
 import ./samples { idle_cat, pantry, plan }
 
 const season = Season {
@@ -46,7 +47,10 @@ fn mid_season() -> State {
 
 // Returns the rule that `user_id` breaks by making this edit in mid-season, or "" if there's none.
 fn broken_by(user_id: Str, make_edit: fn(edit State), now: Moment = Moment.epoch()) -> Text {
-  before = mid_season()
+  broken_from(mid_season(), user_id, make_edit, now)
+}
+
+fn broken_from(before: State, user_id: Str, make_edit: fn(edit State), now: Moment) -> Text {
   var after = copy before, tx = saved_state.fake_tx(user_id, now)
   make_edit(edit after)
   saved_state.run_rules(before, after, edit tx)
@@ -218,4 +222,47 @@ test "a member makes at most 100,000 raids" {
   set_time_limit(120s)
   expect broken_by("bo", state => add_raids(edit state, 99_998)) == ""  // Bo has made two already.
   expect broken_by("bo", state => add_raids(edit state, 99_999)) == "You have made too many raids."
+}
+
+// Ann, Bo and Cy play four rounds of 15 minutes. Ann and Bo have opened their pantries.
+fn mid_league() -> State {
+  players = ["ann", "bo", "cy"].map(name => Player { id: name, name })
+  terms = League { players, rounds: 4, starts: Moment.epoch(), hours: 1 }
+  var state = State {}
+  state.seasons.insert("s", Season { ..season, league: terms })
+  for owner in ["ann", "bo"] { open_pantry(edit state, owner) }
+  state
+}
+
+fn open_pantry(edit state: State, owner: Str) {
+  state.revisions.insert(("s", owner, 1), revision())
+  state.pantries.insert(("s", owner), Pantry { owner_name: owner, revision: 1 })
+}
+
+// Like `broken_by`, at the start of one of the league's rounds.
+fn broken_in_round(round: Int, user_id: Str, make_edit: fn(edit State)) -> Text {
+  broken_from(mid_league(), user_id, make_edit, Moment.epoch() + 15m * (round - 1))
+}
+
+test "only a league's players furnish, raid or score in it" {
+  rule = "only a league's players furnish, raid or score in it"
+  (member, broken) = each(("cy", ""), ("dee", rule), ("hal", rule))
+  expect broken_in_round(1, member, state => open_pantry(edit state, member)) == broken
+  expect broken_in_round(1, member, state => state.revisions.insert(("s", member, 1), revision()))
+    == broken
+  expect broken_in_round(1, member, state => state.raids.insert("r", Raid {
+    ..raid,
+    raider: member,
+  })) == broken
+
+  // The layout is there already, so only the pantry is new.
+  var before = mid_league()
+  before.revisions.insert(("s", member, 1), revision())
+  opened = Pantry { owner_name: member, revision: 1 }
+  expect broken_from(
+    before,
+    member,
+    state => state.pantries.insert(("s", member), opened),
+    Moment.epoch(),
+  ) == broken
 }
