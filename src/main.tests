@@ -930,6 +930,60 @@ test "other members can read a league, but not play in it, even if they host it"
   })
 }
 
+// A cup in which Ann and Bo have each opened `readme_pantry`.
+fn opened_cup() -> Cup {
+  cup = new_cup()
+  for owner in [cup.ann, cup.bo] {
+    expect furnish(owner, cup.season, readme_pantry()).status() == 200
+  }
+
+  cup
+}
+
+test "a league's pantry can be robbed afresh each round, and unpaid points don't carry over"
+    with scenarios {
+  with_server(() => {
+    Cup { season, starts, bo, .. } = opened_cup()
+    expect raid_ann(bo, season, "wait ".repeat(40)) == (0, 2)
+    for hours in [1, 2] {
+      wait_until(starts + 1h * hours)
+      expect raid_ann(bo, season, theft) == (3, 0)
+    }
+
+    expect standings(bo, season) == ["1 bo 6", "2 ann 2"]
+    expect raid_ann(bo, season, theft) == (0, 0)
+    expect all_items(bo, "/raids", ["round", "revision"]) == ["3 1", "3 1", "2 1", "1 1"]
+  })
+}
+
+test "a raid that's unplayed when its round ends lapses" with scenarios {
+  with_server(() => {
+    Cup { season, starts, ann, bo, .. } = opened_cup()
+    watched = watch(bo, season, "ann")
+    lapsed = watched.text_at("id")
+    expect watched.int_at("round") == 1 and not watched.contains("outcome")
+    wait_until(starts + 1h - 10ms)
+    expect watch(bo, season, "ann").body == watched.body
+
+    wait_until(starts + 1h)
+    expect refusal_of(submit(bo, lapsed, theft)) == "409 round_over"
+    for side in [ann, bo] { expect side.get("/raids/{lapsed}").body == watched.body }
+    again = watch(bo, season, "ann")
+    expect again.status() == 201 and again.text_at("id") != lapsed and again.int_at("round") == 2
+    expect submit(bo, again.text_at("id"), theft).int_at("points.to_raider") == 3
+
+    wait_until(starts + 2h)
+    last = watch(bo, season, "ann").text_at("id")
+    wait_until(starts + 3h)
+    for id in [lapsed, last] {
+      expect refusal_of(submit(bo, id, theft)) == "409 season_over"
+    }
+
+    expect refusal_of(submit(bo, again.text_at("id"), theft)) == "409 already_played"
+    expect standings(bo, season) == ["1 bo 3", "2 ann 0"]
+  })
+}
+
 // The next two tests find each route by themselves, and start from what this sets up.
 fn set_up_customer(name: Str) -> Customer {
   (owner, raider, spare) = (sign_up(name), sign_up("{name}-raider"), log_in(name))

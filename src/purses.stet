@@ -1,4 +1,5 @@
-// What one raider's raids on one layout have paid out, and the rules about that.
+// What one raider's raids on one layout have paid out, and the rules about that. In a league, it's
+// their raids on one pantry in one round.
 part of state
 
 // This counts raids, since a proof can follow an index's counts through a change, but not its
@@ -72,6 +73,13 @@ pub fn paid_from_follows_raids(
 
 spec fn paid_by(raid: Raid, purse: PurseKey) -> Int {
   played = raid.played else return 0
-  if (raid.season, raid.owner, raid.revision, raid.raider) != purse { return 0 }
+  if (raid.season, raid.owner, raid.raider) != (purse.0, purse.1, purse.3) { return 0 }
+  is_from_purse = if raid.round is some(round) {
+    round == purse.2
+  } else {
+    raid.revision == purse.2
+  }
+
+  if not is_from_purse { return 0 }
   played.award.to_raider + played.award.to_owner
 }

@@ -7,13 +7,15 @@ import ./layout { Layout }
 import ./score { Award }
 import ./state { Played, Raid, State }
 
-// The optional fields here and below are left out until the raid has been played.
+// Only a league's raid has a `round`. The other optional fields here and below are left out until
+// the raid has been played.
 pub data Summary is Json {
   id: Text,
   season: Text,
   owner: Text,
   raider: Text,
   revision: Int,
+  round: Int?,
   outcome: Outcome?,
   points: Award?,
 }
@@ -34,6 +36,7 @@ pub fn summary(state: State, id: Str, raid: Raid) -> Summary {
     owner: state.pantry((raid.season, raid.owner)).owner_name,
     raider: state.pantry((raid.season, raid.raider)).owner_name,
     revision: raid.revision,
+    round: raid.round,
     outcome: raid.played?.outcome,
     points: raid.played?.award,
   }

@@ -10,7 +10,7 @@ import ./paging { Page, Wanted }
 import ./raid_view { RaidView, Summary }
 import ./score { Points }
 import ./seasons
-import ./state { database, Played, Raid, State }
+import ./state { database, Played, Raid, State, waiting_key }
 
 pub fn add_routes(edit router: http.Router<Text>) {
   router.write("POST /seasons/:id/raids", watch)
@@ -23,10 +23,10 @@ pub fn add_routes(edit router: http.Router<Text>) {
 // `owner` is a player's name.
 data Target is Json { owner: Text }
 
-// A raider who already has a raid waiting on this pantry gets that one again.
+// A raider who already has a raid waiting on this pantry gets that one again, unless it has lapsed.
 fn watch(caller: SignedIn<Text>, request: Request, id: Str, target: Target) -> Response {
   database.write(request, caller, (state, tx) => {
-    _ = seasons.open_to(state, id, tx.user_id, tx.now)
+    round = seasons.open_to(state, id, tx.user_id, tx.now).round_at(tx.now)
 
     // A name may look like an email address. It's never confirmed, and only picks out a player.
     owner = error.found(tx.members.any_by_name(target.owner)).id
@@ -39,12 +39,13 @@ fn watch(caller: SignedIn<Text>, request: Request, id: Str, target: Target) -> R
       fail error.conflict("Open a pantry of your own first.", code: "no_pantry")
     }
 
-    if state.raids.find(it => it.waiting, (id, owner, tx.user_id)) is some((raid_id, waiting)) {
+    key = waiting_key(id, owner, tx.user_id, round)
+    if state.raids.find(it => it.waiting, key) is some((raid_id, waiting)) {
       return http.json_of(200, raid_view.in_full(state, raid_id, waiting))
     }
 
     raid_id = tx.new_id()
-    raid = Raid { season: id, owner, raider: tx.user_id, revision: pantry.revision }
+    raid = Raid { season: id, owner, raider: tx.user_id, revision: pantry.revision, round }
     state.raids.insert(raid_id, raid)
     http.json_of(201, raid_view.in_full(state, raid_id, raid))
   })
@@ -65,7 +66,9 @@ pub fn play_plan(edit state: State, member: Str, now: Moment, id: Str, plan: Pla
     fail error.conflict("This raid has been played.", code: "already_played")
   }
 
-  _ = seasons.running(state, raid.season, now)
+  if seasons.running(state, raid.season, now).round_at(now) != raid.round {
+    fail error.conflict("The raid's round has ended.", code: "round_over")
+  }
 
   layout = state.revision(raid.revision_key()).layout
   game.check_plan(layout.room, layout.hole, plan)

@@ -1,4 +1,5 @@
-// Each raider plays for a purse of points on each layout.
+// Each raider plays for a purse of points on each layout, or in a league on each pantry in each
+// round.
 import json { Json }
 import ./frames
 import ./game { Outcome }
@@ -12,7 +13,7 @@ pub data Award is Json { to_raider: Points, to_owner: Points }
 pub fn Award.total(self) -> Size { @to_raider + @to_owner }
 
 // A failed raid hands the owner a point, or two if it lasted more `turns` than were watched. A
-// theft takes all that's left. `paid` is what this raider's earlier raids on this layout have paid
+// theft takes all that's left. `paid` is what this raider's earlier raids on this purse have paid
 // out.
 pub fn award(outcome: Outcome, turns: Int, paid: Points) -> Award {
   claim paid + result.to_raider + result.to_owner <= 3

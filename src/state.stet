@@ -5,7 +5,7 @@ import server/saved_state { Tx }
 import server/store
 import ./game { Outcome, Plan }
 import ./layout { Layout }
-import ./league { League }
+import ./league { League, Round }
 import ./score { Award }
 
 pub type SeasonName = Text where 1 <= it.char_count() <= 80
@@ -20,6 +20,9 @@ pub data Season {
 }
 
 pub fn Season.is_over(self, now: Moment) -> Bool { now >= @ends }
+
+// Only a league has rounds.
+pub fn Season.round_at(self, now: Moment) -> Round? { @league.map(terms => terms.round_at(now)) }
 
 pub fn Season.admits(self, member: Str) -> Bool {
   if @league is some(terms) { terms.players.any(player => player.id == member) } else { true }
@@ -63,24 +66,38 @@ pub RevisionIndexes is store.Indexes<RevisionKey, Revision> {
 // The replay isn't stored, since the plan and the layout always give the same one.
 pub data Played { plan: Plan, outcome: Outcome, award: Award }
 
-// `revision` is the one that the raider watched.
-pub data Raid { season: Text, owner: Text, raider: Text, revision: Int, played: Played? = none }
-  where owner != raider
+// `revision` is the one that the raider watched, and `round` is when they did so, in a league.
+pub data Raid {
+  season: Text,
+  owner: Text,
+  raider: Text,
+  revision: Int,
+  round: Round? = none,
+  played: Played? = none,
+} where owner != raider
 
 pub fn Raid.revision_key(self) -> RevisionKey { (@season, @owner, @revision) }
 
-// The season, the owner, the revision and the raider.
+// The season, the owner, the revision or in a league the round, and the raider.
 pub type PurseKey = (Text, Text, Int, Text)
 
-pub fn Raid.purse_key(self) -> PurseKey { (@season, @owner, @revision, @raider) }
+pub fn Raid.purse_key(self) -> PurseKey { (@season, @owner, @round else @revision, @raider) }
+
+// The season, the owner, the raider, and the round or else 0. A raid that has lapsed is still
+// unplayed, so the round keeps it out of the next one's way.
+pub type WaitingKey = (Text, Text, Text, Int)
+
+pub fn waiting_key(season: Str, owner: Str, raider: Str, round: Round?) -> WaitingKey {
+  (season, owner, raider, round else 0)
+}
 
 pub fn Raid.award(self) -> Award { @played?.award else Award { to_raider: 0, to_owner: 0 } }
 
 pub data RaidIndexes {
   side: store.Index<Text>,
   raider: store.Index<Text>,
-  waiting: store.Index<(Text, Text, Text)>,  // by season, owner and raider
-  paid: store.Index<(PurseKey, Int)>,        // by purse, and the points that the raid paid out
+  waiting: store.Index<WaitingKey>,
+  paid: store.Index<(PurseKey, Int)>,  // by purse, and the points that the raid paid out
 }
 
 pub RaidIndexes is store.Indexes<Text, Raid> {
@@ -89,7 +106,9 @@ pub RaidIndexes is store.Indexes<Text, Raid> {
     @side.add(raid.raider)
     @raider.add(raid.raider)
     @paid.add((raid.purse_key(), raid.award().total()))
-    if raid.played is none { @waiting.add_unique((raid.season, raid.owner, raid.raider)) }
+    if raid.played is none {
+      @waiting.add_unique(waiting_key(raid.season, raid.owner, raid.raider, raid.round))
+    }
   }
 }
 
@@ -193,6 +212,12 @@ pub State is saved_state.Stored {
     )
     proved require kept_players
 
+    kept_round = tx.keeps_rule(
+      "a league's raid is played in the round that it began in",
+      raids_keep_to_their_rounds(before, after, tx),
+    )
+    proved require kept_round
+
     guard_quotas(after, edit tx)
   }
 }
@@ -291,6 +316,16 @@ fn only_players_play(before: State, after: State) -> Bool {
 fn may_play(state: State, season: Str, member: Str) -> Bool {
   terms = state.seasons.get(season)?.league else return true
   terms.players.any(player => player.id == member)
+}
+
+// This also says that a raid has a round just when it's in a league, which decides its purse.
+fn raids_keep_to_their_rounds(before: State, after: State, tx: Tx) -> Bool {
+  after.raids.all_changes(before.raids, (_, _, new) => {
+    new is some(raid) and after.seasons.get(raid.season) is some(season) and match season.league {
+      none => raid.round is none
+      some(terms) => raid.round == terms.round_at(tx.now)
+    }
+  })
 }
 
 // A request may break these, and then gets 409 with the message.

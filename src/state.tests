@@ -239,9 +239,11 @@ fn open_pantry(edit state: State, owner: Str) {
   state.pantries.insert(("s", owner), Pantry { owner_name: owner, revision: 1 })
 }
 
+fn start_of(round: Int) -> Moment { Moment.epoch() + 15m * (round - 1) }
+
 // Like `broken_by`, at the start of one of the league's rounds.
 fn broken_in_round(round: Int, user_id: Str, make_edit: fn(edit State)) -> Text {
-  broken_from(mid_league(), user_id, make_edit, Moment.epoch() + 15m * (round - 1))
+  broken_from(mid_league(), user_id, make_edit, start_of(round))
 }
 
 test "only a league's players furnish, raid or score in it" {
@@ -253,6 +255,7 @@ test "only a league's players furnish, raid or score in it" {
   expect broken_in_round(1, member, state => state.raids.insert("r", Raid {
     ..raid,
     raider: member,
+    round: 1,
   })) == broken
 
   // The layout is there already, so only the pantry is new.
@@ -265,4 +268,34 @@ test "only a league's players furnish, raid or score in it" {
     state => state.pantries.insert(("s", member), opened),
     Moment.epoch(),
   ) == broken
+}
+
+test "a league's raid is played in the round that it began in" {
+  rule = "a league's raid is played in the round that it began in"
+  (round, broken) = each((1, rule), (2, ""), (3, rule))
+  waiting = Raid { ..raid, round: 2 }
+  expect broken_in_round(round, "bo", state => state.raids.insert("r", waiting)) == broken
+
+  var before = mid_league()
+  before.raids.insert("r", waiting)
+  stolen = Raid { ..played("east west", :escaped, 3), round: 2 }
+  expect broken_from(before, "bo", state => settle(edit state, "r", stolen), start_of(round))
+    == broken
+}
+
+test "a raid has a round just when it's in a league" {
+  rule = "a league's raid is played in the round that it began in"
+  expect broken_in_round(1, "bo", state => state.raids.insert("r", raid)) == rule
+  expect broken_by("ann", state => state.raids.insert("q", Raid { ..return_raid, round: 1 }))
+    == rule
+}
+
+test "a league's purse belongs to the round, whatever the revision" {
+  (round, revision_number) = (each(1, 2), each(1, 2))
+  var before = mid_league()
+  earlier = Raid { ..played("east west", :escaped, 3), revision: revision_number, round: 1 }
+  settle(edit before, "earlier", earlier)
+  stolen = Raid { ..played("east west", :escaped, 3), round }
+  expect broken_from(before, "bo", state => settle(edit state, "r", stolen), start_of(round))
+    == if round == 1 { "a purse is never overpaid" } else { "" }
 }
