@@ -68,5 +68,5 @@ None.
 - A plan for a raid that was played gets `already_played`, even after its round or its season.
 - Targets get 404 in a season that isn't a league, even once it has ended.
 - Setting the clock back returns a league to an earlier round, with that round's layouts, purses and
-  unplayed raids. A pantry that was furnished or watched in a later round can't be revised until the
+  unplayed raids. A pantry that was revised or watched in a later round can't be revised until the
   clock is there again, and its owner gets 409 `round_over`. So does the plan of a later round's raid.

@@ -984,6 +984,131 @@ test "a raid that's unplayed when its round ends lapses" with scenarios {
   })
 }
 
+// `readme_pantry`, but its first cat spots the `theft` on turn 3.
+fn watchful_pantry() -> Draft {
+  var changed = readme_pantry()
+  changed.patrols[0] = patrol(3, 5, "look_east look_east look_north look_south")
+  changed
+}
+
+fn stool_pantry() -> Draft { readme_pantry(last_row: "n") }
+
+// An owner's view of their pantry, as its revision, its open layout and any that's queued.
+fn layouts_in(pantry: Reply) -> (Int, Draft, Draft?) {
+  expect pantry.status() == 200
+  open = json.decode<Draft>(pantry.body)
+  next = if pantry.contains("next_layout") {
+    json.decode<Draft>(pantry.json_at("next_layout"))
+  } else {
+    none
+  }
+
+  (pantry.int_at("revision"), open, next)
+}
+
+fn revisions_shown(member: TestClient, season: Str) -> List<Text> {
+  all_items(member, "/seasons/{season}/standings", ["owner", "revision"]).sorted()
+}
+
+test "a league's revision opens with the next round, though the server was down when it began"
+    with scenarios {
+  with_server(() => {
+    Cup { season, starts, ann, bo, cy, .. } = opened_cup()
+    expect report_raid(bo, season, theft) == "escaped on 14 pays 3 and 0"
+
+    queued = furnish(ann, season, watchful_pantry())
+    expect layouts_in(queued) == (1, readme_pantry(), watchful_pantry())
+    expect ann.get("/seasons/{season}/pantry").body == queued.body
+    expect revisions_shown(bo, season) == ["ann 1", "bo 1"]
+
+    expect layouts_in(furnish(cy, season, readme_pantry())) == (1, readme_pantry(), none)
+    expect report_raid(cy, season, theft) == "escaped on 14 pays 3 and 0"
+    expect report_raid(bo, season, theft) == "escaped on 14 pays 0 and 0"
+    expect all_items(ann, "/raids", ["round", "revision"]) == ["1 1", "1 1", "1 1"]
+    old_raids = all_items(ann, "/raids", ["id"]).map(id => (id, ann.get("/raids/{id}").body))
+
+    scenarios.send_sigterm()
+    wait_until(starts + 1h)
+    start([])
+    expect bo.get("/seasons/{season}").int_at("league.round") == 2
+    expect revisions_shown(bo, season) == ["ann 2", "bo 1", "cy 1"]
+    expect report_raid(bo, season, theft) == "spotted on 3 pays 0 and 1"
+    expect all_items(bo, "/raids", ["round", "revision"])[0] == "2 2"
+
+    opened = ann.get("/seasons/{season}/pantry")
+    expect layouts_in(opened) == (2, watchful_pantry(), none)
+    for field in ["furniture_cost", "safe_route"] {
+      expect opened.json_at(field) == queued.json_at("next_layout.{field}")
+    }
+
+    for (id, body) in old_raids { expect ann.get("/raids/{id}").body == body }
+  })
+}
+
+test "a queued layout can be replaced or canceled, and the last round has none" with scenarios {
+  with_server(() => {
+    Cup { season, starts, ann, cy, .. } = new_cup()
+    (plain, watchful, stool) = (readme_pantry(), watchful_pantry(), stool_pantry())
+    path = "/seasons/{season}/pantry"
+    expect layouts_in(furnish(ann, season, plain)) == (1, plain, none)
+    expect layouts_in(furnish(ann, season, watchful)) == (1, plain, watchful)
+    expect layouts_in(furnish(ann, season, stool)) == (1, plain, stool)
+    refused = [readme_pantry(last_row: "H"), glancing("H#C #"), readme_pantry(last_row: "..##")]
+    expect refused.map(given => refusal_of(furnish(ann, season, given)))
+      == ["422 bad_map", "422 no_safe_route", "422 over_budget"]
+    expect layouts_in(ann.get(path)) == (1, plain, stool)
+
+    wait_until(starts + 1h)
+    expect layouts_in(ann.get(path)) == (2, stool, none)
+    expect layouts_in(furnish(ann, season, watchful)) == (2, stool, watchful)
+    expect layouts_in(furnish(ann, season, stool)) == (2, stool, none)
+
+    wait_until(starts + 2h)
+    expect layouts_in(ann.get(path)) == (2, stool, none)
+    expect refusal_of(furnish(ann, season, watchful)) == "409 last_round"
+    expect refusal_of(furnish(ann, season, refused[2])) == "422 over_budget"
+    expect layouts_in(furnish(ann, season, stool)) == (2, stool, none)
+    expect layouts_in(furnish(cy, season, plain)) == (1, plain, none)
+    expect refusal_of(furnish(cy, season, watchful)) == "409 last_round"
+
+    wait_until(starts + 3h)
+    expect refusal_of(furnish(ann, season, watchful)) == "409 season_over"
+  })
+}
+
+test "a queued layout opens even if nobody calls until the season has ended" with scenarios {
+  with_server(() => {
+    Cup { season, ann, bo, .. } = opened_cup()
+    _ = furnish(ann, season, watchful_pantry())
+    wait(24h)
+    expect revisions_shown(bo, season) == ["ann 2", "bo 1"]
+    expect layouts_in(ann.get("/seasons/{season}/pantry")) == (2, watchful_pantry(), none)
+  })
+}
+
+test "setting the clock back gives no round a second layout or a second purse" with scenarios {
+  with_server(() => {
+    Cup { season, starts, ann, bo, .. } = opened_cup()
+    expect report_raid(bo, season, "wait") == "gave_up on 1 pays 0 and 1"
+    _ = furnish(ann, season, watchful_pantry())
+    wait_until(starts + 90m)
+    watched = watch(bo, season, "ann")
+
+    scenarios.move_clock(-1h)
+    for given in [readme_pantry(), stool_pantry()] {
+      expect refusal_of(furnish(ann, season, given)) == "409 round_over"
+    }
+
+    expect refusal_of(submit(bo, watched.text_at("id"), theft)) == "409 round_over"
+    expect revisions_shown(bo, season) == ["ann 1", "bo 1"]
+    expect report_raid(bo, season, theft) == "escaped on 14 pays 2 and 0"
+
+    scenarios.move_clock(1h)
+    expect watch(bo, season, "ann").body == watched.body
+    expect report_raid(bo, season, theft) == "spotted on 3 pays 0 and 1"
+  })
+}
+
 // The next two tests find each route by themselves, and start from what this sets up.
 fn set_up_customer(name: Str) -> Customer {
   (owner, raider, spare) = (sign_up(name), sign_up("{name}-raider"), log_in(name))

@@ -1,13 +1,15 @@
 // The routes for a player's pantry. Each player has one in each season that they play in.
 import error
+import format
 import json { Json }
 import server/http { Request, Response, SignedIn }
 import server/verbs { Verbs }
 import ./game { Plan }
 import ./layout { Draft, Layout, Patrols, refusal }
+import ./league { League }
 import ./search
 import ./seasons
-import ./state { database, Pantry, Revision, State }
+import ./state { database, Pantry, Revision, Season, State }
 
 pub fn add_routes(edit router: http.Router<Text>) {
   router.write("PUT /seasons/:id/pantry", furnish)
@@ -15,19 +17,30 @@ pub fn add_routes(edit router: http.Router<Text>) {
 }
 
 // This has the patrols and the way past them, so it's only for the owner.
-pub data OwnPantry is Json {
-  revision: Int,
+pub data OwnLayout is Json {
   map: List<Text>,
   patrols: Patrols,
   furniture_cost: Int,
   safe_route: Plan,
 }
 
-pub fn own_pantry(state: State, season: Str, owner: Str) -> OwnPantry {
+pub data OwnPantry is Json { revision: Int, open: format.Flat<OwnLayout>, next_layout: OwnLayout? }
+
+pub fn own_pantry(state: State, season: Str, owner: Str, now: Moment) -> OwnPantry {
   pantry = error.found(state.pantries.get((season, owner)))
-  Revision { layout, safe_route } = state.revision((season, owner, pantry.revision))
+  round = error.found(state.seasons.get(season)).round_at(now)
+  revision = pantry.revision_in(round)
   OwnPantry {
-    revision: pantry.revision,
+    revision,
+    open: format.Flat(own_layout(state.revision((season, owner, revision)))),
+    next_layout: pantry.queued_in(round)
+      .map(next => own_layout(state.revision((season, owner, next)))),
+  }
+}
+
+fn own_layout(revision: Revision) -> OwnLayout {
+  Revision { layout, safe_route } = revision
+  OwnLayout {
     map: layout.room.to_map(),
     patrols: layout.patrols,
     furniture_cost: layout.room.cost(),
@@ -36,7 +49,8 @@ pub fn own_pantry(state: State, season: Str, owner: Str) -> OwnPantry {
 }
 
 fn show(caller: SignedIn<Text>, id: Str) -> OwnPantry {
-  own_pantry(database.state(), id, caller.id)
+  now = Clock.now()
+  own_pantry(database.state(), id, caller.id, now)
 }
 
 // If the new layout is refused, the pantry stays open with the one that it had.
@@ -44,7 +58,7 @@ fn furnish(caller: SignedIn<Text>, request: Request, id: Str, draft: Draft) -> R
   proposed = draft.to_layout()
   solution = request.compute(() => search.solve(proposed))
   database.write(request, caller, (state, tx) => {
-    budget = seasons.open_to(state, id, tx.user_id, tx.now).furniture_budget
+    Season { furniture_budget: budget, league, .. } = seasons.open_to(state, id, tx.user_id, tx.now)
     solved = solution else fail refusal(
       "No mouse could fetch the cheese in {game.turn_limit} turns without using crumbs.",
       "no_safe_route",
@@ -56,12 +70,14 @@ fn furnish(caller: SignedIn<Text>, request: Request, id: Str, draft: Draft) -> R
     }
 
     member = tx.members.get(tx.user_id) else panic("the caller is a member")
-    revise(edit state, id, tx.user_id, member.name, Revision {
-      layout: solved.layout,
-      safe_route: solved.route,
-    })
+    revision = Revision { layout: solved.layout, safe_route: solved.route }
+    if league is some(terms) and state.pantries.has((id, tx.user_id)) {
+      queue(edit state, id, tx.user_id, terms, tx.now, revision)
+    } else {
+      revise(edit state, id, tx.user_id, member.name, revision)
+    }
 
-    http.json_of(200, own_pantry(state, id, tx.user_id))
+    http.json_of(200, own_pantry(state, id, tx.user_id, tx.now))
   })
 }
 
@@ -73,5 +89,36 @@ fn revise(edit state: State, season: Str, owner: Str, owner_name: Str, revision:
   }
 
   state.revisions.insert((season, owner, pantry.revision), revision)
+  state.pantries.put((season, owner), pantry)
+}
+
+// The layout takes the place of any that's queued, unless it's the open one, which leaves none.
+pub fn queue(
+  edit state: State,
+  season: Str,
+  owner: Str,
+  terms: League,
+  now: Moment,
+  revision: Revision,
+) {
+  var pantry = state.pantry((season, owner))
+  round = terms.round_at(now)
+  if round < pantry.round() {
+    fail error.conflict(
+      "The clock has been set back to a round that has ended.",
+      code: "round_over",
+    )
+  }
+
+  pantry.reach(round)
+  is_new = state.revision((season, owner, pantry.revision)).layout != revision.layout
+  if is_new and round == terms.rounds {
+    fail error.conflict("There's no later round for this layout to open in.", code: "last_round")
+  }
+
+  next = (season, owner, pantry.revision + 1)
+  if pantry.has_queued { state.revisions.remove(next) }
+  if is_new { state.revisions.insert(next, revision) }
+  pantry.has_queued = is_new
   state.pantries.put((season, owner), pantry)
 }

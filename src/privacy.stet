@@ -116,14 +116,15 @@ pub fn secrets_change_no_pantry(
   edit state: State,
   viewer: Str,
   season: Str,
+  now: Moment,
   key: RevisionKey,
   other: Revision,
 ) -> ProofOnly<Bool> fails nothing {
   claim result
 
   if viewer == key.1 { return proof_only(true) }
-  before = reply(() => pantries.own_pantry(state, season, viewer))
+  before = reply(() => pantries.own_pantry(state, season, viewer, now))
   state.revisions.put(key, other)
-  after = reply(() => pantries.own_pantry(state, season, viewer))
+  after = reply(() => pantries.own_pantry(state, season, viewer, now))
   proof_only(identical(before, after))
 }

@@ -30,7 +30,7 @@ fn watch(caller: SignedIn<Text>, request: Request, id: Str, target: Target) -> R
 
     // A name may look like an email address. It's never confirmed, and only picks out a player.
     owner = error.found(tx.members.any_by_name(target.owner)).id
-    pantry = error.found(state.pantries.get((id, owner)))
+    var pantry = error.found(state.pantries.get((id, owner)))
     if owner == tx.user_id {
       fail error.conflict("You can't raid your own pantry.", code: "own_pantry")
     }
@@ -44,8 +44,20 @@ fn watch(caller: SignedIn<Text>, request: Request, id: Str, target: Target) -> R
       return http.json_of(200, raid_view.in_full(state, raid_id, waiting))
     }
 
+    if round is some(current) {
+      pantry.reach(current)
+      state.pantries.put((id, owner), pantry)
+    }
+
     raid_id = tx.new_id()
-    raid = Raid { season: id, owner, raider: tx.user_id, revision: pantry.revision, round }
+    raid = Raid {
+      season: id,
+      owner,
+      raider: tx.user_id,
+      revision: pantry.revision_in(round),
+      round,
+    }
+
     state.raids.insert(raid_id, raid)
     http.json_of(201, raid_view.in_full(state, raid_id, raid))
   })

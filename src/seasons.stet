@@ -141,8 +141,9 @@ data Standing is Json {
 
 // Every open pantry of a season, with the leader first. Players with equal points share a rank.
 fn standings(_: SignedIn<Text>, request: Request, id: Str, wanted: Wanted) -> Page<Standing> {
+  now = Clock.now()
   database.read(request, state => {
-    _ = error.found(state.seasons.get(id))
+    round = error.found(state.seasons.get(id)).round_at(now)
     page = state.pantries
       .all_by(it => it.standing)
       .under(id)
@@ -151,7 +152,7 @@ fn standings(_: SignedIn<Text>, request: Request, id: Str, wanted: Wanted) -> Pa
         Standing {
           rank: ahead.count() + 1,
           owner: pantry.owner_name,
-          revision: pantry.revision,
+          revision: pantry.revision_in(round),
           points: pantry.points(),
           raid_points: pantry.raid_points,
           guard_points: pantry.guard_points,

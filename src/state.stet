@@ -1,5 +1,5 @@
 // The stored data, and the rules that every change to it follows.
-part purses
+part purses, rounds
 
 import server/saved_state { Tx }
 import server/store
@@ -37,8 +37,17 @@ pub SeasonIndexes is store.Indexes<Text, Season> {
 // The season and the owner.
 pub type PantryKey = (Text, Text)
 
-// `revision` is the one that new raids get.
-pub data Pantry { owner_name: Text, revision: Int, raid_points: Int = 0, guard_points: Int = 0 }
+// `revision` is the one that new raids get. In a league, it's the one for the pantry's `round()`.
+// `earlier` has those for the rounds before that, and `has_queued` says that the next revision
+// opens in the round after it.
+pub data Pantry {
+  owner_name: Text,
+  revision: Int,
+  raid_points: Int = 0,
+  guard_points: Int = 0,
+  earlier: List<Int> = [],
+  has_queued: Bool = false,
+} where every number in earlier { number <= revision }
 
 pub fn Pantry.points(self) -> Int { @raid_points + @guard_points }
 
@@ -54,7 +63,8 @@ pub PantryIndexes is store.Indexes<PantryKey, Pantry> {
 // The season, the owner, and a number that counts up from 1.
 pub type RevisionKey = (Text, Text, Int)
 
-// A layout that a pantry has opened with. It's kept for good, for the raids that watched it.
+// A layout that a pantry has opened with or has queued. Once it opens it's kept for good, for the
+// raids that watched it.
 pub data Revision { layout: Layout, safe_route: Plan }
 
 pub data RevisionIndexes { owner: store.Index<Text> }
@@ -149,7 +159,10 @@ pub State is saved_state.Stored {
 
     kept_layouts = tx.keeps_rule(
       "a layout never changes once it has opened",
-      revisions.all_old_rows(before.revisions, _ => false),
+      revisions.all_changes(
+        before.revisions,
+        (key, was, _) => was is none or is_queued(before, key, tx.now),
+      ),
     )
     proved require kept_layouts
 
@@ -218,13 +231,20 @@ pub State is saved_state.Stored {
     )
     proved require kept_round
 
+    kept_fixed = tx.keeps_rule(
+      "a league's pantry has one layout for each round",
+      rounds_keep_their_layouts(before, after, tx),
+    )
+    proved require kept_fixed
+
     guard_quotas(after, edit tx)
   }
 }
 
 fn new_layouts_are_safe(before: State, after: State) -> Bool {
   after.revisions.all_changes(before.revisions, (_, _, new) => {
-    new is some(opened) and game.play(opened.layout, opened.safe_route).outcome is :escaped
+    opened = new else return true
+    game.play(opened.layout, opened.safe_route).outcome is :escaped
   })
 }
 
@@ -233,19 +253,32 @@ fn new_layouts_are_allowed(before: State, after: State, tx: Tx) -> Bool {
     owner == tx.user_id
       and after.seasons.get(id) is some(season)
       and tx.now < season.ends
-      and new is some(opened)
-      and opened.layout.room.cost() <= season.furniture_budget
+      and (new?.layout.room.cost() else 0) <= season.furniture_budget
   })
 }
 
 fn pantries_have_opened_layouts(before: State, after: State, tx: Tx) -> Bool {
   after.pantries.all_changes(before.pantries, ((id, owner), old_pantry, new) => {
-    new is some(pantry)
-      and (old_pantry?.revision == pantry.revision
-        or (owner == tx.user_id
-          and after.revisions.has((id, owner, pantry.revision))
-          and after.seasons.get(id) is some(season)
-          and tx.now < season.ends))
+    pantry = new else return false
+    if old_pantry?.revision == pantry.revision and old_pantry?.has_queued == pantry.has_queued {
+      return true
+    }
+
+    season = after.seasons.get(id) else return false
+    if tx.now >= season.ends { return false }
+
+    // Whoever comes first in a round records that the queued layout has opened.
+    if season.league is not none
+        and old_pantry is some(was)
+        and was.has_queued
+        and not pantry.has_queued
+        and pantry.revision == was.revision + 1 {
+      return true
+    }
+
+    owner == tx.user_id
+      and after.revisions.has((id, owner, pantry.revision))
+      and (not pantry.has_queued or after.revisions.has((id, owner, pantry.revision + 1)))
   })
 }
 
@@ -260,7 +293,9 @@ fn raids_are_allowed(before: State, after: State, tx: Tx) -> Bool {
 
 fn raids_keep_their_layouts(before: State, after: State) -> Bool {
   after.raids.all_changes(before.raids, (_, old_raid, new) => match (old_raid, new) {
-    (none, some(raid)) => after.pantries.get((raid.season, raid.owner))?.revision == raid.revision
+    (none, some(raid)) => after.pantries.get((raid.season, raid.owner)) is some(pantry)
+      and pantry.revision_in(raid.round) == raid.revision
+      and (raid.round else 1) <= pantry.round()
     (some(was), some(raid)) => Raid { ..was, played: raid.played } == raid
     (_, none) => false
   })

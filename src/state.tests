@@ -270,11 +270,20 @@ test "only a league's players furnish, raid or score in it" {
   ) == broken
 }
 
+fn edit_pantry(edit state: State, change: fn(edit Pantry)) {
+  _ = state.pantries.update(("s", "ann"), change)
+}
+
+fn begin(edit state: State, begun: Raid) {
+  edit_pantry(edit state, row => row.reach(begun.round else 1))
+  state.raids.insert("r", begun)
+}
+
 test "a league's raid is played in the round that it began in" {
   rule = "a league's raid is played in the round that it began in"
   (round, broken) = each((1, rule), (2, ""), (3, rule))
   waiting = Raid { ..raid, round: 2 }
-  expect broken_in_round(round, "bo", state => state.raids.insert("r", waiting)) == broken
+  expect broken_in_round(round, "bo", state => begin(edit state, waiting)) == broken
 
   var before = mid_league()
   before.raids.insert("r", waiting)
@@ -296,6 +305,97 @@ test "a league's purse belongs to the round, whatever the revision" {
   earlier = Raid { ..played("east west", :escaped, 3), revision: revision_number, round: 1 }
   settle(edit before, "earlier", earlier)
   stolen = Raid { ..played("east west", :escaped, 3), round }
-  expect broken_from(before, "bo", state => settle(edit state, "r", stolen), start_of(round))
-    == if round == 1 { "a purse is never overpaid" } else { "" }
+  expect broken_from(before, "bo", state => {
+    begin(edit state, stolen)
+    settle(edit state, "r", stolen)
+  }, start_of(round)) == if round == 1 { "a purse is never overpaid" } else { "" }
+}
+
+// Ann queues her second layout.
+fn queue(edit state: State) {
+  revise(edit state, revision("HC#"))
+  edit_pantry(edit state, row => { row.has_queued = true })
+}
+
+fn cancel(edit state: State) {
+  state.revisions.remove(("s", "ann", 2))
+  edit_pantry(edit state, row => { row.has_queued = false })
+}
+
+// Like `broken_in_round`, when Ann queued in round 1, and her pantry has since `reached` a round.
+fn broken_after_queuing(
+  round: Int,
+  user_id: Str,
+  make_edit: fn(edit State),
+  reached: Round = 1,
+) -> Text {
+  var before = mid_league()
+  queue(edit before)
+  edit_pantry(edit before, row => row.reach(reached))
+  broken_from(before, user_id, make_edit, start_of(round))
+}
+
+test "a queued layout can only change until it opens, even if the clock is then set back" {
+  rule = "a layout never changes once it has opened"
+  (round, reached, broken) = each((1, 1, ""), (2, 1, rule), (2, 2, rule), (1, 2, rule))
+  expect broken_after_queuing(round, "ann", state => revise(edit state, revision("HCn")), reached)
+    == broken
+  expect broken_after_queuing(round, "ann", cancel, reached) == broken
+  expect broken_after_queuing(
+    round,
+    "ann",
+    state => revise(edit state, revision("HCn"), 1),
+    reached,
+  ) == rule
+}
+
+test "only its owner queues or cancels a layout, and only in season" {
+  rule = "only its owner furnishes a pantry, in season and within budget"
+  expect broken_in_round(1, "ann", queue) == ""
+  expect broken_in_round(1, "bo", queue) == rule and broken_in_round(5, "ann", queue) == rule
+  expect broken_after_queuing(1, "bo", cancel) == rule
+
+  opened = "a pantry has a layout that its owner opened in season"
+  expect broken_in_round(1, "ann", state => edit_pantry(edit state, row => {
+    row.has_queued = true
+  })) == opened
+
+  expect broken_after_queuing(1, "bo", state => edit_pantry(edit state, row => {
+    row.has_queued = false
+  })) == opened
+
+  expect broken_after_queuing(5, "bo", state => edit_pantry(edit state, row => row.reach(4)))
+    == opened
+}
+
+fn set_rounds(edit state: State, earlier: List<Int>, number: Int) {
+  state.pantries.put(("s", "ann"), Pantry { owner_name: "ann", revision: number, earlier })
+}
+
+test "a league's pantry has one layout for each round" {
+  rule = "a league's pantry has one layout for each round"
+  member = each("ann", "bo")
+  expect broken_after_queuing(3, member, state => set_rounds(edit state, [1, 2], 2)) == ""
+  expect broken_after_queuing(1, member, state => set_rounds(edit state, [], 2)) == rule  // early
+
+  // late
+  expect broken_after_queuing(3, member, state => set_rounds(edit state, [1, 1], 2)) == rule
+  expect broken_after_queuing(3, member, state => set_rounds(edit state, [1], 2), reached: 3)
+    == rule
+
+  // This would open in round 2, which has begun.
+  expect broken_in_round(2, "ann", queue) == rule
+
+  // Nobody else may put it off, either.
+  expect broken_after_queuing(1, "bo", state => set_rounds(edit state, [1, 1], 2)) == rule
+}
+
+test "a league's raid gets its round's layout, and makes that final" {
+  rule = "a raid keeps the layout that was open when it began"
+  (round, number) = (each(1, 2), each(1, 2))
+  begun = Raid { ..raid, revision: number, round }
+  expect broken_after_queuing(round, "bo", state => begin(edit state, begun))
+    == if number == round { "" } else { rule }
+  expect broken_after_queuing(2, "bo", state => state.raids.insert("r", Raid { ..begun, round: 2 }))
+    == rule
 }

@@ -1,0 +1,57 @@
+// Which layout a league's pantry has in each round, and the rule about that. Nothing is saved when
+// a round begins, so whatever shows a pantry's revision has to ask `revision_in`.
+part of state
+
+// The latest round in which it was revised or watched, or else 1.
+pub fn Pantry.round(self) -> Int { @earlier.size + 1 }
+
+// There's no round outside a league.
+pub fn Pantry.revision_in(self, round: Round?) -> Int {
+  wanted = round else return @revision
+  if wanted < @round() { return @earlier[wanted - 1] }  // The clock has been set back.
+  if wanted > @round() and @has_queued { @revision + 1 } else { @revision }
+}
+
+// The revision that's still waiting to open, which is only for the owner to know.
+pub fn Pantry.queued_in(self, round: Round?) -> Int? {
+  if @has_queued and (try round) <= @round() { @revision + 1 } else { none }
+}
+
+// Records the layouts of this round and those before it, so that they're final even if the clock is
+// set back.
+pub fn Pantry.reach(edit self, round: Round) {
+  if round <= @round() { return }
+  @earlier.push(@revision)
+  @revision = if @has_queued { @revision + 1 } else { @revision }
+  @has_queued = false
+  @earlier.grow_to(round - 1, @revision)
+}
+
+// Whether this revision is waiting for a round that neither the clock nor its pantry has reached.
+fn is_queued(state: State, key: RevisionKey, now: Moment) -> Bool {
+  (id, owner, number) = key
+  state.seasons.get(id)?.league is some(terms)
+    and state.pantries.get((id, owner)) is some(pantry)
+    and pantry.has_queued
+    and number == pantry.revision + 1
+    and terms.round_at(now) <= pantry.round()
+}
+
+// Only the owner can change a round's revision, and only until the clock or the pantry reaches it.
+fn rounds_keep_their_layouts(before: State, after: State, tx: Tx) -> Bool {
+  after.pantries.all_changes(before.pantries, ((id, owner), old_pantry, new) => {
+    terms = after.seasons.get(id)?.league else return true
+    was = old_pantry else return true
+    pantry = new else return false
+    last_fixed = if owner == tx.user_id { max(terms.round_at(tx.now), was.round()) } else { 100 }
+    pantry.round() >= was.round() and has_same_revisions(was, pantry, last_fixed)
+  })
+}
+
+fn has_same_revisions(was: Pantry, pantry: Pantry, last_round: Int) -> Bool {
+  for round in 1..=min(last_round, 100) {
+    if pantry.revision_in(round) != was.revision_in(round) { return false }
+  }
+
+  true
+}
