@@ -16,12 +16,14 @@ import ./privacy
 import ./raids
 import ./seasons
 import ./state { database }
+import ./targets
 
 fn add_routes(edit router: http.Router<Text>) {
   accounts.add_routes(edit router)
   seasons.add_routes(edit router)
   pantries.add_routes(edit router)
   raids.add_routes(edit router)
+  targets.add_routes(edit router)
   router.health("/healthz", () => true)
 }
 

@@ -908,7 +908,11 @@ fn refusal_of(reply: Reply) -> Text { "{reply.status()} {reply.text_at("error")}
 
 // What a member gets for each thing that only a player may do.
 fn refusals_of(member: TestClient, season: Str) -> List<Text> {
-  [furnish(member, season, readme_pantry()), watch(member, season, "bo")].map(refusal_of)
+  [
+    furnish(member, season, readme_pantry()),
+    watch(member, season, "bo"),
+    member.get("/seasons/{season}/targets"),
+  ].map(refusal_of)
 }
 
 test "other members can read a league, but not play in it, even if they host it" with scenarios {
@@ -927,6 +931,16 @@ test "other members can read a league, but not play in it, even if they host it"
     for member in [dee, ann] {
       expect refusals_of(member, cup).all(refusal => refusal == "409 season_over")
     }
+  })
+}
+
+// Each of a player's targets, as its owner, revision and points left, and any raid that's waiting.
+fn targets_of(player: TestClient, season: Str) -> List<Text> {
+  page = player.get("/seasons/{season}/targets")
+  List.filled_by(page.int_at("items.size"), i => {
+    fields = ["owner", "revision", "points_left", "raid"]
+    shown = if page.json_at("items.{i}").contains(`"raid"`) { 4 } else { 3 }
+    fields[..shown].map(field => page.text_at("items.{i}.{field}")).join(" ")
   })
 }
 
@@ -964,8 +978,10 @@ test "a raid that's unplayed when its round ends lapses" with scenarios {
     expect watched.int_at("round") == 1 and not watched.contains("outcome")
     wait_until(starts + 1h - 10ms)
     expect watch(bo, season, "ann").body == watched.body
+    expect targets_of(bo, season) == ["ann 1 3 {lapsed}"]
 
     wait_until(starts + 1h)
+    expect targets_of(bo, season) == ["ann 1 3"]
     expect refusal_of(submit(bo, lapsed, theft)) == "409 round_over"
     for side in [ann, bo] { expect side.get("/raids/{lapsed}").body == watched.body }
     again = watch(bo, season, "ann")
@@ -979,6 +995,7 @@ test "a raid that's unplayed when its round ends lapses" with scenarios {
       expect refusal_of(submit(bo, id, theft)) == "409 season_over"
     }
 
+    expect refusal_of(bo.get("/seasons/{season}/targets")) == "409 season_over"
     expect refusal_of(submit(bo, again.text_at("id"), theft)) == "409 already_played"
     expect standings(bo, season) == ["1 bo 3", "2 ann 0"]
   })
@@ -1014,6 +1031,7 @@ test "a league's revision opens with the next round, though the server was down 
     with scenarios {
   with_server(() => {
     Cup { season, starts, ann, bo, cy, .. } = opened_cup()
+    expect targets_of(bo, season) == ["ann 1 3"]
     expect report_raid(bo, season, theft) == "escaped on 14 pays 3 and 0"
 
     queued = furnish(ann, season, watchful_pantry())
@@ -1024,6 +1042,7 @@ test "a league's revision opens with the next round, though the server was down 
     expect layouts_in(furnish(cy, season, readme_pantry())) == (1, readme_pantry(), none)
     expect report_raid(cy, season, theft) == "escaped on 14 pays 3 and 0"
     expect report_raid(bo, season, theft) == "escaped on 14 pays 0 and 0"
+    expect targets_of(bo, season) == ["ann 1 0", "cy 1 3"]
     expect all_items(ann, "/raids", ["round", "revision"]) == ["1 1", "1 1", "1 1"]
     old_raids = all_items(ann, "/raids", ["id"]).map(id => (id, ann.get("/raids/{id}").body))
 
@@ -1032,6 +1051,7 @@ test "a league's revision opens with the next round, though the server was down 
     start([])
     expect bo.get("/seasons/{season}").int_at("league.round") == 2
     expect revisions_shown(bo, season) == ["ann 2", "bo 1", "cy 1"]
+    expect targets_of(bo, season) == ["ann 2 3", "cy 1 3"]
     expect report_raid(bo, season, theft) == "spotted on 3 pays 0 and 1"
     expect all_items(bo, "/raids", ["round", "revision"])[0] == "2 2"
 
@@ -1109,6 +1129,35 @@ test "setting the clock back gives no round a second layout or a second purse" w
   })
 }
 
+test "targets come in the host's order, with the caller's own purses and raids" with scenarios {
+  with_server(() => {
+    (ann, bo, cy) = (sign_up("Ann"), sign_up("bo"), sign_up("cy"))
+    season = host_league(ann, ["cy", "ann", "bo"]).text_at("id")
+    expect bo.get("/seasons/{season}/targets").body == `{"round":1,"items":[]}`
+
+    for owner in [ann, cy] { _ = furnish(owner, season) }
+    expect targets_of(bo, season) == ["cy 1 3", "Ann 1 3"]  // He has no pantry yet.
+    _ = furnish(bo, season)
+    expect raid_ann(bo, season, hasty) == (0, 1)
+    id = watch(bo, season, "ann").text_at("id")
+    expect targets_of(bo, season) == ["cy 1 3", "Ann 1 2 {id}"]
+    expect targets_of(cy, season) == ["Ann 1 3", "bo 1 3"]
+    expect targets_of(ann, season) == ["cy 1 3", "bo 1 3"]
+
+    wait(1h)
+    expect bo.get("/seasons/{season}/targets").int_at("round") == 2
+  })
+}
+
+test "only a league has targets" with scenarios {
+  with_server(() => {
+    Rivals { season, bo, .. } = rivals()
+    expect bo.get("/seasons/missing/targets").status() == 404
+    wait(24h)
+    expect bo.get("/seasons/{season}/targets").status() == 404
+  })
+}
+
 // The next two tests find each route by themselves, and start from what this sets up.
 fn set_up_customer(name: Str) -> Customer {
   (owner, raider, spare) = (sign_up(name), sign_up("{name}-raider"), log_in(name))
@@ -1117,6 +1166,13 @@ fn set_up_customer(name: Str) -> Customer {
   _ = furnish(raider, season)
   _ = submit(raider, watch(raider, season, name).text_at("id"), hasty)
   _ = watch(raider, season, name)
+
+  cup = host_league(owner, [name, "{name}-raider"]).text_at("id")
+  for player in [owner, raider] { _ = furnish(player, cup) }
+  _ = furnish(owner, cup, glancing("H.C#"))
+  _ = submit(raider, watch(raider, cup, name).text_at("id"), hasty)
+  _ = watch(raider, cup, name)
+  _ = raider.get("/seasons/{cup}/targets")
   Customer { people: [owner, raider], leavers: [(spare, spare.new_request("POST", "/logout", ""))] }
 }
 
