@@ -1158,6 +1158,183 @@ test "only a league has targets" with scenarios {
   })
 }
 
+// A layout here is the top row of a `glancing` map.
+data PlainPantry { revision: Int, open: Text, queued: Text? = none, points: Int = 0 }
+
+// A league as the README describes it, which does its work as each round begins. The keys of
+// `purses` and `waiting` are a raider and an owner.
+data PlainLeague {
+  rounds: Int,
+  round: Int = 1,
+  pantries: Map<Player, PlainPantry> = Map(),
+  purses: Map<(Player, Player), Int> = Map(),
+  waiting: Map<(Player, Player), Text> = Map(),
+  lapsed: List<(Player, Text)> = [],
+}
+
+fn PlainLeague.begin_round(edit self) {
+  @round += 1
+  for (raider, _), id in @waiting { @lapsed.push((raider, id)) }
+  (@purses, @waiting) = (Map(), Map())
+  for player in Player.all {
+    edit pantry = @pantries.get(player) else continue
+    pantry.open = pantry.queued.take() else continue
+    pantry.revision += 1
+  }
+}
+
+// Returns false if it's refused.
+fn PlainLeague.furnish(edit self, owner: Player, row: Str) -> Bool {
+  edit pantry = @pantries.get_or_insert(owner, PlainPantry { revision: 1, open: row })
+  if row != pantry.open and @round == @rounds { return false }
+  pantry.queued = if row == pantry.open { none } else { "{row}" }
+  true
+}
+
+fn PlainLeague.play(edit self, raider: Player, owner: Player, steals: Bool, turns: Int) {
+  left = @purses.get((raider, owner)) else 3
+  paid = if steals {
+    left
+  } else {
+    min(left, if turns >= 7 { 2 } else { 1 })
+  }
+
+  @purses[(raider, owner)] = left - paid
+  edit winner = @pantries.get(if steals { raider } else { owner }) else panic("they have a pantry")
+  winner.points += paid
+  _ = @waiting.swap_remove((raider, owner))
+}
+
+fn PlainLeague.targets(self, raider: Player) -> List<Text> {
+  Player.all.filter(owner => owner != raider).filter_map(owner => {
+    revision = try @pantries.get(owner)?.revision
+    raid = @waiting.get((raider, owner)).map(id => " {id}") else ""
+    "{owner} {revision} {@purses.get((raider, owner)) else 3}{raid}"
+  })
+}
+
+// Compares all that a player can read of the league's present state.
+fn PlainLeague.check(self, player: Player, client: TestClient, season: Str) {
+  expect targets_of(client, season) == @targets(player)
+  expect all_items(client, "/seasons/{season}/standings", ["owner", "revision", "points"]).sorted()
+    == @pantries.map((owner, pantry) => "{owner} {pantry.revision} {pantry.points}").sorted()
+
+  own = @pantries.get(player) else return
+  expect layouts_in(client.get("/seasons/{season}/pantry"))
+    == (own.revision, glancing(own.open), own.queued.map(row => glancing(row)))
+}
+
+test "a league agrees with a plain model" (seed: u64) with scenarios {
+  set_time_limit(120s)
+  with_server(() => {
+    var rng = random.new(seed)
+    var plain = PlainLeague { rounds: 1 + rng.below(8) }
+    players = Player.all.map(player => sign_up(player.name))
+    season =
+      host_league(players[0], ["ann", "bo", "cy"], plain.rounds, hours: plain.rounds).text_at("id")
+
+    for _ in 0..50 {
+      i = rng.below(3)
+      (client, player, owner) = (players[i], Player.all[i], Player.all[(i + 1 + rng.below(2)) % 3])
+      if rng.below(8) == 0 and plain.round < plain.rounds {
+        scenarios.move_clock(1h)
+        plain.begin_round()
+        if rng.below(2) == 0 { continue }  // Some rounds pass without a call.
+      } else if rng.below(4) == 0 or not plain.pantries.has(player) {
+        row = ["H.C.....", "H.C#....", "H.Cn...."][rng.below(3)]
+        expect furnish(client, season, glancing(row)).status()
+          == if plain.furnish(player, row) { 200 } else { 409 }
+      } else if plain.waiting.get((player, owner)) is some(id) {
+        (steals, turns) = (rng.below(3) == 0, rng.below(14))
+        expect submit(client, id, if steals { patient } else { "wait ".repeat(turns) }).status()
+          == 200
+        plain.play(player, owner, steals, turns)
+      } else if plain.pantries.get(owner) is some(pantry) {
+        raid = watch(client, season, owner.name)
+        expect (raid.status(), raid.int_at("round")) == (201, plain.round)
+        expect (raid.int_at("revision"), raid.text_at("map.0")) == (pantry.revision, pantry.open)
+        plain.waiting[(player, owner)] = raid.text_at("id")
+      }
+
+      if rng.below(25) == 0 {
+        kill()
+        start([])
+      }
+
+      reader = rng.below(3)
+      plain.check(Player.all[reader], players[reader], season)
+    }
+
+    for (raider, id) in plain.lapsed {
+      expect refusal_of(submit(players[Int(raider)], id, patient)) == "409 round_over"
+    }
+  })
+}
+
+test "nobody else can tell that a layout is queued" with scenarios {
+  set_time_limit(5m)
+  two_worlds.run(with_server, worlds => {
+    Cup { season, ann, bo, cy, dee, .. } = opened_cup()
+
+    // In the second round, so that queuing also records the first as past.
+    scenarios.move_clock(1h)
+    _ = worlds.secretly(
+      owner: ann,
+      outsiders: [bo, cy, dee, anonymous()],
+      () => furnish(ann, season, watchful_pantry()),
+    )
+
+    expect targets_of(bo, season) == ["ann 1 3"]
+    expect report_raid(bo, season, theft) == "escaped on 14 pays 3 and 0"
+    id = watch(bo, season, "ann").text_at("id")
+    expect bo.get("/raids/{id}/comic").status() == 200
+    worlds.also_get(["/raids?limit=1", "/seasons/{season}/standings?limit=1"])
+  })
+}
+
+test "whatever races a round's end, each round's raids face one layout" with scenarios {
+  with_server(() => {
+    Cup { season, starts, ann, bo, cy, .. } = opened_cup()
+    _ = furnish(cy, season)
+    _ = furnish(ann, season, watchful_pantry())
+    wait_until(starts + 1h - 1ms * each(1, 2, 5))
+    _ = simulate(only: [], () => tasks.map_index(3, i => {
+      if i == 1 {
+        furnish(ann, season, stool_pantry())
+      } else {
+        watch([bo, ann, cy][i], season, "ann")
+      }
+    }))
+
+    // Her new layout either replaced the queued one in time, or waits behind it.
+    wait(1s)
+    (revision, open, next) = layouts_in(ann.get("/seasons/{season}/pantry"))
+    expect revision == 2
+    expect (open, next) == (stool_pantry(), none)
+      or (open, next) == (watchful_pantry(), stool_pantry())
+    for raider in [bo, cy] {
+      expect watch(raider, season, "ann").json_at("map") == json.encode(open.map)
+      expect all_items(raider, "/raids", ["round", "revision"]).all(raid => raid is "1 1" | "2 2")
+      expect raid_ann(raider, season, theft) == if next is none { (3, 0) } else { (0, 1) }
+    }
+  })
+}
+
+test "whatever fails, a queued layout that was answered opens" with scenarios {
+  with_server(() => {
+    Cup { season, starts, ann, bo, .. } = opened_cup()
+    _ = furnish(ann, season, watchful_pantry())
+    reply = simulate(() => furnish(ann, season, stool_pantry()))
+
+    // This goes to round 2 from wherever a fault has left the server's clock.
+    scenarios.move_clock(starts + 90m - Moment.from_ms(scenarios.checkpoint().at))
+    (revision, open, next) = layouts_in(ann.get("/seasons/{season}/pantry"))
+    expect revision == 2 and next is none
+    expect open == stool_pantry() or (open == watchful_pantry() and reply.end is not :status(200))
+    expect watch(bo, season, "ann").json_at("map") == json.encode(open.map)
+  })
+}
+
 // The next two tests find each route by themselves, and start from what this sets up.
 fn set_up_customer(name: Str) -> Customer {
   (owner, raider, spare) = (sign_up(name), sign_up("{name}-raider"), log_in(name))

@@ -399,3 +399,11 @@ test "a league's raid gets its round's layout, and makes that final" {
   expect broken_after_queuing(2, "bo", state => state.raids.insert("r", Raid { ..begun, round: 2 }))
     == rule
 }
+
+// So a layout that opens by itself can never take its owner over the quota.
+test "a queued layout counts towards its owner's 10,000" {
+  (elsewhere, broken) = each((9_998, ""), (9_999, "You have opened too many layouts."))
+  var before = mid_league()
+  for i in 1..=elsewhere { before.revisions.insert(("t", "ann", i), revision()) }
+  expect broken_from(before, "ann", queue, start_of(1)) == broken
+}
