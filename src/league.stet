@@ -16,6 +16,10 @@ pub fn League.round_ends(self, round: Round) -> Moment {
 
 // The first round that hasn't ended, or else the last.
 pub fn League.round_at(self, now: Moment) -> Round {
+  claim result <= @rounds
+  claim every ended in 1..result { now >= @round_ends(ended) }
+  claim result == @rounds or now < @round_ends(result)
+
   var round: Round = 1
   while round < @rounds and now >= @round_ends(round) { round += 1 }
   round

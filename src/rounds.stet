@@ -55,3 +55,42 @@ fn has_same_revisions(was: Pantry, pantry: Pantry, last_round: Int) -> Bool {
 
   true
 }
+
+// The rules each look at one change. The rest shows what they add up to: all raids on a league's
+// pantry in one round face the same layout, however the clock moves.
+
+// Each league's raid has the revision that its pantry has on record for its round. That's also true
+// of any data from before there were leagues.
+spec fn State.has_raids_on_record(self) -> Bool {
+  every id: Text {
+    if @raids.row(id) is some(raid) and raid.round is some(round) {
+      @seasons.row(raid.season)?.league is not none
+        and @pantries.row((raid.season, raid.owner)) is some(pantry)
+        and round <= pantry.round()
+        and raid.revision == (pantry.earlier.get(round - 1) else pantry.revision)
+    }
+  }
+}
+
+spec fn keeps_raided_layouts(before: State, after: State) -> Bool {
+  every id: Text {
+    if before.raids.row(id) is some(raid)
+        and raid.round is not none
+        and before.revisions.row((raid.season, raid.owner, raid.revision)) is some(watched) {
+      after.revisions.row((raid.season, raid.owner, raid.revision)) == watched
+    }
+  }
+}
+
+pub proof fn raids_start_on_record() { claim State {}.has_raids_on_record() }
+
+pub proof fn a_round_has_one_revision(state: State, first_id: Text, second_id: Text) {
+  require state.has_raids_on_record()
+
+  claim if state.raids.row(first_id) is some(first)
+      and state.raids.row(second_id) is some(second)
+      and first.round is not none
+      and (first.season, first.owner, first.round) == (second.season, second.owner, second.round) {
+    first.revision == second.revision
+  }
+}

@@ -237,6 +237,11 @@ pub State is saved_state.Stored {
     )
     proved require kept_fixed
 
+    if not tx.skips_proof {
+      proved require if before.has_raids_on_record() { after.has_raids_on_record() }
+      proved require if before.has_raids_on_record() { keeps_raided_layouts(before, after) }
+    }
+
     guard_quotas(after, edit tx)
   }
 }
@@ -278,7 +283,9 @@ fn pantries_have_opened_layouts(before: State, after: State, tx: Tx) -> Bool {
 
     owner == tx.user_id
       and after.revisions.has((id, owner, pantry.revision))
-      and (not pantry.has_queued or after.revisions.has((id, owner, pantry.revision + 1)))
+      and (season.league is none
+        or not pantry.has_queued
+        or after.revisions.has((id, owner, pantry.revision + 1)))
   })
 }
 
