@@ -11,6 +11,13 @@ pub data League { players: List<Player>, rounds: Round, starts: Moment, hours: H
 
 // This instant belongs to the next round.
 pub fn League.round_ends(self, round: Round) -> Moment {
+  // It's the last whole second from the start that isn't past the round's share of the season.
+  spec micros = result.micros() - @starts.micros()
+  claim if @starts.micros() < 1 << 58 {
+    micros % 1_000_000 == 0
+      and micros * @rounds <= round * @hours * 3_600_000_000 < (micros + 1_000_000) * @rounds
+  }
+
   @starts + Duration.from_seconds(round * @hours * 3_600 / @rounds)
 }
 

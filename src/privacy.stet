@@ -5,10 +5,12 @@ import error
 import ./frames
 import ./game { Plan }
 import ./layout { Layout }
+import ./league { League, Player, Round }
 import ./pantries
 import ./raid_view
 import ./raids
-import ./state { Revision, RevisionKey, State }
+import ./state { PantryKey, Revision, RevisionKey, State }
+import ./targets
 import ./unseen_beats { are_alike, raids_look_alike }
 
 type Reply<T> = sent(T) | refused(error.Error)
@@ -127,4 +129,102 @@ pub fn secrets_change_no_pantry(
   state.revisions.put(key, other)
   after = reply(() => pantries.own_pantry(state, season, viewer, now))
   proof_only(identical(before, after))
+}
+
+// The rest is about queued layouts. Each proof makes a reply, has the owner queue, replace or
+// cancel a layout as the route does, and makes it again before the next round.
+
+// Returns false if the layout is refused, and the route would then save nothing.
+fn try_to_queue(
+  edit state: State,
+  key: PantryKey,
+  terms: League,
+  now: Moment,
+  sent: Revision,
+) -> Bool {
+  pantries.queue(edit state, key.0, key.1, terms, now, sent) catch _ { return false }
+  true
+}
+
+// GET /seasons/:id/targets, for each of its items.
+pub fn queues_change_no_target(
+  edit state: State,
+  viewer: Str,
+  shown: Player,
+  round: Round,
+  key: PantryKey,
+  terms: League,
+  now: Moment,
+  sent: Revision,
+) -> ProofOnly<Bool> fails nothing {
+  claim result
+
+  if round > terms.round_at(now) { return proof_only(true) }
+  before = targets.target(state, key.0, shown, viewer, round)
+  if not try_to_queue(edit state, key, terms, now, sent) { return proof_only(true) }
+  proof_only(identical(before, targets.target(state, key.0, shown, viewer, round)))
+}
+
+// GET /seasons/:id/standings, for all that a pantry gives its row. A new raid gets this revision
+// too.
+pub fn queues_change_no_standing(
+  edit state: State,
+  shown: PantryKey,
+  round: Round,
+  key: PantryKey,
+  terms: League,
+  now: Moment,
+  sent: Revision,
+) -> ProofOnly<Bool> fails nothing {
+  claim result
+
+  if round > terms.round_at(now) { return proof_only(true) }
+  before = standing(state, shown, round)
+  if not try_to_queue(edit state, key, terms, now, sent) { return proof_only(true) }
+  proof_only(identical(before, standing(state, shown, round)))
+}
+
+fn standing(state: State, key: PantryKey, round: Round) -> (Text, Int, Int, Int)? {
+  pantry = try state.pantries.get(key)
+  (pantry.owner_name, pantry.revision_in(round), pantry.raid_points, pantry.guard_points)
+}
+
+// GET /raids/:id. A league's raid has a round, and `State.rules` keeps it on record.
+pub fn queues_change_no_raid(
+  edit state: State,
+  viewer: Str,
+  id: Str,
+  key: PantryKey,
+  terms: League,
+  now: Moment,
+  sent: Revision,
+) -> ProofOnly<Bool> fails nothing {
+  proved require state.has_raids_on_record()
+  claim result
+
+  if state.raids.get(id) is some(raid) and raid.season == key.0 and raid.round is none {
+    return proof_only(true)
+  }
+
+  before = reply(() => raids.view(state, viewer, id))
+  if not try_to_queue(edit state, key, terms, now, sent) { return proof_only(true) }
+  proof_only(identical(before, reply(() => raids.view(state, viewer, id))))
+}
+
+// GET /seasons/:id/pantry.
+pub fn queues_change_no_other_pantry(
+  edit state: State,
+  viewer: Str,
+  season: Str,
+  key: PantryKey,
+  terms: League,
+  now: Moment,
+  sent: Revision,
+) -> ProofOnly<Bool> fails nothing {
+  claim result
+
+  if viewer == key.1 { return proof_only(true) }
+  before = reply(() => pantries.own_pantry(state, season, viewer, now))
+  if not try_to_queue(edit state, key, terms, now, sent) { return proof_only(true) }
+  proof_only(identical(before, reply(() => pantries.own_pantry(state, season, viewer, now))))
 }

@@ -61,7 +61,7 @@ fn has_same_revisions(was: Pantry, pantry: Pantry, last_round: Int) -> Bool {
 
 // Each league's raid has the revision that its pantry has on record for its round. That's also true
 // of any data from before there were leagues.
-spec fn State.has_raids_on_record(self) -> Bool {
+pub spec fn State.has_raids_on_record(self) -> Bool {
   every id: Text {
     if @raids.row(id) is some(raid) and raid.round is some(round) {
       @seasons.row(raid.season)?.league is not none
