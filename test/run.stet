@@ -1,5 +1,5 @@
 // Runs the built server, for what a simulation can't show: real sockets, files and time. It sends
-// the largest season, layout and plan that the game allows.
+// the largest season, league, layout and plan that the game allows.
 //
 // It starts in an empty folder, with the program's path in PROGRAM and its address in URL.
 import exec
@@ -10,13 +10,17 @@ import web
 
 data Login is Json { name: Text, password: Text }
 data Joined is Json { token: Text }
-data Terms is Json { name: Text, furniture_budget: Int, length_hours: Int }
+data League is Json { players: List<Text>, rounds: Int }
+data Terms is Json { name: Text, furniture_budget: Int, length_hours: Int, league: League? = none }
 data Made is Json { id: Text }
 data Square is Json { x: Int, y: Int }
 data Patrol is Json { start: Square, beats: List<Text> }
 data Draft is Json { map: List<Text>, patrols: List<Patrol> }
 data Frame is Json { picture: List<Text> }
 data Raid is Json { outcome: Text, replay: List<Frame> }
+data Pantry is Json { revision: Int, next_layout: Draft? }
+data Target is Json { owner: Text, points_left: Int }
+data Targets is Json { items: List<Target> }
 
 // Starts the server, and waits until it says that it's ready.
 fn start() -> exec.Child {
@@ -46,6 +50,30 @@ fn furnish(owner: web.Client, season: Str, top_rows: [Str]) -> u16? {
   owner.send("/seasons/{season}/pantry", web.Request { method: "PUT", body: :json(body) }).status()
 }
 
+// Ann hosts 100 rounds for herself and 31 others, robs each of them, and queues a layout. Returns
+// the season's id.
+fn play_largest_league(ann: web.Client, terms: Terms) -> Text {
+  names = List.filled_by(31, i => "player{i}")
+  others = names.map(name => join(name))
+  league = League { players: names + ["ann"], rounds: 100 }
+  season = ann.post_json<Made>("/seasons", json.encode(Terms { ..terms, league })).id
+  if furnish(ann, season, ["HC......"]) != 200 { panic("a player's pantry didn't open") }
+  for i, other in others {
+    if furnish(other, season, ["HC......"]) != 200 { panic("a player's pantry didn't open") }
+    target = json.object().put("owner", names[i]).finish()
+    id = ann.post_json<Made>("/seasons/{season}/raids", target).id
+    _ = ann.post_json<Raid>("/raids/{id}/plan", `{"plan":["east","west"]}`)
+  }
+
+  targets = ann.get_json<Targets>("/seasons/{season}/targets").items
+  if targets != names.map(owner => Target { owner, points_left: 0 }) {
+    panic("the targets are wrong")
+  }
+
+  if furnish(ann, season, ["H.C....."]) != 200 { panic("a layout wasn't queued") }
+  season
+}
+
 fn main() {
   var server = start()
   (ann, bo) = (join("ann"), join("bo"))
@@ -66,10 +94,14 @@ fn main() {
   raid = bo.post_json<Raid>("/raids/{id}/plan", json.object().put("plan", plan).finish())
   if raid.outcome != "escaped" or raid.replay.size != 41 { panic("the longest plan didn't escape") }
 
-  // The raid is really on the disk.
+  cup = play_largest_league(ann, terms)
+
+  // The raid and the queued layout are really on the disk.
   _ = exec.stop(server, :kill, 0s)
   server = start()
   if ann.get_json<Raid>("/raids/{id}") != raid { panic("the replay is lost") }
+  pantry = ann.get_json<Pantry>("/seasons/{cup}/pantry")
+  if pantry.revision != 1 or pantry.next_layout is none { panic("the queued layout is lost") }
 
   // On Windows, :term is a kill.
   stopped = exec.stop(server, :term, 10s)
