@@ -70,3 +70,6 @@ None.
 - Setting the clock back returns a league to an earlier round, with that round's layouts, purses and
   unplayed raids. A pantry that was revised or watched in a later round can't be revised until the
   clock is there again, and its owner gets 409 `round_over`. So does the plan of a later round's raid.
+- A write belongs to the round in which it gets its turn, and reads see it once it's on disk. So if a
+  layout is queued or canceled in a round's last instant, the standings and targets may show the wrong
+  revision number for as long as that save takes. Raids aren't affected.

@@ -13,8 +13,9 @@ It listens on 127.0.0.1:8080 and saves to data/. Set HOST, PORT and DATA to chan
 to the names that it's reached by.
 
 **Anyone who can reach it may sign up, host and play,** so take care who can. A player can use second
-accounts to feed themselves points. And many accounts can fill the server's memory: one at its quota
-of raids takes about 85 MB, and nothing limits how many there are.
+accounts to feed themselves points, except in a league, where the host picks the players. And many
+accounts can fill the server's memory: one at its quota of raids takes about 85 MB, and nothing limits
+how many there are.
 
 ## A first raid
 
@@ -57,6 +58,32 @@ Bo watches Ann's, and tries his luck:
     curl -s $api/raids/$raid/comic -H "$ann"
     curl -s $api/seasons/$season/standings -H "$ann"
 
+## A league
+
+A league is a season for chosen players, in rounds. Going on from above, Ann hosts three rounds of an
+hour each. She and Bo open their pantries, and she then sends another layout:
+
+    cup=$(curl -s $api/seasons -H "$ann" --json '{"name": "Cup", "furniture_budget": 20,
+      "length_hours": 3, "league": {"players": ["ann", "bo"], "rounds": 3}}' | field id)
+
+    furnish() {
+      curl -s -X PUT $api/seasons/$cup/pantry -H "$1" --json '{
+        "map": ["'$2'", "........", "........", "........",
+                "........", "........", "........", "........"],
+        "patrols": [{"start": {"x": 1, "y": 5}, "beats": ["look_north", "look_east", "look_east"]}]}'
+    }
+
+    furnish "$ann" H.C.....
+    furnish "$bo" H.C.....
+    furnish "$ann" H...C...
+
+That one waits as her `next_layout`, and opens by itself in round 2. Bo can see when this round ends,
+and what he has left to raid in it. He raids as before:
+
+    curl -s $api/seasons/$cup -H "$bo"
+    curl -s $api/seasons/$cup/targets -H "$bo"
+    curl -s $api/seasons/$cup/raids -H "$bo" --json '{"owner": "ann"}'
+
 ## The game
 
 **A pantry** is 8 squares by 8. x counts east and y counts south, from 0 at the top left. It has one
@@ -97,6 +124,19 @@ watched. What counts is the last turn of its replay, and not the length of its p
 than is due, the owner gets what's left. A theft takes all that's left, however long it took. Each
 revision puts 3 more at stake, even one back to an earlier layout.
 
+**A league** has 2 to 32 players and 1 to 100 rounds, and the host needn't play. An unknown name, or a
+member who's named twice, gets 422 `bad_players`. Other members can read the season and its standings,
+but get 403 `not_in_league` if they try to play. Three things work differently:
+- **Rounds** pass by the server's clock. Round k ends k/rounds of the way through the season, rounded
+  down to a whole second from its start, and that instant belongs to the next round. A raid that's
+  unplayed by then lapses. It can still be read, but its plan gets 409 `round_over`.
+- **A pantry has one layout for each round.** A player's first opens at once. A later one is checked at
+  once, and queued until the next round begins. Only its owner knows of it until then. A newer one
+  replaces it, and sending the open layout cancels it. In the last round, a new one gets 409
+  `last_round`.
+- **A purse belongs to the round,** and not to the revision. So each raider plays for 3 points on each
+  pantry in each round, whether or not it was revised. Unpaid points don't carry over.
+
 ## Routes
 
 All but `/join`, `/login` and `GET /healthz` need `Authorization: Bearer TOKEN`. Bodies are JSON.
@@ -104,19 +144,20 @@ All but `/join`, `/login` and `GET /healthz` need `Authorization: Bearer TOKEN`.
 | Route | |
 |-|-|
 | `POST /join`, `POST /login` | `{name, password}` gives a `token`. `POST /logout` ends it |
-| `POST /seasons` | Host one: `{name, furniture_budget, length_hours}` |
-| `GET /seasons`, `GET /seasons/:id` | Seasons, newest first |
+| `POST /seasons` | Host one: `{name, furniture_budget, length_hours}`, and for a league `league: {players, rounds}` |
+| `GET /seasons`, `GET /seasons/:id` | Seasons, newest first. A league has `league: {players, rounds, round, round_ends}` |
 | `GET /seasons/:id/standings` | Everyone with a pantry to raid, by points |
-| `PUT /seasons/:id/pantry` | Open or revise yours: `{map, patrols}`. `GET` shows it |
+| `PUT /seasons/:id/pantry` | Open or revise yours: `{map, patrols}`. `GET` shows it. Both show a queued layout as `next_layout` |
+| `GET /seasons/:id/targets` | A league's `round`, and as `items` the other players' pantries: `{owner, revision, points_left, raid}`. `raid` is yours there, if you can still play one |
 | `POST /seasons/:id/raids` | Watch a pantry, which begins a raid: `{owner}` |
 | `POST /raids/:id/plan` | Play it: `{plan}` |
-| `GET /raids` | Your raids, and those on you, newest first |
+| `GET /raids` | Your raids, and those on you, newest first. A league's show their `round` |
 | `GET /raids/:id` | The frames that were `watched`, and once it's played, the `outcome` and `replay` |
 | `GET /raids/:id/comic` | The same as a comic strip, in plain text |
 
-A list gives `items` and `next`, and takes `?limit=` and `?from=NEXT`. A refusal gives an `error` code
-and a `message`. It's 400 for a malformed body, 422 for a layout or a plan that's against the rules,
-and 409 for one that comes at the wrong time.
+A list other than the targets gives `items` and `next`, and takes `?limit=` and `?from=NEXT`. A refusal
+gives an `error` code and a `message`. It's 400 for a malformed body, 422 for a layout or a plan that's
+against the rules, and 409 for one that comes at the wrong time.
 
 ## What's proved, and what's tested
 
@@ -149,19 +190,27 @@ tested too.
 - Only its owner furnishes a pantry, and within the budget. Only its raider plays a raid. Neither
   happens after the season's end, by the server's clock.
 - A player's points are the sum of what raids awarded them.
-- One raider's raids on one revision of a pantry pay out at most 3 points. A theft pays the raider all
-  that's left of them, and the owner nothing. Any other raid pays the owner 1 if it lasted 6 turns or
-  fewer and 2 if it lasted longer, or what's left if that's less, and the raider nothing.
+- One raider's raids on one revision of a pantry, or in a league on one pantry in one round, pay out at
+  most 3 points. A theft pays the raider all that's left of them, and the owner nothing. Any other raid
+  pays the owner 1 if it lasted 6 turns or fewer and 2 if it lasted longer, or what's left if that's
+  less, and the raider nothing.
 - The points that a raid has paid never change.
+- Only a league's players furnish, begin a raid or have a pantry in it, and points go only to pantries.
+- All raids on a league's pantry in one round face the same layout, even if the clock is set back. Each
+  is played in the round that it began in, by the server's clock, or never. Rounds end on the seconds
+  that are given above.
 
 Those trust the store, and don't say that the rows an older release saved follow today's rules. When
 every failed raid paid 1, long ones did too, and they keep that. That such data opens and reads as it
 did is only tested, as is that valid requests are accepted, and saved as they were sent. So are the
 lists and the standings, and that races, crashes and disk faults lose no raid and score none twice.
+Finding a league's players by name, its targets, its refusals, and that the last layout to be queued
+opens with the next round are only tested too. The targets and the queue are compared with a separate
+model of a league.
 
 **Proved,** of the scoring: if a purse has points left, a failed raid that lasts longer than what was
 watched pays the owner more than any later raid on that purse can pay the raider. That says nothing of
-a second account, or of a later revision that keeps the same patrols.
+a second account, or of a later revision or round that keeps the same patrols.
 
 **Proved,** of reading a raid, sending a plan and reading a pantry, including their refusals:
 - What a raider is sent of a layout depends only on its map, where its cats start, and their beats for
@@ -173,6 +222,11 @@ Those stop at the functions that make the replies. They trust each route to pass
 send what it gets, and say nothing of how long a reply takes. The rest is only tested, by comparing
 every route's whole replies in two worlds that differ in a secret. That covers beginning a raid, the
 comic, the lists and the standings, and that others learn no more of a raid than its points.
+
+**Proved,** of queuing, replacing or canceling a layout: until the next round, it changes nothing in
+anyone's targets, a saved raid or another player's pantry, nor the pantry's revision or points.
+That's of the functions that make each item. Whole replies, beginning and playing a raid, the lists and
+the standings are only tested, in two worlds of which one has a queued layout.
 
 **Checked as it runs:** the quotas, on every change, and that a replay ends with its raid's saved
 outcome, whenever one is shown. That a later release plays old raids the same way is only tested,
