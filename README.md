@@ -13,7 +13,7 @@ It listens on 127.0.0.1:8080 and saves to data/. Set HOST, PORT and DATA to chan
 to the names that it's reached by.
 
 **Anyone who can reach it may sign up, host and play,** so take care who can. A player can use second
-accounts to feed themselves points, except in a league, where the host picks the players. And many
+accounts to feed themselves points, though in a league only those that its host has named. And many
 accounts can fill the server's memory: one at its quota of raids takes about 85 MB, and nothing limits
 how many there are.
 
