@@ -1,7 +1,11 @@
 # Notes
 
 ## Open questions about the spec
-None.
+- **Should adding time to a league stretch the rounds that have ended?** The ticket says that the rounds
+  stretch to fill the new length. If they all did, a league in round 2 of 3 could fall back to round 1.
+  Lapsed raids would come back, waiting ones couldn't be played, and a layout that had opened would
+  close again, against rules 12 and 13. So a round that has ended keeps its end. The current round and
+  the later ones end where the ticket says, and the current one takes up the slack.
 
 ## What must always hold
 1. I'm never sent to raid a pantry that can't be robbed within the turn limit.
@@ -21,6 +25,10 @@ None.
 12. All raids on a league's pantry in one round face the same layout, and each is played in that round
     or never.
 13. Nobody but me learns anything of my queued layout before it opens, not even that there is one.
+14. Only a season's host can move its end, only while it's running, and only to a later time.
+15. A season's name, host, budget, players and number of rounds never change.
+16. Adding time to a league never changes which round it's in, moves a round that has ended or cuts one
+    short. Its last round ends with the season.
 
 ## Other rules
 - Anyone may sign up, host a season and play in any season that isn't a league.
@@ -35,8 +43,10 @@ None.
   release may have paid 1, and one that has been waiting since then pays by today's rule.
 - A season's end is read from the server's clock, so setting that back opens the season again.
 - A layout doesn't record which rules it opened under. Old raids must still replay as they did.
-- A season starts when it's made, and its terms never change. Its budget is 0 to 1,000, its length is
-  1 to 87,600 hours, and its name has 1 to 80 characters. The host may play too.
+- A season starts when it's made. Its budget is 0 to 1,000, its length is 1 to 87,600 hours at first,
+  and its name has 1 to 80 characters. The host may play too.
+- The limit on adding time counts from now, so a season may come to last more than 87,600 hours in all.
+- Adding time to a league puts off its next round, and so the opening of any queued layout.
 - After a season ends, its standings and raids can still be read. A raid that was only watched stays
   unplayed, and scores nothing.
 - A refused layout leaves the pantry open with the one that it had. Sending the current layout again
