@@ -1335,6 +1335,31 @@ test "whatever fails, a queued layout that was answered opens" with scenarios {
   })
 }
 
+// The last release that couldn't add time saved this data. Ann hosts a season of 3 hours, and a
+// league of 3 hours and 3 rounds. In each, she and Bo opened `readme_pantry`, and his `theft` paid
+// him 3. The replies are listed as in `replies_before_leagues`. Don't record them again with a
+// later release.
+const data_before_extensions = embed "before_extensions/data/"
+const replies_before_extensions: Str = embed "before_extensions/replies.txt"
+
+// Returns the paths whose replies aren't the recorded ones.
+fn changed_paths(ann: TestClient) -> List<Text> {
+  expect replies_before_extensions.lines().size == 11
+  replies_before_extensions.lines().filter_map(line => {
+    (path, body) = line.cut(' ')
+    if ann.get(path).body == body { none } else { "{path}" }
+  })
+}
+
+test "seasons from before time could be added read exactly as they did" with scenarios {
+  scenarios.run(main, autostart: false, () => {
+    for (name, bytes) in data_before_extensions { scenarios.write_file("data/{name}", bytes) }
+    start([])
+    wait(10m)
+    expect changed_paths(log_in("ann")) == []
+  })
+}
+
 // The next two tests find each route by themselves, and start from what this sets up.
 fn set_up_customer(name: Str) -> Customer {
   (owner, raider, spare) = (sign_up(name), sign_up("{name}-raider"), log_in(name))

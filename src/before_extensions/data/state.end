@@ -1,0 +1,2 @@
+
+1400309362 10173 17 2 4659
