@@ -3,22 +3,34 @@
 pub type Round = Int where 1 <= it <= 100
 pub type Hours = Int where 1 <= it <= 87_600  // ten years
 
+// A host may add time again and again, so this has no limit.
+pub type TotalHours = Int where 1 <= it
+
 // `name` is as the member spells it, which never changes.
 pub data Player { id: Text, name: Text }
 
-// `starts` and `hours` are its season's. The players are in the host's order.
-pub data League { players: List<Player>, rounds: Round, starts: Moment, hours: Hours }
+// `starts` and `hours` are its season's. The players are in the host's order. `fixed_ends` has the
+// end of each round that was over when time was added.
+pub data League {
+  players: List<Player>,
+  rounds: Round,
+  starts: Moment,
+  hours: TotalHours,
+  fixed_ends: List<Moment> = [],
+} where fixed_ends.size < rounds
 
 // This instant belongs to the next round.
 pub fn League.round_ends(self, round: Round) -> Moment {
-  // It's the last whole second from the start that isn't past the round's share of the season.
+  // Unless it's fixed, it's the last whole second from the start that isn't past the round's share
+  // of the season. The bounds are over 7,000 years away, and keep it within a Moment's range.
   spec micros = result.micros() - @starts.micros()
-  claim if @starts.micros() < 1 << 58 {
+  claim if round > @fixed_ends.size and @starts.micros() < 1 << 58 and @hours < 1 << 26 {
     micros % 1_000_000 == 0
       and micros * @rounds <= round * @hours * 3_600_000_000 < (micros + 1_000_000) * @rounds
   }
 
-  @starts + Duration.from_seconds(round * @hours * 3_600 / @rounds)
+  @fixed_ends.get(round - 1)
+    else (@starts + Duration.from_seconds(round * @hours * 3_600 / @rounds))
 }
 
 // The first round that hasn't ended, or else the last.
@@ -30,4 +42,15 @@ pub fn League.round_at(self, now: Moment) -> Round {
   var round: Round = 1
   while round < @rounds and now >= @round_ends(round) { round += 1 }
   round
+}
+
+// Stretches the current round and those after it. If the rounds that have ended stretched too, the
+// league could fall back into one of them.
+pub fn League.extended(self, added: Hours, now: Moment) -> League {
+  ended = max(@round_at(now) - 1, @fixed_ends.size)
+  League {
+    ..self,
+    hours: @hours + added,
+    fixed_ends: List.filled_by(ended, index => @round_ends(index + 1)),
+  }
 }
