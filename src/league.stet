@@ -1,7 +1,9 @@
 // A league's terms: who plays in it, and when each of its rounds ends.
 
+pub const max_hours = 87_600  // ten years
+
 pub type Round = Int where 1 <= it <= 100
-pub type Hours = Int where 1 <= it <= 87_600  // ten years
+pub type Hours = Int where 1 <= it <= max_hours
 
 // A host may add time again and again, so this has no limit.
 pub type TotalHours = Int where 1 <= it

@@ -1335,6 +1335,106 @@ test "whatever fails, a queued layout that was answered opens" with scenarios {
   })
 }
 
+fn extend(host: TestClient, season: Str, hours: Int) -> Reply {
+  host.post("/seasons/{season}/extend", json.object().put("hours", hours).finish())
+}
+
+// The id and the start of a season that has just been made to last this long.
+fn id_and_start(made: Reply, length: Duration) -> (Text, Moment) {
+  (made.text_at("id"), moment_at(made, "ends") - length)
+}
+
+test "a host adds time to a season, again and again" with scenarios {
+  with_server(() => {
+    (ann, bo) = (sign_up("ann"), sign_up("bo"))
+    (season, starts) = id_and_start(host_season(ann, hours: 2), 2h)
+    longer = extend(ann, season, 3)
+    expect longer.status() == 200 and moment_at(longer, "ends") == starts + 5h
+    expect longer.text_at("name") == "Spring" and longer.int_at("furniture_budget") == 20
+    expect not longer.contains("league") and bo.get("/seasons/{season}").body == longer.body
+
+    longest = extend(ann, season, 1)
+    expect moment_at(longest, "ends") == starts + 6h
+    for _ in 0..2 {
+      expect bo.get("/seasons/{season}").body == longest.body
+      expect bo.get("/seasons").json_at("items.0") == longest.body
+      kill()
+      start([])
+    }
+  })
+}
+
+test "play goes on until the new end, and then no more time can be added" with scenarios {
+  with_server(() => {
+    (ann, bo, cy) = (sign_up("ann"), sign_up("bo"), sign_up("cy"))
+    (season, starts) = id_and_start(host_season(ann, hours: 1), 1h)
+    for owner in [ann, bo] { _ = furnish(owner, season, readme_pantry()) }
+    waiting = watch(bo, season, "ann").text_at("id")
+    expect extend(ann, season, 1).status() == 200
+
+    wait_until(starts + 90m)
+    expect bo.get("/seasons/{season}").json_at("is_over") == "false"
+    expect submit(bo, waiting, theft).int_at("points.to_raider") == 3
+    expect furnish(cy, season, readme_pantry()).status() == 200
+
+    wait_until(starts + 2h)
+    expect bo.get("/seasons/{season}").json_at("is_over") == "true"
+    expect refusal_of(furnish(cy, season)) == "409 season_over"
+    for member in [ann, bo] {
+      expect refusal_of(extend(member, season, 1)) == "409 season_over"
+    }
+  })
+}
+
+test "a request for more time is refused in order, and changes nothing" with scenarios {
+  with_server(() => {
+    (ann, bo, cy) = (sign_up("ann"), sign_up("bo"), sign_up("cy"))
+    made = host_season(ann, hours: 2)
+    season = made.text_at("id")
+    _ = furnish(bo, season)
+    for body in [`{"hours":0}`, `{"hours":-1}`, `{"hours":1.5}`, `{"hours":87601}`, `{}`] {
+      for (member, id) in [(ann, season), (bo, season), (ann, "missing")] {
+        expect member.post("/seasons/{id}/extend", body).status() == 400
+      }
+    }
+
+    for (member, hours) in [(bo, 1), (cy, 1), (bo, 87_600)] {
+      expect refusal_of(extend(member, season, hours)) == "403 not_host"
+    }
+
+    expect extend(ann, "missing", 1).status() == 404
+    expect extend(anonymous(), season, 1).status() == 401
+    expect ann.get("/seasons/{season}").body == made.body
+  })
+}
+
+test "a season's end is never more than 87,600 hours away, though it may last longer"
+    with scenarios {
+  is_league = each(false, true)
+  with_server(() => {
+    (ann, _) = (sign_up("ann"), sign_up("bo"))
+    made = if is_league {
+      host_league(ann, ["ann", "bo"], 100, 1)
+    } else {
+      host_season(ann, hours: 1)
+    }
+
+    (season, starts) = id_and_start(made, 1h)
+    expect refusal_of(extend(ann, season, 87_600)) == "422 too_long"
+    expect extend(ann, season, 87_599).status() == 200
+    expect refusal_of(extend(ann, season, 1)) == "422 too_long"
+
+    wait_until(starts + 1h - 10ms)
+    expect refusal_of(extend(ann, season, 1)) == "422 too_long"
+    wait_until(starts + 1h)
+    expect moment_at(extend(ann, season, 1), "ends") == starts + 87_601h
+
+    kill()
+    start([])
+    expect moment_at(ann.get("/seasons/{season}"), "ends") == starts + 87_601h
+  })
+}
+
 // The last release that couldn't add time saved this data. Ann hosts a season of 3 hours, and a
 // league of 3 hours and 3 rounds. In each, she and Bo opened `readme_pantry`, and his `theft` paid
 // him 3. The replies are listed as in `replies_before_leagues`. Don't record them again with a

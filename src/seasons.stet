@@ -4,12 +4,13 @@ import json { Json }
 import server/http { Created, Reply, Request, Response, SignedIn }
 import server/members { Members }
 import server/verbs { Verbs }
-import ./league { Hours, League, Player, Round }
+import ./league { Hours, League, max_hours, Player, Round }
 import ./paging { Page, Wanted }
 import ./state { Budget, database, Season, SeasonName, State }
 
 pub fn add_routes(edit router: http.Router<Text>) {
   router.write("POST /seasons", create)
+  router.write("POST /seasons/:id/extend", extend)
   router.read("GET /seasons", list)
   router.read("GET /seasons/:id", show)
   router.read("GET /seasons/:id/standings", standings)
@@ -113,6 +114,32 @@ fn find_players(everyone: Members, names: [Text]) -> List<Player> {
   }
 
   players
+}
+
+data Extension is Json { hours: Hours }
+
+fn extend(caller: SignedIn<Text>, request: Request, id: Str, extension: Extension) -> Response {
+  database.write(request, caller, (state, tx) => {
+    season = add_time(edit state, tx.user_id, tx.now, id, extension.hours)
+    http.json_of(200, view(id, season, tx.now))
+  })
+}
+
+// Returns the longer season.
+fn add_time(edit state: State, member: Str, now: Moment, id: Str, hours: Hours) -> Season {
+  season = running(state, id, now)
+  if member != season.host {
+    fail error.forbidden("Only the season's host may add time.", code: "not_host")
+  }
+
+  ends = season.ends + 1h * hours
+  if ends - now > 1h * max_hours {
+    fail error.new(422, "A season can't end over {max_hours} hours from now.", code: "too_long")
+  }
+
+  longer = Season { ..season, ends, league: season.league.map(terms => terms.extended(hours, now)) }
+  state.seasons.put(id, longer)
+  longer
 }
 
 // The newest come first.

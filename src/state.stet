@@ -1,5 +1,5 @@
 // The stored data, and the rules that every change to it follows.
-part purses, rounds
+part purses, rounds, terms
 
 import server/saved_state { Tx }
 import server/store
@@ -149,13 +149,31 @@ pub State is saved_state.Stored {
   // Each `proved require` also says that no route can break its rule.
   fn rules(before: State, after: State, edit tx: Tx) {
     // A new table won't compile until it's listed here.
-    State { seasons, pantries: _, revisions, raids } = after
+    State { seasons: _, pantries: _, revisions, raids } = after
 
     kept_seasons = tx.keeps_rule(
-      "a season's terms never change",
-      seasons.all_old_rows(before.seasons, _ => false),
+      "a season's terms never change, except for its length",
+      seasons_keep_their_terms(before, after),
     )
     proved require kept_seasons
+
+    kept_host = tx.keeps_rule(
+      "only its host moves a season's end, only in season, and only later",
+      only_hosts_add_time(before, after, tx),
+    )
+    proved require kept_host
+
+    kept_past = tx.keeps_rule(
+      "added time moves no round that has ended, and cuts none short",
+      rounds_only_stretch(before, after, tx),
+    )
+    proved require kept_past
+
+    kept_last = tx.keeps_rule(
+      "a league's last round ends with its season",
+      leagues_end_with_their_seasons(before, after),
+    )
+    proved require kept_last
 
     kept_layouts = tx.keeps_rule(
       "a layout never changes once it has opened",

@@ -1,0 +1,53 @@
+// The rules about a season's own row, which only changes when its host adds time. None of them
+// calls `League.extended`, or a slip there would change the rule along with the route.
+part of state
+
+fn seasons_keep_their_terms(before: State, after: State) -> Bool {
+  after.seasons.all_changes(before.seasons, (_, old_season, new) => {
+    was = old_season else return true
+    season = new else return false
+    Season { ..was, ends: season.ends, league: season.league } == season
+      and match (was.league, season.league) {
+        (none, none) => true
+        (some(old_terms), some(terms)) =>
+          League { ..old_terms, hours: terms.hours, fixed_ends: terms.fixed_ends } == terms
+        else => false
+      }
+  })
+}
+
+fn only_hosts_add_time(before: State, after: State, tx: Tx) -> Bool {
+  after.seasons.all_changes(before.seasons, (_, old_season, new) => {
+    was = old_season else return true
+    was.host == tx.user_id and tx.now < was.ends and new is some(season) and season.ends > was.ends
+  })
+}
+
+// The league stays in its round, so a raid that's waiting can be played, one that has lapsed can't,
+// and no layout opens or closes.
+fn rounds_only_stretch(before: State, after: State, tx: Tx) -> Bool {
+  after.seasons.all_changes(before.seasons, (_, old_season, new) => {
+    was = old_season?.league else return true
+    terms = new?.league else return false
+    current = was.round_at(tx.now)
+    for round in 1..=was.rounds {
+      (old_end, end) = (was.round_ends(round), terms.round_ends(round))
+      if end < old_end or (round < current and end != old_end) { return false }
+    }
+
+    terms.round_at(tx.now) == current
+  })
+}
+
+// A proof starts from any rows at all, so this lets off one that was wrong already.
+fn leagues_end_with_their_seasons(before: State, after: State) -> Bool {
+  after.seasons.all_changes(before.seasons, (_, old_season, new) => {
+    ends_with_last_round(new else return true)
+      or (old_season is some(was) and not ends_with_last_round(was))
+  })
+}
+
+fn ends_with_last_round(season: Season) -> Bool {
+  terms = season.league else return true
+  terms.round_ends(terms.rounds) == season.ends
+}
