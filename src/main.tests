@@ -1435,6 +1435,73 @@ test "a season's end is never more than 87,600 hours away, though it may last lo
   })
 }
 
+// Waits out each of a league's rounds, and returns how long after its start each one ended.
+fn ends_of_rounds(member: TestClient, season: Str, starts: Moment) -> List<Duration> {
+  var ends = List<Duration>()
+  loop {
+    shown = member.get("/seasons/{season}")
+    if shown.json_at("is_over") == "true" { return ends }
+    expect shown.int_at("league.round") == ends.size + 1
+    ends.push(moment_at(shown, "league.round_ends") - starts)
+    wait_until(moment_at(shown, "league.round_ends"))
+  }
+}
+
+test "a league's rounds stretch to fill the added time, and its host needn't play" with scenarios {
+  with_server(() => {
+    (ann, bo, _) = (sign_up("ann"), sign_up("bo"), sign_up("cy"))
+    (season, starts) = id_and_start(host_league(ann, ["bo", "cy"]), 3h)
+    expect refusal_of(extend(bo, season, 3)) == "403 not_host"
+    longer = extend(ann, season, 3)
+    expect longer.int_at("league.rounds") == 3 and longer.int_at("league.round") == 1
+    expect longer.json_at("league.players") == `["bo","cy"]`
+    expect moment_at(longer, "league.round_ends") == starts + 2h
+    expect moment_at(longer, "ends") == starts + 6h
+    expect ends_of_rounds(bo, season, starts) == [2h, 4h, 6h]
+  })
+}
+
+test "stretched rounds end on whole seconds from the start" with scenarios {
+  with_server(() => {
+    (ann, _) = (sign_up("ann"), sign_up("bo"))
+    (season, starts) = id_and_start(host_league(ann, ["ann", "bo"], rounds: 7, hours: 1), 1h)
+    expect extend(ann, season, 1).status() == 200
+    expect ends_of_rounds(ann, season, starts)
+      == [1_028s, 2_057s, 3_085s, 4_114s, 5_142s, 6_171s, 7_200s]
+  })
+}
+
+// If every round stretched, the first would now end after 2 hours.
+test "added time doesn't take a league back to a round that has ended" with scenarios {
+  with_server(() => {
+    Cup { season, starts, ann, bo, cy, dee } = opened_cup()
+    _ = furnish(cy, season, readme_pantry())
+    lapsed = watch(bo, season, "ann").text_at("id")
+    _ = furnish(ann, season, watchful_pantry())
+    wait_until(starts + each(1h, 90m))
+    waiting = watch(bo, season, "cy").text_at("id")
+    expect refusal_of(extend(dee, season, 3)) == "403 not_host"
+
+    longer = extend(ann, season, 3)
+    expect longer.int_at("league.round") == 2
+    expect moment_at(longer, "league.round_ends") == starts + 4h
+    kill()
+    start([])
+    expect targets_of(bo, season) == ["ann 2 3", "cy 1 3 {waiting}"]
+    expect refusal_of(submit(bo, lapsed, theft)) == "409 round_over"
+    expect submit(bo, waiting, theft).int_at("points.to_raider") == 3
+    expect report_raid(bo, season, theft) == "spotted on 3 pays 0 and 1"
+    expect layouts_in(furnish(ann, season, stool_pantry()))
+      == (2, watchful_pantry(), stool_pantry())
+
+    // Round 2 keeps its layouts and its purses for the whole of its new length.
+    wait_until(starts + 4h - 10ms)
+    expect targets_of(bo, season) == ["ann 2 2", "cy 1 0"]
+    wait_until(starts + 4h)
+    expect targets_of(bo, season) == ["ann 3 3", "cy 1 3"]
+  })
+}
+
 // The last release that couldn't add time saved this data. Ann hosts a season of 3 hours, and a
 // league of 3 hours and 3 rounds. In each, she and Bo opened `readme_pantry`, and his `theft` paid
 // him 3. The replies are listed as in `replies_before_leagues`. Don't record them again with a
@@ -1451,12 +1518,27 @@ fn changed_paths(ann: TestClient) -> List<Text> {
   })
 }
 
-test "seasons from before time could be added read exactly as they did" with scenarios {
+test "seasons from before time could be added read as they did, and can be given more"
+    with scenarios {
   scenarios.run(main, autostart: false, () => {
     for (name, bytes) in data_before_extensions { scenarios.write_file("data/{name}", bytes) }
     start([])
     wait(10m)
-    expect changed_paths(log_in("ann")) == []
+    ann = log_in("ann")
+    expect changed_paths(ann) == []
+
+    listed = ann.get("/seasons")
+    (cup, season) = (listed.text_at("items.0.id"), listed.text_at("items.1.id"))
+    for index, id in [cup, season] {
+      starts = moment_at(listed, "items.{index}.ends") - 3h
+      longer = extend(ann, id, 3)
+      expect moment_at(longer, "ends") == starts + 6h
+      if id == cup { expect moment_at(longer, "league.round_ends") == starts + 2h }
+    }
+
+    kill()
+    start([])
+    expect changed_paths(ann) == ["/seasons", "/seasons/{season}", "/seasons/{cup}"]
   })
 }
 
