@@ -852,6 +852,11 @@ fn wait_until(moment: Moment) {
   expect Clock.now().ms() == moment.ms()
 }
 
+// This jumps from wherever the server's clock is.
+fn set_clock(moment: Moment) {
+  scenarios.move_clock(moment - Moment.from_ms(scenarios.checkpoint().at))
+}
+
 test "a league shows its players, and the round that the clock has reached" with scenarios {
   with_server(() => {
     Cup { season, starts, dee, .. } = new_cup()
@@ -1164,6 +1169,8 @@ data PlainPantry { revision: Int, open: Text, queued: Text? = none, points: Int 
 // A league as the README describes it, which does its work as each round begins. The keys of
 // `purses` and `waiting` are a raider and an owner.
 data PlainLeague {
+  starts: Moment,
+  hours: Int,
   rounds: Int,
   round: Int = 1,
   pantries: Map<Player, PlainPantry> = Map(),
@@ -1171,6 +1178,8 @@ data PlainLeague {
   waiting: Map<(Player, Player), Text> = Map(),
   lapsed: List<(Player, Text)> = [],
 }
+
+fn PlainLeague.round_ends(self) -> Moment { @starts + 1s * (3_600 * @hours * @round / @rounds) }
 
 fn PlainLeague.begin_round(edit self) {
   @round += 1
@@ -1215,6 +1224,10 @@ fn PlainLeague.targets(self, raider: Player) -> List<Text> {
 
 // Compares all that a player can read of the league's present state.
 fn PlainLeague.check(self, player: Player, client: TestClient, season: Str) {
+  shown = client.get("/seasons/{season}")
+  expect (shown.int_at("league.round"), moment_at(shown, "league.round_ends"))
+    == (@round, @round_ends())
+  expect moment_at(shown, "ends") == @starts + 1h * @hours
   expect targets_of(client, season) == @targets(player)
   expect all_items(client, "/seasons/{season}/standings", ["owner", "revision", "points"]).sorted()
     == @pantries.map((owner, pantry) => "{owner} {pantry.revision} {pantry.points}").sorted()
@@ -1228,18 +1241,23 @@ test "a league agrees with a plain model" (seed: u64) with scenarios {
   set_time_limit(120s)
   with_server(() => {
     var rng = random.new(seed)
-    var plain = PlainLeague { rounds: 1 + rng.below(8) }
+    rounds = 1 + rng.below(8)
     players = Player.all.map(player => sign_up(player.name))
-    season =
-      host_league(players[0], ["ann", "bo", "cy"], plain.rounds, hours: plain.rounds).text_at("id")
+    made = host_league(players[0], ["ann", "bo", "cy"], rounds, hours: rounds)
+    (season, starts) = id_and_start(made, 1h * rounds)
+    var plain = PlainLeague { starts, hours: rounds, rounds }
 
-    for _ in 0..50 {
+    for _ in 0..55 {
       i = rng.below(3)
       (client, player, owner) = (players[i], Player.all[i], Player.all[(i + 1 + rng.below(2)) % 3])
       if rng.below(8) == 0 and plain.round < plain.rounds {
-        scenarios.move_clock(1h)
+        set_clock(plain.round_ends())
         plain.begin_round()
         if rng.below(2) == 0 { continue }  // Some rounds pass without a call.
+      } else if rng.below(10) == 0 {
+        added = 1 + rng.below(12)
+        expect extend(client, season, added).status() == if player is :ann { 200 } else { 403 }
+        if player is :ann { plain.hours += added }
       } else if rng.below(4) == 0 or not plain.pantries.has(player) {
         row = ["H.C.....", "H.C#....", "H.Cn...."][rng.below(3)]
         expect furnish(client, season, glancing(row)).status()
@@ -1292,6 +1310,20 @@ test "nobody else can tell that a layout is queued" with scenarios {
   })
 }
 
+test "a host who adds time can't tell that a layout is queued" with scenarios {
+  set_time_limit(5m)
+  two_worlds.run(with_server, worlds => {
+    Cup { season, ann, bo, .. } = opened_cup()
+    scenarios.move_clock(1h)
+    _ = worlds.secretly(owner: bo, outsiders: [ann], () => furnish(bo, season, watchful_pantry()))
+
+    // This passes the second round's old end.
+    expect extend(ann, season, 3).int_at("league.round") == 2
+    scenarios.move_clock(2h)
+    expect targets_of(ann, season) == ["bo 1 3"]
+  })
+}
+
 test "whatever races a round's end, each round's raids face one layout" with scenarios {
   with_server(() => {
     Cup { season, starts, ann, bo, cy, .. } = opened_cup()
@@ -1326,8 +1358,7 @@ test "whatever fails, a queued layout that was answered opens" with scenarios {
     _ = furnish(ann, season, watchful_pantry())
     reply = simulate(() => furnish(ann, season, stool_pantry()))
 
-    // This goes to round 2 from wherever a fault has left the server's clock.
-    scenarios.move_clock(starts + 90m - Moment.from_ms(scenarios.checkpoint().at))
+    set_clock(starts + 90m)  // A fault may have moved it.
     (revision, open, next) = layouts_in(ann.get("/seasons/{season}/pantry"))
     expect revision == 2 and next is none
     expect open == stool_pantry() or (open == watchful_pantry() and reply.end is not :status(200))
@@ -1502,6 +1533,55 @@ test "added time doesn't take a league back to a round that has ended" with scen
   })
 }
 
+test "hours that are added at once all count, as far as the limit" with scenarios {
+  with_server(() => {
+    ann = sign_up("ann")
+    (season, starts) = id_and_start(host_season(ann, hours: 1), 1h)
+    statuses =
+      simulate(only: [], () => tasks.map_index(3, _ => extend(ann, season, 40_000).status()))
+
+    expect statuses.sorted() == [200, 200, 422]
+    expect moment_at(ann.get("/seasons/{season}"), "ends") == starts + 80_001h
+  })
+}
+
+test "whatever races added time at a round's end, the league never goes back" with scenarios {
+  with_server(() => {
+    Cup { season, starts, ann, bo, .. } = opened_cup()
+    _ = furnish(ann, season, watchful_pantry())
+    wait_until(starts + 1h - 1ms * each(1, 2, 5))
+    replies = simulate(only: [], () => tasks.map_index(2, i => {
+      if i == 0 { extend(ann, season, 3) } else { watch(bo, season, "ann") }
+    }))
+
+    // The time was added in round 1 or in round 2, and the league stays there.
+    wait(1s)
+    (round, raid) = (replies[0].int_at("league.round"), replies[1])
+    expect bo.get("/seasons/{season}").body == replies[0].body
+    expect moment_at(replies[0], "league.round_ends") == starts + 2h * round
+    expect raid.int_at("round") <= round and raid.int_at("revision") == raid.int_at("round")
+    expect submit(bo, raid.text_at("id"), theft).status()
+      == if raid.int_at("round") == round { 200 } else { 409 }
+  })
+}
+
+test "whatever fails, added time that was answered is kept, and a retry doesn't add it twice"
+    with scenarios {
+  with_server(() => {
+    Cup { season, starts, ann, bo, .. } = new_cup()
+    host = ann.with_header("idempotency-key", "k")
+    reply = simulate(() => extend(host, season, 3))
+
+    set_clock(starts + 30m)  // A fault may have moved it.
+    if reply.end is :status(200) {
+      expect moment_at(bo.get("/seasons/{season}"), "ends") == starts + 6h
+    }
+
+    expect extend(host, season, 3).status() == 200
+    expect moment_at(bo.get("/seasons/{season}"), "ends") == starts + 6h
+  })
+}
+
 // The last release that couldn't add time saved this data. Ann hosts a season of 3 hours, and a
 // league of 3 hours and 3 rounds. In each, she and Bo opened `readme_pantry`, and his `theft` paid
 // him 3. The replies are listed as in `replies_before_leagues`. Don't record them again with a
@@ -1557,6 +1637,7 @@ fn set_up_customer(name: Str) -> Customer {
   _ = submit(raider, watch(raider, cup, name).text_at("id"), hasty)
   _ = watch(raider, cup, name)
   _ = raider.get("/seasons/{cup}/targets")
+  _ = extend(owner, cup, 1)
   Customer { people: [owner, raider], leavers: [(spare, spare.new_request("POST", "/logout", ""))] }
 }
 
