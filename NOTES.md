@@ -83,3 +83,5 @@
 - A write belongs to the round in which it gets its turn, and reads see it once it's on disk. So if a
   layout is queued or canceled in a round's last instant, the standings and targets may show the wrong
   revision number for as long as that save takes. Raids aren't affected.
+- While added time is being saved, a league's standings and targets wait for it. Other reads don't, so
+  time that's added in the last instant of a round or a season can be missing from them until then.

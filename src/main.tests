@@ -1565,6 +1565,27 @@ test "whatever races added time at a round's end, the league never goes back" wi
   })
 }
 
+// By the saved terms, round 2 begins while the added time is still on its way to the disk.
+test "time that's added in a round's last instant gives away no queued layout" with scenarios {
+  list = each("standings", "targets")
+  with_server(() => {
+    Cup { season, starts, ann, bo, .. } = opened_cup()
+    _ = furnish(bo, season, watchful_pantry())
+    path = "/seasons/{season}/{list}"
+    before = ann.get(path).body
+    wait_until(starts + 1h - 100ms)
+    scenarios.set_disk_fault(:slow(1s))
+    replies = tasks.map_index(2, i => {
+      if i == 0 { return extend(ann, season, 3) }
+      wait(200ms)
+      ann.get(path)
+    })
+
+    expect replies[0].int_at("league.round") == 1
+    expect replies[1].body == before
+  })
+}
+
 test "whatever fails, added time that was answered is kept, and a retry doesn't add it twice"
     with scenarios {
   with_server(() => {

@@ -3,6 +3,7 @@ import error
 import json { Json }
 import server/http { Created, Reply, Request, Response, SignedIn }
 import server/members { Members }
+import server/slots
 import server/verbs { Verbs }
 import ./league { Hours, League, max_hours, Player, Round }
 import ./paging { Page, Wanted }
@@ -119,10 +120,24 @@ fn find_players(everyone: Members, names: [Text]) -> List<Player> {
 data Extension is Json { hours: Hours }
 
 fn extend(caller: SignedIn<Text>, request: Request, id: Str, extension: Extension) -> Response {
-  database.write(request, caller, (state, tx) => {
+  with_league_locked(id, whole_lock, () => database.write(request, caller, (state, tx) => {
     season = add_time(edit state, tx.user_id, tx.now, id, extension.hours)
     http.json_of(200, view(id, season, tx.now))
-  })
+  }))
+}
+
+// The time for a read that shows other players' revisions. It waits for any added time to be saved.
+// Until then a round could seem to have ended, which would give away the layouts that are queued.
+pub fn settled_now(id: Str) -> Moment { with_league_locked(id, 1, () => Clock.now()) }
+
+// Adding time takes all of a league's lock. A read takes one share, so reads don't wait for each
+// other.
+const whole_lock = 1 << 20
+
+fn with_league_locked<T>(id: Str, shares: Size, work: fn() -> T fails error.Error) -> T {
+  if database.state().seasons.get(id)?.league is none { return work() }
+  slots.run_when_free_by_size(id, shares, whole_lock, forever, work)
+    else fail error.unavailable("the request ended while it waited for added time to be saved")
 }
 
 // Returns the longer season.
@@ -168,7 +183,7 @@ data Standing is Json {
 
 // Every open pantry of a season, with the leader first. Players with equal points share a rank.
 fn standings(_: SignedIn<Text>, request: Request, id: Str, wanted: Wanted) -> Page<Standing> {
-  now = Clock.now()
+  now = settled_now(id)
   database.read(request, state => {
     round = error.found(state.seasons.get(id)).round_at(now)
     page = state.pantries

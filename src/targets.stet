@@ -16,7 +16,7 @@ pub data Target { owner: Text, revision: Int, points_left: Int, raid: Text? }
 pub data Targets is Json { round: Int, items: List<Target> }
 
 fn list(caller: SignedIn<Text>, request: Request, id: Str) -> Targets {
-  now = Clock.now()
+  now = seasons.settled_now(id)
   database.read(request, state => {
     terms = error.found(state.seasons.get(id)?.league)
     _ = seasons.open_to(state, id, caller.id, now)
