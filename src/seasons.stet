@@ -142,6 +142,20 @@ fn with_league_locked<T>(id: Str, shares: Size, work: fn() -> T fails error.Erro
 
 // Returns the longer season.
 fn add_time(edit state: State, member: Str, now: Moment, id: Str, hours: Hours) -> Season {
+  claim succeeds
+    == ((old state).seasons.row(id) is some(was)
+      and now < was.ends
+      and member == was.host
+      and was.ends + 1h * hours - now <= 87_600h)
+  claim if succeeds and (old state).seasons.row(id) is some(was) {
+    state.seasons.row(id) == result and result.ends == was.ends + 1h * hours
+  }
+
+  // Nobody loses a pantry, a layout, a raid or a point.
+  claim identical(state, State { ..old state, seasons: state.seasons })
+  claim state.seasons.differs_only_at((old state).seasons, id)
+  claim if fails { identical(state, old state) }
+
   season = running(state, id, now)
   if member != season.host {
     fail error.forbidden("Only the season's host may add time.", code: "not_host")
