@@ -1,5 +1,5 @@
 // Runs the built server, for what a simulation can't show: real sockets, files and time. It sends
-// the largest season, league, layout and plan that the game allows.
+// the largest season, league, extension, layout and plan that the game allows.
 //
 // It starts in an empty folder, with the program's path in PROGRAM and its address in URL.
 import exec
@@ -13,6 +13,7 @@ data Joined is Json { token: Text }
 data League is Json { players: List<Text>, rounds: Int }
 data Terms is Json { name: Text, furniture_budget: Int, length_hours: Int, league: League? = none }
 data Made is Json { id: Text }
+data Season is Json { id: Text, ends: Moment }
 data Square is Json { x: Int, y: Int }
 data Patrol is Json { start: Square, beats: List<Text> }
 data Draft is Json { map: List<Text>, patrols: List<Patrol> }
@@ -74,6 +75,15 @@ fn play_largest_league(ann: web.Client, terms: Terms) -> Text {
   season
 }
 
+// Ann gives the largest league all the time that she can. Returns it as it's shown then.
+fn extend_largest_league(ann: web.Client, terms: Terms) -> Season {
+  league = League { players: List.filled_by(31, i => "player{i}") + ["ann"], rounds: 100 }
+  made = ann.post_json<Season>("/seasons", json.encode(Terms { ..terms, length_hours: 1, league }))
+  longer = ann.post_json<Season>("/seasons/{made.id}/extend", `{"hours":87599}`)
+  if longer.ends != made.ends + 87_599h { panic("the time wasn't added") }
+  longer
+}
+
 fn main() {
   var server = start()
   (ann, bo) = (join("ann"), join("bo"))
@@ -95,13 +105,15 @@ fn main() {
   if raid.outcome != "escaped" or raid.replay.size != 41 { panic("the longest plan didn't escape") }
 
   cup = play_largest_league(ann, terms)
+  longer = extend_largest_league(ann, terms)
 
-  // The raid and the queued layout are really on the disk.
+  // The raid, the queued layout and the added time are really on the disk.
   _ = exec.stop(server, :kill, 0s)
   server = start()
   if ann.get_json<Raid>("/raids/{id}") != raid { panic("the replay is lost") }
   pantry = ann.get_json<Pantry>("/seasons/{cup}/pantry")
   if pantry.revision != 1 or pantry.next_layout is none { panic("the queued layout is lost") }
+  if ann.get_json<Season>("/seasons/{longer.id}") != longer { panic("the added time is lost") }
 
   // On Windows, :term is a kill.
   stopped = exec.stop(server, :term, 10s)
