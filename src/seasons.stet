@@ -151,6 +151,10 @@ fn add_time(edit state: State, member: Str, now: Moment, id: Str, hours: Hours) 
     state.seasons.row(id) == result and result.ends == was.ends + 1h * hours
   }
 
+  claim if succeeds and (old state).seasons.row(id)?.league is some(terms) {
+    result.league == terms.extended(hours, now)
+  }
+
   // Nobody loses a pantry, a layout, a raid or a point.
   claim identical(state, State { ..old state, seasons: state.seasons })
   claim state.seasons.differs_only_at((old state).seasons, id)
