@@ -47,6 +47,7 @@
   and its name has 1 to 80 characters. The host may play too.
 - The limit on adding time counts from now, so a season may come to last more than 87,600 hours in all.
 - Adding time to a league puts off its next round, and so the opening of any queued layout.
+- A round that was over when time was added keeps its end for good, even if the clock is then set back.
 - After a season ends, its standings and raids can still be read. A raid that was only watched stays
   unplayed, and scores nothing.
 - A refused layout leaves the pantry open with the one that it had. Sending the current layout again

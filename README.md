@@ -84,6 +84,23 @@ and what he has left to raid in it. He raids as before:
     curl -s $api/seasons/$cup/targets -H "$bo"
     curl -s $api/seasons/$cup/raids -H "$bo" --json '{"owner": "ann"}'
 
+## More time
+
+A host can add hours to a season or a league that's still running. Ann gives each another day:
+
+    curl -s $api/seasons/$season/extend -H "$ann" --json '{"hours": 24}'
+    curl -s $api/seasons/$cup/extend -H "$ann" --json '{"hours": 24}'
+
+Everyone keeps their pantry and points, and a raid that's waiting can still be played. She may do it
+again and again, by 1 to 87,600 hours. A refusal changes nothing, and they come in this order: 400 for
+bad `hours`, 404, 409 `season_over`, 403 `not_host`, and 422 `too_long` if the new end would be more
+than 87,600 hours from now.
+
+A league keeps its number of rounds, and stays in the one that it's in. That round and the later ones
+stretch, so that round k ends k/rounds of the way through the new length. A round that has ended keeps
+its end. So if 3 hours are added to three rounds of an hour, they end after 2, 4 and 6 hours. If that's
+done in the second round, they end after 1, 4 and 6.
+
 ## The game
 
 **A pantry** is 8 squares by 8. x counts east and y counts south, from 0 at the top left. It has one
@@ -128,8 +145,9 @@ revision puts 3 more at stake, even one back to an earlier layout.
 member who's named twice, gets 422 `bad_players`. Other members can read the season and its standings,
 but get 403 `not_in_league` if they try to play. Three things work differently:
 - **Rounds** pass by the server's clock. Round k ends k/rounds of the way through the season, rounded
-  down to a whole second from its start, and that instant belongs to the next round. A raid that's
-  unplayed by then lapses. It can still be read, but its plan gets 409 `round_over`.
+  down to a whole second from its start, unless it was over before time was added. That instant belongs
+  to the next round. A raid that's unplayed by then lapses. It can still be read, but its plan gets 409
+  `round_over`.
 - **A pantry has one layout for each round.** A player's first opens at once. A later one is checked at
   once, and queued until the next round begins. Only its owner knows of it until then. A newer one
   replaces it, and sending the open layout cancels it. In the last round, a new one gets 409
@@ -145,6 +163,7 @@ All but `/join`, `/login` and `GET /healthz` need `Authorization: Bearer TOKEN`.
 |-|-|
 | `POST /join`, `POST /login` | `{name, password}` gives a `token`. `POST /logout` ends it |
 | `POST /seasons` | Host one: `{name, furniture_budget, length_hours}`, and for a league `league: {players, rounds}` |
+| `POST /seasons/:id/extend` | Add time to one that you host: `{hours}`. It gives the season |
 | `GET /seasons`, `GET /seasons/:id` | Seasons, newest first. A league has `league: {players, rounds, round, round_ends}` |
 | `GET /seasons/:id/standings` | Everyone with a pantry to raid, by points |
 | `PUT /seasons/:id/pantry` | Open or revise yours: `{map, patrols}`. `GET` shows it. Both show a queued layout as `next_layout` |
@@ -198,15 +217,23 @@ tested too.
 - Only a league's players furnish, begin a raid or have a pantry in it, and points go only to pantries.
 - All raids on a league's pantry in one round face the same layout, even if the clock is set back. Each
   is played in the round that it began in, by the server's clock, or never. Rounds end on the seconds
-  that are given above.
+  that are given above, in any league that ends within 7,000 years.
+- Only its host moves a season's end, only while it's running by the server's clock, and only later.
+  Its name, host, budget, players and number of rounds never change.
+- Added time leaves a league in the round that it's in, moves no round that has ended, and cuts none
+  short. A league's last round ends with its season.
 
 Those trust the store, and don't say that the rows an older release saved follow today's rules. When
 every failed raid paid 1, long ones did too, and they keep that. That such data opens and reads as it
 did is only tested, as is that valid requests are accepted, and saved as they were sent. So are the
 lists and the standings, and that races, crashes and disk faults lose no raid and score none twice.
 Finding a league's players by name, its targets, its refusals, and that the last layout to be queued
-opens with the next round are only tested too. The targets and the queue are compared with a separate
-model of a league.
+opens with the next round are only tested too. The targets, the queue and added time are compared
+with a separate model of a league.
+
+**Proved,** of the function that adds time: it accepts just the requests that are allowed above, moves
+the end by exactly the hours that it's given, and changes no pantry, layout, raid or other season.
+Reading `hours`, which refusal is sent, and the reply are only tested.
 
 **Proved,** of the scoring: if a purse has points left, a failed raid that lasts longer than what was
 watched pays the owner more than any later raid on that purse can pay the raider. That says nothing of
@@ -226,7 +253,8 @@ comic, the lists and the standings, and that others learn no more of a raid than
 **Proved,** of queuing, replacing or canceling a layout: until the next round, it changes nothing in
 anyone's targets, a saved raid or another player's pantry, nor the pantry's revision or points.
 That's of the functions that make each item. Whole replies, beginning and playing a raid, the lists and
-the standings are only tested, in two worlds of which one has a queued layout.
+the standings are only tested, in two worlds of which one has a queued layout. So is that adding time
+gives none away, even in a round's last instant.
 
 **Checked as it runs:** the quotas, on every change, and that a replay ends with its raid's saved
 outcome, whenever one is shown. That a later release plays old raids the same way is only tested,
