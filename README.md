@@ -180,82 +180,93 @@ against the rules, and 409 for one that comes at the wrong time.
 
 ## What's proved, and what's tested
 
-**Proved,** of every layout: each patrol is a loop that keeps off the furniture and the hole.
-
-**Proved,** of every replay that the game works out:
-- The mouse is only spotted by a cat that faces it, with no furniture between them or over the mouse.
-- A crumb makes no difference to a cat unless the cat stands on it, or faces it with no furniture
-  between them or over the crumb.
-- The mouse never swaps squares with a cat, steps onto a crate or moves more than one square.
-- A cat moves one square at most, and is never on furniture, in the hole or in a wall. That includes
+### Cats and mice
+**Proved,** of every layout and every replay:
+- Each patrol is a loop that keeps off the furniture and the hole. If the plan has no crumbs, each cat
+  plays its beats in order, one a turn, and starts over at the end.
+- A cat moves at most one square a turn, and is never on furniture, in the hole or in a wall, even on
   its way to a crumb and back.
-- If the plan has no crumbs, each cat plays its beats in order, one a turn, and starts over at the end.
-- The mouse follows its plan unless it meets a cat head on, and crumbs appear only where it drops
-  them. The raid ends on the first turn that it's caught or home with the cheese, and with the outcome
-  for that.
-- A mouse that escapes went from the hole to the cheese and back within 40 turns, and was never on a
-  cat's square or in plain sight of one that wasn't eating.
+- The mouse is only spotted by a cat that faces it, with no furniture between them or over the mouse. A
+  cat only notices a crumb in the same way, or by standing on it.
+- The mouse follows its plan unless it meets a cat head on. It never swaps squares with a cat, steps
+  onto a crate or moves more than one square a turn. Crumbs appear only where it drops them.
+- A raid ends on the first turn that the mouse is caught or home with the cheese, and its outcome says
+  which.
+- A mouse that escapes went from the hole to the cheese and back within 40 turns. It was never on a
+  cat's square, or in plain sight of one that wasn't eating.
 
-How cats go for a crumb, eat it and take up their patrols again is only tested, against a separate
-model of the rules. So is the search's finding a route whenever there's one without crumbs. Reading a
-map, what else makes a layout or a plan legal, and drawing a scene as a frame or a comic are only
+**Only tested:** how a cat goes for a crumb, eats it and takes up its patrol again, and that a pantry
+with a safe route is never refused for lack of one. Both are compared with a separate model of the
+rules. Reading a map, the other rules for a legal layout or plan, and drawing frames and comics are only
 tested too.
 
-**Proved,** of every route that saves:
-- A layout is saved only with a route that escapes. That holds because each route that the search
-  finds is checked, by playing it, on every call.
-- A raid is given the layout that's open when it begins. That layout never changes, the raid is played
-  once, and its saved outcome is what its saved plan does there.
+### Pantries, raids and points
+**Proved,** whatever requests are sent:
 - Only its owner furnishes a pantry, and within the budget. Only its raider plays a raid. Neither
-  happens after the season's end, by the server's clock.
-- A player's points are the sum of what raids awarded them.
-- One raider's raids on one revision of a pantry, or in a league on one pantry in one round, pay out at
-  most 3 points. A theft pays the raider all that's left of them, and the owner nothing. Any other raid
-  pays the owner 1 if it lasted 6 turns or fewer and 2 if it lasted longer, or what's left if that's
-  less, and the raider nothing.
-- The points that a raid has paid never change.
-- Only a league's players furnish, begin a raid or have a pantry in it, and points go only to pantries.
+  happens after the season's end.
+- A raid gets the layout that's open when it begins, and that layout never changes. The raid is played
+  once, and its saved outcome is what its saved plan does there.
+- A purse pays out at most 3 points. A theft pays the raider all that's left, and the owner nothing. Any
+  other raid pays the owner 1 if it lasted 6 turns or fewer and 2 if it lasted longer, or what's left if
+  that's less, and the raider nothing.
+- A player's points are the sum of what raids paid them, and what a raid has paid never changes.
+- Scouting costs more than it brings. If a purse has points left, a failed raid of over 6 turns pays the
+  owner more than any later raid on that purse can pay the raider. But scouting is free once a purse is
+  empty, and what's learned can be used by a second account, or in a later revision or round.
+
+**Checked as it runs:**
+- A layout is saved only with a route that escapes. The service plays each route that it finds.
+- Every change keeps within the quotas.
+- A replay is shown only if it ends with its raid's saved outcome.
+
+**Only tested:** that valid requests are accepted and saved as they were sent, which refusal a bad one
+gets, the lists and the standings. So is that races, crashes and disk faults lose no raid and score
+none twice.
+
+### Leagues and added time
+**Proved,** whatever requests are sent:
+- Only a league's players furnish, raid or score in it.
 - All raids on a league's pantry in one round face the same layout, even if the clock is set back. Each
-  is played in the round that it began in, by the server's clock, or never. Rounds end on the seconds
-  that are given above, in any league that ends within 7,000 years.
-- Only its host moves a season's end, only while it's running by the server's clock, and only later.
-  Its name, host, budget, players and number of rounds never change.
+  is played in the round that it began in, or never.
+- Only its host moves a season's end, only while it's running, and only later. Its name, host, budget,
+  players and number of rounds never change.
 - Added time leaves a league in the round that it's in, moves no round that has ended, and cuts none
   short. A league's last round ends with its season.
 
-Those trust the store, and don't say that the rows an older release saved follow today's rules. When
-every failed raid paid 1, long ones did too, and they keep that. That such data opens and reads as it
-did is only tested, as is that valid requests are accepted, and saved as they were sent. So are the
-lists and the standings, and that races, crashes and disk faults lose no raid and score none twice.
-Finding a league's players by name, its targets, its refusals, and that the last layout to be queued
-opens with the next round are only tested too. The targets, the queue and added time are compared
-with a separate model of a league.
+**Proved,** of the code that adds time and works out rounds:
+- It allows just the extensions that "More time" describes, and moves the end by exactly the hours that
+  it's given. It changes no pantry, layout, raid or other season.
+- Rounds end on the seconds that are given above.
 
-**Proved,** of the function that adds time: it accepts just the requests that are allowed above, moves
-the end by exactly the hours that it's given, and changes no pantry, layout, raid or other season.
-Reading `hours`, which refusal is sent, and the reply are only tested.
+**Only tested:** that a new season gets its maker as host, and the start, length and players that were
+asked for. So are reading `hours`, the season that's sent back, the targets, and that the last layout to
+be queued opens with the next round. The targets, the queue and added time are compared with a separate
+model of a league.
 
-**Proved,** of the scoring: if a purse has points left, a failed raid that lasts longer than what was
-watched pays the owner more than any later raid on that purse can pay the raider. That says nothing of
-a second account, or of a later revision or round that keeps the same patrols.
-
+### Secrets
 **Proved,** of reading a raid, sending a plan and reading a pantry, including their refusals:
-- What a raider is sent of a layout depends only on its map, where its cats start, and their beats for
-  the 6 turns that were watched and any more that the raid lasted. A refused plan adds no turns.
-- Nobody else but its owner is sent anything that depends on a layout.
+- A raider learns only a layout's map, where its cats start, and their beats for the 6 turns that were
+  watched and any more that the raid lasted. A refused plan adds no turns.
+- Apart from its owner, nobody else learns anything of a layout.
 - A raid is shown to its two sides, and to nobody else. They both read the same thing.
-
-Those stop at the functions that make the replies. They trust each route to pass the real caller and
-send what it gets, and say nothing of how long a reply takes. The rest is only tested, by comparing
-every route's whole replies in two worlds that differ in a secret. That covers beginning a raid, the
-comic, the lists and the standings, and that others learn no more of a raid than its points.
 
 **Proved,** of queuing, replacing or canceling a layout: until the next round, it changes nothing in
 anyone's targets, a saved raid or another player's pantry, nor the pantry's revision or points.
-That's of the functions that make each item. Whole replies, beginning and playing a raid, the lists and
-the standings are only tested, in two worlds of which one has a queued layout. So is that adding time
-gives none away, even in a round's last instant.
 
-**Checked as it runs:** the quotas, on every change, and that a replay ends with its raid's saved
-outcome, whenever one is shown. That a later release plays old raids the same way is only tested,
-against 78 recorded ones.
+These proofs cover the code that works out a reply. They don't cover the route that passes it the caller
+and sends the reply, or how long that takes.
+
+**Only tested:** that whole replies keep these secrets, on every route. That includes beginning a raid,
+the comic, the lists and the standings, that others learn no more of a raid than its points, and that
+adding time gives away no queued layout. The tests compare two worlds that differ only in a secret.
+
+**One leak is known.** If you cancel a queued layout in a round's last instant, the standings and targets
+can show its revision number while that's being saved. Others can then tell that you had one, but not
+what it was.
+
+### What all the proofs take on trust
+- The store and signing in work as they should.
+- The server's clock is right. Setting it back can reopen a season or a round.
+- Data from an older release may not follow today's rules. For example, every failed raid once paid 1,
+  and the long ones keep that. That old data opens and reads as it did is only tested. So is that old
+  raids replay the same way, against 78 recorded ones.
