@@ -45,3 +45,61 @@ All of it used the built server, except for 5 and 6 above, which used a simulate
   299 added hours each counted once, and the ranks and pages were right.
 - A second server on the same data, and a data file cut short, are both refused. A linked folder opens.
 - With 100,000 raids and 600 pantries, lists took about 1 ms and a restart 0.6 s.
+
+## 2027-01-07, a second review, at f9c0d90
+This one looked where the first didn't. **It found two bugs,** one that needs a failing disk and one
+that's small. Neither loses a write that was answered as done.
+
+### Bugs
+1. **After a disk failure and a restart, a league can go back to a round that has ended.**
+   - Input: Ann hosts a league of 1 hour and 100 rounds for herself and Bo. Both open a pantry, she
+     queues a layout, and he watches hers. About 20 seconds before round 1 ends, the disk starts to fail
+     both syncs and truncations, as one that goes read-only might. She adds 10 hours, and gets 503
+     `unsure`. Bo reads his targets 20 seconds into round 2. Then the server is restarted on a good disk.
+   - Right: the hours may or may not count, but a round that players have seen end stays ended, and a
+     layout that they've seen open stays open. Those are NOTES.md's rules 13 and 16. NOTES.md excuses
+     only a clock that's set back and a write in a round's last instant, and this is neither.
+   - Seen: before the restart, Bo's targets show round 2, Ann's revision 2 and no raid to play. After
+     it, they show round 1, revision 1 and his lapsed raid, which then pays him 3. Her layout is a
+     `next_layout` again, and he knows of it. If she cancels it instead of adding time, round 2 shows
+     revision 2 before the restart and revision 1 after.
+   - To repeat it, attach `strace -f -p PID -e inject=fdatasync:error=EIO -e inject=ftruncate:error=EIO`
+     before her request, and leave it on until the server has stopped. It happened in 3 tries of 3, with
+     SIGTERM or `kill -9`. It didn't happen when only the syncs failed.
+2. **A sign-up that's retried under its `idempotency-key` is told that the name is taken.**
+   - Input: `POST /join` with `{"name": "ann", "password": "a long password"}` and `idempotency-key: j`,
+     twice.
+   - Right: NOTES.md says that a write that repeats a key within a day "gets the first reply", and
+     names no exception.
+   - Seen: 200 and a token, and then 409 `taken`, just as if a stranger had the name. She can still log
+     in. A repeated `/login` gets a new token, and a write that was refused runs again: a watch got 409
+     `no_pantry` and then 201 under one key. If all that is wanted, it's the note that's wrong.
+
+### For the owner to decide
+1. **Paging through the standings can miss the leader.** With 60 players on 0 points, I read the first
+   page of 50, the last player made a theft, and I read the second. That player, now first, was on
+   neither page, and nothing warned of it. With the default `limit`, a league always fits on one page.
+2. **The hole also shields the floor behind it, which the rules don't say.** With a top row of `.CH.....`
+   and a cat that stares west from (5, 0), `west`, `east` escapes. A test shows that this is meant, and
+   the pictures show it. But README.md says that a cat sees "up to the furniture or the wall", and of
+   the hole only that it hides the mouse as a stool does.
+3. **One account can bury everyone's seasons.** Its 1,000 seasons push a running one back 20 pages in
+   `GET /seasons`, which has no filter, and nobody can remove them. A season's name may also be a lone
+   space, a NUL or a terminal's escape code, though a player's name can't hold those last two.
+
+### What was tried
+All of it used the built server, and all else was right.
+- Added time a second before a round's end, with a sync that took 4 or 45 seconds, a host who hung up,
+  a failed sync and a full disk. No queued layout was given away.
+- Data that 2ea26c1 saved, opened and played on by 9c2d7f5 and then by today's build, with a kill at each
+  change. Replies stayed the same to the byte. The standings matched the 1,209 raids, and no purse was
+  overpaid.
+- Routes of exactly 40 and 42 turns, two cats that reach a crumb together or one after the other, and
+  two crumbs in a line.
+- 58 odd names, with case folding, ligatures, emoji and addresses. Each that could sign up could also
+  log in, be raided and be named in a league. Repeated fields, a byte order mark and deep nesting in JSON.
+- The quotas of layouts and seasons, including replacing and canceling a queued layout at the limit.
+- Memory filled to a limit of 128 MB by 255,000 raids. New raids got 507, but a waiting plan, added
+  time, a login and a restart all worked.
+- 200 connections from an outsider, sending refused extensions or the longest search. The league's
+  standings still took about 1 ms.
