@@ -1643,6 +1643,51 @@ test "seasons from before time could be added read as they did, and can be given
   })
 }
 
+// A league whose rounds last 36 seconds. Ann and Bo have each opened `readme_pantry`, and `raid` is
+// his watch of hers.
+data Sprint { season: Text, starts: Moment, ann: TestClient, bo: TestClient, raid: Text }
+
+fn new_sprint(queued: Draft? = stool_pantry()) -> Sprint {
+  (ann, bo) = (sign_up("ann"), sign_up("bo"))
+  (season, starts) = id_and_start(host_league(ann, ["ann", "bo"], rounds: 100, hours: 1), 1h)
+  for owner in [ann, bo] {
+    expect furnish(owner, season, readme_pantry()).status() == 200
+  }
+
+  if queued is some(given) { expect furnish(ann, season, given).status() == 200 }
+  raid = watch(bo, season, "ann").text_at("id")
+  Sprint { season, starts, ann, bo, raid }
+}
+
+test "a layout that's sent in a round's last instant shows one revision in the next round"
+    with scenarios {
+  list = each("standings", "targets")
+  cancels = each(true, false)
+  with_server(() => {
+    Sprint { season, starts, ann, bo, .. } = new_sprint(if cancels { stool_pantry() } else { none })
+    sent = if cancels { readme_pantry() } else { stool_pantry() }
+    wait_until(starts + 35s + 700ms)
+    scenarios.set_disk_fault(:slow(1_100ms))
+
+    // Bo reads every 100 ms, from before she sends it until after it's saved.
+    (reply, reads) = tasks.all(
+      () => {
+        wait(200ms)
+        furnish(ann, season, sent)
+      },
+      () => tasks.map_index(16, i => {
+        wait(100ms * i)
+        bo.get("/seasons/{season}/{list}")
+      }),
+    )
+
+    expect reply.int_at("revision") == 1  // It was in time.
+    expect reads.all(shown => shown.status() == 200 and shown.text_at("items.0.owner") == "ann")
+    expect reads.map(shown => shown.int_at("items.0.revision"))
+      == [1, 1, 1] + List.filled(13, if cancels { 1 } else { 2 })
+  })
+}
+
 // The next two tests find each route by themselves, and start from what this sets up.
 fn set_up_customer(name: Str) -> Customer {
   (owner, raider, spare) = (sign_up(name), sign_up("{name}-raider"), log_in(name))
