@@ -1688,6 +1688,96 @@ test "a layout that's sent in a round's last instant shows one revision in the n
   })
 }
 
+// What's about to end: a league's first round, its only round, or a season that isn't a league.
+type Ending = round | league | season
+
+// Returns a sprint, or the same in another kind of season, and when that ending is due.
+fn before_ending(ending: Ending, has_queued: Bool) -> (Sprint, Moment) {
+  if ending is :round {
+    sprint = new_sprint(if has_queued { stool_pantry() } else { none })
+    return (sprint, sprint.starts + 36s)
+  }
+
+  (ann, bo) = (sign_up("ann"), sign_up("bo"))
+  made = if ending is :league {
+    host_league(ann, ["ann", "bo"], rounds: 1, hours: 1)
+  } else {
+    host_season(ann, hours: 1)
+  }
+
+  (season, starts) = id_and_start(made, 1h)
+  for owner in [ann, bo] {
+    expect furnish(owner, season, readme_pantry()).status() == 200
+  }
+
+  raid = watch(bo, season, "ann").text_at("id")
+  (Sprint { season, starts, ann, bo, raid }, starts + 1h)
+}
+
+type Move = add_time | send_open_layout | send_new_layout | watch_bo | send_plan
+
+fn Sprint.make(self, move: Move) -> Reply {
+  match move {
+    :add_time => extend(@ann, @season, 10)
+    :send_open_layout => furnish(@ann, @season, readme_pantry())
+    :send_new_layout => furnish(@ann, @season, watchful_pantry())
+    :watch_bo => watch(@ann, @season, "bo")
+    :send_plan => submit(@bo, @raid, theft)
+  }
+}
+
+// Both players read every route at once, including any that's added later. For each read, this
+// returns what it says of rounds, endings, outcomes and a league's revisions, or none for a 503.
+fn Sprint.read_everything(self, ending: Ending) -> List<Text?> {
+  paths = scenarios.served_routes()
+    .filter(((method, _)) => method == "GET")
+    .flat_map(((_, pattern)) => scenarios.fill_in_path(pattern, [@season, @raid]))
+  expect paths.has("/seasons/{@season}/targets") and paths.has("/raids/{@raid}")
+
+  var fields = List<Text>()
+  fields.extend(["round", "is_over", "outcome", "error"])
+  if ending is not :season { fields.push("revision") }
+  tasks.map_index(2 * paths.size, i => {
+    reply = [@ann, @bo][i % 2].get(paths[i / 2])
+    if reply.status() == 503 { return none }
+    values = fields.flat_map(field => {
+      reply.body.split_text("\"{field}\":")
+        .list()[1..]
+        .map(rest => { "{field}={rest.cut(',').0.cut('}').0}" })
+    })
+
+    "{paths[i / 2]} {reply.status()} {values} {reply.body.contains("is watching")}"
+  })
+}
+
+test "whatever is still being saved at an ending, reads after it show how things really ended" (
+  ending: Ending,
+  has_queued: Bool,
+  first: Move,
+  second: Move?,
+  seed: u64,
+) with scenarios {
+  set_time_limit(120s)
+  with_server(() => {
+    (sprint, due) = before_ending(ending, has_queued)
+    var rng = random.new(seed)
+    wait_until(due - 1ms * (50 + rng.below(200)))
+    scenarios.set_disk_fault(:slow(1ms * (300 + rng.below(2_000))), optional: true)
+    moves = [some(first), second].filter_map(move => move)
+    lateness = 1ms * rng.below(40)
+    (_, early) = tasks.all(
+      () => tasks.map(moves, move => sprint.make(move)),
+      () => {
+        wait((due + lateness - Clock.now()).round_up(1ms))
+        sprint.read_everything(ending)
+      },
+    )
+
+    expect not early.has(none)
+    expect early == sprint.read_everything(ending)
+  })
+}
+
 // The next two tests find each route by themselves, and start from what this sets up.
 fn set_up_customer(name: Str) -> Customer {
   (owner, raider, spare) = (sign_up(name), sign_up("{name}-raider"), log_in(name))
