@@ -24,7 +24,8 @@
 11. Only a league's players furnish, raid or score in it.
 12. All raids on a league's pantry in one round face the same layout, and each is played in that round
     or never.
-13. Nobody but me learns anything of my queued layout before it opens, not even that there is one.
+13. Nobody but me learns anything of my queued layout before it opens, not even that there is one,
+    however late I send it.
 14. Only a season's host can move its end, only while it's running, and only to a later time.
 15. A season's name, host, budget, players and number of rounds never change.
 16. Adding time to a league never changes which round it's in, moves a round that has ended or cuts one
@@ -81,8 +82,6 @@
 - Setting the clock back returns a league to an earlier round, with that round's layouts, purses and
   unplayed raids. A pantry that was revised or watched in a later round can't be revised until the
   clock is there again, and its owner gets 409 `round_over`. So does the plan of a later round's raid.
-- A write belongs to the round in which it gets its turn, and reads see it once it's on disk. So if a
-  layout is queued or canceled in a round's last instant, the standings and targets may show the wrong
-  revision number for as long as that save takes. Raids aren't affected.
-- While added time is being saved, a league's standings and targets wait for it. Other reads don't, so
-  time that's added in the last instant of a round or a season can be missing from them until then.
+- A write belongs to the round in which it gets its turn, and reads see it once it's on disk. If a round
+  or a season ends meanwhile, the reads that would show that wait for the save. No other read waits,
+  except that a list of seasons or raids waits for any season that it could show.

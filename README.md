@@ -260,10 +260,6 @@ and sends the reply, or how long that takes.
 the comic, the lists and the standings, that others learn no more of a raid than its points, and that
 adding time gives away no queued layout. The tests compare two worlds that differ only in a secret.
 
-**One leak is known.** If you cancel a queued layout in a round's last instant, the standings and targets
-can show its revision number while that's being saved. Others can then tell that you had one, but not
-what it was.
-
 ### What all the proofs take on trust
 - The store and signing in work as they should.
 - The server's clock is right. Setting it back can reopen a season or a round.

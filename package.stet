@@ -8,3 +8,6 @@ limits src/main.stet
   may edit ($DATA or data) including $MORE_DATA
   // A change that called this would be left out of the proofs of `State.rules`.
   nobody may use saved_state.Tx.skip_proof
+  // A route that went round src/saves could show an ending that a write then takes back.
+  only src/saves may use saved_state.Database.write
+  only src/saves, src/main, src/accounts, test/run may use Clock.now

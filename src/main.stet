@@ -14,6 +14,7 @@ import ./pantries
 import ./patrolling
 import ./privacy
 import ./raids
+import ./saves { OpenSaves, Saves }
 import ./seasons
 import ./state { database }
 import ./targets
@@ -47,7 +48,7 @@ fn main() {
 
   // Check the settings first, since opening the data may upgrade it, and that can't be undone.
   http_config.validate(host)
-  with saved_state.Store = database.open(store_options) {
+  with saved_state.Store = database.open(store_options), Saves = OpenSaves.new() {
     // Up to four cores serve requests. They share what's provided above, and each has its own
     // copy of anything that's created inside this call.
     cores.each(config.core_count(port), _ => {

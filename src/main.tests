@@ -1726,28 +1726,36 @@ fn Sprint.make(self, move: Move) -> Reply {
   }
 }
 
+// The fields that an ending settles, after these moves. Only a league's revisions go by the clock.
+// If time is added then nothing ends, and a plan shows once it's saved, as it always does.
+fn settled_fields(ending: Ending, moves: [Move]) -> List<Text> {
+  var fields: List<Text> = ["round", "is_over", "error"]
+  if ending is not :season { fields.push("revision") }
+  if not (moves.has(:add_time) and moves.has(:send_plan)) { fields.push("outcome") }
+  fields
+}
+
 // Both players read every route at once, including any that's added later. For each read, this
-// returns what it says of rounds, endings, outcomes and a league's revisions, or none for a 503.
-fn Sprint.read_everything(self, ending: Ending) -> List<Text?> {
+// returns its values of these fields, or none for a 503.
+fn Sprint.read_everything(self, fields: [Text]) -> List<Text?> {
   paths = scenarios.served_routes()
     .filter(((method, _)) => method == "GET")
     .flat_map(((_, pattern)) => scenarios.fill_in_path(pattern, [@season, @raid]))
   expect paths.has("/seasons/{@season}/targets") and paths.has("/raids/{@raid}")
 
-  var fields = List<Text>()
-  fields.extend(["round", "is_over", "outcome", "error"])
-  if ending is not :season { fields.push("revision") }
   tasks.map_index(2 * paths.size, i => {
     reply = [@ann, @bo][i % 2].get(paths[i / 2])
     if reply.status() == 503 { return none }
-    values = fields.flat_map(field => {
-      reply.body.split_text("\"{field}\":")
-        .list()[1..]
-        .map(rest => { "{field}={rest.cut(',').0.cut('}').0}" })
-    })
-
-    "{paths[i / 2]} {reply.status()} {values} {reply.body.contains("is watching")}"
+    var values = fields.flat_map(field => values_of(field, reply.body))
+    if fields.has("outcome") and reply.body.contains("is watching") { values.push("no outcome") }
+    "{paths[i / 2]} {reply.status()} {values}"
   })
+}
+
+// Each value that the field has, anywhere in some JSON.
+fn values_of(field: Str, body: Str) -> List<Text> {
+  pieces = body.split_text("\"{field}\":").list()
+  pieces[1..].map(rest => "{field}={rest.cut(',').0.cut('}').0}")
 }
 
 test "whatever is still being saved at an ending, reads after it show how things really ended" (
@@ -1764,17 +1772,18 @@ test "whatever is still being saved at an ending, reads after it show how things
     wait_until(due - 1ms * (50 + rng.below(200)))
     scenarios.set_disk_fault(:slow(1ms * (300 + rng.below(2_000))), optional: true)
     moves = [some(first), second].filter_map(move => move)
+    fields = settled_fields(ending, moves)
     lateness = 1ms * rng.below(40)
     (_, early) = tasks.all(
       () => tasks.map(moves, move => sprint.make(move)),
       () => {
         wait((due + lateness - Clock.now()).round_up(1ms))
-        sprint.read_everything(ending)
+        sprint.read_everything(fields)
       },
     )
 
     expect not early.has(none)
-    expect early == sprint.read_everything(ending)
+    expect early == sprint.read_everything(fields)
   })
 }
 

@@ -7,6 +7,7 @@ import server/verbs { Verbs }
 import ./game { Plan }
 import ./layout { Draft, Layout, Patrols, refusal }
 import ./league { League }
+import ./saves
 import ./search
 import ./seasons
 import ./state { database, Pantry, Revision, Season, State }
@@ -49,7 +50,7 @@ fn own_layout(revision: Revision) -> OwnLayout {
 }
 
 fn show(caller: SignedIn<Text>, id: Str) -> OwnPantry {
-  now = Clock.now()
+  now = saves.league_now(id)
   own_pantry(database.state(), id, caller.id, now)
 }
 
@@ -57,7 +58,7 @@ fn show(caller: SignedIn<Text>, id: Str) -> OwnPantry {
 fn furnish(caller: SignedIn<Text>, request: Request, id: Str, draft: Draft) -> Response {
   proposed = draft.to_layout()
   solution = request.compute(() => search.solve(proposed))
-  database.write(request, caller, (state, tx) => {
+  saves.write(request, caller, id, (state, tx) => {
     Season { furniture_budget: budget, league, .. } = seasons.open_to(state, id, tx.user_id, tx.now)
     solved = solution else fail refusal(
       "No mouse could fetch the cheese in {game.turn_limit} turns without using crumbs.",

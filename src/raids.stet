@@ -8,6 +8,7 @@ import ./comic
 import ./game { Plan }
 import ./paging { Page, Wanted }
 import ./raid_view { RaidView, Summary }
+import ./saves
 import ./score { Points }
 import ./seasons
 import ./state { database, Played, Raid, State, waiting_key }
@@ -25,7 +26,7 @@ data Target is Json { owner: Text }
 
 // A raider who already has a raid waiting on this pantry gets that one again, unless it has lapsed.
 fn watch(caller: SignedIn<Text>, request: Request, id: Str, target: Target) -> Response {
-  database.write(request, caller, (state, tx) => {
+  saves.write(request, caller, id, (state, tx) => {
     round = seasons.open_to(state, id, tx.user_id, tx.now).round_at(tx.now)
 
     // A name may look like an email address. It's never confirmed, and only picks out a player.
@@ -66,7 +67,8 @@ fn watch(caller: SignedIn<Text>, request: Request, id: Str, target: Target) -> R
 data Submission is Json { plan: Plan }
 
 fn play(caller: SignedIn<Text>, request: Request, id: Str, submission: Submission) -> Response {
-  database.write(request, caller, (state, tx) => {
+  season = database.state().raids.get(id)?.season
+  saves.write(request, caller, season, (state, tx) => {
     http.json_of(200, play_plan(edit state, tx.user_id, tx.now, id, submission.plan))
   })
 }
@@ -108,6 +110,7 @@ fn pay_out(edit state: State, raid: Raid) {
 
 // The raids that the caller is on either side of, with the newest first.
 fn list(caller: SignedIn<Text>, request: Request, wanted: Wanted) -> Page<Summary> {
+  _ = saves.settled_now((season, _) => database.state().pantries.has((season, caller.id)))
   database.read(request, state => {
     raids = state.raids.all_with_key(it => it.side, caller.id).reversed()
     page = raids.page(wanted.from, wanted.limit, (id, raid) => raid_view.summary(state, id, raid))
@@ -115,7 +118,13 @@ fn list(caller: SignedIn<Text>, request: Request, wanted: Wanted) -> Page<Summar
   })
 }
 
-fn show(caller: SignedIn<Text>, id: Str) -> RaidView { view(database.state(), caller.id, id) }
+// An unplayed raid looks lapsed once its round or its season has ended, so it waits for any plan
+// that came in time.
+fn show(caller: SignedIn<Text>, id: Str) -> RaidView {
+  raid = access.raid_to_see(database.state(), caller.id, id)
+  if raid.played is none { _ = saves.settled_now((season, _) => season == raid.season) }
+  view(database.state(), caller.id, id)
+}
 
 pub fn view(state: State, member: Str, id: Str) -> RaidView {
   claim succeeds

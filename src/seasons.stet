@@ -3,10 +3,10 @@ import error
 import json { Json }
 import server/http { Created, Reply, Request, Response, SignedIn }
 import server/members { Members }
-import server/slots
 import server/verbs { Verbs }
 import ./league { Hours, League, max_hours, Player, Round }
 import ./paging { Page, Wanted }
+import ./saves
 import ./state { Budget, database, Season, SeasonName, State }
 
 pub fn add_routes(edit router: http.Router<Text>) {
@@ -81,7 +81,7 @@ fn league_view(terms: League, now: Moment) -> LeagueView {
 }
 
 fn create(caller: SignedIn<Text>, request: Request, new: NewSeason) -> Response {
-  database.write(request, caller, (state, tx) => {
+  saves.write(request, caller, season: none, (state, tx) => {
     id = tx.new_id()
     season = Season {
       name: new.name,
@@ -120,24 +120,10 @@ fn find_players(everyone: Members, names: [Text]) -> List<Player> {
 data Extension is Json { hours: Hours }
 
 fn extend(caller: SignedIn<Text>, request: Request, id: Str, extension: Extension) -> Response {
-  with_league_locked(id, whole_lock, () => database.write(request, caller, (state, tx) => {
+  saves.write(request, caller, id, (state, tx) => {
     season = add_time(edit state, tx.user_id, tx.now, id, extension.hours)
     http.json_of(200, view(id, season, tx.now))
-  }))
-}
-
-// The time for a read that shows other players' revisions. It waits for any added time to be saved.
-// Until then a round could seem to have ended, which would give away the layouts that are queued.
-pub fn settled_now(id: Str) -> Moment { with_league_locked(id, 1, () => Clock.now()) }
-
-// Adding time takes all of a league's lock. A read takes one share, so reads don't wait for each
-// other.
-const whole_lock = 1 << 20
-
-fn with_league_locked<T>(id: Str, shares: Size, work: fn() -> T fails error.Error) -> T {
-  if database.state().seasons.get(id)?.league is none { return work() }
-  slots.run_when_free_by_size(id, shares, whole_lock, forever, work)
-    else fail error.unavailable("the request ended while it waited for added time to be saved")
+  })
 }
 
 // Returns the longer season.
@@ -177,7 +163,7 @@ fn add_time(edit state: State, member: Str, now: Moment, id: Str, hours: Hours) 
 
 // The newest come first.
 fn list(_: SignedIn<Text>, request: Request, wanted: Wanted) -> Page<SeasonView> {
-  now = Clock.now()
+  now = saves.settled_now((_, _) => true)
   database.read(request, state => {
     page = state.seasons.all()
       .reversed()
@@ -187,7 +173,8 @@ fn list(_: SignedIn<Text>, request: Request, wanted: Wanted) -> Page<SeasonView>
 }
 
 fn show(_: SignedIn<Text>, id: Str) -> SeasonView {
-  view(id, error.found(database.state().seasons.get(id)), Clock.now())
+  now = saves.settled_now((shown, _) => shown == id)
+  view(id, error.found(database.state().seasons.get(id)), now)
 }
 
 data Standing is Json {
@@ -201,7 +188,7 @@ data Standing is Json {
 
 // Every open pantry of a season, with the leader first. Players with equal points share a rank.
 fn standings(_: SignedIn<Text>, request: Request, id: Str, wanted: Wanted) -> Page<Standing> {
-  now = settled_now(id)
+  now = saves.league_now(id)
   database.read(request, state => {
     round = error.found(state.seasons.get(id)).round_at(now)
     page = state.pantries

@@ -24,6 +24,11 @@ pub fn Season.is_over(self, now: Moment) -> Bool { now >= @ends }
 // Only a league has rounds.
 pub fn Season.round_at(self, now: Moment) -> Round? { @league.map(terms => terms.round_at(now)) }
 
+// Whether a round or the season itself ends after `since`, and by `now`.
+pub fn Season.has_ending_between(self, since: Moment, now: Moment) -> Bool {
+  since < now and (@round_at(since) != @round_at(now) or @is_over(since) != @is_over(now))
+}
+
 pub fn Season.admits(self, member: Str) -> Bool {
   if @league is some(terms) { terms.players.any(player => player.id == member) } else { true }
 }

@@ -4,6 +4,7 @@ import json { Json }
 import server/http { Request, SignedIn }
 import server/verbs { Verbs }
 import ./league { Player, Round }
+import ./saves
 import ./score
 import ./seasons
 import ./state { database, State, waiting_key }
@@ -16,7 +17,7 @@ pub data Target { owner: Text, revision: Int, points_left: Int, raid: Text? }
 pub data Targets is Json { round: Int, items: List<Target> }
 
 fn list(caller: SignedIn<Text>, request: Request, id: Str) -> Targets {
-  now = seasons.settled_now(id)
+  now = saves.league_now(id)
   database.read(request, state => {
     terms = error.found(state.seasons.get(id)?.league)
     _ = seasons.open_to(state, id, caller.id, now)
