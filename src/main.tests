@@ -1787,6 +1787,49 @@ test "whatever is still being saved at an ending, reads after it show how things
   })
 }
 
+// The disk takes one more write, and then fails every sync, truncation and other change.
+fn break_disk() {
+  scenarios.main_host().edit_disk(disk => { disk.failing_changes = [1] + List.filled(10_000, 0) })
+}
+
+fn mend_disk() {
+  scenarios.main_host().edit_disk(disk => { disk.failing_changes = [] })
+  scenarios.set_disk_fault(:ok)
+}
+
+// Bo's targets, the standings, the season, the list of seasons and his raid.
+fn Sprint.read_as_bo(self) -> List<Reply> {
+  at = "/seasons/{@season}"
+  ["{at}/targets", "{at}/standings", "{at}", "/seasons", "/raids/{@raid}"].map(
+    path => @bo.get(path)
+  )
+}
+
+test "a write that's unsure takes no round back at a restart" with scenarios {
+  move = each(Move.add_time, Move.send_open_layout)
+  with_server(() => {
+    sprint = new_sprint()
+    wait_until(sprint.starts + 16s)
+    break_disk()
+    expect refusal_of(sprint.make(move)) == "503 unsure"
+    wait_until(sprint.starts + 46s)
+    earlier = sprint.read_as_bo()
+
+    wait_until(sprint.starts + 50s)
+    kill()
+    mend_disk()
+    start([])
+    for i, later in sprint.read_as_bo() {
+      expect later.status() == 200
+      if earlier[i].status() != 503 { expect earlier[i].body == later.body }
+    }
+
+    // The write did count.
+    expect targets_of(sprint.bo, sprint.season)
+      == if move is :add_time { ["ann 1 3 {sprint.raid}"] } else { ["ann 1 3"] }
+  })
+}
+
 // The next two tests find each route by themselves, and start from what this sets up.
 fn set_up_customer(name: Str) -> Customer {
   (owner, raider, spare) = (sign_up(name), sign_up("{name}-raider"), log_in(name))
