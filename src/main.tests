@@ -1830,6 +1830,52 @@ test "a write that's unsure takes no round back at a restart" with scenarios {
   })
 }
 
+// The first leaves a write on the disk for a restart to find, and the second only part of one.
+type DiskTrouble = keeps_write | tears_write | fails_syncs | fails_one_sync
+
+fn cause(trouble: DiskTrouble) {
+  match trouble {
+    :keeps_write => break_disk()
+    :tears_write =>
+      scenarios.main_host().edit_disk(disk => { disk.failing_changes = List.filled(10_000, 0) })
+    :fails_syncs => scenarios.set_disk_fault(:error, optional: true)
+    :fails_one_sync => scenarios.main_host().edit_disk(disk => { disk.failing_syncs = 1 })
+  }
+}
+
+type Recovery = restart | power_cut | no_restart
+
+test "whatever the disk does to a write, nothing that was shown as ended is taken back" (
+  ending: Ending,
+  has_queued: Bool,
+  move: Move,
+  trouble: DiskTrouble,
+  recovery: Recovery,
+) with scenarios {
+  set_time_limit(120s)
+  with_server(() => {
+    (sprint, due) = before_ending(ending, has_queued)
+    fields = settled_fields(ending, [move])
+    wait_until(due - 20s)
+    cause(trouble)
+    _ = sprint.make(move)
+    wait_until(due + 10s)
+    earlier = sprint.read_everything(fields)
+    late_plan = sprint.make(:send_plan)
+
+    if recovery is :restart { kill() }
+    if recovery is :power_cut { scenarios.power_loss() }
+    mend_disk()
+    if recovery is :no_restart { wait(2s) } else { start([]) }
+    for i, later in sprint.read_everything(fields) {
+      expect later is not none
+      if earlier[i] is not none { expect earlier[i] == later }
+    }
+
+    if late_plan.status() != 503 { expect sprint.make(:send_plan).body == late_plan.body }
+  })
+}
+
 // The next two tests find each route by themselves, and start from what this sets up.
 fn set_up_customer(name: Str) -> Customer {
   (owner, raider, spare) = (sign_up(name), sign_up("{name}-raider"), log_in(name))
