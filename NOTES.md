@@ -25,11 +25,15 @@
 12. All raids on a league's pantry in one round face the same layout, and each is played in that round
     or never.
 13. Nobody but me learns anything of my queued layout before it opens, not even that there is one,
-    however late I send it.
+    however late I send it or the disk fails.
 14. Only a season's host can move its end, only while it's running, and only to a later time.
 15. A season's name, host, budget, players and number of rounds never change.
 16. Adding time to a league never changes which round it's in, moves a round that has ended or cuts one
     short. Its last round ends with the season.
+17. While the clock is right, a league's targets never go back a round, and a pantry shows one revision
+    throughout each round, even across a restart.
+18. No reply shows a round or a season as ended, a raid as lapsed or a layout as open, if a restart could
+    take that back. A healthy disk refuses no read for this.
 
 ## Other rules
 - Anyone may sign up, host a season and play in any season that isn't a league.
@@ -82,6 +86,6 @@
 - Setting the clock back returns a league to an earlier round, with that round's layouts, purses and
   unplayed raids. A pantry that was revised or watched in a later round can't be revised until the
   clock is there again, and its owner gets 409 `round_over`. So does the plan of a later round's raid.
-- A write belongs to the round in which it gets its turn, and reads see it once it's on disk. If a round
-  or a season ends meanwhile, the reads that would show that wait for the save. No other read waits,
-  except that a list of seasons or raids waits for any season that it could show.
+- A write belongs to the round in which it gets its turn, and reads see it once it's on disk.
+- Every write to a season holds back the same reads, whatever it is and whoever sent it. So a wait or a
+  503 doesn't say that a layout was queued or canceled.

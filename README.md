@@ -178,6 +178,19 @@ A list other than the targets gives `items` and `next`, and takes `?limit=` and 
 gives an `error` code and a `message`. It's 400 for a malformed body, 422 for a layout or a plan that's
 against the rules, and 409 for one that comes at the wrong time.
 
+### A slow or failing disk
+A write that comes just before a round's or a season's end counts, even if it's saved after it. Reads that
+would show that ending wait for the save, so they're right from the first.
+
+If the disk fails, a write may get 503 `unsure`. It may count or not, and a restart may be the first to
+show which. So **once the round or the season that it was sent in has ended, these reads get 503:**
+- that season, and the list of seasons
+- its unplayed raids and their comics, and its players' lists of raids
+- if it's a league, its standings, targets and pantries.
+
+That lasts until the service restarts, or until a second or so after the disk works again. Other reads go
+on as usual, and a healthy disk refuses none.
+
 ## What's proved, and what's tested
 
 ### Cats and mice
@@ -241,7 +254,8 @@ none twice.
 **Only tested:** that a new season gets its maker as host, and the start, length and players that were
 asked for. So are reading `hours`, the season that's sent back, the targets, and that the last layout to
 be queued opens with the next round. The targets, the queue and added time are compared with a separate
-model of a league.
+model of a league. That a slow or failing disk takes back no ending and changes no round's revision is
+only tested too, on every route that reads.
 
 ### Secrets
 **Proved,** of reading a raid, sending a plan and reading a pantry, including their refusals:
@@ -258,7 +272,8 @@ and sends the reply, or how long that takes.
 
 **Only tested:** that whole replies keep these secrets, on every route. That includes beginning a raid,
 the comic, the lists and the standings, that others learn no more of a raid than its points, and that
-adding time gives away no queued layout. The tests compare two worlds that differ only in a secret.
+adding time, a late cancellation or a failing disk gives away no queued layout. The tests compare worlds
+that differ only in a secret.
 
 ### What all the proofs take on trust
 - The store and signing in work as they should.

@@ -26,6 +26,7 @@ fn add_routes(edit router: http.Router<Text>) {
   raids.add_routes(edit router)
   targets.add_routes(edit router)
   router.health("/healthz", () => true)
+  router.background(saves.settle_unsure_writes)
 }
 
 fn sign_in(request: http.SignInRequest) -> auth.SignIn<Text> {

@@ -1821,7 +1821,7 @@ test "a write that's unsure takes no round back at a restart" with scenarios {
     start([])
     for i, later in sprint.read_as_bo() {
       expect later.status() == 200
-      if earlier[i].status() != 503 { expect earlier[i].body == later.body }
+      expect earlier[i].status() == 503 or earlier[i].body == later.body
     }
 
     // The write did count.
@@ -1873,6 +1873,76 @@ test "whatever the disk does to a write, nothing that was shown as ended is take
     }
 
     if late_plan.status() != 503 { expect sprint.make(:send_plan).body == late_plan.body }
+  })
+}
+
+test "an unsure write only holds back its own season, from its round's end until the disk is mended"
+    with scenarios {
+  with_server(() => {
+    sprint = new_sprint()
+    Sprint { starts, ann, bo, .. } = sprint
+    other = host_league(ann, ["ann", "bo"], rounds: 100, hours: 1).text_at("id")
+    _ = furnish(ann, other)
+    before = sprint.read_as_bo().map(reply => reply.body)
+    break_disk()
+    expect refusal_of(sprint.make(:add_time)) == "503 unsure"
+    wait_until(starts + 35s)
+    expect sprint.read_as_bo().map(reply => reply.body) == before
+
+    wait_until(starts + 46s)
+    expect sprint.read_as_bo().all(reply => reply.status() == 503)
+    expect bo.get("/seasons/{other}").int_at("league.round") == 2
+    expect targets_of(bo, other) == ["ann 1 3"]
+
+    // The store undoes the write, so a restart no longer finds it.
+    mend_disk()
+    wait(2s)
+    for _ in 0..2 {
+      expect targets_of(bo, sprint.season) == ["ann 2 3"]
+      kill()
+      start([])
+    }
+  })
+}
+
+// The answers are the same whatever she had queued, and whatever she sent.
+test "a disk that fails gives away no queued layout" with scenarios {
+  queued = each(some(stool_pantry()), none)
+  move = each(Move.all)
+  with_server(() => {
+    sprint = new_sprint(queued)
+    before = sprint.read_as_bo().map(reply => reply.body)
+    break_disk()
+    expect refusal_of(sprint.make(move)) == "503 unsure"
+    expect sprint.read_as_bo().map(reply => reply.body) == before
+    expect refusal_of(watch(sprint.bo, sprint.season, "ann")) == "503 unavailable"
+
+    wait_until(sprint.starts + 46s)
+    for reply in sprint.read_as_bo() {
+      expect reply.body == `{"error":"unavailable","message":"it can't be done now"}`
+    }
+  })
+}
+
+test "in whatever order writes and reads meet a round's end, each round shows one revision"
+    with scenarios {
+  move = each(Move.add_time, Move.send_open_layout)
+  with_server(() => {
+    sprint = new_sprint()
+    wait_until(sprint.starts + 36s - 1ms * each(1, 3))
+    (_, seen) = simulate(
+      only: [],
+      () => tasks.all(
+        () => sprint.make(move),
+        () => List.filled_by(3, _ => sprint.bo.get("/seasons/{sprint.season}/targets")),
+      ),
+    )
+
+    wait(1s)
+    reads = seen + [sprint.bo.get("/seasons/{sprint.season}/targets")]
+    var shown = reads.map(reply => (reply.int_at("round"), reply.int_at("items.0.revision")))
+    shown.dedup()
+    expect shown.map(((round, _)) => round) is [1] | [2] | [1, 2]
   })
 }
 

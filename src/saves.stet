@@ -1,27 +1,32 @@
 // Keeps reads from getting ahead of the disk. A round or a season ends by the clock, with no write,
 // but a write from before then can change how it ended, and reads only see that once it's saved.
+// If the disk fails, they may not see it until a restart.
 //
-// All writes to a season are treated alike, so a wait says nothing of whose write it's for, or of
-// whether a layout is queued.
+// All writes to a season are treated alike, so a wait or a refusal says nothing of whose write it's
+// for, or of whether a layout is queued.
 import error
 import tasks
 import server/http { Request, Response, SignedIn }
+import server/rules
 import server/saved_state
 import ./state { database, Season, State }
 
-// A write to a season, which began no earlier than `since`.
-pub data Save { season: Text, since: Moment }
+// A write to a season, which began no earlier than `since`. It's unsure if its request has ended
+// without learning whether it was saved.
+pub data Save { season: Text, since: Moment, is_unsure: Bool = false }
 
-// The writes that haven't been answered yet, by number.
+// The writes whose outcome isn't known yet, by number.
 pub type OpenSaves { count: Int = 0, open: Map<Int, Save> = Map() }
 
 pub fn OpenSaves.new() -> OpenSaves { OpenSaves {} }
 
-pub locked port Saves = OpenSaves { begin, end, all }
+pub locked port Saves = OpenSaves { begin, end, mark_unsure, all, unsure_numbers }
 
-const ended = tasks.Notify.new()
+const changed = tasks.Notify.new()
+const turned_unsure = tasks.Notify.new()
 
-unique type Saving { number: Int } cleanup Saves.end(number)
+// A save that's still open when this is dropped is unsure, as it is if its request is stopped.
+unique type Saving { number: Int } cleanup Saves.mark_unsure(number)
 
 fn OpenSaves.begin(edit self, take save: Save) -> Saving {
   @count += 1
@@ -31,10 +36,21 @@ fn OpenSaves.begin(edit self, take save: Save) -> Saving {
 
 fn OpenSaves.end(edit self, number: Int) {
   _ = @open.swap_remove(number)
-  ended.wake_all()
+  changed.wake_all()
+}
+
+fn OpenSaves.mark_unsure(edit self, number: Int) {
+  edit save = @open.get(number) else return
+  save.is_unsure = true
+  changed.wake_all()
+  turned_unsure.wake_all()
 }
 
 fn OpenSaves.all(self) -> List<Save> { @open.values() }
+
+fn OpenSaves.unsure_numbers(self) -> List<Int> {
+  @open.filter_map((number, save) => if save.is_unsure { number } else { none })
+}
 
 // Makes a route's change. `season` is the one that it's about, unless that doesn't exist yet.
 pub inline fn write(
@@ -43,19 +59,40 @@ pub inline fn write(
   season: Str?,
   change: saved_state.Edit<State, Response>,
 ) -> Response {
-  saving = season.map(id => Saves.begin(Save { season: id, since: Clock.now() }))
-  response = database.write(request, caller, change)
-  _ = take saving
+  id = season else return database.write(request, caller, change)
+  saving = Saves.begin(Save { season: id, since: Clock.now() })
+  response = database.write(request, caller, change) catch failure {
+    if failure.had_no_effect() { Saves.end(saving.number) }
+    fail failure
+  }
+
+  Saves.end(saving.number)
   response
 }
 
+// Runs for as long as the server does. The store takes no change until it has saved or undone the
+// earlier ones, so once an empty one goes through, a restart has nothing more to find.
+pub fn settle_unsure_writes() {
+  while turned_unsure.wait_until(forever, () => not Saves.unsure_numbers().is_empty()) {
+    numbers = Saves.unsure_numbers()
+    database.change(rules.no_caller(), (_, _) => {}) catch _ {
+      if tasks.sleep(1s) is not :woke { return }
+      continue
+    }
+
+    for number in numbers { Saves.end(number) }
+  }
+}
+
 // The time for a read of the seasons that `shows` picks. Call it before you get the state. It waits
-// for their writes that began before an ending that has passed. One that begins later comes too
-// late to change what had ended by this time.
+// for their writes that began before an ending that has passed, and fails with 503 if one is
+// unsure. A write that begins later comes too late to change what had ended by this time.
 pub fn settled_now(shows: nonblocking fn(Str, Season) -> Bool) -> Moment {
   now = Clock.now()
-  if not ended.wait_until(forever, () => overdue(now, shows).is_empty()) {
-    fail error.unavailable("the request ended while it waited for a write to be saved")
+  if overdue(now, shows).is_empty() { return now }
+  _ = changed.wait_until(forever, () => overdue(now, shows).all(save => save.is_unsure))
+  if not overdue(now, shows).is_empty() {
+    fail error.unavailable("a write from before a round's or a season's end may yet count")
   }
 
   now
