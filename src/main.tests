@@ -1946,6 +1946,66 @@ test "in whatever order writes and reads meet a round's end, each round shows on
   })
 }
 
+fn page_of(member: TestClient, season: Str, from: Str = "", limit: Int = 2) -> Reply {
+  member.get("/seasons/{season}/standings?limit={limit}&from={from}")
+}
+
+fn owners_in(page: Reply) -> List<Text> {
+  List.filled_by(page.int_at("items.size"), i => page.text_at("items.{i}.owner"))
+}
+
+// A page's owners, and then its `changed` if it has one.
+fn summarize(page: Reply) -> List<Text> { owners_in(page) + values_of("changed", page.body) }
+
+test "a later page of the standings says if points or players have changed, and only then"
+    with scenarios {
+  with_server(() => {
+    (ann, bo, cy, dee) = (sign_up("ann"), sign_up("bo"), sign_up("cy"), sign_up("dee"))
+    (season, other) = (host_season(ann).text_at("id"), host_season(ann).text_at("id"))
+    for owner in [ann, bo, cy] {
+      for id in [season, other] { _ = furnish(owner, id, readme_pantry()) }
+    }
+
+    first = page_of(bo, season)
+    next = first.text_at("next")
+    expect summarize(first) == ["ann", "bo"] and summarize(page_of(bo, season, next)) == ["cy"]
+    kill()
+    start([])
+    expect summarize(page_of(bo, season, next)) == ["cy"]
+
+    expect raid_ann(cy, season, theft) == (3, 0)
+    expect page_of(bo, season, next).body == `{"items":[],"next":null,"changed":true}`
+    again = page_of(bo, season)
+    newest = again.text_at("next")
+    expect summarize(again) == ["cy", "ann"] and summarize(page_of(bo, season, newest)) == ["bo"]
+
+    expect raid_ann(cy, season, theft) == (0, 0)
+    expect watch(bo, season, "cy").status() == 201
+    expect furnish(ann, season, stool_pantry()).int_at("revision") == 2
+    expect extend(ann, season, 1).status() == 200
+    expect raid_ann(cy, other, theft) == (3, 0)
+    expect summarize(page_of(bo, season, newest)) == ["bo"]
+
+    _ = furnish(dee, season, readme_pantry())
+    expect summarize(page_of(bo, season, newest)) == ["bo", "dee", "changed=true"]
+  })
+}
+
+test "a queued layout changes neither a next nor the page that it gives" with scenarios {
+  with_server(() => {
+    Cup { season, ann, bo, cy, .. } = opened_cup()
+    first = page_of(cy, season, limit: 1)
+    second = page_of(cy, season, first.text_at("next"))
+    for owner in [ann, bo] {
+      for given in [stool_pantry(), watchful_pantry(), readme_pantry()] {
+        expect furnish(owner, season, given).status() == 200
+        expect page_of(cy, season, limit: 1).body == first.body
+        expect page_of(cy, season, first.text_at("next")).body == second.body
+      }
+    }
+  })
+}
+
 // The next two tests find each route by themselves, and start from what this sets up.
 fn set_up_customer(name: Str) -> Customer {
   (owner, raider, spare) = (sign_up(name), sign_up("{name}-raider"), log_in(name))
