@@ -2006,6 +2006,65 @@ test "a queued layout changes neither a next nor the page that it gives" with sc
   })
 }
 
+// It only knows what each player's replies say that they've opened and been paid.
+test "whatever happens between pages, they say so or show every player once" (
+  is_league: Bool,
+  seed: u64,
+) with scenarios {
+  set_time_limit(120s)
+  with_server(() => {
+    var rng = random.new(seed)
+    names: List<Text> = ["ann", "bo", "cy", "dee", "eve", "fay"]
+    players = names.map(name => sign_up(name))
+    made = if is_league {
+      host_league(players[0], names, rounds: 100, hours: 100)
+    } else {
+      host_season(players[0], hours: 100)
+    }
+
+    season = made.text_at("id")
+    var opened = copy names[..3]
+    for player in players[..3] { _ = furnish(player, season) }
+
+    var from = "", shown = List<Text>(), has_changed = false
+    for _ in 0..50 {
+      i = rng.below(names.size)
+      match rng.below(10) {
+        0 => {
+          _ = furnish(players[i], season, glancing(["H.C", "H.C#"][rng.below(2)]))
+          if not opened.has(names[i]) { has_changed = true }
+          opened.push_unique(names[i])
+        }
+        1 | 2 | 3 => {
+          raid = watch(players[i], season, names[rng.below(3)])
+          if raid.status() >= 400 { continue }
+          played = submit(players[i], raid.text_at("id"), [patient, hasty][rng.below(2)])
+          paid = played.int_at("points.to_raider") + played.int_at("points.to_owner")
+          if paid > 0 { has_changed = true }
+        }
+        4 => match rng.below(3) {
+          0 => scenarios.move_clock(1h)
+          1 => expect extend(players[0], season, 1).status() == 200
+          else => {
+            kill()
+            start([])
+          }
+        }
+        else => {
+          if from == "" { (shown, has_changed) = ([], false) }
+          page = page_of(players[i], season, from, limit: 1 + rng.below(2))
+          expect values_of("changed", page.body) == if has_changed { ["changed=true"] } else { [] }
+          shown += owners_in(page)
+          from = if page.json_at("next") == "null" { "" } else { page.text_at("next") }
+          if from == "" and not page.contains("changed") {
+            expect shown.sorted() == opened.sorted()
+          }
+        }
+      }
+    }
+  })
+}
+
 // The next two tests find each route by themselves, and start from what this sets up.
 fn set_up_customer(name: Str) -> Customer {
   (owner, raider, spare) = (sign_up(name), sign_up("{name}-raider"), log_in(name))
