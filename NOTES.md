@@ -34,6 +34,7 @@
     throughout each round, even across a restart.
 18. No reply shows a round or a season as ended, a raid as lapsed or a layout as open, if a restart could
     take that back. A healthy disk refuses no read for this.
+19. If no page says `changed`, paging through the standings shows every player exactly once.
 
 ## Other rules
 - Anyone may sign up, host a season and play in any season that isn't a league.

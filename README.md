@@ -178,6 +178,15 @@ A list other than the targets gives `items` and `next`, and takes `?limit=` and 
 gives an `error` code and a `message`. It's 400 for a malformed body, 422 for a layout or a plan that's
 against the rules, and 409 for one that comes at the wrong time.
 
+### Paging through the standings
+Pages are live, so a player who scores between two of them can be on both, or on neither. A later page
+therefore has `"changed": true` if, since the first page of that reading, anyone's points in the season
+have changed or a player has opened their first pantry there. Start again from the first page to get them
+all. Otherwise the field is absent, and if no page has it, you've seen every player exactly once.
+
+A `next` outlasts a restart. One from another list or season gets 400, and so does one from a release
+that had no `changed`.
+
 ### A slow or failing disk
 A write that comes just before a round's or a season's end counts, even if it's saved after it. Reads that
 would show that ending wait for the save, so they're right from the first.
@@ -233,8 +242,8 @@ tested too.
 - A replay is shown only if it ends with its raid's saved outcome.
 
 **Only tested:** that valid requests are accepted and saved as they were sent, which refusal a bad one
-gets, the lists and the standings. So is that races, crashes and disk faults lose no raid and score
-none twice.
+gets, the lists, and the standings with their `changed`. So is that races, crashes and disk faults lose
+no raid and score none twice.
 
 ### Leagues and added time
 **Proved,** whatever requests are sent:

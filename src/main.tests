@@ -2065,6 +2065,49 @@ test "whatever happens between pages, they say so or show every player once" (
   })
 }
 
+test "the standings refuse a next that isn't theirs, since starting again would repeat players"
+    with scenarios {
+  with_server(() => {
+    Rivals { season, ann, bo } = rivals()
+    other = host_season(ann).text_at("id")
+    for owner in [ann, bo] { _ = furnish(owner, other) }
+    of_other = page_of(bo, other, limit: 1).text_at("next")
+    of_list = bo.get("/seasons?limit=1").text_at("next")
+    for from in [of_other, of_list, "junk", "{season}.", "{season}.2", "{season}.x.y"] {
+      expect page_of(bo, season, from).status() == 400
+      expect page_of(bo, "missing", from).status() == 404
+    }
+  })
+}
+
+// The last release that took any name for a season, and whose standings had no `changed`, saved
+// this data. Ann hosts a season named " " and then a league named "a\nb". She and Bo have opened
+// `readme_pantry` in each. `old_next` is from the league's standings. Don't record them again with
+// a later release.
+const data_before_name_checks = embed "before_name_checks/data/"
+
+const old_next =
+  "H21B_qCAMDY2OGExM2UwOTZmNDg0M2Y2ZDhkMGUzNWFiZThlMzMAbTA2NjhhMTNlMDkxZDFhOWQzMjc0Yzg2YmU5NDkyNTE1"
+
+fn start_from_before_name_checks() {
+  for (name, bytes) in data_before_name_checks { scenarios.write_file("data/{name}", bytes) }
+  start([])
+}
+
+test "an older release's standings say when they change, and refuse its next" with scenarios {
+  scenarios.run(main, autostart: false, () => {
+    start_from_before_name_checks()
+    bo = log_in("bo")
+    cup = bo.get("/seasons").text_at("items.0.id")
+    expect page_of(bo, cup, old_next).status() == 400
+
+    next = page_of(bo, cup, limit: 1).text_at("next")
+    expect summarize(page_of(bo, cup, next)) == ["bo"]
+    expect raid_ann(bo, cup, theft) == (3, 0)
+    expect summarize(page_of(bo, cup, next)) == ["changed=true"]
+  })
+}
+
 // The next two tests find each route by themselves, and start from what this sets up.
 fn set_up_customer(name: Str) -> Customer {
   (owner, raider, spare) = (sign_up(name), sign_up("{name}-raider"), log_in(name))

@@ -1,5 +1,6 @@
 // The routes for seasons. Any member may host one, and every member may see them all.
 import error
+import format
 import json { Json }
 import server/http { Created, Reply, Request, Response, SignedIn }
 import server/members { Members }
@@ -186,15 +187,35 @@ data Standing is Json {
   guard_points: Int,
 }
 
+// `changed` is left out unless it's true.
+data Standings is Json { page: format.Flat<Page<Standing>>, changed: Bool? }
+
+// How far a reading of the standings has got, and the season's tally at its first page.
+data Bookmark { tally: Int, cursor: Text }
+
+fn Bookmark.to_next(self, season: Str) -> Text { "{season}.{@tally}.{@cursor}" }
+
+fn parse_bookmark(next: Str, season: Str) -> Bookmark? {
+  (tally, cursor) = (try next.strip_prefix("{season}.")).cut('.')
+  Bookmark { tally: try tally.to_int(), cursor: try cursor }
+}
+
 // Every open pantry of a season, with the leader first. Players with equal points share a rank.
-fn standings(_: SignedIn<Text>, request: Request, id: Str, wanted: Wanted) -> Page<Standing> {
+fn standings(_: SignedIn<Text>, request: Request, id: Str, wanted: Wanted) -> Standings {
   now = saves.league_now(id)
   database.read(request, state => {
     round = error.found(state.seasons.get(id)).round_at(now)
+    tally = state.tally(id)
+    from = if wanted.from == "" {
+      Bookmark { tally, cursor: "" }
+    } else {
+      error.check_field("from", parse_bookmark(wanted.from, id), "isn't a next of these standings")
+    }
+
     page = state.pantries
       .all_by(it => it.standing)
       .under(id)
-      .page(wanted.from, wanted.limit, (_, pantry) => {
+      .page(from.cursor, wanted.limit, (_, pantry) => {
         ahead = state.pantries.all_by(it => it.standing).under(id).before((id, -pantry.points()))
         Standing {
           rank: ahead.count() + 1,
@@ -206,6 +227,10 @@ fn standings(_: SignedIn<Text>, request: Request, id: Str, wanted: Wanted) -> Pa
         }
       })
 
-    Page { items: page.items, next: page.next }
+    next = page.next.map(cursor => Bookmark { ..from, cursor }.to_next(id))
+    Standings {
+      page: format.Flat(Page { items: page.items, next }),
+      changed: if tally != from.tally { true } else { none },
+    }
   })
 }
