@@ -2108,6 +2108,49 @@ test "an older release's standings say when they change, and refuse its next" wi
   })
 }
 
+// Hosts an ordinary season or a league, and returns the name that it's shown with, or none for 400.
+fn host_named(host: TestClient, name: Str, is_league: Bool) -> Text? {
+  var terms = json.object().put("name", name).put("furniture_budget", 20).put("length_hours", 1)
+  if is_league {
+    terms = terms.object("league", json.object().put("players", ["ann", "bo"]).put("rounds", 3))
+  }
+
+  made = host.post("/seasons", terms.finish())
+  if made.status() == 400 { return none }
+  expect made.status() == 201
+  host.get("/seasons/{made.text_at("id")}").text_at("name")
+}
+
+test "a season's name can't be blank or hold a control character" with scenarios {
+  is_league = each(false, true)
+  with_server(() => {
+    (ann, _) = (sign_up("ann"), sign_up("bo"))
+    for name in [" ", "\u{a0}", "\u{0}", "a\nb", "Cup\u{1b}[2J", "a\u{9b}"] {
+      expect host_named(ann, name, is_league) is none
+    }
+
+    expect ann.get("/seasons").int_at("items.size") == 0
+    for name in [" Cup ", "Coupe d’été 🧀"] { expect host_named(ann, name, is_league) == name }
+  })
+}
+
+test "a season that an older release saved keeps its name, and can be played and extended"
+    with scenarios {
+  scenarios.run(main, autostart: false, () => {
+    start_from_before_name_checks()
+    (ann, bo) = (log_in("ann"), log_in("bo"))
+    for i, name in ["a\nb", " "] {
+      season = bo.get("/seasons").text_at("items.{i}.id")
+      expect furnish(ann, season, stool_pantry()).status() == 200
+      expect raid_ann(bo, season, theft) == (3, 0)
+      expect extend(ann, season, 1).text_at("name") == name
+      kill()
+      start([])
+      expect bo.get("/seasons/{season}").text_at("name") == name
+    }
+  })
+}
+
 // The next two tests find each route by themselves, and start from what this sets up.
 fn set_up_customer(name: Str) -> Customer {
   (owner, raider, spare) = (sign_up(name), sign_up("{name}-raider"), log_in(name))
