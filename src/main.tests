@@ -2151,6 +2151,33 @@ test "a season that an older release saved keeps its name, and can be played and
   })
 }
 
+// Unicode's White_Space, written out.
+fn is_white_space(code: Int) -> Bool {
+  code is 9..=13 | 0x20 | 0x85 | 0xa0 | 0x1680 | 0x2000..=0x200a | 0x2028 | 0x2029 | 0x202f | 0x205f
+    | 0x3000
+}
+
+test "each character is refused or kept as it should be, wherever it is in a name" with scenarios {
+  (before, after) = each(("", ""), (" ", "\u{3000}"), ("", "a"), ("é", "b"), ("a", ""))
+  with_server(() => {
+    ann = sign_up("ann")
+    for (low, high) in [
+      (0, 0xad),
+      (0x167f, 0x1681),
+      (0x1fff, 0x2060),
+      (0x2fff, 0x3001),
+      (0xfeff, 0xfeff),
+    ] {
+      for code in low..=high {
+        name = "{before}{Char.of(u32(code)) else panic("it's a character")}{after}"
+        is_blank = name.char_list().all(it => is_white_space(Int(it)))
+        is_refused = is_blank or code <= 0x1f or 0x7f <= code <= 0x9f
+        expect (code, host_named(ann, name, false)) == (code, if is_refused { none } else { name })
+      }
+    }
+  })
+}
+
 // The next two tests find each route by themselves, and start from what this sets up.
 fn set_up_customer(name: Str) -> Customer {
   (owner, raider, spare) = (sign_up(name), sign_up("{name}-raider"), log_in(name))
