@@ -51,6 +51,9 @@
 - A layout doesn't record which rules it opened under. Old raids must still replay as they did.
 - A season starts when it's made. Its budget is 0 to 1,000, its length is 1 to 87,600 hours at first,
   and its name has 1 to 80 characters. The host may play too.
+- A new season's name gets 400 if it's all white space, or holds a control character (U+0000 to U+001F,
+  or U+007F to U+009F). White space is Unicode's, which leaves out zero-width characters such as U+200B.
+  Any other name is kept exactly as sent, and a saved season keeps whatever name it has.
 - The limit on adding time counts from now, so a season may come to last more than 87,600 hours in all.
 - Adding time to a league puts off its next round, and so the opening of any queued layout.
 - A round that was over when time was added keeps its end for good, even if the clock is then set back.

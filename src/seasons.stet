@@ -38,12 +38,19 @@ pub fn open_to(state: State, id: Str, member: Str, now: Moment) -> Season {
   season
 }
 
+// A saved season may have a name that a new one can't.
+type NewName = SeasonName
+  where it.char_list().any(symbol => not symbol.is_space()) and not it.char_list().any(is_control),
+    "can't be blank or hold a control character"
+
+fn is_control(symbol: Char) -> Bool { Int(symbol) is 0..=0x1f | 0x7f..=0x9f }
+
 type PlayerNames = List<Text> where 2 <= it.size <= 32
 
 data NewLeague { players: PlayerNames, rounds: Round }
 
 data NewSeason is Json {
-  name: SeasonName,
+  name: NewName,
   furniture_budget: Budget,
   length_hours: Hours,
   league: NewLeague?,
