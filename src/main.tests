@@ -2178,6 +2178,28 @@ test "each character is refused or kept as it should be, wherever it is in a nam
   })
 }
 
+fn sentence_of(reply: Reply) -> Text { "{refusal_of(reply)} {reply.text_at("message")}" }
+
+test "a refusal counts players, patrols and beats from 1, but a path doesn't" with scenarios {
+  with_server(() => {
+    Rivals { season, ann, .. } = rivals()
+    expect sentence_of(host_league(ann, ["ann", "nobody"]))
+      == "422 bad_players Player 2 isn't a member."
+    expect sentence_of(host_league(ann, ["ann", "bo", "ANN"]))
+      == "422 bad_players Player 3 has been named already."
+
+    crashing = Draft { ..readme_pantry(), patrols: [patrol(1, 0, "south north")] }
+    expect sentence_of(furnish(ann, season, crashing))
+      == "422 bad_patrol Beat 1 of patrol 1 walks into a crate."
+    straying = Draft { ..readme_pantry(), patrols: [patrol(0, 7, "east")] }
+    expect sentence_of(furnish(ann, season, straying))
+      == "422 bad_patrol Patrol 1 doesn't end where it starts."
+
+    outside = ann.put("/seasons/{season}/pantry", json.encode(straying).replace(`"x":0`, `"x":9`))
+    expect outside.status() == 400 and outside.text_at("field") == "patrols[0].start.x"
+  })
+}
+
 // The next two tests find each route by themselves, and start from what this sets up.
 fn set_up_customer(name: Str) -> Customer {
   (owner, raider, spare) = (sign_up(name), sign_up("{name}-raider"), log_in(name))
