@@ -30,3 +30,19 @@ test "a patrol is a loop over clear squares" {
   expect why_patrol_refused(3, "west east") == "Beat 0 of patrol 1 walks into a stool."
   expect why_patrol_refused(3, "south") == "Patrol 1 doesn't end where it starts."
 }
+
+// The count is of what was written up to and including the mistake.
+test "a refusal names the patrol and the beat, wherever they come" {
+  (sound_patrols, sound_beats) = (each(0..=2), each(0..=11))
+  (x, step, sentence) = each(
+    (0, "look_east", "Patrol P starts on furniture or in the hole."),
+    (1, "north", "Beat B of patrol P walks into a wall."),
+    (3, "east", "Beat B of patrol P walks into a crate."),
+    (3, "south", "Patrol P doesn't end where it starts."),
+  )
+
+  faulty = patrol(x, 0, "look_east ".repeat(sound_beats) + step)
+  patrols = List.filled(sound_patrols, idle_cat()) + [faulty]
+  expect why_refused(draft("H.n.#.C", patrols))
+    == sentence.replace(" P ", " {patrols.size} ").replace(" B ", " {faulty.beats.size} ")
+}

@@ -2200,6 +2200,21 @@ test "a refusal counts players, patrols and beats from 1, but a path doesn't" wi
   })
 }
 
+test "a refusal names the player, wherever they come" with scenarios {
+  with_server(() => {
+    names = List.filled_by(32, i => "player{i}")
+    host = names.map(name => sign_up(name))[0]
+    for sound in 0..32 {
+      for (faulty, words) in [("nobody", "isn't a member"), ("player0", "has been named already")] {
+        if sound == 0 and faulty == "player0" { continue }
+        up_to_mistake = names[..sound] + [faulty]
+        expect host_league(host, up_to_mistake + names[sound + 1..]).text_at("message")
+          == "Player {up_to_mistake.size} {words}."
+      }
+    }
+  })
+}
+
 // The next two tests find each route by themselves, and start from what this sets up.
 fn set_up_customer(name: Str) -> Customer {
   (owner, raider, spare) = (sign_up(name), sign_up("{name}-raider"), log_in(name))
