@@ -83,6 +83,8 @@
 - A write that repeats an `idempotency-key` header within a day gets the first reply. A member may use
   5,000 keys in that time, and then a new one gets 429. Writes without a key still work.
 - A host names a league's players without asking them. A player needs no pantry to see their targets.
+- A refusal's sentence counts players, patrols, beats and turns from 1. Coordinates, and paths such as
+  `patrols[0].start.x`, count from 0.
 - A bad map or patrol gets 422 before the season is looked at. The other refusals of a layout come in
   this order: `season_over`, `not_in_league`, `no_safe_route`, `over_budget`, `last_round`.
 - A plan for a raid that was played gets `already_played`, even after its round or its season.

@@ -53,7 +53,7 @@ pub fn Draft.to_layout(self) -> Layout {
   hole = only(furnished, :hole)
   cheese = only(furnished, :cheese)
   if not hole.is_by_wall() { fail refusal("The hole must be by a wall.", "bad_map") }
-  for cat, patrol in @patrols { check_patrol(furnished, cat, patrol) }
+  for index, patrol in @patrols { check_patrol(furnished, index + 1, patrol) }
 
   Layout { room: furnished, hole, cheese, patrols: @patrols }
 }
@@ -67,6 +67,7 @@ fn only(furnished: Room, wanted: Tile) -> Square {
   at
 }
 
+// `cat` counts from 1, as all that a refusal names does.
 fn check_patrol(furnished: Room, cat: Int, patrol: Patrol) {
   claim succeeds == patrol.is_loop_in(furnished)
 
@@ -85,9 +86,12 @@ fn check_patrol(furnished: Room, cat: Int, patrol: Patrol) {
 
     if not beat.walks { continue }
     at = at.next(beat.facing)
-      else fail refusal("Beat {index} of patrol {cat} walks into a wall.", "bad_patrol")
+      else fail refusal("Beat {index + 1} of patrol {cat} walks into a wall.", "bad_patrol")
     if not furnished.tile(at).is_clear {
-      fail refusal("Beat {index} of patrol {cat} walks into a {furnished.tile(at)}.", "bad_patrol")
+      fail refusal(
+        "Beat {index + 1} of patrol {cat} walks into a {furnished.tile(at)}.",
+        "bad_patrol",
+      )
     }
   }
 

@@ -23,12 +23,12 @@ fn why_patrol_refused(x: room.Coordinate, words: Str) -> Text {
 
 test "a patrol is a loop over clear squares" {
   expect why_patrol_refused(each(0, 2, 4), "look_east")
-    == "Patrol 1 starts on furniture or in the hole."
-  expect why_patrol_refused(1, "north south") == "Beat 0 of patrol 1 walks into a wall."
-  expect why_patrol_refused(1, "west east") == "Beat 0 of patrol 1 walks into a hole."
-  expect why_patrol_refused(3, "look_east east west") == "Beat 1 of patrol 1 walks into a crate."
-  expect why_patrol_refused(3, "west east") == "Beat 0 of patrol 1 walks into a stool."
-  expect why_patrol_refused(3, "south") == "Patrol 1 doesn't end where it starts."
+    == "Patrol 2 starts on furniture or in the hole."
+  expect why_patrol_refused(1, "north south") == "Beat 1 of patrol 2 walks into a wall."
+  expect why_patrol_refused(1, "west east") == "Beat 1 of patrol 2 walks into a hole."
+  expect why_patrol_refused(3, "look_east east west") == "Beat 2 of patrol 2 walks into a crate."
+  expect why_patrol_refused(3, "west east") == "Beat 1 of patrol 2 walks into a stool."
+  expect why_patrol_refused(3, "south") == "Patrol 2 doesn't end where it starts."
 }
 
 // The count is of what was written up to and including the mistake.

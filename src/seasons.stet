@@ -114,9 +114,9 @@ fn find_players(everyone: Members, names: [Text]) -> List<Player> {
   var players = List<Player>()
   for index, name in names {
     member = everyone.any_by_name(name)
-      else fail error.new(422, "Player {index} isn't a member.", code: "bad_players")
+      else fail error.new(422, "Player {index + 1} isn't a member.", code: "bad_players")
     if players.any(player => player.id == member.id) {
-      fail error.new(422, "Player {index} has been named already.", code: "bad_players")
+      fail error.new(422, "Player {index + 1} has been named already.", code: "bad_players")
     }
 
     players.push(Player { id: member.id, name: member.name })
