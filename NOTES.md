@@ -1,11 +1,7 @@
 # Notes
 
 ## Open questions about the spec
-- **Should adding time to a league stretch the rounds that have ended?** The ticket says that the rounds
-  stretch to fill the new length. If they all did, a league in round 2 of 3 could fall back to round 1.
-  Lapsed raids would come back, waiting ones couldn't be played, and a layout that had opened would
-  close again, against rules 12 and 13. So a round that has ended keeps its end. The current round and
-  the later ones end where the ticket says, and the current one takes up the slack.
+None.
 
 ## What must always hold
 1. I'm never sent to raid a pantry that can't be robbed within the turn limit.
@@ -55,6 +51,8 @@
   or U+007F to U+009F). White space is Unicode's, which leaves out zero-width characters such as U+200B.
   Any other name is kept exactly as sent, and a saved season keeps whatever name it has.
 - The limit on adding time counts from now, so a season may come to last more than 87,600 hours in all.
+- When time is added to a league, a round that has ended keeps its end, and the current one takes up the
+  slack.
 - Adding time to a league puts off its next round, and so the opening of any queued layout.
 - A round that was over when time was added keeps its end for good, even if the clock is then set back.
 - After a season ends, its standings and raids can still be read. A raid that was only watched stays
@@ -80,8 +78,9 @@
   whose that is.
 - Accounts can't be deleted or renamed. A member may host 1,000 seasons, open 10,000 layouts and make
   100,000 raids in all. A queued layout counts until it's replaced or canceled, and a lapsed raid counts.
-- A write that repeats an `idempotency-key` header within a day gets the first reply. A member may use
-  5,000 keys in that time, and then a new one gets 429. Writes without a key still work.
+- A write that repeats an `idempotency-key` header within a day gets the first reply. But one that was
+  refused runs again under its key, and signing up and logging in ignore the header. A member may use
+  5,000 keys in a day, and then a new one gets 429. Writes without a key still work.
 - A host names a league's players without asking them. A player needs no pantry to see their targets.
 - A refusal's sentence counts players, patrols, beats and turns from 1. Coordinates, and paths such as
   `patrols[0].start.x`, count from 0.

@@ -2215,6 +2215,24 @@ test "a refusal names the player, wherever they come" with scenarios {
   })
 }
 
+test "signing up and logging in ignore an idempotency key, and a refused write runs again"
+    with scenarios {
+  with_server(() => {
+    keyed = anonymous().with_header("idempotency-key", "k")
+    details = "name=eve&password=eve+password"
+    expect keyed.post("/join", details, :form).status() == 200
+    expect refusal_of(keyed.post("/join", details, :form)) == "409 taken"
+    expect keyed.post("/login", details, :form).text_at("token")
+      != keyed.post("/login", details, :form).text_at("token")
+
+    (eve, season) = (log_in("eve"), rivals().season)
+    raider = eve.with_header("idempotency-key", "k")
+    expect refusal_of(watch(raider, season, "ann")) == "409 no_pantry"
+    _ = furnish(eve, season)
+    expect watch(raider, season, "ann").status() == 201
+  })
+}
+
 // The next two tests find each route by themselves, and start from what this sets up.
 fn set_up_customer(name: Str) -> Customer {
   (owner, raider, spare) = (sign_up(name), sign_up("{name}-raider"), log_in(name))
