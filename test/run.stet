@@ -22,6 +22,8 @@ data Raid is Json { outcome: Text, replay: List<Frame> }
 data Pantry is Json { revision: Int, next_layout: Draft? }
 data Target is Json { owner: Text, points_left: Int }
 data Targets is Json { items: List<Target> }
+data Standing is Json { owner: Text }
+data Standings is Json { items: List<Standing>, next: Text?, changed: Bool = false }
 
 // Starts the server, and waits until it says that it's ready.
 fn start() -> exec.Child {
@@ -75,6 +77,16 @@ fn play_largest_league(ann: web.Client, terms: Terms) -> Text {
   season
 }
 
+// Reads the standings one to a page, and returns how many different players they show.
+fn count_standings(member: web.Client, season: Str) -> Int {
+  var owners = Set<Text>(), from = ""
+  loop {
+    page = member.get_json<Standings>("/seasons/{season}/standings?limit=1&from={from}")
+    if page.changed or not owners.add(page.items[0].owner) { panic("the standings moved") }
+    from = page.next else return owners.size
+  }
+}
+
 // Ann gives the largest league all the time that she can. Returns it as it's shown then.
 fn extend_largest_league(ann: web.Client, terms: Terms) -> Season {
   league = League { players: List.filled_by(31, i => "player{i}") + ["ann"], rounds: 100 }
@@ -105,6 +117,7 @@ fn main() {
   if raid.outcome != "escaped" or raid.replay.size != 41 { panic("the longest plan didn't escape") }
 
   cup = play_largest_league(ann, terms)
+  if count_standings(ann, cup) != 32 { panic("the standings left out a player") }
   longer = extend_largest_league(ann, terms)
 
   // The raid, the queued layout and the added time are really on the disk.
