@@ -192,13 +192,13 @@ A write that comes just before a round's or a season's end counts, even if it's 
 would show that ending wait for the save, so they're right from the first.
 
 If the disk fails, a write may get 503 `unsure`. It may count or not, and a restart may be the first to
-show which. So **once the round or the season that it was sent in has ended, these reads get 503:**
+show which. So **once the round or the season that it was sent in has ended, these reads may get 503:**
 - that season, and the list of seasons
 - its unplayed raids and their comics, and its players' lists of raids
 - if it's a league, its standings, targets and pantries.
 
-That lasts until the service restarts, or until a second or so after the disk works again. Other reads go
-on as usual, and a healthy disk refuses none.
+That lasts until the service restarts or undoes the write, which it tries every second. Other reads go on
+as usual, and a healthy disk refuses none.
 
 ## What's proved, and what's tested
 

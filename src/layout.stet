@@ -67,7 +67,7 @@ fn only(furnished: Room, wanted: Tile) -> Square {
   at
 }
 
-// `cat` counts from 1, as all that a refusal names does.
+// `cat` is the patrol's number in a refusal, which counts from 1.
 fn check_patrol(furnished: Room, cat: Int, patrol: Patrol) {
   claim succeeds == patrol.is_loop_in(furnished)
 
