@@ -1783,7 +1783,12 @@ test "whatever is still being saved at an ending, reads after it show how things
     )
 
     expect not early.has(none)
-    expect early == sprint.read_everything(fields)
+    for i, later in sprint.read_everything(fields) {
+      // If time is added then nothing ends, and a new raid is listed once it's saved.
+      is_raid_list = later is some(shown) and shown.starts_with("/raids 200")
+      if is_raid_list and moves.has(:add_time) and moves.has(:watch_bo) { continue }
+      expect early[i] == later
+    }
   })
 }
 
