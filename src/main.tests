@@ -1,5 +1,5 @@
 // These tests run the real server on a simulated network, disk and clock.
-import json
+import json { Json }
 import random
 import tasks
 import time
@@ -22,21 +22,34 @@ fn log_in(name: Str) -> TestClient {
     .with_login(anonymous().post("/login", "name={name}&password={name}+password", :form))
 }
 
-fn host_season(host: TestClient, budget: Int = 20, hours: Int = 24, name: Str = "Spring") -> Reply {
-  terms = json.object().put("name", name).put("furniture_budget", budget)
-  host.post("/seasons", terms.put("length_hours", hours).finish())
+// These have no limits, so that a test can send what the server should refuse.
+data LeagueTerms { players: List<Text>, rounds: Int }
+
+data Terms is Json {
+  name: Text = "Spring",
+  furniture_budget: Int = 20,
+  length_hours: Int = 24,
+  league: LeagueTerms? = none,
+}
+
+fn league_for(players: List<Text>, rounds: Int = 3, hours: Int = 3) -> Terms {
+  Terms { name: "Cup", length_hours: hours, league: LeagueTerms { players, rounds } }
+}
+
+fn host_season(host: TestClient, terms: Terms = Terms {}) -> Reply {
+  host.post("/seasons", json.encode(terms))
 }
 
 test "a host sets a season's furniture budget and length" with scenarios {
   with_server(() => {
     hal = sign_up("hal")
-    season = host_season(hal, budget: 12, hours: 48)
+    season = host_season(hal, Terms { furniture_budget: 12, length_hours: 48 })
     expect season.status() == 201
     expect season.int_at("furniture_budget") == 12
     expect season.text_at("ends").starts_with("2027-03-03T09:00")
 
-    expect host_season(hal, budget: -1).status() == 400
-    expect host_season(hal, hours: 0).status() == 400
+    expect host_season(hal, Terms { furniture_budget: -1 }).status() == 400
+    expect host_season(hal, Terms { length_hours: 0 }).status() == 400
     expect host_season(anonymous()).status() == 401
   })
 }
@@ -44,11 +57,13 @@ test "a host sets a season's furniture budget and length" with scenarios {
 test "a season's terms may reach their limits, and no further" with scenarios {
   with_server(() => {
     hal = sign_up("hal")
-    expect [-1, 0, 1_000, 1_001].map(budget => host_season(hal, budget: budget).status())
-      == [400, 201, 201, 400]
-    expect [0, 1, 87_600, 87_601].map(hours => host_season(hal, hours: hours).status())
-      == [400, 201, 201, 400]
-    expect [0, 1, 80, 81].map(size => host_season(hal, name: "é".repeat(size)).status())
+    expect [-1, 0, 1_000, 1_001].map(
+      budget => host_season(hal, Terms { furniture_budget: budget }).status()
+    ) == [400, 201, 201, 400]
+    expect [0, 1, 87_600, 87_601].map(
+      hours => host_season(hal, Terms { length_hours: hours }).status()
+    ) == [400, 201, 201, 400]
+    expect [0, 1, 80, 81].map(size => host_season(hal, Terms { name: "é".repeat(size) }).status())
       == [400, 201, 201, 400]
   })
 }
@@ -66,8 +81,8 @@ test "a season is saved once for each idempotency key, and survives a crash" wit
 test "every member sees the seasons, newest first, and which are over" with scenarios {
   with_server(() => {
     (hal, ann) = (sign_up("hal"), sign_up("ann"))
-    short = host_season(hal, hours: 1).text_at("id")
-    long = host_season(hal, hours: 2).text_at("id")
+    short = host_season(hal, Terms { length_hours: 1 }).text_at("id")
+    long = host_season(hal, Terms { length_hours: 2 }).text_at("id")
     wait(1h)
 
     first = ann.get("/seasons?limit=1")
@@ -91,7 +106,7 @@ fn furnish(owner: TestClient, season: Str, given: Draft = glancing()) -> Reply {
 test "a pantry opens with a safe route, and its owner can revise it" with scenarios {
   with_server(() => {
     (ann, bo) = (sign_up("ann"), sign_up("bo"))
-    season = host_season(bo, budget: 3).text_at("id")
+    season = host_season(bo, Terms { furniture_budget: 3 }).text_at("id")
     opened = furnish(ann, season)
     expect opened.int_at("revision") == 1
     expect opened.json_at("safe_route") == `["wait","east","east","west","west"]`
@@ -107,7 +122,7 @@ test "a pantry opens with a safe route, and its owner can revise it" with scenar
 test "a refused layout leaves the pantry as it was" with scenarios {
   with_server(() => {
     ann = sign_up("ann")
-    season = host_season(ann, budget: 4).text_at("id")
+    season = host_season(ann, Terms { furniture_budget: 4 }).text_at("id")
     expect furnish(ann, season, glancing("H#C #")).text_at("error") == "no_safe_route"
     expect ann.get("/seasons/{season}/pantry").status() == 404
 
@@ -819,12 +834,6 @@ test "whatever fails, a raid that was answered is kept, and a retry doesn't scor
   })
 }
 
-fn host_league(host: TestClient, players: List<Text>, rounds: Int = 3, hours: Int = 3) -> Reply {
-  terms = json.object().put("name", "Cup").put("furniture_budget", 20).put("length_hours", hours)
-  league = json.object().put("players", players).put("rounds", rounds)
-  host.post("/seasons", terms.object("league", league).finish())
-}
-
 fn moment_at(reply: Reply, path: Str) -> Moment {
   time.parse(reply.text_at(path)) else panic("that isn't a time")
 }
@@ -841,7 +850,7 @@ data Cup {
 
 fn new_cup() -> Cup {
   (ann, bo, cy, dee) = (sign_up("ann"), sign_up("bo"), sign_up("cy"), sign_up("dee"))
-  made = host_league(ann, ["ann", "BO", "cy"])
+  made = host_season(ann, league_for(["ann", "BO", "cy"]))
   expect made.status() == 201
   Cup { season: made.text_at("id"), starts: moment_at(made, "ends") - 3h, ann, bo, cy, dee }
 }
@@ -879,7 +888,7 @@ test "a league keeps the host's order, and each member's spelling" with scenario
   with_server(() => {
     hal = sign_up("hal")
     for name in ["Zoe", "cy@example.com", "al"] { _ = sign_up(name) }
-    made = host_league(hal, ["zOE", "CY@example.com", "Al"], rounds: 7, hours: 1)
+    made = host_season(hal, league_for(["zOE", "CY@example.com", "Al"], rounds: 7, hours: 1))
     expect made.json_at("league.players") == `["Zoe","cy@example.com","al"]`
     expect made.int_at("league.rounds") == 7 and made.int_at("league.round") == 1
     expect moment_at(made, "league.round_ends") == moment_at(made, "ends") - 1h + 514s
@@ -892,20 +901,23 @@ test "a league has 2 to 32 different members, and 1 to 100 rounds" with scenario
     names = List.filled_by(33, i => "player{i}")
     for name in names { _ = sign_up(name) }
 
-    for count in [0, 1, 33] { expect host_league(ann, copy names[..count]).status() == 400 }
-    for rounds in [0, 101] {
-      expect host_league(ann, copy names[..2], rounds).status() == 400
+    for count in [0, 1, 33] {
+      expect host_season(ann, league_for(copy names[..count])).status() == 400
     }
 
-    expect host_league(ann, ["ann"]).status() == 400
+    for rounds in [0, 101] {
+      expect host_season(ann, league_for(copy names[..2], rounds)).status() == 400
+    }
+
+    expect host_season(ann, league_for(["ann"])).status() == 400
     for second in ["ANN", "nobody", "", "x".repeat(60_000)] {
-      refused = host_league(ann, ["ann", second])
+      refused = host_season(ann, league_for(["ann", second]))
       expect refused.status() == 422 and refused.text_at("error") == "bad_players"
     }
 
     expect ann.get("/seasons").int_at("items.size") == 0
-    expect host_league(ann, copy names[..2], rounds: 1).status() == 201
-    expect host_league(ann, copy names[..32], rounds: 100).status() == 201
+    expect host_season(ann, league_for(copy names[..2], rounds: 1)).status() == 201
+    expect host_season(ann, league_for(copy names[..32], rounds: 100)).status() == 201
   })
 }
 
@@ -923,7 +935,7 @@ fn refusals_of(member: TestClient, season: Str) -> List<Text> {
 test "other members can read a league, but not play in it, even if they host it" with scenarios {
   with_server(() => {
     Cup { season: cup, starts, ann, bo, dee, .. } = new_cup()
-    for_two = host_league(ann, ["bo", "cy"]).text_at("id")
+    for_two = host_season(ann, league_for(["bo", "cy"])).text_at("id")
     for (outsider, season) in [(dee, cup), (ann, for_two)] {
       expect furnish(bo, season, readme_pantry()).status() == 200
       expect refusals_of(outsider, season).all(refusal => refusal == "403 not_in_league")
@@ -1137,7 +1149,7 @@ test "setting the clock back gives no round a second layout or a second purse" w
 test "targets come in the host's order, with the caller's own purses and raids" with scenarios {
   with_server(() => {
     (ann, bo, cy) = (sign_up("Ann"), sign_up("bo"), sign_up("cy"))
-    season = host_league(ann, ["cy", "ann", "bo"]).text_at("id")
+    season = host_season(ann, league_for(["cy", "ann", "bo"])).text_at("id")
     expect bo.get("/seasons/{season}/targets").body == `{"round":1,"items":[]}`
 
     for owner in [ann, cy] { _ = furnish(owner, season) }
@@ -1243,7 +1255,7 @@ test "a league agrees with a plain model" (seed: u64) with scenarios {
     var rng = random.new(seed)
     rounds = 1 + rng.below(8)
     players = Player.all.map(player => sign_up(player.name))
-    made = host_league(players[0], ["ann", "bo", "cy"], rounds, hours: rounds)
+    made = host_season(players[0], league_for(["ann", "bo", "cy"], rounds, hours: rounds))
     (season, starts) = id_and_start(made, 1h * rounds)
     var plain = PlainLeague { starts, hours: rounds, rounds }
 
@@ -1378,7 +1390,7 @@ fn id_and_start(made: Reply, length: Duration) -> (Text, Moment) {
 test "a host adds time to a season, again and again" with scenarios {
   with_server(() => {
     (ann, bo) = (sign_up("ann"), sign_up("bo"))
-    (season, starts) = id_and_start(host_season(ann, hours: 2), 2h)
+    (season, starts) = id_and_start(host_season(ann, Terms { length_hours: 2 }), 2h)
     longer = extend(ann, season, 3)
     expect longer.status() == 200 and moment_at(longer, "ends") == starts + 5h
     expect longer.text_at("name") == "Spring" and longer.int_at("furniture_budget") == 20
@@ -1398,7 +1410,7 @@ test "a host adds time to a season, again and again" with scenarios {
 test "play goes on until the new end, and then no more time can be added" with scenarios {
   with_server(() => {
     (ann, bo, cy) = (sign_up("ann"), sign_up("bo"), sign_up("cy"))
-    (season, starts) = id_and_start(host_season(ann, hours: 1), 1h)
+    (season, starts) = id_and_start(host_season(ann, Terms { length_hours: 1 }), 1h)
     for owner in [ann, bo] { _ = furnish(owner, season, readme_pantry()) }
     waiting = watch(bo, season, "ann").text_at("id")
     expect extend(ann, season, 1).status() == 200
@@ -1420,7 +1432,7 @@ test "play goes on until the new end, and then no more time can be added" with s
 test "a request for more time is refused in order, and changes nothing" with scenarios {
   with_server(() => {
     (ann, bo, cy) = (sign_up("ann"), sign_up("bo"), sign_up("cy"))
-    made = host_season(ann, hours: 2)
+    made = host_season(ann, Terms { length_hours: 2 })
     season = made.text_at("id")
     _ = furnish(bo, season)
     for body in [`{"hours":0}`, `{"hours":-1}`, `{"hours":1.5}`, `{"hours":87601}`, `{}`] {
@@ -1444,13 +1456,8 @@ test "a season's end is never more than 87,600 hours away, though it may last lo
   is_league = each(false, true)
   with_server(() => {
     (ann, _) = (sign_up("ann"), sign_up("bo"))
-    made = if is_league {
-      host_league(ann, ["ann", "bo"], 100, 1)
-    } else {
-      host_season(ann, hours: 1)
-    }
-
-    (season, starts) = id_and_start(made, 1h)
+    terms = if is_league { league_for(["ann", "bo"], 100, 1) } else { Terms { length_hours: 1 } }
+    (season, starts) = id_and_start(host_season(ann, terms), 1h)
     expect refusal_of(extend(ann, season, 87_600)) == "422 too_long"
     expect extend(ann, season, 87_599).status() == 200
     expect refusal_of(extend(ann, season, 1)) == "422 too_long"
@@ -1481,7 +1488,7 @@ fn ends_of_rounds(member: TestClient, season: Str, starts: Moment) -> List<Durat
 test "a league's rounds stretch to fill the added time, and its host needn't play" with scenarios {
   with_server(() => {
     (ann, bo, _) = (sign_up("ann"), sign_up("bo"), sign_up("cy"))
-    (season, starts) = id_and_start(host_league(ann, ["bo", "cy"]), 3h)
+    (season, starts) = id_and_start(host_season(ann, league_for(["bo", "cy"])), 3h)
     expect refusal_of(extend(bo, season, 3)) == "403 not_host"
     longer = extend(ann, season, 3)
     expect longer.int_at("league.rounds") == 3 and longer.int_at("league.round") == 1
@@ -1495,7 +1502,8 @@ test "a league's rounds stretch to fill the added time, and its host needn't pla
 test "stretched rounds end on whole seconds from the start" with scenarios {
   with_server(() => {
     (ann, _) = (sign_up("ann"), sign_up("bo"))
-    (season, starts) = id_and_start(host_league(ann, ["ann", "bo"], rounds: 7, hours: 1), 1h)
+    (season, starts) =
+      id_and_start(host_season(ann, league_for(["ann", "bo"], rounds: 7, hours: 1)), 1h)
     expect extend(ann, season, 1).status() == 200
     expect ends_of_rounds(ann, season, starts)
       == [1_028s, 2_057s, 3_085s, 4_114s, 5_142s, 6_171s, 7_200s]
@@ -1536,7 +1544,7 @@ test "added time doesn't take a league back to a round that has ended" with scen
 test "hours that are added at once all count, as far as the limit" with scenarios {
   with_server(() => {
     ann = sign_up("ann")
-    (season, starts) = id_and_start(host_season(ann, hours: 1), 1h)
+    (season, starts) = id_and_start(host_season(ann, Terms { length_hours: 1 }), 1h)
     statuses =
       simulate(only: [], () => tasks.map_index(3, _ => extend(ann, season, 40_000).status()))
 
@@ -1649,7 +1657,8 @@ data Sprint { season: Text, starts: Moment, ann: TestClient, bo: TestClient, rai
 
 fn new_sprint(queued: Draft? = stool_pantry()) -> Sprint {
   (ann, bo) = (sign_up("ann"), sign_up("bo"))
-  (season, starts) = id_and_start(host_league(ann, ["ann", "bo"], rounds: 100, hours: 1), 1h)
+  (season, starts) =
+    id_and_start(host_season(ann, league_for(["ann", "bo"], rounds: 100, hours: 1)), 1h)
   for owner in [ann, bo] {
     expect furnish(owner, season, readme_pantry()).status() == 200
   }
@@ -1700,9 +1709,9 @@ fn before_ending(ending: Ending, has_queued: Bool) -> (Sprint, Moment) {
 
   (ann, bo) = (sign_up("ann"), sign_up("bo"))
   made = if ending is :league {
-    host_league(ann, ["ann", "bo"], rounds: 1, hours: 1)
+    host_season(ann, league_for(["ann", "bo"], rounds: 1, hours: 1))
   } else {
-    host_season(ann, hours: 1)
+    host_season(ann, Terms { length_hours: 1 })
   }
 
   (season, starts) = id_and_start(made, 1h)
@@ -1886,7 +1895,7 @@ test "an unsure write only holds back its own season, from its round's end until
   with_server(() => {
     sprint = new_sprint()
     Sprint { starts, ann, bo, .. } = sprint
-    other = host_league(ann, ["ann", "bo"], rounds: 100, hours: 1).text_at("id")
+    other = host_season(ann, league_for(["ann", "bo"], rounds: 100, hours: 1)).text_at("id")
     _ = furnish(ann, other)
     before = sprint.read_as_bo().map(reply => reply.body)
     break_disk()
@@ -2021,13 +2030,8 @@ test "whatever happens between pages, they say so or show every player once" (
     var rng = random.new(seed)
     names: List<Text> = ["ann", "bo", "cy", "dee", "eve", "fay"]
     players = names.map(name => sign_up(name))
-    made = if is_league {
-      host_league(players[0], names, rounds: 100, hours: 100)
-    } else {
-      host_season(players[0], hours: 100)
-    }
-
-    season = made.text_at("id")
+    terms = if is_league { league_for(names, 100, 100) } else { Terms { length_hours: 100 } }
+    season = host_season(players[0], terms).text_at("id")
     var opened = copy names[..3]
     for player in players[..3] { _ = furnish(player, season) }
 
@@ -2113,29 +2117,24 @@ test "an older release's standings say when they change, and refuse its next" wi
   })
 }
 
-// Hosts an ordinary season or a league, and returns the name that it's shown with, or none for 400.
-fn host_named(host: TestClient, name: Str, is_league: Bool) -> Text? {
-  var terms = json.object().put("name", name).put("furniture_budget", 20).put("length_hours", 1)
-  if is_league {
-    terms = terms.object("league", json.object().put("players", ["ann", "bo"]).put("rounds", 3))
-  }
-
-  made = host.post("/seasons", terms.finish())
+// Hosts a season by this name, and returns the name that it's shown with, or none for 400.
+fn name_kept(host: TestClient, name: Str, terms: Terms = Terms {}) -> Text? {
+  made = host_season(host, Terms { ..terms, name })
   if made.status() == 400 { return none }
   expect made.status() == 201
   host.get("/seasons/{made.text_at("id")}").text_at("name")
 }
 
 test "a season's name can't be blank or hold a control character" with scenarios {
-  is_league = each(false, true)
+  terms = each(Terms {}, league_for(["ann", "bo"]))
   with_server(() => {
     (ann, _) = (sign_up("ann"), sign_up("bo"))
     for name in [" ", "\u{a0}", "\u{0}", "a\nb", "Cup\u{1b}[2J", "a\u{9b}"] {
-      expect host_named(ann, name, is_league) is none
+      expect name_kept(ann, name, terms) is none
     }
 
     expect ann.get("/seasons").int_at("items.size") == 0
-    for name in [" Cup ", "Coupe d’été 🧀"] { expect host_named(ann, name, is_league) == name }
+    for name in [" Cup ", "Coupe d’été 🧀"] { expect name_kept(ann, name, terms) == name }
   })
 }
 
@@ -2177,7 +2176,7 @@ test "each character is refused or kept as it should be, wherever it is in a nam
         name = "{before}{Char.of(u32(code)) else panic("it's a character")}{after}"
         is_blank = name.char_list().all(it => is_white_space(Int(it)))
         is_refused = is_blank or code <= 0x1f or 0x7f <= code <= 0x9f
-        expect (code, host_named(ann, name, false)) == (code, if is_refused { none } else { name })
+        expect (code, name_kept(ann, name)) == (code, if is_refused { none } else { name })
       }
     }
   })
@@ -2188,9 +2187,9 @@ fn sentence_of(reply: Reply) -> Text { "{refusal_of(reply)} {reply.text_at("mess
 test "a refusal counts players, patrols and beats from 1, but a path doesn't" with scenarios {
   with_server(() => {
     Rivals { season, ann, .. } = rivals()
-    expect sentence_of(host_league(ann, ["ann", "nobody"]))
+    expect sentence_of(host_season(ann, league_for(["ann", "nobody"])))
       == "422 bad_players Player 2 isn't a member."
-    expect sentence_of(host_league(ann, ["ann", "bo", "ANN"]))
+    expect sentence_of(host_season(ann, league_for(["ann", "bo", "ANN"])))
       == "422 bad_players Player 3 has been named already."
 
     crashing = Draft { ..readme_pantry(), patrols: [patrol(1, 0, "south north")] }
@@ -2213,7 +2212,7 @@ test "a refusal names the player, wherever they come" with scenarios {
       for (faulty, words) in [("nobody", "isn't a member"), ("player0", "has been named already")] {
         if sound == 0 and faulty == "player0" { continue }
         up_to_mistake = names[..sound] + [faulty]
-        expect host_league(host, up_to_mistake + names[sound + 1..]).text_at("message")
+        expect host_season(host, league_for(up_to_mistake + names[sound + 1..])).text_at("message")
           == "Player {up_to_mistake.size} {words}."
       }
     }
@@ -2247,7 +2246,7 @@ fn set_up_customer(name: Str) -> Customer {
   _ = submit(raider, watch(raider, season, name).text_at("id"), hasty)
   _ = watch(raider, season, name)
 
-  cup = host_league(owner, [name, "{name}-raider"]).text_at("id")
+  cup = host_season(owner, league_for([name, "{name}-raider"])).text_at("id")
   for player in [owner, raider] { _ = furnish(player, cup) }
   _ = furnish(owner, cup, glancing("H.C#"))
   _ = submit(raider, watch(raider, cup, name).text_at("id"), hasty)
