@@ -161,14 +161,30 @@ test "a pantry has 1 to 3 cats, with 1 to 12 beats each" with scenarios {
   })
 }
 
-// Ann and Bo each have a pantry in a season that lasts a day.
-data Rivals { season: Text, ann: TestClient, bo: TestClient }
+// A season that Ann hosts, and the members that a scene can call on.
+data Cast {
+  season: Text,
+  starts: Moment,
+  ann: TestClient,
+  bo: TestClient,
+  cy: TestClient,
+  dee: TestClient,
+}
 
-fn rivals(given: Draft = glancing()) -> Rivals {
-  (ann, bo) = (sign_up("ann"), sign_up("bo"))
-  season = host_season(ann).text_at("id")
-  for owner in [ann, bo] { expect furnish(owner, season, given).status() == 200 }
-  Rivals { season, ann, bo }
+// Nobody has opened a pantry yet.
+fn new_season(terms: Terms = Terms {}) -> Cast {
+  (ann, bo, cy, dee) = (sign_up("ann"), sign_up("bo"), sign_up("cy"), sign_up("dee"))
+  made = host_season(ann, terms)
+  expect made.status() == 201
+  starts = moment_at(made, "ends") - 1h * terms.length_hours
+  Cast { season: made.text_at("id"), starts, ann, bo, cy, dee }
+}
+
+// Ann and Bo have each opened this layout.
+fn rivals(given: Draft = glancing(), terms: Terms = Terms {}) -> Cast {
+  cast = new_season(terms)
+  for owner in [cast.ann, cast.bo] { expect furnish(owner, cast.season, given).status() == 200 }
+  cast
 }
 
 fn watch(raider: TestClient, season: Str, owner: Str) -> Reply {
@@ -177,7 +193,7 @@ fn watch(raider: TestClient, season: Str, owner: Str) -> Reply {
 
 test "a raider watches six turns, and only the two sides can see the raid" with scenarios {
   with_server(() => {
-    Rivals { season, ann, bo } = rivals()
+    Cast { season, ann, bo, cy, .. } = rivals()
     raid = watch(bo, season, "ann")
     id = raid.text_at("id")
     expect raid.status() == 201 and raid.text_at("map.0") == "H.C....."
@@ -189,7 +205,6 @@ test "a raider watches six turns, and only the two sides can see the raid" with 
       expect side.get("/raids").text_at("items.0.raider") == "bo"
     }
 
-    cy = sign_up("cy")
     expect cy.get("/raids/{id}").status() == 404 and cy.get("/raids").int_at("items.size") == 0
   })
 }
@@ -197,8 +212,8 @@ test "a raider watches six turns, and only the two sides can see the raid" with 
 test "a raider needs a pantry, somebody else's to raid, and a season that's running"
     with scenarios {
   with_server(() => {
-    Rivals { season, bo, .. } = rivals()
-    expect watch(sign_up("cy"), season, "ann").text_at("error") == "no_pantry"
+    Cast { season, bo, cy, .. } = rivals()
+    expect watch(cy, season, "ann").text_at("error") == "no_pantry"
     expect watch(bo, season, "bo").text_at("error") == "own_pantry"
     expect watch(bo, season, "cy").status() == 404 and watch(bo, season, "nobody").status() == 404
     wait(24h)
@@ -208,7 +223,7 @@ test "a raider needs a pantry, somebody else's to raid, and a season that's runn
 
 test "a player whose name is an email address can be raided" with scenarios {
   with_server(() => {
-    Rivals { season, bo, .. } = rivals()
+    Cast { season, bo, .. } = rivals()
     expect furnish(sign_up("cy@example.com"), season).status() == 200
     expect watch(bo, season, "cy@example.com").status() == 201
   })
@@ -220,7 +235,7 @@ const name_parts: List<Text> = [
 
 test "whoever is in the standings can be raided by the name that's shown there" with scenarios {
   with_server(() => {
-    Rivals { season, bo, .. } = rivals()
+    Cast { season, bo, .. } = rivals()
     var rng = random.new(6)
     for _ in 0..100 {
       name = List.filled_by(1 + rng.below(4), _ => name_parts[rng.below(name_parts.size)]).join("")
@@ -250,10 +265,9 @@ fn submit(raider: TestClient, raid: Str, words: Str) -> Reply {
 
 test "a plan is played once, and both sides get the same replay" with scenarios {
   with_server(() => {
-    Rivals { season, ann, bo } = rivals()
+    Cast { season, ann, bo, cy, .. } = rivals()
     id = watch(bo, season, "ann").text_at("id")
-    expect submit(ann, id, hasty).status() == 403
-      and submit(sign_up("cy"), id, hasty).status() == 404
+    expect submit(ann, id, hasty).status() == 403 and submit(cy, id, hasty).status() == 404
 
     raid = submit(bo, id, hasty)
     expect raid.text_at("outcome") == "spotted" and raid.int_at("replay.size") == 2
@@ -268,7 +282,7 @@ test "a plan is played once, and both sides get the same replay" with scenarios 
 
 test "a raid uses the layout that was watched, and the next one gets the revision" with scenarios {
   with_server(() => {
-    Rivals { season, ann, bo } = rivals()
+    Cast { season, ann, bo, .. } = rivals()
     watched = watch(bo, season, "ann")
     expect furnish(ann, season, glancing("H#C")).int_at("revision") == 2
     again = watch(bo, season, "ann")
@@ -283,7 +297,7 @@ test "a raid uses the layout that was watched, and the next one gets the revisio
 
 test "a refused plan doesn't use up the raid, but the season's end does" with scenarios {
   with_server(() => {
-    Rivals { season, ann, bo } = rivals()
+    Cast { season, ann, bo, .. } = rivals()
     (id, late) = (watch(bo, season, "ann").text_at("id"), watch(ann, season, "bo").text_at("id"))
     for words in ["wait ".repeat(41), "crumb ".repeat(4), "fly"] {
       expect submit(bo, id, words).status() == 400
@@ -303,7 +317,7 @@ test "a refused plan doesn't use up the raid, but the season's end does" with sc
 test "one member can't make the server keep more than 100 MB of replies" with scenarios {
   set_time_limit(120s)
   with_server(() => {
-    Rivals { season, ann, bo } = rivals()
+    Cast { season, ann, bo, .. } = rivals()
     _ = furnish(ann, season, draft("H.C", List.filled(3, samples.idle_cat())))
     id = watch(bo, season, "ann").text_at("id")
     longest = "crumb east crumb east crumb {"wait ".repeat(35)}"
@@ -332,7 +346,7 @@ test "one member can't make the server keep more than 100 MB of replies" with sc
 
 test "a comic shows what was watched, and then the replay" with scenarios {
   with_server(() => {
-    Rivals { season, ann, bo } = rivals()
+    Cast { season, ann, bo, cy, .. } = rivals()
     id = watch(bo, season, "ann").text_at("id")
     watching = bo.get("/raids/{id}/comic")
     expect watching.contains("is watching")
@@ -347,13 +361,13 @@ test "a comic shows what was watched, and then the replay" with scenarios {
       "m | C . . . . .     H X C . . . . .",
       ". | . . . . . .     . | . . . . . .",
     ]
-    expect sign_up("cy").get("/raids/{id}/comic").status() == 404
+    expect cy.get("/raids/{id}/comic").status() == 404
   })
 }
 
 test "a comic says how its raid ended" with scenarios {
   with_server(() => {
-    Rivals { season, bo, .. } = rivals()
+    Cast { season, bo, .. } = rivals()
     for (words, ending) in [(patient, "got away with the cheese"), ("wait", "gave up")] {
       id = submit(bo, watch(bo, season, "ann").text_at("id"), words).text_at("id")
       expect bo.get("/raids/{id}/comic").body.lines()[0] == "In ann's pantry, bo's mouse {ending}."
@@ -376,8 +390,7 @@ fn standings(player: TestClient, season: Str) -> List<Text> {
 
 test "each raider plays for three points on each layout" with scenarios {
   with_server(() => {
-    Rivals { season, ann, bo } = rivals()
-    cy = sign_up("cy")
+    Cast { season, ann, bo, cy, .. } = rivals()
     _ = furnish(cy, season)
     other_season = host_season(cy).text_at("id")
     _ = furnish(cy, other_season)
@@ -418,7 +431,7 @@ fn report_raid(raider: TestClient, season: Str, words: Str) -> Text {
 
 test "a look at the whole of each patrol costs more than the theft then brings" with scenarios {
   with_server(() => {
-    Rivals { season, bo, .. } = rivals(readme_pantry())
+    Cast { season, bo, .. } = rivals(readme_pantry())
     expect report_raid(bo, season, "wait ".repeat(40)) == "gave_up on 40 pays 0 and 2"
     expect report_raid(bo, season, theft) == "escaped on 14 pays 1 and 0"
     expect standings(bo, season) == ["1 ann 2", "2 bo 1"]
@@ -427,7 +440,7 @@ test "a look at the whole of each patrol costs more than the theft then brings" 
 
 test "a short failure and a long one empty the purse" with scenarios {
   with_server(() => {
-    Rivals { season, bo, .. } = rivals(readme_pantry())
+    Cast { season, bo, .. } = rivals(readme_pantry())
     expect report_raid(bo, season, "wait ".repeat(6)) == "gave_up on 6 pays 0 and 1"
     expect report_raid(bo, season, "wait ".repeat(7)) == "gave_up on 7 pays 0 and 2"
     expect report_raid(bo, season, theft) == "escaped on 14 pays 0 and 0"
@@ -436,7 +449,7 @@ test "a short failure and a long one empty the purse" with scenarios {
 
 test "a long plan that's cut short costs one point" with scenarios {
   with_server(() => {
-    Rivals { season, bo, .. } = rivals(readme_pantry())
+    Cast { season, bo, .. } = rivals(readme_pantry())
     expect report_raid(bo, season, "east ".repeat(3) + "wait ".repeat(37))
       == "spotted on 4 pays 0 and 1"
     expect report_raid(bo, season, theft) == "escaped on 14 pays 2 and 0"
@@ -445,7 +458,7 @@ test "a long plan that's cut short costs one point" with scenarios {
 
 test "an owner who is due more than is left gets what's left" with scenarios {
   with_server(() => {
-    Rivals { season, bo, .. } = rivals(readme_pantry())
+    Cast { season, bo, .. } = rivals(readme_pantry())
     for paid in [2, 1, 0] {
       expect report_raid(bo, season, "east ".repeat(6) + "west ".repeat(6))
         == "spotted on 7 pays 0 and {paid}"
@@ -456,7 +469,7 @@ test "an owner who is due more than is left gets what's left" with scenarios {
 test "a long look costs two points again on each revision, even of an earlier layout"
     with scenarios {
   with_server(() => {
-    Rivals { season, ann, bo } = rivals(readme_pantry())
+    Cast { season, ann, bo, .. } = rivals(readme_pantry())
     look = "wait ".repeat(39) + "east"
     expect report_raid(bo, season, look) == "gave_up on 40 pays 0 and 2"
     expect furnish(ann, season, readme_pantry(last_row: "n")).int_at("revision") == 2
@@ -468,7 +481,7 @@ test "a long look costs two points again on each revision, even of an earlier la
 
 test "a theft at the first try takes the whole purse, however long it took" with scenarios {
   with_server(() => {
-    Rivals { season, bo, .. } = rivals(readme_pantry())
+    Cast { season, bo, .. } = rivals(readme_pantry())
     expect report_raid(bo, season, theft) == "escaped on 14 pays 3 and 0"
   })
 }
@@ -484,7 +497,7 @@ test "the seventh turn costs a second point, however the raid fails" with scenar
   // The mouse waits on the cheese, behind a cat that looks away until that turn.
   with_server(() => {
     cat = patrol(1, 1, "look_south ".repeat(turn - 1) + beats)
-    Rivals { season, bo, .. } = rivals(draft("HC", [cat]))
+    Cast { season, bo, .. } = rivals(draft("HC", [cat]))
     expect report_raid(bo, season, "east " + "wait ".repeat(plan_size - 1))
       == "{outcome} on {turn} pays 0 and {due}"
   })
@@ -629,8 +642,8 @@ fn PlainSeason.raids_of(self, player: Player) -> List<Text> {
 test "a season's raids and standings agree with a plain model" (seed: u64) with scenarios {
   set_time_limit(120s)
   with_server(() => {
-    players = Player.all.map(player => sign_up(player.name))
-    season = host_season(players[0]).text_at("id")
+    Cast { season, ann, bo, cy, .. } = new_season()
+    players = [ann, bo, cy]
     for player in players { _ = furnish(player, season, glancing("H.C#")) }
 
     var rng = random.new(seed), plain = PlainSeason {}
@@ -703,7 +716,7 @@ test "a raider learns nothing of the beats that they haven't seen" with scenario
 
   // A plan that the test makes up may play a ninth turn, which rightly shows the difference.
   two_worlds.run(with_server, except: ["POST /raids/:id/plan"], scene: worlds => {
-    Rivals { season, ann, bo } = rivals()
+    Cast { season, ann, bo, .. } = rivals()
     _ = worlds.secretly_either(
       owner: ann,
       outsiders: [bo],
@@ -735,7 +748,7 @@ test "a raider learns nothing of a layout that opened after they watched" with s
 
   // Watching again rightly shows the new layout.
   two_worlds.run(with_server, except: ["POST /seasons/:id/raids"], scene: worlds => {
-    Rivals { season, ann, bo } = rivals()
+    Cast { season, ann, bo, .. } = rivals()
     id = watch(bo, season, "ann").text_at("id")
     _ = worlds.secretly_either(
       owner: ann,
@@ -752,8 +765,7 @@ test "a raider learns nothing of a layout that opened after they watched" with s
 test "nobody else can tell that a pantry is being watched" with scenarios {
   set_time_limit(5m)
   two_worlds.run(with_server, worlds => {
-    Rivals { season, ann, bo } = rivals()
-    cy = sign_up("cy")
+    Cast { season, ann, bo, cy, .. } = rivals()
     _ = furnish(cy, season)
     id = worlds
       .secretly(owner: bo, outsiders: [cy, anonymous()], () => watch(bo, season, "ann"))
@@ -767,8 +779,8 @@ test "nobody else can tell that a pantry is being watched" with scenarios {
 test "nobody else learns more of a raid than its points" with scenarios {
   set_time_limit(5m)
   two_worlds.run(with_server, worlds => {
-    Rivals { season, ann, bo } = rivals()
-    (cy, id) = (sign_up("cy"), watch(bo, season, "ann").text_at("id"))
+    Cast { season, ann, bo, cy, .. } = rivals()
+    id = watch(bo, season, "ann").text_at("id")
     _ = furnish(cy, season)
     _ = worlds.secretly_either(
       owner: ann,
@@ -784,7 +796,7 @@ test "nobody else learns more of a raid than its points" with scenarios {
 // With `only: []` there are no faults, and just the order of the server's tasks changes.
 test "of two plans that are sent at once, only one is played" with scenarios {
   with_server(() => {
-    Rivals { season, bo, .. } = rivals()
+    Cast { season, bo, .. } = rivals()
     id = watch(bo, season, "ann").text_at("id")
     plans = [patient, hasty]
     statuses = simulate(only: [], () => tasks.map_index(2, i => submit(bo, id, plans[i]).status()))
@@ -797,7 +809,7 @@ test "of two plans that are sent at once, only one is played" with scenarios {
 
 test "two watches that race a revision get one raid, which plays as they saw it" with scenarios {
   with_server(() => {
-    Rivals { season, ann, bo } = rivals()
+    Cast { season, ann, bo, .. } = rivals()
     later_glance = draft("H.C", [patrol(1, 5, "look_east look_north look_east")])
     replies = simulate(only: [], () => tasks.map_index(3, i => {
       if i == 1 { furnish(ann, season, later_glance) } else { watch(bo, season, "ann") }
@@ -814,7 +826,7 @@ test "two watches that race a revision get one raid, which plays as they saw it"
 test "whatever fails, a raid that was answered is kept, and a retry doesn't score twice"
     with scenarios {
   with_server(() => {
-    Rivals { season, ann, bo } = rivals()
+    Cast { season, ann, bo, .. } = rivals()
     raids = [
       (bo, watch(bo, season, "ann").text_at("id"), patient),
       (ann, watch(ann, season, "bo").text_at("id"), hasty),
@@ -838,22 +850,8 @@ fn moment_at(reply: Reply, path: Str) -> Moment {
   time.parse(reply.text_at(path)) else panic("that isn't a time")
 }
 
-// Ann hosts three rounds of an hour each, for herself, Bo and Cy. Dee is only a member.
-data Cup {
-  season: Text,
-  starts: Moment,
-  ann: TestClient,
-  bo: TestClient,
-  cy: TestClient,
-  dee: TestClient,
-}
-
-fn new_cup() -> Cup {
-  (ann, bo, cy, dee) = (sign_up("ann"), sign_up("bo"), sign_up("cy"), sign_up("dee"))
-  made = host_season(ann, league_for(["ann", "BO", "cy"]))
-  expect made.status() == 201
-  Cup { season: made.text_at("id"), starts: moment_at(made, "ends") - 3h, ann, bo, cy, dee }
-}
+// Three rounds of an hour each, for Ann, Bo and Cy. Dee is only a member.
+const cup = league_for(["ann", "BO", "cy"])
 
 // A scene waits for whole milliseconds.
 fn wait_until(moment: Moment) {
@@ -868,7 +866,7 @@ fn set_clock(moment: Moment) {
 
 test "a league shows its players, and the round that the clock has reached" with scenarios {
   with_server(() => {
-    Cup { season, starts, dee, .. } = new_cup()
+    Cast { season, starts, dee, .. } = new_season(cup)
     for (hours, round) in [(0, 1), (1, 2), (2, 3), (3, 3), (50, 3)] {
       if hours > 0 { wait_until(starts + 1h * hours) }
       expected = json.object()
@@ -934,19 +932,19 @@ fn refusals_of(member: TestClient, season: Str) -> List<Text> {
 
 test "other members can read a league, but not play in it, even if they host it" with scenarios {
   with_server(() => {
-    Cup { season: cup, starts, ann, bo, dee, .. } = new_cup()
+    Cast { season: for_three, starts, ann, bo, dee, .. } = new_season(cup)
     for_two = host_season(ann, league_for(["bo", "cy"])).text_at("id")
-    for (outsider, season) in [(dee, cup), (ann, for_two)] {
+    for (outsider, season) in [(dee, for_three), (ann, for_two)] {
       expect furnish(bo, season, readme_pantry()).status() == 200
       expect refusals_of(outsider, season).all(refusal => refusal == "403 not_in_league")
       expect outsider.get("/seasons/{season}").status() == 200
       expect standings(outsider, season) == ["1 bo 0"]
     }
 
-    expect watch(bo, cup, "dee").status() == 404
+    expect watch(bo, for_three, "dee").status() == 404
     wait_until(starts + 3h)
     for member in [dee, ann] {
-      expect refusals_of(member, cup).all(refusal => refusal == "409 season_over")
+      expect refusals_of(member, for_three).all(refusal => refusal == "409 season_over")
     }
   })
 }
@@ -961,20 +959,10 @@ fn targets_of(player: TestClient, season: Str) -> List<Text> {
   })
 }
 
-// A cup in which Ann and Bo have each opened `readme_pantry`.
-fn opened_cup() -> Cup {
-  cup = new_cup()
-  for owner in [cup.ann, cup.bo] {
-    expect furnish(owner, cup.season, readme_pantry()).status() == 200
-  }
-
-  cup
-}
-
 test "a league's pantry can be robbed afresh each round, and unpaid points don't carry over"
     with scenarios {
   with_server(() => {
-    Cup { season, starts, bo, .. } = opened_cup()
+    Cast { season, starts, bo, .. } = rivals(readme_pantry(), cup)
     expect raid_ann(bo, season, "wait ".repeat(40)) == (0, 2)
     for hours in [1, 2] {
       wait_until(starts + 1h * hours)
@@ -989,7 +977,7 @@ test "a league's pantry can be robbed afresh each round, and unpaid points don't
 
 test "a raid that's unplayed when its round ends lapses" with scenarios {
   with_server(() => {
-    Cup { season, starts, ann, bo, .. } = opened_cup()
+    Cast { season, starts, ann, bo, .. } = rivals(readme_pantry(), cup)
     watched = watch(bo, season, "ann")
     lapsed = watched.text_at("id")
     expect watched.int_at("round") == 1 and not watched.contains("outcome")
@@ -1047,7 +1035,7 @@ fn revisions_shown(member: TestClient, season: Str) -> List<Text> {
 test "a league's revision opens with the next round, though the server was down when it began"
     with scenarios {
   with_server(() => {
-    Cup { season, starts, ann, bo, cy, .. } = opened_cup()
+    Cast { season, starts, ann, bo, cy, .. } = rivals(readme_pantry(), cup)
     expect targets_of(bo, season) == ["ann 1 3"]
     expect report_raid(bo, season, theft) == "escaped on 14 pays 3 and 0"
 
@@ -1084,7 +1072,7 @@ test "a league's revision opens with the next round, though the server was down 
 
 test "a queued layout can be replaced or canceled, and the last round has none" with scenarios {
   with_server(() => {
-    Cup { season, starts, ann, cy, .. } = new_cup()
+    Cast { season, starts, ann, cy, .. } = new_season(cup)
     (plain, watchful, stool) = (readme_pantry(), watchful_pantry(), stool_pantry())
     path = "/seasons/{season}/pantry"
     expect layouts_in(furnish(ann, season, plain)) == (1, plain, none)
@@ -1115,7 +1103,7 @@ test "a queued layout can be replaced or canceled, and the last round has none" 
 
 test "a queued layout opens even if nobody calls until the season has ended" with scenarios {
   with_server(() => {
-    Cup { season, ann, bo, .. } = opened_cup()
+    Cast { season, ann, bo, .. } = rivals(readme_pantry(), cup)
     _ = furnish(ann, season, watchful_pantry())
     wait(24h)
     expect revisions_shown(bo, season) == ["ann 2", "bo 1"]
@@ -1125,7 +1113,7 @@ test "a queued layout opens even if nobody calls until the season has ended" wit
 
 test "setting the clock back gives no round a second layout or a second purse" with scenarios {
   with_server(() => {
-    Cup { season, starts, ann, bo, .. } = opened_cup()
+    Cast { season, starts, ann, bo, .. } = rivals(readme_pantry(), cup)
     expect report_raid(bo, season, "wait") == "gave_up on 1 pays 0 and 1"
     _ = furnish(ann, season, watchful_pantry())
     wait_until(starts + 90m)
@@ -1168,7 +1156,7 @@ test "targets come in the host's order, with the caller's own purses and raids" 
 
 test "only a league has targets" with scenarios {
   with_server(() => {
-    Rivals { season, bo, .. } = rivals()
+    Cast { season, bo, .. } = rivals()
     expect bo.get("/seasons/missing/targets").status() == 404
     wait(24h)
     expect bo.get("/seasons/{season}/targets").status() == 404
@@ -1254,9 +1242,9 @@ test "a league agrees with a plain model" (seed: u64) with scenarios {
   with_server(() => {
     var rng = random.new(seed)
     rounds = 1 + rng.below(8)
-    players = Player.all.map(player => sign_up(player.name))
-    made = host_season(players[0], league_for(["ann", "bo", "cy"], rounds, hours: rounds))
-    (season, starts) = id_and_start(made, 1h * rounds)
+    terms = league_for(["ann", "bo", "cy"], rounds, hours: rounds)
+    Cast { season, starts, ann, bo, cy, .. } = new_season(terms)
+    players = [ann, bo, cy]
     var plain = PlainLeague { starts, hours: rounds, rounds }
 
     for _ in 0..55 {
@@ -1304,7 +1292,7 @@ test "a league agrees with a plain model" (seed: u64) with scenarios {
 test "nobody else can tell that a layout is queued" with scenarios {
   set_time_limit(5m)
   two_worlds.run(with_server, worlds => {
-    Cup { season, ann, bo, cy, dee, .. } = opened_cup()
+    Cast { season, ann, bo, cy, dee, .. } = rivals(readme_pantry(), cup)
 
     // In the second round, so that queuing also records the first as past.
     scenarios.move_clock(1h)
@@ -1325,7 +1313,7 @@ test "nobody else can tell that a layout is queued" with scenarios {
 test "a host who adds time can't tell that a layout is queued" with scenarios {
   set_time_limit(5m)
   two_worlds.run(with_server, worlds => {
-    Cup { season, ann, bo, .. } = opened_cup()
+    Cast { season, ann, bo, .. } = rivals(readme_pantry(), cup)
     scenarios.move_clock(1h)
     _ = worlds.secretly(owner: bo, outsiders: [ann], () => furnish(bo, season, watchful_pantry()))
 
@@ -1338,7 +1326,7 @@ test "a host who adds time can't tell that a layout is queued" with scenarios {
 
 test "whatever races a round's end, each round's raids face one layout" with scenarios {
   with_server(() => {
-    Cup { season, starts, ann, bo, cy, .. } = opened_cup()
+    Cast { season, starts, ann, bo, cy, .. } = rivals(readme_pantry(), cup)
     _ = furnish(cy, season)
     _ = furnish(ann, season, watchful_pantry())
     wait_until(starts + 1h - 1ms * each(1, 2, 5))
@@ -1366,7 +1354,7 @@ test "whatever races a round's end, each round's raids face one layout" with sce
 
 test "whatever fails, a queued layout that was answered opens" with scenarios {
   with_server(() => {
-    Cup { season, starts, ann, bo, .. } = opened_cup()
+    Cast { season, starts, ann, bo, .. } = rivals(readme_pantry(), cup)
     _ = furnish(ann, season, watchful_pantry())
     reply = simulate(() => furnish(ann, season, stool_pantry()))
 
@@ -1382,15 +1370,9 @@ fn extend(host: TestClient, season: Str, hours: Int) -> Reply {
   host.post("/seasons/{season}/extend", json.object().put("hours", hours).finish())
 }
 
-// The id and the start of a season that has just been made to last this long.
-fn id_and_start(made: Reply, length: Duration) -> (Text, Moment) {
-  (made.text_at("id"), moment_at(made, "ends") - length)
-}
-
 test "a host adds time to a season, again and again" with scenarios {
   with_server(() => {
-    (ann, bo) = (sign_up("ann"), sign_up("bo"))
-    (season, starts) = id_and_start(host_season(ann, Terms { length_hours: 2 }), 2h)
+    Cast { season, starts, ann, bo, .. } = new_season(Terms { length_hours: 2 })
     longer = extend(ann, season, 3)
     expect longer.status() == 200 and moment_at(longer, "ends") == starts + 5h
     expect longer.text_at("name") == "Spring" and longer.int_at("furniture_budget") == 20
@@ -1409,9 +1391,7 @@ test "a host adds time to a season, again and again" with scenarios {
 
 test "play goes on until the new end, and then no more time can be added" with scenarios {
   with_server(() => {
-    (ann, bo, cy) = (sign_up("ann"), sign_up("bo"), sign_up("cy"))
-    (season, starts) = id_and_start(host_season(ann, Terms { length_hours: 1 }), 1h)
-    for owner in [ann, bo] { _ = furnish(owner, season, readme_pantry()) }
+    Cast { season, starts, ann, bo, cy, .. } = rivals(readme_pantry(), Terms { length_hours: 1 })
     waiting = watch(bo, season, "ann").text_at("id")
     expect extend(ann, season, 1).status() == 200
 
@@ -1453,11 +1433,9 @@ test "a request for more time is refused in order, and changes nothing" with sce
 
 test "a season's end is never more than 87,600 hours away, though it may last longer"
     with scenarios {
-  is_league = each(false, true)
+  terms = each(Terms { length_hours: 1 }, league_for(["ann", "bo"], rounds: 100, hours: 1))
   with_server(() => {
-    (ann, _) = (sign_up("ann"), sign_up("bo"))
-    terms = if is_league { league_for(["ann", "bo"], 100, 1) } else { Terms { length_hours: 1 } }
-    (season, starts) = id_and_start(host_season(ann, terms), 1h)
+    Cast { season, starts, ann, .. } = new_season(terms)
     expect refusal_of(extend(ann, season, 87_600)) == "422 too_long"
     expect extend(ann, season, 87_599).status() == 200
     expect refusal_of(extend(ann, season, 1)) == "422 too_long"
@@ -1487,8 +1465,7 @@ fn ends_of_rounds(member: TestClient, season: Str, starts: Moment) -> List<Durat
 
 test "a league's rounds stretch to fill the added time, and its host needn't play" with scenarios {
   with_server(() => {
-    (ann, bo, _) = (sign_up("ann"), sign_up("bo"), sign_up("cy"))
-    (season, starts) = id_and_start(host_season(ann, league_for(["bo", "cy"])), 3h)
+    Cast { season, starts, ann, bo, .. } = new_season(league_for(["bo", "cy"]))
     expect refusal_of(extend(bo, season, 3)) == "403 not_host"
     longer = extend(ann, season, 3)
     expect longer.int_at("league.rounds") == 3 and longer.int_at("league.round") == 1
@@ -1501,9 +1478,7 @@ test "a league's rounds stretch to fill the added time, and its host needn't pla
 
 test "stretched rounds end on whole seconds from the start" with scenarios {
   with_server(() => {
-    (ann, _) = (sign_up("ann"), sign_up("bo"))
-    (season, starts) =
-      id_and_start(host_season(ann, league_for(["ann", "bo"], rounds: 7, hours: 1)), 1h)
+    Cast { season, starts, ann, .. } = new_season(league_for(["ann", "bo"], rounds: 7, hours: 1))
     expect extend(ann, season, 1).status() == 200
     expect ends_of_rounds(ann, season, starts)
       == [1_028s, 2_057s, 3_085s, 4_114s, 5_142s, 6_171s, 7_200s]
@@ -1513,7 +1488,7 @@ test "stretched rounds end on whole seconds from the start" with scenarios {
 // If every round stretched, the first would now end after 2 hours.
 test "added time doesn't take a league back to a round that has ended" with scenarios {
   with_server(() => {
-    Cup { season, starts, ann, bo, cy, dee } = opened_cup()
+    Cast { season, starts, ann, bo, cy, dee } = rivals(readme_pantry(), cup)
     _ = furnish(cy, season, readme_pantry())
     lapsed = watch(bo, season, "ann").text_at("id")
     _ = furnish(ann, season, watchful_pantry())
@@ -1543,8 +1518,7 @@ test "added time doesn't take a league back to a round that has ended" with scen
 
 test "hours that are added at once all count, as far as the limit" with scenarios {
   with_server(() => {
-    ann = sign_up("ann")
-    (season, starts) = id_and_start(host_season(ann, Terms { length_hours: 1 }), 1h)
+    Cast { season, starts, ann, .. } = new_season(Terms { length_hours: 1 })
     statuses =
       simulate(only: [], () => tasks.map_index(3, _ => extend(ann, season, 40_000).status()))
 
@@ -1555,7 +1529,7 @@ test "hours that are added at once all count, as far as the limit" with scenario
 
 test "whatever races added time at a round's end, the league never goes back" with scenarios {
   with_server(() => {
-    Cup { season, starts, ann, bo, .. } = opened_cup()
+    Cast { season, starts, ann, bo, .. } = rivals(readme_pantry(), cup)
     _ = furnish(ann, season, watchful_pantry())
     wait_until(starts + 1h - 1ms * each(1, 2, 5))
     replies = simulate(only: [], () => tasks.map_index(2, i => {
@@ -1577,7 +1551,7 @@ test "whatever races added time at a round's end, the league never goes back" wi
 test "time that's added in a round's last instant gives away no queued layout" with scenarios {
   list = each("standings", "targets")
   with_server(() => {
-    Cup { season, starts, ann, bo, .. } = opened_cup()
+    Cast { season, starts, ann, bo, .. } = rivals(readme_pantry(), cup)
     _ = furnish(bo, season, watchful_pantry())
     path = "/seasons/{season}/{list}"
     before = ann.get(path).body
@@ -1597,7 +1571,7 @@ test "time that's added in a round's last instant gives away no queued layout" w
 test "whatever fails, added time that was answered is kept, and a retry doesn't add it twice"
     with scenarios {
   with_server(() => {
-    Cup { season, starts, ann, bo, .. } = new_cup()
+    Cast { season, starts, ann, bo, .. } = new_season(cup)
     host = ann.with_header("idempotency-key", "k")
     reply = simulate(() => extend(host, season, 3))
 
@@ -1637,35 +1611,46 @@ test "seasons from before time could be added read as they did, and can be given
     expect changed_paths(ann) == []
 
     listed = ann.get("/seasons")
-    (cup, season) = (listed.text_at("items.0.id"), listed.text_at("items.1.id"))
-    for index, id in [cup, season] {
+    (league, season) = (listed.text_at("items.0.id"), listed.text_at("items.1.id"))
+    for index, id in [league, season] {
       starts = moment_at(listed, "items.{index}.ends") - 3h
       longer = extend(ann, id, 3)
       expect moment_at(longer, "ends") == starts + 6h
-      if id == cup { expect moment_at(longer, "league.round_ends") == starts + 2h }
+      if id == league { expect moment_at(longer, "league.round_ends") == starts + 2h }
     }
 
     kill()
     start([])
-    expect changed_paths(ann) == ["/seasons", "/seasons/{season}", "/seasons/{cup}"]
+    expect changed_paths(ann) == ["/seasons", "/seasons/{season}", "/seasons/{league}"]
   })
 }
 
-// A league whose rounds last 36 seconds. Ann and Bo have each opened `readme_pantry`, and `raid` is
-// his watch of hers.
-data Sprint { season: Text, starts: Moment, ann: TestClient, bo: TestClient, raid: Text }
+// What's about to end: a league's first round, its only round, or a season that isn't a league.
+type Ending = round | league | season
 
-fn new_sprint(queued: Draft? = stool_pantry()) -> Sprint {
-  (ann, bo) = (sign_up("ann"), sign_up("bo"))
-  (season, starts) =
-    id_and_start(host_season(ann, league_for(["ann", "bo"], rounds: 100, hours: 1)), 1h)
-  for owner in [ann, bo] {
-    expect furnish(owner, season, readme_pantry()).status() == 200
+// A season whose `ending` is `due` at that time. Ann and Bo have each opened `readme_pantry`, and
+// `raid` is his watch of hers.
+data Countdown {
+  ending: Ending,
+  due: Moment,
+  season: Text,
+  ann: TestClient,
+  bo: TestClient,
+  raid: Text,
+}
+
+// If `has_queued` and there's a later round, Ann has also queued `stool_pantry`.
+fn before_ending(ending: Ending, has_queued: Bool = true) -> Countdown {
+  (terms, time_left): (Terms, Duration) = match ending {
+    :round => (league_for(["ann", "bo"], rounds: 100, hours: 1), 36s)
+    :league => (league_for(["ann", "bo"], rounds: 1, hours: 1), 1h)
+    :season => (Terms { length_hours: 1 }, 1h)
   }
 
-  if queued is some(given) { expect furnish(ann, season, given).status() == 200 }
+  Cast { season, starts, ann, bo, .. } = rivals(readme_pantry(), terms)
+  if has_queued and ending is :round { expect furnish(ann, season, stool_pantry()).status() == 200 }
   raid = watch(bo, season, "ann").text_at("id")
-  Sprint { season, starts, ann, bo, raid }
+  Countdown { ending, due: starts + time_left, season, ann, bo, raid }
 }
 
 test "a layout that's sent in a round's last instant shows one revision in the next round"
@@ -1673,9 +1658,9 @@ test "a layout that's sent in a round's last instant shows one revision in the n
   list = each("standings", "targets")
   cancels = each(true, false)
   with_server(() => {
-    Sprint { season, starts, ann, bo, .. } = new_sprint(if cancels { stool_pantry() } else { none })
+    Countdown { due, season, ann, bo, .. } = before_ending(:round, has_queued: cancels)
     sent = if cancels { readme_pantry() } else { stool_pantry() }
-    wait_until(starts + 35s + 700ms)
+    wait_until(due - 300ms)
     scenarios.set_disk_fault(:slow(1_100ms))
 
     // Bo reads every 100 ms, from before she sends it until after it's saved.
@@ -1697,35 +1682,9 @@ test "a layout that's sent in a round's last instant shows one revision in the n
   })
 }
 
-// What's about to end: a league's first round, its only round, or a season that isn't a league.
-type Ending = round | league | season
-
-// Returns a sprint, or the same in another kind of season, and when that ending is due.
-fn before_ending(ending: Ending, has_queued: Bool) -> (Sprint, Moment) {
-  if ending is :round {
-    sprint = new_sprint(if has_queued { stool_pantry() } else { none })
-    return (sprint, sprint.starts + 36s)
-  }
-
-  (ann, bo) = (sign_up("ann"), sign_up("bo"))
-  made = if ending is :league {
-    host_season(ann, league_for(["ann", "bo"], rounds: 1, hours: 1))
-  } else {
-    host_season(ann, Terms { length_hours: 1 })
-  }
-
-  (season, starts) = id_and_start(made, 1h)
-  for owner in [ann, bo] {
-    expect furnish(owner, season, readme_pantry()).status() == 200
-  }
-
-  raid = watch(bo, season, "ann").text_at("id")
-  (Sprint { season, starts, ann, bo, raid }, starts + 1h)
-}
-
 type Move = add_time | send_open_layout | send_new_layout | watch_bo | send_plan
 
-fn Sprint.make(self, move: Move) -> Reply {
+fn Countdown.make(self, move: Move) -> Reply {
   match move {
     :add_time => extend(@ann, @season, 10)
     :send_open_layout => furnish(@ann, @season, readme_pantry())
@@ -1746,7 +1705,7 @@ fn settled_fields(ending: Ending, moves: [Move]) -> List<Text> {
 
 // Both players read every route at once, including any that's added later. For each read, this
 // returns its values of these fields, or none for a 503.
-fn Sprint.read_everything(self, fields: [Text]) -> List<Text?> {
+fn Countdown.read_everything(self, fields: [Text]) -> List<Text?> {
   paths = scenarios.served_routes()
     .filter(((method, _)) => method == "GET")
     .flat_map(((_, pattern)) => scenarios.fill_in_path(pattern, [@season, @raid]))
@@ -1776,23 +1735,23 @@ test "whatever is still being saved at an ending, reads after it show how things
 ) with scenarios {
   set_time_limit(120s)
   with_server(() => {
-    (sprint, due) = before_ending(ending, has_queued)
+    countdown = before_ending(ending, has_queued)
     var rng = random.new(seed)
-    wait_until(due - 1ms * (50 + rng.below(200)))
+    wait_until(countdown.due - 1ms * (50 + rng.below(200)))
     scenarios.set_disk_fault(:slow(1ms * (300 + rng.below(2_000))), optional: true)
     moves = [some(first), second].filter_map(move => move)
     fields = settled_fields(ending, moves)
     lateness = 1ms * rng.below(40)
     (_, early) = tasks.all(
-      () => tasks.map(moves, move => sprint.make(move)),
+      () => tasks.map(moves, move => countdown.make(move)),
       () => {
-        wait((due + lateness - Clock.now()).round_up(1ms))
-        sprint.read_everything(fields)
+        wait((countdown.due + lateness - Clock.now()).round_up(1ms))
+        countdown.read_everything(fields)
       },
     )
 
     expect not early.has(none)
-    for i, later in sprint.read_everything(fields) {
+    for i, later in countdown.read_everything(fields) {
       // If time is added then nothing ends, and a new raid is listed once it's saved.
       is_raid_list = later is some(shown) and shown.starts_with("/raids 200")
       if is_raid_list and moves.has(:add_time) and moves.has(:watch_bo) { continue }
@@ -1812,7 +1771,7 @@ fn mend_disk() {
 }
 
 // Bo's targets, the standings, the season, the list of seasons and his raid.
-fn Sprint.read_as_bo(self) -> List<Reply> {
+fn Countdown.read_as_bo(self) -> List<Reply> {
   at = "/seasons/{@season}"
   ["{at}/targets", "{at}/standings", "{at}", "/seasons", "/raids/{@raid}"].map(
     path => @bo.get(path)
@@ -1822,25 +1781,25 @@ fn Sprint.read_as_bo(self) -> List<Reply> {
 test "a write that's unsure takes no round back at a restart" with scenarios {
   move = each(Move.add_time, Move.send_open_layout)
   with_server(() => {
-    sprint = new_sprint()
-    wait_until(sprint.starts + 16s)
+    countdown = before_ending(:round)
+    wait_until(countdown.due - 20s)
     break_disk()
-    expect refusal_of(sprint.make(move)) == "503 unsure"
-    wait_until(sprint.starts + 46s)
-    earlier = sprint.read_as_bo()
+    expect refusal_of(countdown.make(move)) == "503 unsure"
+    wait_until(countdown.due + 10s)
+    earlier = countdown.read_as_bo()
 
-    wait_until(sprint.starts + 50s)
+    wait_until(countdown.due + 14s)
     kill()
     mend_disk()
     start([])
-    for i, later in sprint.read_as_bo() {
+    for i, later in countdown.read_as_bo() {
       expect later.status() == 200
       expect earlier[i].status() == 503 or earlier[i].body == later.body
     }
 
     // The write did count.
-    expect targets_of(sprint.bo, sprint.season)
-      == if move is :add_time { ["ann 1 3 {sprint.raid}"] } else { ["ann 1 3"] }
+    expect targets_of(countdown.bo, countdown.season)
+      == if move is :add_time { ["ann 1 3 {countdown.raid}"] } else { ["ann 1 3"] }
   })
 }
 
@@ -1868,43 +1827,43 @@ test "whatever the disk does to a write, nothing that was shown as ended is take
 ) with scenarios {
   set_time_limit(120s)
   with_server(() => {
-    (sprint, due) = before_ending(ending, has_queued)
+    countdown = before_ending(ending, has_queued)
     fields = settled_fields(ending, [move])
-    wait_until(due - 20s)
+    wait_until(countdown.due - 20s)
     cause(trouble)
-    _ = sprint.make(move)
-    wait_until(due + 10s)
-    earlier = sprint.read_everything(fields)
-    late_plan = sprint.make(:send_plan)
+    _ = countdown.make(move)
+    wait_until(countdown.due + 10s)
+    earlier = countdown.read_everything(fields)
+    late_plan = countdown.make(:send_plan)
 
     if recovery is :restart { kill() }
     if recovery is :power_cut { scenarios.power_loss() }
     mend_disk()
     if recovery is :no_restart { wait(2s) } else { start([]) }
-    for i, later in sprint.read_everything(fields) {
+    for i, later in countdown.read_everything(fields) {
       expect later is not none
       if earlier[i] is not none { expect earlier[i] == later }
     }
 
-    if late_plan.status() != 503 { expect sprint.make(:send_plan).body == late_plan.body }
+    if late_plan.status() != 503 { expect countdown.make(:send_plan).body == late_plan.body }
   })
 }
 
 test "an unsure write only holds back its own season, from its round's end until the disk is mended"
     with scenarios {
   with_server(() => {
-    sprint = new_sprint()
-    Sprint { starts, ann, bo, .. } = sprint
+    countdown = before_ending(:round)
+    Countdown { due, ann, bo, .. } = countdown
     other = host_season(ann, league_for(["ann", "bo"], rounds: 100, hours: 1)).text_at("id")
     _ = furnish(ann, other)
-    before = sprint.read_as_bo().map(reply => reply.body)
+    before = countdown.read_as_bo().map(reply => reply.body)
     break_disk()
-    expect refusal_of(sprint.make(:add_time)) == "503 unsure"
-    wait_until(starts + 35s)
-    expect sprint.read_as_bo().map(reply => reply.body) == before
+    expect refusal_of(countdown.make(:add_time)) == "503 unsure"
+    wait_until(due - 1s)
+    expect countdown.read_as_bo().map(reply => reply.body) == before
 
-    wait_until(starts + 46s)
-    expect sprint.read_as_bo().all(reply => reply.status() == 503)
+    wait_until(due + 10s)
+    expect countdown.read_as_bo().all(reply => reply.status() == 503)
     expect bo.get("/seasons/{other}").int_at("league.round") == 2
     expect targets_of(bo, other) == ["ann 1 3"]
 
@@ -1912,7 +1871,7 @@ test "an unsure write only holds back its own season, from its round's end until
     mend_disk()
     wait(2s)
     for _ in 0..2 {
-      expect targets_of(bo, sprint.season) == ["ann 2 3"]
+      expect targets_of(bo, countdown.season) == ["ann 2 3"]
       kill()
       start([])
     }
@@ -1921,18 +1880,18 @@ test "an unsure write only holds back its own season, from its round's end until
 
 // The answers are the same whatever she had queued, and whatever she sent.
 test "a disk that fails gives away no queued layout" with scenarios {
-  queued = each(some(stool_pantry()), none)
+  has_queued = each(true, false)
   move = each(Move.all)
   with_server(() => {
-    sprint = new_sprint(queued)
-    before = sprint.read_as_bo().map(reply => reply.body)
+    countdown = before_ending(:round, has_queued)
+    before = countdown.read_as_bo().map(reply => reply.body)
     break_disk()
-    expect refusal_of(sprint.make(move)) == "503 unsure"
-    expect sprint.read_as_bo().map(reply => reply.body) == before
-    expect refusal_of(watch(sprint.bo, sprint.season, "ann")) == "503 unavailable"
+    expect refusal_of(countdown.make(move)) == "503 unsure"
+    expect countdown.read_as_bo().map(reply => reply.body) == before
+    expect refusal_of(watch(countdown.bo, countdown.season, "ann")) == "503 unavailable"
 
-    wait_until(sprint.starts + 46s)
-    for reply in sprint.read_as_bo() {
+    wait_until(countdown.due + 10s)
+    for reply in countdown.read_as_bo() {
       expect reply.body == `{"error":"unavailable","message":"it can't be done now"}`
     }
   })
@@ -1942,18 +1901,18 @@ test "in whatever order writes and reads meet a round's end, each round shows on
     with scenarios {
   move = each(Move.add_time, Move.send_open_layout)
   with_server(() => {
-    sprint = new_sprint()
-    wait_until(sprint.starts + 36s - 1ms * each(1, 3))
+    countdown = before_ending(:round)
+    wait_until(countdown.due - 1ms * each(1, 3))
     (_, seen) = simulate(
       only: [],
       () => tasks.all(
-        () => sprint.make(move),
-        () => List.filled_by(3, _ => sprint.bo.get("/seasons/{sprint.season}/targets")),
+        () => countdown.make(move),
+        () => List.filled_by(3, _ => countdown.bo.get("/seasons/{countdown.season}/targets")),
       ),
     )
 
     wait(1s)
-    reads = seen + [sprint.bo.get("/seasons/{sprint.season}/targets")]
+    reads = seen + [countdown.bo.get("/seasons/{countdown.season}/targets")]
     var shown = reads.map(reply => (reply.int_at("round"), reply.int_at("items.0.revision")))
     shown.dedup()
     expect shown.map(((round, _)) => round) is [1] | [2] | [1, 2]
@@ -1974,8 +1933,8 @@ fn summarize(page: Reply) -> List<Text> { owners_in(page) + values_of("changed",
 test "a later page of the standings says if points or players have changed, and only then"
     with scenarios {
   with_server(() => {
-    (ann, bo, cy, dee) = (sign_up("ann"), sign_up("bo"), sign_up("cy"), sign_up("dee"))
-    (season, other) = (host_season(ann).text_at("id"), host_season(ann).text_at("id"))
+    Cast { season, ann, bo, cy, dee, .. } = new_season()
+    other = host_season(ann).text_at("id")
     for owner in [ann, bo, cy] {
       for id in [season, other] { _ = furnish(owner, id, readme_pantry()) }
     }
@@ -2007,7 +1966,7 @@ test "a later page of the standings says if points or players have changed, and 
 
 test "a queued layout changes neither a next nor the page that it gives" with scenarios {
   with_server(() => {
-    Cup { season, ann, bo, cy, .. } = opened_cup()
+    Cast { season, ann, bo, cy, .. } = rivals(readme_pantry(), cup)
     first = page_of(cy, season, limit: 1)
     second = page_of(cy, season, first.text_at("next"))
     for owner in [ann, bo] {
@@ -2077,7 +2036,7 @@ test "whatever happens between pages, they say so or show every player once" (
 test "the standings refuse a next that isn't theirs, since starting again would repeat players"
     with scenarios {
   with_server(() => {
-    Rivals { season, ann, bo } = rivals()
+    Cast { season, ann, bo, .. } = rivals()
     other = host_season(ann).text_at("id")
     for owner in [ann, bo] { _ = furnish(owner, other) }
     of_other = page_of(bo, other, limit: 1).text_at("next")
@@ -2107,13 +2066,13 @@ test "an older release's standings say when they change, and refuse its next" wi
   scenarios.run(main, autostart: false, () => {
     start_from_before_name_checks()
     bo = log_in("bo")
-    cup = bo.get("/seasons").text_at("items.0.id")
-    expect page_of(bo, cup, old_next).status() == 400
+    league = bo.get("/seasons").text_at("items.0.id")
+    expect page_of(bo, league, old_next).status() == 400
 
-    next = page_of(bo, cup, limit: 1).text_at("next")
-    expect summarize(page_of(bo, cup, next)) == ["bo"]
-    expect raid_ann(bo, cup, theft) == (3, 0)
-    expect summarize(page_of(bo, cup, next)) == ["changed=true"]
+    next = page_of(bo, league, limit: 1).text_at("next")
+    expect summarize(page_of(bo, league, next)) == ["bo"]
+    expect raid_ann(bo, league, theft) == (3, 0)
+    expect summarize(page_of(bo, league, next)) == ["changed=true"]
   })
 }
 
@@ -2186,7 +2145,7 @@ fn sentence_of(reply: Reply) -> Text { "{refusal_of(reply)} {reply.text_at("mess
 
 test "a refusal counts players, patrols and beats from 1, but a path doesn't" with scenarios {
   with_server(() => {
-    Rivals { season, ann, .. } = rivals()
+    Cast { season, ann, .. } = rivals()
     expect sentence_of(host_season(ann, league_for(["ann", "nobody"])))
       == "422 bad_players Player 2 isn't a member."
     expect sentence_of(host_season(ann, league_for(["ann", "bo", "ANN"])))
@@ -2246,13 +2205,13 @@ fn set_up_customer(name: Str) -> Customer {
   _ = submit(raider, watch(raider, season, name).text_at("id"), hasty)
   _ = watch(raider, season, name)
 
-  cup = host_season(owner, league_for([name, "{name}-raider"])).text_at("id")
-  for player in [owner, raider] { _ = furnish(player, cup) }
-  _ = furnish(owner, cup, glancing("H.C#"))
-  _ = submit(raider, watch(raider, cup, name).text_at("id"), hasty)
-  _ = watch(raider, cup, name)
-  _ = raider.get("/seasons/{cup}/targets")
-  _ = extend(owner, cup, 1)
+  league = host_season(owner, league_for([name, "{name}-raider"])).text_at("id")
+  for player in [owner, raider] { _ = furnish(player, league) }
+  _ = furnish(owner, league, glancing("H.C#"))
+  _ = submit(raider, watch(raider, league, name).text_at("id"), hasty)
+  _ = watch(raider, league, name)
+  _ = raider.get("/seasons/{league}/targets")
+  _ = extend(owner, league, 1)
   Customer { people: [owner, raider], leavers: [(spare, spare.new_request("POST", "/logout", ""))] }
 }
 
