@@ -13,6 +13,12 @@ import ./search
 
 fn with_server(scenario: fn()) { scenarios.run(main, scenario) }
 
+// The server is killed, so it gets no chance to save anything more.
+fn restart() {
+  kill()
+  start([])
+}
+
 fn sign_up(name: Str) -> TestClient {
   as_user(name).with_login(anonymous().post("/join", "name={name}&password={name}+password", :form))
 }
@@ -72,8 +78,7 @@ test "a season is saved once for each idempotency key, and survives a crash" wit
   with_server(() => {
     hal = sign_up("hal").with_header("idempotency-key", "k")
     id = host_season(hal).text_at("id")
-    kill()
-    start([])
+    restart()
     expect host_season(hal).text_at("id") == id
   })
 }
@@ -274,8 +279,7 @@ test "a plan is played once, and both sides get the same replay" with scenarios 
     expect raid.text_at("replay.1.picture.0") == "HXC....."
     expect submit(bo, id, patient).text_at("error") == "already_played"
 
-    kill()
-    start([])
+    restart()
     for side in [ann, bo] { expect side.get("/raids/{id}").body == raid.body }
   })
 }
@@ -369,16 +373,27 @@ test "a comic says how its raid ended" with scenarios {
   with_server(() => {
     Cast { season, bo, .. } = rivals()
     for (words, ending) in [(patient, "got away with the cheese"), ("wait", "gave up")] {
-      id = submit(bo, watch(bo, season, "ann").text_at("id"), words).text_at("id")
+      id = raid_ann(bo, season, words).text_at("id")
       expect bo.get("/raids/{id}/comic").body.lines()[0] == "In ann's pantry, bo's mouse {ending}."
     }
   })
 }
 
-// Raids Ann's pantry, and returns the points that went to the raider and to her.
-fn raid_ann(raider: TestClient, season: Str, words: Str) -> (Int, Int) {
-  raid = submit(raider, watch(raider, season, "ann").text_at("id"), words)
+// Watches Ann's pantry, and plays this plan on it.
+fn raid_ann(raider: TestClient, season: Str, words: Str) -> Reply {
+  submit(raider, watch(raider, season, "ann").text_at("id"), words)
+}
+
+// What a raid paid its raider, and its owner.
+fn points_of(raid: Reply) -> (Int, Int) {
   (raid.int_at("points.to_raider"), raid.int_at("points.to_owner"))
+}
+
+// Says how and when a raid ended, and what it paid its raider and its owner.
+fn report_of(raid: Reply) -> Text {
+  turn = raid.int_at("replay.{raid.int_at("replay.size") - 1}.turn")
+  (to_raider, to_owner) = points_of(raid)
+  "{raid.text_at("outcome")} on {turn} pays {to_raider} and {to_owner}"
 }
 
 fn standings(player: TestClient, season: Str) -> List<Text> {
@@ -396,14 +411,14 @@ test "each raider plays for three points on each layout" with scenarios {
     _ = furnish(cy, other_season)
     expect standings(ann, season).sorted() == ["1 ann 0", "1 bo 0", "1 cy 0"]
 
-    expect [hasty, patient, patient, hasty].map(words => raid_ann(bo, season, words))
+    expect [hasty, patient, patient, hasty].map(words => points_of(raid_ann(bo, season, words)))
       == [(0, 1), (2, 0), (0, 0), (0, 0)]
-    expect [hasty, "", hasty, hasty, patient].map(words => raid_ann(cy, season, words))
+    expect [hasty, "", hasty, hasty, patient].map(words => points_of(raid_ann(cy, season, words)))
       == [(0, 1), (0, 1), (0, 1), (0, 0), (0, 0)]
     expect standings(ann, season) == ["1 ann 4", "2 bo 2", "3 cy 0"]
 
     _ = furnish(ann, season, glancing("H.C#"))
-    expect raid_ann(bo, season, patient) == (3, 0)
+    expect points_of(raid_ann(bo, season, patient)) == (3, 0)
     wait(24h)
     expect standings(cy, season) == ["1 bo 5", "2 ann 4", "3 cy 0"]
     expect standings(cy, other_season) == ["1 cy 0"]
@@ -421,19 +436,11 @@ fn readme_pantry(last_row: Str = "........") -> Draft {
 
 const theft = "east ".repeat(7) + "west ".repeat(7)
 
-// Raids Ann's pantry, and says how and when that ended, and what it paid the raider and her.
-fn report_raid(raider: TestClient, season: Str, words: Str) -> Text {
-  raid = submit(raider, watch(raider, season, "ann").text_at("id"), words)
-  turn = raid.int_at("replay.{raid.int_at("replay.size") - 1}.turn")
-  (to_raider, to_owner) = (raid.int_at("points.to_raider"), raid.int_at("points.to_owner"))
-  "{raid.text_at("outcome")} on {turn} pays {to_raider} and {to_owner}"
-}
-
 test "a look at the whole of each patrol costs more than the theft then brings" with scenarios {
   with_server(() => {
     Cast { season, bo, .. } = rivals(readme_pantry())
-    expect report_raid(bo, season, "wait ".repeat(40)) == "gave_up on 40 pays 0 and 2"
-    expect report_raid(bo, season, theft) == "escaped on 14 pays 1 and 0"
+    expect report_of(raid_ann(bo, season, "wait ".repeat(40))) == "gave_up on 40 pays 0 and 2"
+    expect report_of(raid_ann(bo, season, theft)) == "escaped on 14 pays 1 and 0"
     expect standings(bo, season) == ["1 ann 2", "2 bo 1"]
   })
 }
@@ -441,18 +448,18 @@ test "a look at the whole of each patrol costs more than the theft then brings" 
 test "a short failure and a long one empty the purse" with scenarios {
   with_server(() => {
     Cast { season, bo, .. } = rivals(readme_pantry())
-    expect report_raid(bo, season, "wait ".repeat(6)) == "gave_up on 6 pays 0 and 1"
-    expect report_raid(bo, season, "wait ".repeat(7)) == "gave_up on 7 pays 0 and 2"
-    expect report_raid(bo, season, theft) == "escaped on 14 pays 0 and 0"
+    expect report_of(raid_ann(bo, season, "wait ".repeat(6))) == "gave_up on 6 pays 0 and 1"
+    expect report_of(raid_ann(bo, season, "wait ".repeat(7))) == "gave_up on 7 pays 0 and 2"
+    expect report_of(raid_ann(bo, season, theft)) == "escaped on 14 pays 0 and 0"
   })
 }
 
 test "a long plan that's cut short costs one point" with scenarios {
   with_server(() => {
     Cast { season, bo, .. } = rivals(readme_pantry())
-    expect report_raid(bo, season, "east ".repeat(3) + "wait ".repeat(37))
+    expect report_of(raid_ann(bo, season, "east ".repeat(3) + "wait ".repeat(37)))
       == "spotted on 4 pays 0 and 1"
-    expect report_raid(bo, season, theft) == "escaped on 14 pays 2 and 0"
+    expect report_of(raid_ann(bo, season, theft)) == "escaped on 14 pays 2 and 0"
   })
 }
 
@@ -460,7 +467,7 @@ test "an owner who is due more than is left gets what's left" with scenarios {
   with_server(() => {
     Cast { season, bo, .. } = rivals(readme_pantry())
     for paid in [2, 1, 0] {
-      expect report_raid(bo, season, "east ".repeat(6) + "west ".repeat(6))
+      expect report_of(raid_ann(bo, season, "east ".repeat(6) + "west ".repeat(6)))
         == "spotted on 7 pays 0 and {paid}"
     }
   })
@@ -471,18 +478,18 @@ test "a long look costs two points again on each revision, even of an earlier la
   with_server(() => {
     Cast { season, ann, bo, .. } = rivals(readme_pantry())
     look = "wait ".repeat(39) + "east"
-    expect report_raid(bo, season, look) == "gave_up on 40 pays 0 and 2"
+    expect report_of(raid_ann(bo, season, look)) == "gave_up on 40 pays 0 and 2"
     expect furnish(ann, season, readme_pantry(last_row: "n")).int_at("revision") == 2
-    expect report_raid(bo, season, look) == "gave_up on 40 pays 0 and 2"
+    expect report_of(raid_ann(bo, season, look)) == "gave_up on 40 pays 0 and 2"
     expect furnish(ann, season, readme_pantry()).int_at("revision") == 3
-    expect report_raid(bo, season, look) == "gave_up on 40 pays 0 and 2"
+    expect report_of(raid_ann(bo, season, look)) == "gave_up on 40 pays 0 and 2"
   })
 }
 
 test "a theft at the first try takes the whole purse, however long it took" with scenarios {
   with_server(() => {
     Cast { season, bo, .. } = rivals(readme_pantry())
-    expect report_raid(bo, season, theft) == "escaped on 14 pays 3 and 0"
+    expect report_of(raid_ann(bo, season, theft)) == "escaped on 14 pays 3 and 0"
   })
 }
 
@@ -498,7 +505,7 @@ test "the seventh turn costs a second point, however the raid fails" with scenar
   with_server(() => {
     cat = patrol(1, 1, "look_south ".repeat(turn - 1) + beats)
     Cast { season, bo, .. } = rivals(draft("HC", [cat]))
-    expect report_raid(bo, season, "east " + "wait ".repeat(plan_size - 1))
+    expect report_of(raid_ann(bo, season, "east " + "wait ".repeat(plan_size - 1)))
       == "{outcome} on {turn} pays 0 and {due}"
   })
 }
@@ -526,8 +533,7 @@ test "an older release's raids keep their points, and one that waited is scored 
     expect second.json_at("points") == `{"to_raider":0,"to_owner":2}`
     expect standings(bo, season) == ["1 ann 3", "2 bo 0"]
 
-    kill()
-    start([])
+    restart()
     for side in [ann, bo] {
       expect side.get("/raids/{first}").bytes() == old_reply
       expect side.get("/raids/{waiting}").body == second.body
@@ -573,11 +579,11 @@ test "anyone may play in a season that isn't a league, and a revision opens at o
       expect furnish(player, season, readme_pantry()).status() == 200
     }
 
-    expect [theft, theft].map(words => raid_ann(dee, season, words)) == [(3, 0), (0, 0)]
+    expect [theft, theft].map(words => points_of(raid_ann(dee, season, words))) == [(3, 0), (0, 0)]
 
     revised = furnish(ann, season, readme_pantry(last_row: "n"))
     expect revised.text_at("map.7") == "n......." and not revised.contains("next_layout")
-    expect raid_ann(dee, season, theft) == (3, 0)
+    expect points_of(raid_ann(dee, season, theft)) == (3, 0)
     expect not dee.get("/raids").contains("round")
     expect not dee.get("/seasons/{season}").contains("league")
     expect dee.get("/seasons/{season}/targets").status() == 404
@@ -667,17 +673,13 @@ test "a season's raids and standings agree with a plain model" (seed: u64) with 
         }
 
         raid = submit(players[i], plain.raids[at].id, words)
-        expect (raid.int_at("points.to_raider"), raid.int_at("points.to_owner"))
-          == plain.play(at, steals, turns)
+        expect points_of(raid) == plain.play(at, steals, turns)
       } else {
         id = watch(players[i], season, owner.name).text_at("id")
         plain.raids.push(PlainRaid { id, raider, owner, revision: plain.revisions[Int(owner)] })
       }
 
-      if rng.below(20) == 0 {
-        kill()
-        start([])
-      }
+      if rng.below(20) == 0 { restart() }
     }
 
     for player in Player.all {
@@ -735,7 +737,7 @@ test "a raider learns nothing of the beats that they haven't seen" with scenario
     expect submit(bo, id, "wait ".repeat(40)).status() == 409
 
     // The turns that come after the mouse is caught aren't played.
-    caught = submit(bo, watch(bo, season, "ann").text_at("id"), "east {"wait ".repeat(39)}")
+    caught = raid_ann(bo, season, "east {"wait ".repeat(39)}")
     expect caught.int_at("replay.size") == 2
 
     expect watch(bo, season, "ann").status() == 201
@@ -963,14 +965,14 @@ test "a league's pantry can be robbed afresh each round, and unpaid points don't
     with scenarios {
   with_server(() => {
     Cast { season, starts, bo, .. } = rivals(readme_pantry(), cup)
-    expect raid_ann(bo, season, "wait ".repeat(40)) == (0, 2)
+    expect points_of(raid_ann(bo, season, "wait ".repeat(40))) == (0, 2)
     for hours in [1, 2] {
       wait_until(starts + 1h * hours)
-      expect raid_ann(bo, season, theft) == (3, 0)
+      expect points_of(raid_ann(bo, season, theft)) == (3, 0)
     }
 
     expect standings(bo, season) == ["1 bo 6", "2 ann 2"]
-    expect raid_ann(bo, season, theft) == (0, 0)
+    expect points_of(raid_ann(bo, season, theft)) == (0, 0)
     expect all_items(bo, "/raids", ["round", "revision"]) == ["3 1", "3 1", "2 1", "1 1"]
   })
 }
@@ -1037,7 +1039,7 @@ test "a league's revision opens with the next round, though the server was down 
   with_server(() => {
     Cast { season, starts, ann, bo, cy, .. } = rivals(readme_pantry(), cup)
     expect targets_of(bo, season) == ["ann 1 3"]
-    expect report_raid(bo, season, theft) == "escaped on 14 pays 3 and 0"
+    expect report_of(raid_ann(bo, season, theft)) == "escaped on 14 pays 3 and 0"
 
     queued = furnish(ann, season, watchful_pantry())
     expect layouts_in(queued) == (1, readme_pantry(), watchful_pantry())
@@ -1045,8 +1047,8 @@ test "a league's revision opens with the next round, though the server was down 
     expect revisions_shown(bo, season) == ["ann 1", "bo 1"]
 
     expect layouts_in(furnish(cy, season, readme_pantry())) == (1, readme_pantry(), none)
-    expect report_raid(cy, season, theft) == "escaped on 14 pays 3 and 0"
-    expect report_raid(bo, season, theft) == "escaped on 14 pays 0 and 0"
+    expect report_of(raid_ann(cy, season, theft)) == "escaped on 14 pays 3 and 0"
+    expect report_of(raid_ann(bo, season, theft)) == "escaped on 14 pays 0 and 0"
     expect targets_of(bo, season) == ["ann 1 0", "cy 1 3"]
     expect all_items(ann, "/raids", ["round", "revision"]) == ["1 1", "1 1", "1 1"]
     old_raids = all_items(ann, "/raids", ["id"]).map(id => (id, ann.get("/raids/{id}").body))
@@ -1057,7 +1059,7 @@ test "a league's revision opens with the next round, though the server was down 
     expect bo.get("/seasons/{season}").int_at("league.round") == 2
     expect revisions_shown(bo, season) == ["ann 2", "bo 1", "cy 1"]
     expect targets_of(bo, season) == ["ann 2 3", "cy 1 3"]
-    expect report_raid(bo, season, theft) == "spotted on 3 pays 0 and 1"
+    expect report_of(raid_ann(bo, season, theft)) == "spotted on 3 pays 0 and 1"
     expect all_items(bo, "/raids", ["round", "revision"])[0] == "2 2"
 
     opened = ann.get("/seasons/{season}/pantry")
@@ -1114,7 +1116,7 @@ test "a queued layout opens even if nobody calls until the season has ended" wit
 test "setting the clock back gives no round a second layout or a second purse" with scenarios {
   with_server(() => {
     Cast { season, starts, ann, bo, .. } = rivals(readme_pantry(), cup)
-    expect report_raid(bo, season, "wait") == "gave_up on 1 pays 0 and 1"
+    expect report_of(raid_ann(bo, season, "wait")) == "gave_up on 1 pays 0 and 1"
     _ = furnish(ann, season, watchful_pantry())
     wait_until(starts + 90m)
     watched = watch(bo, season, "ann")
@@ -1126,11 +1128,11 @@ test "setting the clock back gives no round a second layout or a second purse" w
 
     expect refusal_of(submit(bo, watched.text_at("id"), theft)) == "409 round_over"
     expect revisions_shown(bo, season) == ["ann 1", "bo 1"]
-    expect report_raid(bo, season, theft) == "escaped on 14 pays 2 and 0"
+    expect report_of(raid_ann(bo, season, theft)) == "escaped on 14 pays 2 and 0"
 
     scenarios.move_clock(1h)
     expect watch(bo, season, "ann").body == watched.body
-    expect report_raid(bo, season, theft) == "spotted on 3 pays 0 and 1"
+    expect report_of(raid_ann(bo, season, theft)) == "spotted on 3 pays 0 and 1"
   })
 }
 
@@ -1143,7 +1145,7 @@ test "targets come in the host's order, with the caller's own purses and raids" 
     for owner in [ann, cy] { _ = furnish(owner, season) }
     expect targets_of(bo, season) == ["cy 1 3", "Ann 1 3"]  // He has no pantry yet.
     _ = furnish(bo, season)
-    expect raid_ann(bo, season, hasty) == (0, 1)
+    expect points_of(raid_ann(bo, season, hasty)) == (0, 1)
     id = watch(bo, season, "ann").text_at("id")
     expect targets_of(bo, season) == ["cy 1 3", "Ann 1 2 {id}"]
     expect targets_of(cy, season) == ["Ann 1 3", "bo 1 3"]
@@ -1274,10 +1276,7 @@ test "a league agrees with a plain model" (seed: u64) with scenarios {
         plain.waiting[(player, owner)] = raid.text_at("id")
       }
 
-      if rng.below(25) == 0 {
-        kill()
-        start([])
-      }
+      if rng.below(25) == 0 { restart() }
 
       reader = rng.below(3)
       plain.check(Player.all[reader], players[reader], season)
@@ -1303,7 +1302,7 @@ test "nobody else can tell that a layout is queued" with scenarios {
     )
 
     expect targets_of(bo, season) == ["ann 1 3"]
-    expect report_raid(bo, season, theft) == "escaped on 14 pays 3 and 0"
+    expect report_of(raid_ann(bo, season, theft)) == "escaped on 14 pays 3 and 0"
     id = watch(bo, season, "ann").text_at("id")
     expect bo.get("/raids/{id}/comic").status() == 200
     worlds.also_get(["/raids?limit=1", "/seasons/{season}/standings?limit=1"])
@@ -1347,7 +1346,8 @@ test "whatever races a round's end, each round's raids face one layout" with sce
     for raider in [bo, cy] {
       expect watch(raider, season, "ann").json_at("map") == json.encode(open.map)
       expect all_items(raider, "/raids", ["round", "revision"]).all(raid => raid is "1 1" | "2 2")
-      expect raid_ann(raider, season, theft) == if next is none { (3, 0) } else { (0, 1) }
+      expect points_of(raid_ann(raider, season, theft))
+        == if next is none { (3, 0) } else { (0, 1) }
     }
   })
 }
@@ -1383,8 +1383,7 @@ test "a host adds time to a season, again and again" with scenarios {
     for _ in 0..2 {
       expect bo.get("/seasons/{season}").body == longest.body
       expect bo.get("/seasons").json_at("items.0") == longest.body
-      kill()
-      start([])
+      restart()
     }
   })
 }
@@ -1445,8 +1444,7 @@ test "a season's end is never more than 87,600 hours away, though it may last lo
     wait_until(starts + 1h)
     expect moment_at(extend(ann, season, 1), "ends") == starts + 87_601h
 
-    kill()
-    start([])
+    restart()
     expect moment_at(ann.get("/seasons/{season}"), "ends") == starts + 87_601h
   })
 }
@@ -1499,12 +1497,11 @@ test "added time doesn't take a league back to a round that has ended" with scen
     longer = extend(ann, season, 3)
     expect longer.int_at("league.round") == 2
     expect moment_at(longer, "league.round_ends") == starts + 4h
-    kill()
-    start([])
+    restart()
     expect targets_of(bo, season) == ["ann 2 3", "cy 1 3 {waiting}"]
     expect refusal_of(submit(bo, lapsed, theft)) == "409 round_over"
     expect submit(bo, waiting, theft).int_at("points.to_raider") == 3
-    expect report_raid(bo, season, theft) == "spotted on 3 pays 0 and 1"
+    expect report_of(raid_ann(bo, season, theft)) == "spotted on 3 pays 0 and 1"
     expect layouts_in(furnish(ann, season, stool_pantry()))
       == (2, watchful_pantry(), stool_pantry())
 
@@ -1619,8 +1616,7 @@ test "seasons from before time could be added read as they did, and can be given
       if id == league { expect moment_at(longer, "league.round_ends") == starts + 2h }
     }
 
-    kill()
-    start([])
+    restart()
     expect changed_paths(ann) == ["/seasons", "/seasons/{season}", "/seasons/{league}"]
   })
 }
@@ -1872,8 +1868,7 @@ test "an unsure write only holds back its own season, from its round's end until
     wait(2s)
     for _ in 0..2 {
       expect targets_of(bo, countdown.season) == ["ann 2 3"]
-      kill()
-      start([])
+      restart()
     }
   })
 }
@@ -1942,21 +1937,20 @@ test "a later page of the standings says if points or players have changed, and 
     first = page_of(bo, season)
     next = first.text_at("next")
     expect summarize(first) == ["ann", "bo"] and summarize(page_of(bo, season, next)) == ["cy"]
-    kill()
-    start([])
+    restart()
     expect summarize(page_of(bo, season, next)) == ["cy"]
 
-    expect raid_ann(cy, season, theft) == (3, 0)
+    expect points_of(raid_ann(cy, season, theft)) == (3, 0)
     expect page_of(bo, season, next).body == `{"items":[],"next":null,"changed":true}`
     again = page_of(bo, season)
     newest = again.text_at("next")
     expect summarize(again) == ["cy", "ann"] and summarize(page_of(bo, season, newest)) == ["bo"]
 
-    expect raid_ann(cy, season, theft) == (0, 0)
+    expect points_of(raid_ann(cy, season, theft)) == (0, 0)
     expect watch(bo, season, "cy").status() == 201
     expect furnish(ann, season, stool_pantry()).int_at("revision") == 2
     expect extend(ann, season, 1).status() == 200
-    expect raid_ann(cy, other, theft) == (3, 0)
+    expect points_of(raid_ann(cy, other, theft)) == (3, 0)
     expect summarize(page_of(bo, season, newest)) == ["bo"]
 
     _ = furnish(dee, season, readme_pantry())
@@ -2013,10 +2007,7 @@ test "whatever happens between pages, they say so or show every player once" (
         4 => match rng.below(3) {
           0 => scenarios.move_clock(1h)
           1 => expect extend(players[0], season, 1).status() == 200
-          else => {
-            kill()
-            start([])
-          }
+          else => restart()
         }
         else => {
           if from == "" { (shown, has_changed) = ([], false) }
@@ -2071,7 +2062,7 @@ test "an older release's standings say when they change, and refuse its next" wi
 
     next = page_of(bo, league, limit: 1).text_at("next")
     expect summarize(page_of(bo, league, next)) == ["bo"]
-    expect raid_ann(bo, league, theft) == (3, 0)
+    expect points_of(raid_ann(bo, league, theft)) == (3, 0)
     expect summarize(page_of(bo, league, next)) == ["changed=true"]
   })
 }
@@ -2105,10 +2096,9 @@ test "a season that an older release saved keeps its name, and can be played and
     for i, name in ["a\nb", " "] {
       season = bo.get("/seasons").text_at("items.{i}.id")
       expect furnish(ann, season, stool_pantry()).status() == 200
-      expect raid_ann(bo, season, theft) == (3, 0)
+      expect points_of(raid_ann(bo, season, theft)) == (3, 0)
       expect extend(ann, season, 1).text_at("name") == name
-      kill()
-      start([])
+      restart()
       expect bo.get("/seasons/{season}").text_at("name") == name
     }
   })
