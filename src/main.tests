@@ -1690,29 +1690,37 @@ fn Countdown.make(self, move: Move) -> Reply {
   }
 }
 
-// The fields that an ending settles, after these moves. Only a league's revisions go by the clock.
-// If time is added then nothing ends, and a plan shows once it's saved, as it always does.
-fn settled_fields(ending: Ending, moves: [Move]) -> List<Text> {
-  var fields: List<Text> = ["round", "is_over", "error"]
+// The fields of the reply to `path` that an ending settles, after these moves. Only a league's
+// revisions go by the clock.
+fn settled_fields(path: Str, ending: Ending, moves: [Move]) -> List<Text> {
+  var fields: List<Text> = ["round", "is_over", "error", "outcome"]
   if ending is not :season { fields.push("revision") }
-  if not (moves.has(:add_time) and moves.has(:send_plan)) { fields.push("outcome") }
+
+  // If time is added then nothing ends, so a plan or a new raid only shows once it's saved.
+  if moves.has(:add_time) {
+    if moves.has(:send_plan) { fields.retain(field => field != "outcome") }
+    if moves.has(:watch_bo) and path == "/raids" { fields.clear() }
+  }
+
   fields
 }
 
 // Both players read every route at once, including any that's added later. For each read, this
-// returns its values of these fields, or none for a 503.
-fn Countdown.read_everything(self, fields: [Text]) -> List<Text?> {
+// returns its status and what the ending settles after these moves, or none for a 503.
+fn Countdown.read_everything(self, moves: [Move]) -> List<Text?> {
   paths = scenarios.served_routes()
     .filter(((method, _)) => method == "GET")
     .flat_map(((_, pattern)) => scenarios.fill_in_path(pattern, [@season, @raid]))
   expect paths.has("/seasons/{@season}/targets") and paths.has("/raids/{@raid}")
 
   tasks.map_index(2 * paths.size, i => {
-    reply = [@ann, @bo][i % 2].get(paths[i / 2])
+    path = paths[i / 2]
+    reply = [@ann, @bo][i % 2].get(path)
     if reply.status() == 503 { return none }
+    fields = settled_fields(path, @ending, moves)
     var values = fields.flat_map(field => values_of(field, reply.body))
     if fields.has("outcome") and reply.body.contains("is watching") { values.push("no outcome") }
-    "{paths[i / 2]} {reply.status()} {values}"
+    "{path} {reply.status()} {values}"
   })
 }
 
@@ -1736,23 +1744,17 @@ test "whatever is still being saved at an ending, reads after it show how things
     wait_until(countdown.due - 1ms * (50 + rng.below(200)))
     scenarios.set_disk_fault(:slow(1ms * (300 + rng.below(2_000))), optional: true)
     moves = [some(first), second].filter_map(move => move)
-    fields = settled_fields(ending, moves)
     lateness = 1ms * rng.below(40)
     (_, early) = tasks.all(
       () => tasks.map(moves, move => countdown.make(move)),
       () => {
         wait((countdown.due + lateness - Clock.now()).round_up(1ms))
-        countdown.read_everything(fields)
+        countdown.read_everything(moves)
       },
     )
 
     expect not early.has(none)
-    for i, later in countdown.read_everything(fields) {
-      // If time is added then nothing ends, and a new raid is listed once it's saved.
-      is_raid_list = later is some(shown) and shown.starts_with("/raids 200")
-      if is_raid_list and moves.has(:add_time) and moves.has(:watch_bo) { continue }
-      expect early[i] == later
-    }
+    expect early == countdown.read_everything(moves)
   })
 }
 
@@ -1824,19 +1826,18 @@ test "whatever the disk does to a write, nothing that was shown as ended is take
   set_time_limit(120s)
   with_server(() => {
     countdown = before_ending(ending, has_queued)
-    fields = settled_fields(ending, [move])
     wait_until(countdown.due - 20s)
     cause(trouble)
     _ = countdown.make(move)
     wait_until(countdown.due + 10s)
-    earlier = countdown.read_everything(fields)
+    earlier = countdown.read_everything([move])
     late_plan = countdown.make(:send_plan)
 
     if recovery is :restart { kill() }
     if recovery is :power_cut { scenarios.power_loss() }
     mend_disk()
     if recovery is :no_restart { wait(2s) } else { start([]) }
-    for i, later in countdown.read_everything(fields) {
+    for i, later in countdown.read_everything([move]) {
       expect later is not none
       if earlier[i] is not none { expect earlier[i] == later }
     }
