@@ -510,17 +510,33 @@ test "the seventh turn costs a second point, however the raid fails" with scenar
   })
 }
 
+// Starts the server on the files that an older release left in its data folder.
+fn with_old_data(files: [(Str, [u8])], scene: fn()) {
+  scenarios.run(main, autostart: false, () => {
+    for (name, bytes) in files { scenarios.write_file("data/{name}", bytes) }
+    start([])
+    scene()
+  })
+}
+
+// Each line of `recorded` has a path, and what Ann was sent for it. Returns the paths for which she
+// now gets something else.
+fn changed_paths(ann: TestClient, recorded: Str) -> List<Text> {
+  recorded.lines().filter_map(line => {
+    (path, body) = line.cut(' ')
+    if ann.get(path).body == body { none } else { "{path}" }
+  })
+}
+
 // The last release in which every failed raid paid 1 saved this data, in a scene like these. Ann
 // and Bo each have `readme_pantry`. Bo has played 40 waits on hers, and has a second raid waiting.
 // `old_reply` is what he was sent for the first. Don't record them again with a later release.
-const old_data = embed "old_release/data/"
-const old_reply: [u8] = embed "old_release/first_raid.json"
+const data_before_scouting_cost = embed "../test/old_data/before_scouting_cost/data/"
+const old_reply: [u8] = embed "../test/old_data/before_scouting_cost/first_raid.json"
 
 test "an older release's raids keep their points, and one that waited is scored by today's rule"
     with scenarios {
-  scenarios.run(main, autostart: false, () => {
-    for (name, bytes) in old_data { scenarios.write_file("data/{name}", bytes) }
-    start([])
+  with_old_data(data_before_scouting_cost, () => {
     (ann, bo) = (log_in("ann"), log_in("bo"))
     raids = bo.get("/raids")
     (season, first) = (raids.text_at("items.0.season"), raids.text_at("items.1.id"))
@@ -544,36 +560,24 @@ test "an older release's raids keep their points, and one that waited is scored 
 }
 
 // The last release without leagues saved this data. Ann and Bo each opened `readme_pantry`. Bo
-// failed once on hers and watched it again, and then she added a stool. Each line of the replies
-// has a path, and what Ann was sent for it. Don't record them again with a later release.
-const data_before_leagues = embed "before_leagues/data/"
-const replies_before_leagues: Str = embed "before_leagues/replies.txt"
-
-// Returns the id of the season that it has.
-fn start_from_before_leagues() -> Text {
-  for (name, bytes) in data_before_leagues { scenarios.write_file("data/{name}", bytes) }
-  start([])
-  log_in("ann").get("/seasons").text_at("items.0.id")
-}
+// failed once on hers and watched it again, and then she added a stool. Don't record them again
+// with a later release.
+const data_before_leagues = embed "../test/old_data/before_leagues/data/"
+const replies_before_leagues: Str = embed "../test/old_data/before_leagues/replies.txt"
 
 test "a season from before there were leagues reads exactly as it did" with scenarios {
-  scenarios.run(main, autostart: false, () => {
-    _ = start_from_before_leagues()
-    ann = log_in("ann")
+  with_old_data(data_before_leagues, () => {
     expect replies_before_leagues.lines().size == 7
-    for line in replies_before_leagues.lines() {
-      (path, body) = line.cut(' ')
-      expect ann.get(path).body == body
-    }
+    expect changed_paths(log_in("ann"), replies_before_leagues) == []
   })
 }
 
 test "anyone may play in a season that isn't a league, and a revision opens at once"
     with scenarios {
   is_old = each(true, false)
-  scenarios.run(main, autostart: false, () => {
-    saved = start_from_before_leagues()
+  with_old_data(data_before_leagues, () => {
     (ann, dee) = (log_in("ann"), sign_up("dee"))
+    saved = ann.get("/seasons").text_at("items.0.id")
     season = if is_old { saved } else { host_season(ann).text_at("id") }
     for player in [ann, dee] {
       expect furnish(player, season, readme_pantry()).status() == 200
@@ -1584,28 +1588,17 @@ test "whatever fails, added time that was answered is kept, and a retry doesn't 
 
 // The last release that couldn't add time saved this data. Ann hosts a season of 3 hours, and a
 // league of 3 hours and 3 rounds. In each, she and Bo opened `readme_pantry`, and his `theft` paid
-// him 3. The replies are listed as in `replies_before_leagues`. Don't record them again with a
-// later release.
-const data_before_extensions = embed "before_extensions/data/"
-const replies_before_extensions: Str = embed "before_extensions/replies.txt"
-
-// Returns the paths whose replies aren't the recorded ones.
-fn changed_paths(ann: TestClient) -> List<Text> {
-  expect replies_before_extensions.lines().size == 11
-  replies_before_extensions.lines().filter_map(line => {
-    (path, body) = line.cut(' ')
-    if ann.get(path).body == body { none } else { "{path}" }
-  })
-}
+// him 3. Don't record them again with a later release.
+const data_before_extensions = embed "../test/old_data/before_extensions/data/"
+const replies_before_extensions: Str = embed "../test/old_data/before_extensions/replies.txt"
 
 test "seasons from before time could be added read as they did, and can be given more"
     with scenarios {
-  scenarios.run(main, autostart: false, () => {
-    for (name, bytes) in data_before_extensions { scenarios.write_file("data/{name}", bytes) }
-    start([])
+  with_old_data(data_before_extensions, () => {
     wait(10m)
     ann = log_in("ann")
-    expect changed_paths(ann) == []
+    expect replies_before_extensions.lines().size == 11
+    expect changed_paths(ann, replies_before_extensions) == []
 
     listed = ann.get("/seasons")
     (league, season) = (listed.text_at("items.0.id"), listed.text_at("items.1.id"))
@@ -1617,7 +1610,8 @@ test "seasons from before time could be added read as they did, and can be given
     }
 
     restart()
-    expect changed_paths(ann) == ["/seasons", "/seasons/{season}", "/seasons/{league}"]
+    expect changed_paths(ann, replies_before_extensions)
+      == ["/seasons", "/seasons/{season}", "/seasons/{league}"]
   })
 }
 
@@ -2044,19 +2038,13 @@ test "the standings refuse a next that isn't theirs, since starting again would 
 // this data. Ann hosts a season named " " and then a league named "a\nb". She and Bo have opened
 // `readme_pantry` in each. `old_next` is from the league's standings. Don't record them again with
 // a later release.
-const data_before_name_checks = embed "before_name_checks/data/"
+const data_before_name_checks = embed "../test/old_data/before_name_checks/data/"
 
 const old_next =
   "H21B_qCAMDY2OGExM2UwOTZmNDg0M2Y2ZDhkMGUzNWFiZThlMzMAbTA2NjhhMTNlMDkxZDFhOWQzMjc0Yzg2YmU5NDkyNTE1"
 
-fn start_from_before_name_checks() {
-  for (name, bytes) in data_before_name_checks { scenarios.write_file("data/{name}", bytes) }
-  start([])
-}
-
 test "an older release's standings say when they change, and refuse its next" with scenarios {
-  scenarios.run(main, autostart: false, () => {
-    start_from_before_name_checks()
+  with_old_data(data_before_name_checks, () => {
     bo = log_in("bo")
     league = bo.get("/seasons").text_at("items.0.id")
     expect page_of(bo, league, old_next).status() == 400
@@ -2091,8 +2079,7 @@ test "a season's name can't be blank or hold a control character" with scenarios
 
 test "a season that an older release saved keeps its name, and can be played and extended"
     with scenarios {
-  scenarios.run(main, autostart: false, () => {
-    start_from_before_name_checks()
+  with_old_data(data_before_name_checks, () => {
     (ann, bo) = (log_in("ann"), log_in("bo"))
     for i, name in ["a\nb", " "] {
       season = bo.get("/seasons").text_at("items.{i}.id")
