@@ -1,49 +1,24 @@
 // These tests run the real server on a simulated network, disk and clock.
-import json { Json }
+import json
 import random
 import tasks
-import time
 import server/access_test { Customer }
 import server/request_search
-import server/scenarios { Reply, TestClient, anonymous, as_user, kill, start, wait }
+import server/scenarios { anonymous, as_user, kill, Reply, start, TestClient, wait }
 import server/two_worlds
 import ./layout { Draft }
 import ./samples { draft, patrol }
 import ./search
-
-fn with_server(scenario: fn()) { scenarios.run(main, scenario) }
-
-// The server is killed, so it gets no chance to save anything more.
-fn restart() {
-  kill()
-  start([])
+import /test/helpers/layouts {
+  glancing, hasty, patient, readme_pantry, stool_pantry, theft, watchful_pantry,
 }
-
-fn sign_up(name: Str) -> TestClient {
-  as_user(name).with_login(anonymous().post("/join", "name={name}&password={name}+password", :form))
+import /test/helpers/replies {
+  all_items, layouts_in, moment_at, owners_in, page_of, points_of, refusal_of, report_of,
+  sentence_of, standings, summarize, targets_of, values_of,
 }
-
-fn log_in(name: Str) -> TestClient {
-  as_user(name)
-    .with_login(anonymous().post("/login", "name={name}&password={name}+password", :form))
-}
-
-// These have no limits, so that a test can send what the server should refuse.
-data LeagueTerms { players: List<Text>, rounds: Int }
-
-data Terms is Json {
-  name: Text = "Spring",
-  furniture_budget: Int = 20,
-  length_hours: Int = 24,
-  league: LeagueTerms? = none,
-}
-
-fn league_for(players: List<Text>, rounds: Int = 3, hours: Int = 3) -> Terms {
-  Terms { name: "Cup", length_hours: hours, league: LeagueTerms { players, rounds } }
-}
-
-fn host_season(host: TestClient, terms: Terms = Terms {}) -> Reply {
-  host.post("/seasons", json.encode(terms))
+import /test/helpers/steps {
+  Cast, cup, extend, furnish, host_season, league_for, log_in, new_season, raid_ann, restart,
+  rivals, set_clock, sign_up, submit, Terms, wait_until, watch, with_server,
 }
 
 test "a host sets a season's furniture budget and length" with scenarios {
@@ -97,15 +72,6 @@ test "every member sees the seasons, newest first, and which are over" with scen
     expect ann.get("/seasons/{short}").json_at("is_over") == "true"
     expect ann.get("/seasons/missing").status() == 404
   })
-}
-
-// The cat looks across the mouse's way on the first turn of every four.
-fn glancing(top_rows: Str = "H.C") -> Draft {
-  draft(top_rows, [patrol(1, 5, "look_north look_east look_east look_east")])
-}
-
-fn furnish(owner: TestClient, season: Str, given: Draft = glancing()) -> Reply {
-  owner.put("/seasons/{season}/pantry", json.encode(given))
 }
 
 test "a pantry opens with a safe route, and its owner can revise it" with scenarios {
@@ -164,36 +130,6 @@ test "a pantry has 1 to 3 cats, with 1 to 12 beats each" with scenarios {
     expect [0, 1, 12, 13].map(beats => furnish_with_cats(ann, season, 1, beats))
       == [400, 200, 200, 400]
   })
-}
-
-// A season that Ann hosts, and the members that a scene can call on.
-data Cast {
-  season: Text,
-  starts: Moment,
-  ann: TestClient,
-  bo: TestClient,
-  cy: TestClient,
-  dee: TestClient,
-}
-
-// Nobody has opened a pantry yet.
-fn new_season(terms: Terms = Terms {}) -> Cast {
-  (ann, bo, cy, dee) = (sign_up("ann"), sign_up("bo"), sign_up("cy"), sign_up("dee"))
-  made = host_season(ann, terms)
-  expect made.status() == 201
-  starts = moment_at(made, "ends") - 1h * terms.length_hours
-  Cast { season: made.text_at("id"), starts, ann, bo, cy, dee }
-}
-
-// Ann and Bo have each opened this layout.
-fn rivals(given: Draft = glancing(), terms: Terms = Terms {}) -> Cast {
-  cast = new_season(terms)
-  for owner in [cast.ann, cast.bo] { expect furnish(owner, cast.season, given).status() == 200 }
-  cast
-}
-
-fn watch(raider: TestClient, season: Str, owner: Str) -> Reply {
-  raider.post("/seasons/{season}/raids", json.object().put("owner", owner).finish())
 }
 
 test "a raider watches six turns, and only the two sides can see the raid" with scenarios {
@@ -258,14 +194,6 @@ test "whoever is in the standings can be raided by the name that's shown there" 
       expect raid.text_at("owner") == owner
     }
   })
-}
-
-// Two plans for the `glancing` layout.
-const patient = "wait east east west west"
-const hasty = "east east west west"
-
-fn submit(raider: TestClient, raid: Str, words: Str) -> Reply {
-  raider.post("/raids/{raid}/plan", json.object().put("plan", words.words().list()).finish())
 }
 
 test "a plan is played once, and both sides get the same replay" with scenarios {
@@ -379,30 +307,6 @@ test "a comic says how its raid ended" with scenarios {
   })
 }
 
-// Watches Ann's pantry, and plays this plan on it.
-fn raid_ann(raider: TestClient, season: Str, words: Str) -> Reply {
-  submit(raider, watch(raider, season, "ann").text_at("id"), words)
-}
-
-// What a raid paid its raider, and its owner.
-fn points_of(raid: Reply) -> (Int, Int) {
-  (raid.int_at("points.to_raider"), raid.int_at("points.to_owner"))
-}
-
-// Says how and when a raid ended, and what it paid its raider and its owner.
-fn report_of(raid: Reply) -> Text {
-  turn = raid.int_at("replay.{raid.int_at("replay.size") - 1}.turn")
-  (to_raider, to_owner) = points_of(raid)
-  "{raid.text_at("outcome")} on {turn} pays {to_raider} and {to_owner}"
-}
-
-fn standings(player: TestClient, season: Str) -> List<Text> {
-  page = player.get("/seasons/{season}/standings")
-  List.filled_by(page.int_at("items.size"), i => {
-    "{page.int_at("items.{i}.rank")} {page.text_at("items.{i}.owner")} {page.int_at("items.{i}.points")}"
-  })
-}
-
 test "each raider plays for three points on each layout" with scenarios {
   with_server(() => {
     Cast { season, ann, bo, cy, .. } = rivals()
@@ -425,16 +329,6 @@ test "each raider plays for three points on each layout" with scenarios {
     expect cy.get("/seasons/missing/standings").status() == 404
   })
 }
-
-// The pantry of the README's first raid, and a plan that robs it in 14 turns.
-fn readme_pantry(last_row: Str = "........") -> Draft {
-  draft("........ .##.#.#. Hn....C. .##.#.#. . . . {last_row}", [
-    patrol(3, 5, "look_east look_east look_south look_north"),
-    patrol(5, 0, "east east south north west west look_south look_south"),
-  ])
-}
-
-const theft = "east ".repeat(7) + "west ".repeat(7)
 
 test "a look at the whole of each patrol costs more than the theft then brings" with scenarios {
   with_server(() => {
@@ -592,20 +486,6 @@ test "anyone may play in a season that isn't a league, and a revision opens at o
     expect not dee.get("/seasons/{season}").contains("league")
     expect dee.get("/seasons/{season}/targets").status() == 404
   })
-}
-
-// Every item of a list, fetched one to a page.
-fn all_items(player: TestClient, path: Str, fields: [Str]) -> List<Text> {
-  var items = List<Text>(), from = ""
-  loop {
-    page = player.get("{path}?limit=1&from={from}")
-    if page.int_at("items.size") > 0 {
-      items.push(fields.map(field => page.text_at("items.0.{field}")).join(" "))
-    }
-
-    if page.json_at("next") == "null" { return items }
-    from = page.text_at("next")
-  }
 }
 
 type Player = ann | bo | cy
@@ -852,24 +732,6 @@ test "whatever fails, a raid that was answered is kept, and a retry doesn't scor
   })
 }
 
-fn moment_at(reply: Reply, path: Str) -> Moment {
-  time.parse(reply.text_at(path)) else panic("that isn't a time")
-}
-
-// Three rounds of an hour each, for Ann, Bo and Cy. Dee is only a member.
-const cup = league_for(["ann", "BO", "cy"])
-
-// A scene waits for whole milliseconds.
-fn wait_until(moment: Moment) {
-  wait((moment - Clock.now()).round_up(1ms))
-  expect Clock.now().ms() == moment.ms()
-}
-
-// This jumps from wherever the server's clock is.
-fn set_clock(moment: Moment) {
-  scenarios.move_clock(moment - Moment.from_ms(scenarios.checkpoint().at))
-}
-
 test "a league shows its players, and the round that the clock has reached" with scenarios {
   with_server(() => {
     Cast { season, starts, dee, .. } = new_season(cup)
@@ -925,8 +787,6 @@ test "a league has 2 to 32 different members, and 1 to 100 rounds" with scenario
   })
 }
 
-fn refusal_of(reply: Reply) -> Text { "{reply.status()} {reply.text_at("error")}" }
-
 // What a member gets for each thing that only a player may do.
 fn refusals_of(member: TestClient, season: Str) -> List<Text> {
   [
@@ -952,16 +812,6 @@ test "other members can read a league, but not play in it, even if they host it"
     for member in [dee, ann] {
       expect refusals_of(member, for_three).all(refusal => refusal == "409 season_over")
     }
-  })
-}
-
-// Each of a player's targets, as its owner, revision and points left, and any raid that's waiting.
-fn targets_of(player: TestClient, season: Str) -> List<Text> {
-  page = player.get("/seasons/{season}/targets")
-  List.filled_by(page.int_at("items.size"), i => {
-    fields = ["owner", "revision", "points_left", "raid"]
-    shown = if page.json_at("items.{i}").contains(`"raid"`) { 4 } else { 3 }
-    fields[..shown].map(field => page.text_at("items.{i}.{field}")).join(" ")
   })
 }
 
@@ -1010,28 +860,6 @@ test "a raid that's unplayed when its round ends lapses" with scenarios {
     expect refusal_of(submit(bo, again.text_at("id"), theft)) == "409 already_played"
     expect standings(bo, season) == ["1 bo 3", "2 ann 0"]
   })
-}
-
-// `readme_pantry`, but its first cat spots the `theft` on turn 3.
-fn watchful_pantry() -> Draft {
-  var changed = readme_pantry()
-  changed.patrols[0] = patrol(3, 5, "look_east look_east look_north look_south")
-  changed
-}
-
-fn stool_pantry() -> Draft { readme_pantry(last_row: "n") }
-
-// An owner's view of their pantry, as its revision, its open layout and any that's queued.
-fn layouts_in(pantry: Reply) -> (Int, Draft, Draft?) {
-  expect pantry.status() == 200
-  open = json.decode<Draft>(pantry.body)
-  next = if pantry.contains("next_layout") {
-    json.decode<Draft>(pantry.json_at("next_layout"))
-  } else {
-    none
-  }
-
-  (pantry.int_at("revision"), open, next)
 }
 
 fn revisions_shown(member: TestClient, season: Str) -> List<Text> {
@@ -1368,10 +1196,6 @@ test "whatever fails, a queued layout that was answered opens" with scenarios {
     expect open == stool_pantry() or (open == watchful_pantry() and reply.end is not :status(200))
     expect watch(bo, season, "ann").json_at("map") == json.encode(open.map)
   })
-}
-
-fn extend(host: TestClient, season: Str, hours: Int) -> Reply {
-  host.post("/seasons/{season}/extend", json.object().put("hours", hours).finish())
 }
 
 test "a host adds time to a season, again and again" with scenarios {
@@ -1718,12 +1542,6 @@ fn Countdown.read_everything(self, moves: [Move]) -> List<Text?> {
   })
 }
 
-// Each value that the field has, anywhere in some JSON.
-fn values_of(field: Str, body: Str) -> List<Text> {
-  pieces = body.split_text("\"{field}\":").list()
-  pieces[1..].map(rest => "{field}={rest.cut(',').0.cut('}').0}")
-}
-
 test "whatever is still being saved at an ending, reads after it show how things really ended" (
   ending: Ending,
   has_queued: Bool,
@@ -1908,17 +1726,6 @@ test "in whatever order writes and reads meet a round's end, each round shows on
     expect shown.map(((round, _)) => round) is [1] | [2] | [1, 2]
   })
 }
-
-fn page_of(member: TestClient, season: Str, from: Str = "", limit: Int = 2) -> Reply {
-  member.get("/seasons/{season}/standings?limit={limit}&from={from}")
-}
-
-fn owners_in(page: Reply) -> List<Text> {
-  List.filled_by(page.int_at("items.size"), i => page.text_at("items.{i}.owner"))
-}
-
-// A page's owners, and then its `changed` if it has one.
-fn summarize(page: Reply) -> List<Text> { owners_in(page) + values_of("changed", page.body) }
 
 test "a later page of the standings says if points or players have changed, and only then"
     with scenarios {
@@ -2118,8 +1925,6 @@ test "each character is refused or kept as it should be, wherever it is in a nam
     }
   })
 }
-
-fn sentence_of(reply: Reply) -> Text { "{refusal_of(reply)} {reply.text_at("message")}" }
 
 test "a refusal counts players, patrols and beats from 1, but a path doesn't" with scenarios {
   with_server(() => {
