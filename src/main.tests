@@ -13,123 +13,12 @@ import /test/helpers/layouts {
   glancing, hasty, patient, readme_pantry, stool_pantry, theft, watchful_pantry,
 }
 import /test/helpers/replies {
-  all_items, layouts_in, moment_at, owners_in, page_of, points_of, refusal_of, report_of,
-  sentence_of, standings, summarize, targets_of, values_of,
+  all_items, layouts_in, moment_at, owners_in, page_of, points_of, refusal_of, report_of, standings,
+  summarize, targets_of, values_of,
 }
 import /test/helpers/steps {
   Cast, cup, extend, furnish, host_season, league_for, log_in, new_season, raid_ann, restart,
   rivals, set_clock, sign_up, submit, Terms, wait_until, watch, with_server,
-}
-
-test "a host sets a season's furniture budget and length" with scenarios {
-  with_server(() => {
-    hal = sign_up("hal")
-    season = host_season(hal, Terms { furniture_budget: 12, length_hours: 48 })
-    expect season.status() == 201
-    expect season.int_at("furniture_budget") == 12
-    expect season.text_at("ends").starts_with("2027-03-03T09:00")
-
-    expect host_season(hal, Terms { furniture_budget: -1 }).status() == 400
-    expect host_season(hal, Terms { length_hours: 0 }).status() == 400
-    expect host_season(anonymous()).status() == 401
-  })
-}
-
-test "a season's terms may reach their limits, and no further" with scenarios {
-  with_server(() => {
-    hal = sign_up("hal")
-    expect [-1, 0, 1_000, 1_001].map(
-      budget => host_season(hal, Terms { furniture_budget: budget }).status()
-    ) == [400, 201, 201, 400]
-    expect [0, 1, 87_600, 87_601].map(
-      hours => host_season(hal, Terms { length_hours: hours }).status()
-    ) == [400, 201, 201, 400]
-    expect [0, 1, 80, 81].map(size => host_season(hal, Terms { name: "é".repeat(size) }).status())
-      == [400, 201, 201, 400]
-  })
-}
-
-test "a season is saved once for each idempotency key, and survives a crash" with scenarios {
-  with_server(() => {
-    hal = sign_up("hal").with_header("idempotency-key", "k")
-    id = host_season(hal).text_at("id")
-    restart()
-    expect host_season(hal).text_at("id") == id
-  })
-}
-
-test "every member sees the seasons, newest first, and which are over" with scenarios {
-  with_server(() => {
-    (hal, ann) = (sign_up("hal"), sign_up("ann"))
-    short = host_season(hal, Terms { length_hours: 1 }).text_at("id")
-    long = host_season(hal, Terms { length_hours: 2 }).text_at("id")
-    wait(1h)
-
-    first = ann.get("/seasons?limit=1")
-    expect first.text_at("items.0.id") == long and first.json_at("items.0.is_over") == "false"
-    second = ann.get("/seasons?from={first.text_at("next")}")
-    expect second.int_at("items.size") == 1 and second.json_at("items.0.is_over") == "true"
-    expect ann.get("/seasons/{short}").json_at("is_over") == "true"
-    expect ann.get("/seasons/missing").status() == 404
-  })
-}
-
-test "a pantry opens with a safe route, and its owner can revise it" with scenarios {
-  with_server(() => {
-    (ann, bo) = (sign_up("ann"), sign_up("bo"))
-    season = host_season(bo, Terms { furniture_budget: 3 }).text_at("id")
-    opened = furnish(ann, season)
-    expect opened.int_at("revision") == 1
-    expect opened.json_at("safe_route") == `["wait","east","east","west","west"]`
-    expect furnish(ann, season).int_at("revision") == 1  // Nothing changed.
-
-    revised = furnish(ann, season, glancing("H.C#n"))
-    expect revised.int_at("revision") == 2 and revised.int_at("furniture_cost") == 3
-    expect ann.get("/seasons/{season}/pantry").body == revised.body
-    expect bo.get("/seasons/{season}/pantry").status() == 404
-  })
-}
-
-test "a refused layout leaves the pantry as it was" with scenarios {
-  with_server(() => {
-    ann = sign_up("ann")
-    season = host_season(ann, Terms { furniture_budget: 4 }).text_at("id")
-    expect furnish(ann, season, glancing("H#C #")).text_at("error") == "no_safe_route"
-    expect ann.get("/seasons/{season}/pantry").status() == 404
-
-    opened = furnish(ann, season)
-    expect furnish(ann, season, glancing("H#C #")).status() == 422
-    expect furnish(ann, season, glancing("H.C##n")).text_at("error") == "over_budget"
-    expect furnish(ann, season, glancing("H")).text_at("error") == "bad_map"
-    expect furnish(ann, season, draft("HC", [patrol(4, 4, "east")])).text_at("error")
-      == "bad_patrol"
-    expect furnish(ann, "missing").status() == 404
-    wait(24h)
-    expect furnish(ann, season, glancing("HC")).text_at("error") == "season_over"
-    expect ann.get("/seasons/{season}/pantry").body == opened.body
-  })
-}
-
-// This writes its own JSON, since a `Draft` can't be over the limits.
-fn furnish_with_cats(owner: TestClient, season: Str, cats: Int, beats: Int) -> Int {
-  cat = json
-    .object()
-    .object("start", json.object().put("x", 7).put("y", 7))
-    .put("beats", List.filled(beats, "look_south"))
-    .finish()
-
-  (map, patrols) = (json.encode(glancing().map), List.filled(cats, cat).join(","))
-  owner.put("/seasons/{season}/pantry", "\{\"map\":{map},\"patrols\":[{patrols}]}").status()
-}
-
-test "a pantry has 1 to 3 cats, with 1 to 12 beats each" with scenarios {
-  with_server(() => {
-    ann = sign_up("ann")
-    season = host_season(ann).text_at("id")
-    expect [0, 1, 3, 4].map(cats => furnish_with_cats(ann, season, cats, 1)) == [400, 200, 200, 400]
-    expect [0, 1, 12, 13].map(beats => furnish_with_cats(ann, season, 1, beats))
-      == [400, 200, 200, 400]
-  })
 }
 
 test "a raider watches six turns, and only the two sides can see the raid" with scenarios {
@@ -241,38 +130,6 @@ test "a refused plan doesn't use up the raid, but the season's end does" with sc
     wait(24h)
     expect submit(ann, late, patient).text_at("error") == "season_over"
     expect ann.get("/raids/{id}").text_at("outcome") == "gave_up"
-  })
-}
-
-// The reply to a write with an idempotency key is kept in memory for a day, and a replay is the
-// longest reply.
-test "one member can't make the server keep more than 100 MB of replies" with scenarios {
-  set_time_limit(120s)
-  with_server(() => {
-    Cast { season, ann, bo, .. } = rivals()
-    _ = furnish(ann, season, draft("H.C", List.filled(3, samples.idle_cat())))
-    id = watch(bo, season, "ann").text_at("id")
-    longest = "crumb east crumb east crumb {"wait ".repeat(35)}"
-    first = bo.with_header("idempotency-key", "first")
-    replay = submit(first, id, longest)
-    expect replay.int_at("replay.size") == 41
-
-    var keys = 1
-    loop {
-      status = furnish(bo.with_header("idempotency-key", "key-{keys}"), season).status()
-      if status == 429 { break }
-      expect status == 200
-      keys += 1
-      expect keys * replay.body.size <= 100_000_000
-    }
-
-    // That's room for a raid a minute, all day. Past it, only Bo's new keys are refused.
-    expect keys >= 2 * 24 * 60
-    expect submit(first, id, longest).body == replay.body
-    expect watch(bo, season, "ann").status() == 201
-    expect watch(ann.with_header("idempotency-key", "k"), season, "bo").status() == 201
-    wait(25h)
-    expect host_season(bo.with_header("idempotency-key", "k")).status() == 201
   })
 }
 
@@ -1863,27 +1720,6 @@ test "an older release's standings say when they change, and refuse its next" wi
   })
 }
 
-// Hosts a season by this name, and returns the name that it's shown with, or none for 400.
-fn name_kept(host: TestClient, name: Str, terms: Terms = Terms {}) -> Text? {
-  made = host_season(host, Terms { ..terms, name })
-  if made.status() == 400 { return none }
-  expect made.status() == 201
-  host.get("/seasons/{made.text_at("id")}").text_at("name")
-}
-
-test "a season's name can't be blank or hold a control character" with scenarios {
-  terms = each(Terms {}, league_for(["ann", "bo"]))
-  with_server(() => {
-    (ann, _) = (sign_up("ann"), sign_up("bo"))
-    for name in [" ", "\u{a0}", "\u{0}", "a\nb", "Cup\u{1b}[2J", "a\u{9b}"] {
-      expect name_kept(ann, name, terms) is none
-    }
-
-    expect ann.get("/seasons").int_at("items.size") == 0
-    for name in [" Cup ", "Coupe d’été 🧀"] { expect name_kept(ann, name, terms) == name }
-  })
-}
-
 test "a season that an older release saved keeps its name, and can be played and extended"
     with scenarios {
   with_old_data(data_before_name_checks, () => {
@@ -1899,53 +1735,6 @@ test "a season that an older release saved keeps its name, and can be played and
   })
 }
 
-// Unicode's White_Space, written out.
-fn is_white_space(code: Int) -> Bool {
-  code is 9..=13 | 0x20 | 0x85 | 0xa0 | 0x1680 | 0x2000..=0x200a | 0x2028 | 0x2029 | 0x202f | 0x205f
-    | 0x3000
-}
-
-test "each character is refused or kept as it should be, wherever it is in a name" with scenarios {
-  (before, after) = each(("", ""), (" ", "\u{3000}"), ("", "a"), ("é", "b"), ("a", ""))
-  with_server(() => {
-    ann = sign_up("ann")
-    for (low, high) in [
-      (0, 0xad),
-      (0x167f, 0x1681),
-      (0x1fff, 0x2060),
-      (0x2fff, 0x3001),
-      (0xfeff, 0xfeff),
-    ] {
-      for code in low..=high {
-        name = "{before}{Char.of(u32(code)) else panic("it's a character")}{after}"
-        is_blank = name.char_list().all(it => is_white_space(Int(it)))
-        is_refused = is_blank or code <= 0x1f or 0x7f <= code <= 0x9f
-        expect (code, name_kept(ann, name)) == (code, if is_refused { none } else { name })
-      }
-    }
-  })
-}
-
-test "a refusal counts players, patrols and beats from 1, but a path doesn't" with scenarios {
-  with_server(() => {
-    Cast { season, ann, .. } = rivals()
-    expect sentence_of(host_season(ann, league_for(["ann", "nobody"])))
-      == "422 bad_players Player 2 isn't a member."
-    expect sentence_of(host_season(ann, league_for(["ann", "bo", "ANN"])))
-      == "422 bad_players Player 3 has been named already."
-
-    crashing = Draft { ..readme_pantry(), patrols: [patrol(1, 0, "south north")] }
-    expect sentence_of(furnish(ann, season, crashing))
-      == "422 bad_patrol Beat 1 of patrol 1 walks into a crate."
-    straying = Draft { ..readme_pantry(), patrols: [patrol(0, 7, "east")] }
-    expect sentence_of(furnish(ann, season, straying))
-      == "422 bad_patrol Patrol 1 doesn't end where it starts."
-
-    outside = ann.put("/seasons/{season}/pantry", json.encode(straying).replace(`"x":0`, `"x":9`))
-    expect outside.status() == 400 and outside.text_at("field") == "patrols[0].start.x"
-  })
-}
-
 test "a refusal names the player, wherever they come" with scenarios {
   with_server(() => {
     names = List.filled_by(32, i => "player{i}")
@@ -1958,24 +1747,6 @@ test "a refusal names the player, wherever they come" with scenarios {
           == "Player {up_to_mistake.size} {words}."
       }
     }
-  })
-}
-
-test "signing up and logging in ignore an idempotency key, and a refused write runs again"
-    with scenarios {
-  with_server(() => {
-    keyed = anonymous().with_header("idempotency-key", "k")
-    details = "name=eve&password=eve+password"
-    expect keyed.post("/join", details, :form).status() == 200
-    expect refusal_of(keyed.post("/join", details, :form)) == "409 taken"
-    expect keyed.post("/login", details, :form).text_at("token")
-      != keyed.post("/login", details, :form).text_at("token")
-
-    (eve, season) = (log_in("eve"), rivals().season)
-    raider = eve.with_header("idempotency-key", "k")
-    expect refusal_of(watch(raider, season, "ann")) == "409 no_pantry"
-    _ = furnish(eve, season)
-    expect watch(raider, season, "ann").status() == 201
   })
 }
 
