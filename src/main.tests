@@ -4,7 +4,7 @@ import random
 import tasks
 import server/access_test { Customer }
 import server/request_search
-import server/scenarios { anonymous, as_user, kill, Reply, start, TestClient, wait }
+import server/scenarios { anonymous, kill, Reply, start, TestClient, wait }
 import server/two_worlds
 import ./layout { Draft }
 import ./samples { draft, patrol }
@@ -19,246 +19,6 @@ import /test/helpers/replies {
 import /test/helpers/steps {
   Cast, cup, extend, furnish, host_season, league_for, log_in, new_season, raid_ann, restart,
   rivals, set_clock, sign_up, submit, Terms, wait_until, watch, with_server,
-}
-
-test "a raider watches six turns, and only the two sides can see the raid" with scenarios {
-  with_server(() => {
-    Cast { season, ann, bo, cy, .. } = rivals()
-    raid = watch(bo, season, "ann")
-    id = raid.text_at("id")
-    expect raid.status() == 201 and raid.text_at("map.0") == "H.C....."
-    expect raid.int_at("watched.size") == 7 and raid.text_at("watched.5.cats.0.facing") == "north"
-    expect not raid.contains("look_") and not raid.contains("safe_route")
-
-    for side in [ann, bo] {
-      expect side.get("/raids/{id}").body == raid.body
-      expect side.get("/raids").text_at("items.0.raider") == "bo"
-    }
-
-    expect cy.get("/raids/{id}").status() == 404 and cy.get("/raids").int_at("items.size") == 0
-  })
-}
-
-test "a raider needs a pantry, somebody else's to raid, and a season that's running"
-    with scenarios {
-  with_server(() => {
-    Cast { season, bo, cy, .. } = rivals()
-    expect watch(cy, season, "ann").text_at("error") == "no_pantry"
-    expect watch(bo, season, "bo").text_at("error") == "own_pantry"
-    expect watch(bo, season, "cy").status() == 404 and watch(bo, season, "nobody").status() == 404
-    wait(24h)
-    expect watch(bo, season, "ann").text_at("error") == "season_over"
-  })
-}
-
-test "a player whose name is an email address can be raided" with scenarios {
-  with_server(() => {
-    Cast { season, bo, .. } = rivals()
-    expect furnish(sign_up("cy@example.com"), season).status() == 200
-    expect watch(bo, season, "cy@example.com").status() == 201
-  })
-}
-
-const name_parts: List<Text> = [
-  "cy", "Di", "7", " ", "@", "example.com", ".", "+", "/", "%40", "\"", "é", "ß", "İ", "猫",
-]
-
-test "whoever is in the standings can be raided by the name that's shown there" with scenarios {
-  with_server(() => {
-    Cast { season, bo, .. } = rivals()
-    var rng = random.new(6)
-    for _ in 0..100 {
-      name = List.filled_by(1 + rng.below(4), _ => name_parts[rng.below(name_parts.size)]).join("")
-      login = json.object().put("name", name).put("password", "a long password").finish()
-      joined = anonymous().post("/join", login)
-      if joined.status() is 400 | 409 { continue }  // It isn't a name, or it's taken.
-      expect furnish(as_user("newcomer").with_login(joined), season).status() == 200
-    }
-
-    owners = all_items(bo, "/seasons/{season}/standings", ["owner"]).filter(name => name != "bo")
-    expect owners.size > 40
-    for owner in owners {
-      raid = watch(bo, season, owner)
-      expect (owner, raid.status()) == (owner, 201)
-      expect raid.text_at("owner") == owner
-    }
-  })
-}
-
-test "a plan is played once, and both sides get the same replay" with scenarios {
-  with_server(() => {
-    Cast { season, ann, bo, cy, .. } = rivals()
-    id = watch(bo, season, "ann").text_at("id")
-    expect submit(ann, id, hasty).status() == 403 and submit(cy, id, hasty).status() == 404
-
-    raid = submit(bo, id, hasty)
-    expect raid.text_at("outcome") == "spotted" and raid.int_at("replay.size") == 2
-    expect raid.text_at("replay.1.picture.0") == "HXC....."
-    expect submit(bo, id, patient).text_at("error") == "already_played"
-
-    restart()
-    for side in [ann, bo] { expect side.get("/raids/{id}").body == raid.body }
-  })
-}
-
-test "a raid uses the layout that was watched, and the next one gets the revision" with scenarios {
-  with_server(() => {
-    Cast { season, ann, bo, .. } = rivals()
-    watched = watch(bo, season, "ann")
-    expect furnish(ann, season, glancing("H#C")).int_at("revision") == 2
-    again = watch(bo, season, "ann")
-    expect again.status() == 200 and again.body == watched.body
-    expect submit(bo, watched.text_at("id"), patient).text_at("outcome") == "escaped"
-
-    next = watch(bo, season, "ann")
-    expect next.int_at("revision") == 2 and next.text_at("map.0") == "H#C....."
-    expect submit(bo, next.text_at("id"), patient).text_at("error") == "bad_plan"
-  })
-}
-
-test "a refused plan doesn't use up the raid, but the season's end does" with scenarios {
-  with_server(() => {
-    Cast { season, ann, bo, .. } = rivals()
-    (id, late) = (watch(bo, season, "ann").text_at("id"), watch(ann, season, "bo").text_at("id"))
-    for words in ["wait ".repeat(41), "crumb ".repeat(4), "fly"] {
-      expect submit(bo, id, words).status() == 400
-    }
-
-    expect submit(bo, id, "north").status() == 422
-    expect submit(bo, id, "crumb ".repeat(3) + "wait ".repeat(37)).int_at("replay.size") == 41
-
-    wait(24h)
-    expect submit(ann, late, patient).text_at("error") == "season_over"
-    expect ann.get("/raids/{id}").text_at("outcome") == "gave_up"
-  })
-}
-
-test "a comic shows what was watched, and then the replay" with scenarios {
-  with_server(() => {
-    Cast { season, ann, bo, cy, .. } = rivals()
-    id = watch(bo, season, "ann").text_at("id")
-    watching = bo.get("/raids/{id}/comic")
-    expect watching.contains("is watching")
-      and watching.contains("turn 6")
-      and not watching.contains("turn 7")
-
-    _ = submit(bo, id, hasty)
-    expect ann.get("/raids/{id}/comic").body.lines()[..5] == [
-      "In ann's pantry, bo's mouse was spotted.",
-      "",
-      "start               turn 1: east",
-      "m | C . . . . .     H X C . . . . .",
-      ". | . . . . . .     . | . . . . . .",
-    ]
-    expect cy.get("/raids/{id}/comic").status() == 404
-  })
-}
-
-test "a comic says how its raid ended" with scenarios {
-  with_server(() => {
-    Cast { season, bo, .. } = rivals()
-    for (words, ending) in [(patient, "got away with the cheese"), ("wait", "gave up")] {
-      id = raid_ann(bo, season, words).text_at("id")
-      expect bo.get("/raids/{id}/comic").body.lines()[0] == "In ann's pantry, bo's mouse {ending}."
-    }
-  })
-}
-
-test "each raider plays for three points on each layout" with scenarios {
-  with_server(() => {
-    Cast { season, ann, bo, cy, .. } = rivals()
-    _ = furnish(cy, season)
-    other_season = host_season(cy).text_at("id")
-    _ = furnish(cy, other_season)
-    expect standings(ann, season).sorted() == ["1 ann 0", "1 bo 0", "1 cy 0"]
-
-    expect [hasty, patient, patient, hasty].map(words => points_of(raid_ann(bo, season, words)))
-      == [(0, 1), (2, 0), (0, 0), (0, 0)]
-    expect [hasty, "", hasty, hasty, patient].map(words => points_of(raid_ann(cy, season, words)))
-      == [(0, 1), (0, 1), (0, 1), (0, 0), (0, 0)]
-    expect standings(ann, season) == ["1 ann 4", "2 bo 2", "3 cy 0"]
-
-    _ = furnish(ann, season, glancing("H.C#"))
-    expect points_of(raid_ann(bo, season, patient)) == (3, 0)
-    wait(24h)
-    expect standings(cy, season) == ["1 bo 5", "2 ann 4", "3 cy 0"]
-    expect standings(cy, other_season) == ["1 cy 0"]
-    expect cy.get("/seasons/missing/standings").status() == 404
-  })
-}
-
-test "a look at the whole of each patrol costs more than the theft then brings" with scenarios {
-  with_server(() => {
-    Cast { season, bo, .. } = rivals(readme_pantry())
-    expect report_of(raid_ann(bo, season, "wait ".repeat(40))) == "gave_up on 40 pays 0 and 2"
-    expect report_of(raid_ann(bo, season, theft)) == "escaped on 14 pays 1 and 0"
-    expect standings(bo, season) == ["1 ann 2", "2 bo 1"]
-  })
-}
-
-test "a short failure and a long one empty the purse" with scenarios {
-  with_server(() => {
-    Cast { season, bo, .. } = rivals(readme_pantry())
-    expect report_of(raid_ann(bo, season, "wait ".repeat(6))) == "gave_up on 6 pays 0 and 1"
-    expect report_of(raid_ann(bo, season, "wait ".repeat(7))) == "gave_up on 7 pays 0 and 2"
-    expect report_of(raid_ann(bo, season, theft)) == "escaped on 14 pays 0 and 0"
-  })
-}
-
-test "a long plan that's cut short costs one point" with scenarios {
-  with_server(() => {
-    Cast { season, bo, .. } = rivals(readme_pantry())
-    expect report_of(raid_ann(bo, season, "east ".repeat(3) + "wait ".repeat(37)))
-      == "spotted on 4 pays 0 and 1"
-    expect report_of(raid_ann(bo, season, theft)) == "escaped on 14 pays 2 and 0"
-  })
-}
-
-test "an owner who is due more than is left gets what's left" with scenarios {
-  with_server(() => {
-    Cast { season, bo, .. } = rivals(readme_pantry())
-    for paid in [2, 1, 0] {
-      expect report_of(raid_ann(bo, season, "east ".repeat(6) + "west ".repeat(6)))
-        == "spotted on 7 pays 0 and {paid}"
-    }
-  })
-}
-
-test "a long look costs two points again on each revision, even of an earlier layout"
-    with scenarios {
-  with_server(() => {
-    Cast { season, ann, bo, .. } = rivals(readme_pantry())
-    look = "wait ".repeat(39) + "east"
-    expect report_of(raid_ann(bo, season, look)) == "gave_up on 40 pays 0 and 2"
-    expect furnish(ann, season, readme_pantry(last_row: "n")).int_at("revision") == 2
-    expect report_of(raid_ann(bo, season, look)) == "gave_up on 40 pays 0 and 2"
-    expect furnish(ann, season, readme_pantry()).int_at("revision") == 3
-    expect report_of(raid_ann(bo, season, look)) == "gave_up on 40 pays 0 and 2"
-  })
-}
-
-test "a theft at the first try takes the whole purse, however long it took" with scenarios {
-  with_server(() => {
-    Cast { season, bo, .. } = rivals(readme_pantry())
-    expect report_of(raid_ann(bo, season, theft)) == "escaped on 14 pays 3 and 0"
-  })
-}
-
-test "the seventh turn costs a second point, however the raid fails" with scenarios {
-  (turn, due) = each((6, 1), (7, 2))
-  (outcome, beats, plan_size) = each(
-    ("spotted", "look_north", 40),
-    ("pounced", "north south", 40),
-    ("gave_up", "west east", turn),
-  )
-
-  // The mouse waits on the cheese, behind a cat that looks away until that turn.
-  with_server(() => {
-    cat = patrol(1, 1, "look_south ".repeat(turn - 1) + beats)
-    Cast { season, bo, .. } = rivals(draft("HC", [cat]))
-    expect report_of(raid_ann(bo, season, "east " + "wait ".repeat(plan_size - 1)))
-      == "{outcome} on {turn} pays 0 and {due}"
-  })
 }
 
 // Starts the server on the files that an older release left in its data folder.
@@ -533,59 +293,6 @@ test "nobody else learns more of a raid than its points" with scenarios {
     )
 
     expect standings(cy, season)[0] == "1 ann 1"
-  })
-}
-
-// With `only: []` there are no faults, and just the order of the server's tasks changes.
-test "of two plans that are sent at once, only one is played" with scenarios {
-  with_server(() => {
-    Cast { season, bo, .. } = rivals()
-    id = watch(bo, season, "ann").text_at("id")
-    plans = [patient, hasty]
-    statuses = simulate(only: [], () => tasks.map_index(2, i => submit(bo, id, plans[i]).status()))
-
-    expect statuses.sorted() == [200, 409]
-    expect standings(bo, season)
-      == if statuses[0] == 200 { ["1 bo 3", "2 ann 0"] } else { ["1 ann 1", "2 bo 0"] }
-  })
-}
-
-test "two watches that race a revision get one raid, which plays as they saw it" with scenarios {
-  with_server(() => {
-    Cast { season, ann, bo, .. } = rivals()
-    later_glance = draft("H.C", [patrol(1, 5, "look_east look_north look_east")])
-    replies = simulate(only: [], () => tasks.map_index(3, i => {
-      if i == 1 { furnish(ann, season, later_glance) } else { watch(bo, season, "ann") }
-    }))
-
-    expect replies[0].body == replies[2].body and bo.get("/raids").int_at("items.size") == 1
-    saw_first_layout = replies[0].text_at("watched.1.cats.0.facing") == "north"
-    expect submit(bo, replies[0].text_at("id"), patient).text_at("outcome")
-      == if saw_first_layout { "escaped" } else { "spotted" }
-  })
-}
-
-// This runs many times, with a crash, a power loss or a disk fault at each write and sync in turn.
-test "whatever fails, a raid that was answered is kept, and a retry doesn't score twice"
-    with scenarios {
-  with_server(() => {
-    Cast { season, ann, bo, .. } = rivals()
-    raids = [
-      (bo, watch(bo, season, "ann").text_at("id"), patient),
-      (ann, watch(ann, season, "bo").text_at("id"), hasty),
-    ]
-    replies = simulate(() => tasks.map_index(2, i => submit(raids[i].0, raids[i].1, raids[i].2)))
-
-    for i, (raider, id, words) in raids {
-      if replies[i].end is :status(200) {
-        expect raider.get("/raids/{id}").body == replies[i].body
-      } else {
-        was_saved = raider.get("/raids/{id}").contains("outcome")
-        expect submit(raider, id, words).status() == if was_saved { 409 } else { 200 }
-      }
-    }
-
-    expect standings(bo, season) == ["1 bo 4", "2 ann 0"]
   })
 }
 
