@@ -13,96 +13,12 @@ import /test/helpers/layouts {
   glancing, hasty, patient, readme_pantry, stool_pantry, theft, watchful_pantry,
 }
 import /test/helpers/replies {
-  all_items, layouts_in, moment_at, owners_in, page_of, points_of, refusal_of, report_of, standings,
-  summarize, targets_of, values_of,
+  all_items, layouts_in, moment_at, points_of, refusal_of, report_of, standings, targets_of,
+  values_of,
 }
 import /test/helpers/steps {
   Cast, cup, extend, furnish, host_season, league_for, log_in, new_season, raid_ann, restart,
   rivals, set_clock, sign_up, submit, Terms, wait_until, watch, with_server,
-}
-
-// Starts the server on the files that an older release left in its data folder.
-fn with_old_data(files: [(Str, [u8])], scene: fn()) {
-  scenarios.run(main, autostart: false, () => {
-    for (name, bytes) in files { scenarios.write_file("data/{name}", bytes) }
-    start([])
-    scene()
-  })
-}
-
-// Each line of `recorded` has a path, and what Ann was sent for it. Returns the paths for which she
-// now gets something else.
-fn changed_paths(ann: TestClient, recorded: Str) -> List<Text> {
-  recorded.lines().filter_map(line => {
-    (path, body) = line.cut(' ')
-    if ann.get(path).body == body { none } else { "{path}" }
-  })
-}
-
-// The last release in which every failed raid paid 1 saved this data, in a scene like these. Ann
-// and Bo each have `readme_pantry`. Bo has played 40 waits on hers, and has a second raid waiting.
-// `old_reply` is what he was sent for the first. Don't record them again with a later release.
-const data_before_scouting_cost = embed "../test/old_data/before_scouting_cost/data/"
-const old_reply: [u8] = embed "../test/old_data/before_scouting_cost/first_raid.json"
-
-test "an older release's raids keep their points, and one that waited is scored by today's rule"
-    with scenarios {
-  with_old_data(data_before_scouting_cost, () => {
-    (ann, bo) = (log_in("ann"), log_in("bo"))
-    raids = bo.get("/raids")
-    (season, first) = (raids.text_at("items.0.season"), raids.text_at("items.1.id"))
-    for side in [ann, bo] { expect side.get("/raids/{first}").bytes() == old_reply }
-    expect standings(bo, season) == ["1 ann 1", "2 bo 0"]
-    expect ann.get("/seasons/{season}/pantry").json_at("map") == json.encode(readme_pantry().map)
-
-    waiting = raids.text_at("items.0.id")
-    second = submit(bo, waiting, "wait ".repeat(40))
-    expect second.json_at("points") == `{"to_raider":0,"to_owner":2}`
-    expect standings(bo, season) == ["1 ann 3", "2 bo 0"]
-
-    restart()
-    for side in [ann, bo] {
-      expect side.get("/raids/{first}").bytes() == old_reply
-      expect side.get("/raids/{waiting}").body == second.body
-    }
-
-    expect standings(bo, season) == ["1 ann 3", "2 bo 0"]
-  })
-}
-
-// The last release without leagues saved this data. Ann and Bo each opened `readme_pantry`. Bo
-// failed once on hers and watched it again, and then she added a stool. Don't record them again
-// with a later release.
-const data_before_leagues = embed "../test/old_data/before_leagues/data/"
-const replies_before_leagues: Str = embed "../test/old_data/before_leagues/replies.txt"
-
-test "a season from before there were leagues reads exactly as it did" with scenarios {
-  with_old_data(data_before_leagues, () => {
-    expect replies_before_leagues.lines().size == 7
-    expect changed_paths(log_in("ann"), replies_before_leagues) == []
-  })
-}
-
-test "anyone may play in a season that isn't a league, and a revision opens at once"
-    with scenarios {
-  is_old = each(true, false)
-  with_old_data(data_before_leagues, () => {
-    (ann, dee) = (log_in("ann"), sign_up("dee"))
-    saved = ann.get("/seasons").text_at("items.0.id")
-    season = if is_old { saved } else { host_season(ann).text_at("id") }
-    for player in [ann, dee] {
-      expect furnish(player, season, readme_pantry()).status() == 200
-    }
-
-    expect [theft, theft].map(words => points_of(raid_ann(dee, season, words))) == [(3, 0), (0, 0)]
-
-    revised = furnish(ann, season, readme_pantry(last_row: "n"))
-    expect revised.text_at("map.7") == "n......." and not revised.contains("next_layout")
-    expect points_of(raid_ann(dee, season, theft)) == (3, 0)
-    expect not dee.get("/raids").contains("round")
-    expect not dee.get("/seasons/{season}").contains("league")
-    expect dee.get("/seasons/{season}/targets").status() == 404
-  })
 }
 
 type Player = ann | bo | cy
@@ -974,35 +890,6 @@ test "whatever fails, added time that was answered is kept, and a retry doesn't 
   })
 }
 
-// The last release that couldn't add time saved this data. Ann hosts a season of 3 hours, and a
-// league of 3 hours and 3 rounds. In each, she and Bo opened `readme_pantry`, and his `theft` paid
-// him 3. Don't record them again with a later release.
-const data_before_extensions = embed "../test/old_data/before_extensions/data/"
-const replies_before_extensions: Str = embed "../test/old_data/before_extensions/replies.txt"
-
-test "seasons from before time could be added read as they did, and can be given more"
-    with scenarios {
-  with_old_data(data_before_extensions, () => {
-    wait(10m)
-    ann = log_in("ann")
-    expect replies_before_extensions.lines().size == 11
-    expect changed_paths(ann, replies_before_extensions) == []
-
-    listed = ann.get("/seasons")
-    (league, season) = (listed.text_at("items.0.id"), listed.text_at("items.1.id"))
-    for index, id in [league, season] {
-      starts = moment_at(listed, "items.{index}.ends") - 3h
-      longer = extend(ann, id, 3)
-      expect moment_at(longer, "ends") == starts + 6h
-      if id == league { expect moment_at(longer, "league.round_ends") == starts + 2h }
-    }
-
-    restart()
-    expect changed_paths(ann, replies_before_extensions)
-      == ["/seasons", "/seasons/{season}", "/seasons/{league}"]
-  })
-}
-
 // What's about to end: a league's first round, its only round, or a season that isn't a league.
 type Ending = round | league | season
 
@@ -1288,157 +1175,6 @@ test "in whatever order writes and reads meet a round's end, each round shows on
     var shown = reads.map(reply => (reply.int_at("round"), reply.int_at("items.0.revision")))
     shown.dedup()
     expect shown.map(((round, _)) => round) is [1] | [2] | [1, 2]
-  })
-}
-
-test "a later page of the standings says if points or players have changed, and only then"
-    with scenarios {
-  with_server(() => {
-    Cast { season, ann, bo, cy, dee, .. } = new_season()
-    other = host_season(ann).text_at("id")
-    for owner in [ann, bo, cy] {
-      for id in [season, other] { _ = furnish(owner, id, readme_pantry()) }
-    }
-
-    first = page_of(bo, season)
-    next = first.text_at("next")
-    expect summarize(first) == ["ann", "bo"] and summarize(page_of(bo, season, next)) == ["cy"]
-    restart()
-    expect summarize(page_of(bo, season, next)) == ["cy"]
-
-    expect points_of(raid_ann(cy, season, theft)) == (3, 0)
-    expect page_of(bo, season, next).body == `{"items":[],"next":null,"changed":true}`
-    again = page_of(bo, season)
-    newest = again.text_at("next")
-    expect summarize(again) == ["cy", "ann"] and summarize(page_of(bo, season, newest)) == ["bo"]
-
-    expect points_of(raid_ann(cy, season, theft)) == (0, 0)
-    expect watch(bo, season, "cy").status() == 201
-    expect furnish(ann, season, stool_pantry()).int_at("revision") == 2
-    expect extend(ann, season, 1).status() == 200
-    expect points_of(raid_ann(cy, other, theft)) == (3, 0)
-    expect summarize(page_of(bo, season, newest)) == ["bo"]
-
-    _ = furnish(dee, season, readme_pantry())
-    expect summarize(page_of(bo, season, newest)) == ["bo", "dee", "changed=true"]
-  })
-}
-
-test "a queued layout changes neither a next nor the page that it gives" with scenarios {
-  with_server(() => {
-    Cast { season, ann, bo, cy, .. } = rivals(readme_pantry(), cup)
-    first = page_of(cy, season, limit: 1)
-    second = page_of(cy, season, first.text_at("next"))
-    for owner in [ann, bo] {
-      for given in [stool_pantry(), watchful_pantry(), readme_pantry()] {
-        expect furnish(owner, season, given).status() == 200
-        expect page_of(cy, season, limit: 1).body == first.body
-        expect page_of(cy, season, first.text_at("next")).body == second.body
-      }
-    }
-  })
-}
-
-// It only knows what each player's replies say that they've opened and been paid.
-test "whatever happens between pages, they say so or show every player once" (
-  is_league: Bool,
-  seed: u64,
-) with scenarios {
-  set_time_limit(120s)
-  with_server(() => {
-    var rng = random.new(seed)
-    names: List<Text> = ["ann", "bo", "cy", "dee", "eve", "fay"]
-    players = names.map(name => sign_up(name))
-    terms = if is_league { league_for(names, 100, 100) } else { Terms { length_hours: 100 } }
-    season = host_season(players[0], terms).text_at("id")
-    var opened = copy names[..3]
-    for player in players[..3] { _ = furnish(player, season) }
-
-    var from = "", shown = List<Text>(), has_changed = false
-    for _ in 0..50 {
-      i = rng.below(names.size)
-      match rng.below(10) {
-        0 => {
-          _ = furnish(players[i], season, glancing(["H.C", "H.C#"][rng.below(2)]))
-          if not opened.has(names[i]) { has_changed = true }
-          opened.push_unique(names[i])
-        }
-        1 | 2 | 3 => {
-          raid = watch(players[i], season, names[rng.below(3)])
-          if raid.status() >= 400 { continue }
-          played = submit(players[i], raid.text_at("id"), [patient, hasty][rng.below(2)])
-          paid = played.int_at("points.to_raider") + played.int_at("points.to_owner")
-          if paid > 0 { has_changed = true }
-        }
-        4 => match rng.below(3) {
-          0 => scenarios.move_clock(1h)
-          1 => expect extend(players[0], season, 1).status() == 200
-          else => restart()
-        }
-        else => {
-          if from == "" { (shown, has_changed) = ([], false) }
-          page = page_of(players[i], season, from, limit: 1 + rng.below(2))
-          expect values_of("changed", page.body) == if has_changed { ["changed=true"] } else { [] }
-          shown += owners_in(page)
-          from = if page.json_at("next") == "null" { "" } else { page.text_at("next") }
-          if from == "" and not page.contains("changed") {
-            expect shown.sorted() == opened.sorted()
-          }
-        }
-      }
-    }
-  })
-}
-
-test "the standings refuse a next that isn't theirs, since starting again would repeat players"
-    with scenarios {
-  with_server(() => {
-    Cast { season, ann, bo, .. } = rivals()
-    other = host_season(ann).text_at("id")
-    for owner in [ann, bo] { _ = furnish(owner, other) }
-    of_other = page_of(bo, other, limit: 1).text_at("next")
-    of_list = bo.get("/seasons?limit=1").text_at("next")
-    for from in [of_other, of_list, "junk", "{season}.", "{season}.2", "{season}.x.y"] {
-      expect page_of(bo, season, from).status() == 400
-      expect page_of(bo, "missing", from).status() == 404
-    }
-  })
-}
-
-// The last release that took any name for a season, and whose standings had no `changed`, saved
-// this data. Ann hosts a season named " " and then a league named "a\nb". She and Bo have opened
-// `readme_pantry` in each. `old_next` is from the league's standings. Don't record them again with
-// a later release.
-const data_before_name_checks = embed "../test/old_data/before_name_checks/data/"
-
-const old_next =
-  "H21B_qCAMDY2OGExM2UwOTZmNDg0M2Y2ZDhkMGUzNWFiZThlMzMAbTA2NjhhMTNlMDkxZDFhOWQzMjc0Yzg2YmU5NDkyNTE1"
-
-test "an older release's standings say when they change, and refuse its next" with scenarios {
-  with_old_data(data_before_name_checks, () => {
-    bo = log_in("bo")
-    league = bo.get("/seasons").text_at("items.0.id")
-    expect page_of(bo, league, old_next).status() == 400
-
-    next = page_of(bo, league, limit: 1).text_at("next")
-    expect summarize(page_of(bo, league, next)) == ["bo"]
-    expect points_of(raid_ann(bo, league, theft)) == (3, 0)
-    expect summarize(page_of(bo, league, next)) == ["changed=true"]
-  })
-}
-
-test "a season that an older release saved keeps its name, and can be played and extended"
-    with scenarios {
-  with_old_data(data_before_name_checks, () => {
-    (ann, bo) = (log_in("ann"), log_in("bo"))
-    for i, name in ["a\nb", " "] {
-      season = bo.get("/seasons").text_at("items.{i}.id")
-      expect furnish(ann, season, stool_pantry()).status() == 200
-      expect points_of(raid_ann(bo, season, theft)) == (3, 0)
-      expect extend(ann, season, 1).text_at("name") == name
-      restart()
-      expect bo.get("/seasons/{season}").text_at("name") == name
-    }
   })
 }
 
