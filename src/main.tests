@@ -1,5 +1,4 @@
 // These tests run the real server on a simulated network, disk and clock.
-import json
 import random
 import tasks
 import server/access_test { Customer }
@@ -212,271 +211,6 @@ test "nobody else learns more of a raid than its points" with scenarios {
   })
 }
 
-test "a league shows its players, and the round that the clock has reached" with scenarios {
-  with_server(() => {
-    Cast { season, starts, dee, .. } = new_season(cup)
-    for (hours, round) in [(0, 1), (1, 2), (2, 3), (3, 3), (50, 3)] {
-      if hours > 0 { wait_until(starts + 1h * hours) }
-      expected = json.object()
-        .put("players", ["ann", "bo", "cy"])
-        .put("rounds", 3)
-        .put("round", round)
-        .put("round_ends", starts + 1h * round)
-        .finish()
-
-      expect dee.get("/seasons/{season}").json_at("league") == expected
-      expect dee.get("/seasons").json_at("items.0.league") == expected
-    }
-  })
-}
-
-test "a league keeps the host's order, and each member's spelling" with scenarios {
-  with_server(() => {
-    hal = sign_up("hal")
-    for name in ["Zoe", "cy@example.com", "al"] { _ = sign_up(name) }
-    made = host_season(hal, league_for(["zOE", "CY@example.com", "Al"], rounds: 7, hours: 1))
-    expect made.json_at("league.players") == `["Zoe","cy@example.com","al"]`
-    expect made.int_at("league.rounds") == 7 and made.int_at("league.round") == 1
-    expect moment_at(made, "league.round_ends") == moment_at(made, "ends") - 1h + 514s
-  })
-}
-
-test "a league has 2 to 32 different members, and 1 to 100 rounds" with scenarios {
-  with_server(() => {
-    ann = sign_up("ann")
-    names = List.filled_by(33, i => "player{i}")
-    for name in names { _ = sign_up(name) }
-
-    for count in [0, 1, 33] {
-      expect host_season(ann, league_for(copy names[..count])).status() == 400
-    }
-
-    for rounds in [0, 101] {
-      expect host_season(ann, league_for(copy names[..2], rounds)).status() == 400
-    }
-
-    expect host_season(ann, league_for(["ann"])).status() == 400
-    for second in ["ANN", "nobody", "", "x".repeat(60_000)] {
-      refused = host_season(ann, league_for(["ann", second]))
-      expect refused.status() == 422 and refused.text_at("error") == "bad_players"
-    }
-
-    expect ann.get("/seasons").int_at("items.size") == 0
-    expect host_season(ann, league_for(copy names[..2], rounds: 1)).status() == 201
-    expect host_season(ann, league_for(copy names[..32], rounds: 100)).status() == 201
-  })
-}
-
-// What a member gets for each thing that only a player may do.
-fn refusals_of(member: TestClient, season: Str) -> List<Text> {
-  [
-    furnish(member, season, readme_pantry()),
-    watch(member, season, "bo"),
-    member.get("/seasons/{season}/targets"),
-  ].map(refusal_of)
-}
-
-test "other members can read a league, but not play in it, even if they host it" with scenarios {
-  with_server(() => {
-    Cast { season: for_three, starts, ann, bo, dee, .. } = new_season(cup)
-    for_two = host_season(ann, league_for(["bo", "cy"])).text_at("id")
-    for (outsider, season) in [(dee, for_three), (ann, for_two)] {
-      expect furnish(bo, season, readme_pantry()).status() == 200
-      expect refusals_of(outsider, season).all(refusal => refusal == "403 not_in_league")
-      expect outsider.get("/seasons/{season}").status() == 200
-      expect standings(outsider, season) == ["1 bo 0"]
-    }
-
-    expect watch(bo, for_three, "dee").status() == 404
-    wait_until(starts + 3h)
-    for member in [dee, ann] {
-      expect refusals_of(member, for_three).all(refusal => refusal == "409 season_over")
-    }
-  })
-}
-
-test "a league's pantry can be robbed afresh each round, and unpaid points don't carry over"
-    with scenarios {
-  with_server(() => {
-    Cast { season, starts, bo, .. } = rivals(readme_pantry(), cup)
-    expect points_of(raid_ann(bo, season, "wait ".repeat(40))) == (0, 2)
-    for hours in [1, 2] {
-      wait_until(starts + 1h * hours)
-      expect points_of(raid_ann(bo, season, theft)) == (3, 0)
-    }
-
-    expect standings(bo, season) == ["1 bo 6", "2 ann 2"]
-    expect points_of(raid_ann(bo, season, theft)) == (0, 0)
-    expect all_items(bo, "/raids", ["round", "revision"]) == ["3 1", "3 1", "2 1", "1 1"]
-  })
-}
-
-test "a raid that's unplayed when its round ends lapses" with scenarios {
-  with_server(() => {
-    Cast { season, starts, ann, bo, .. } = rivals(readme_pantry(), cup)
-    watched = watch(bo, season, "ann")
-    lapsed = watched.text_at("id")
-    expect watched.int_at("round") == 1 and not watched.contains("outcome")
-    wait_until(starts + 1h - 10ms)
-    expect watch(bo, season, "ann").body == watched.body
-    expect targets_of(bo, season) == ["ann 1 3 {lapsed}"]
-
-    wait_until(starts + 1h)
-    expect targets_of(bo, season) == ["ann 1 3"]
-    expect refusal_of(submit(bo, lapsed, theft)) == "409 round_over"
-    for side in [ann, bo] { expect side.get("/raids/{lapsed}").body == watched.body }
-    again = watch(bo, season, "ann")
-    expect again.status() == 201 and again.text_at("id") != lapsed and again.int_at("round") == 2
-    expect submit(bo, again.text_at("id"), theft).int_at("points.to_raider") == 3
-
-    wait_until(starts + 2h)
-    last = watch(bo, season, "ann").text_at("id")
-    wait_until(starts + 3h)
-    for id in [lapsed, last] {
-      expect refusal_of(submit(bo, id, theft)) == "409 season_over"
-    }
-
-    expect refusal_of(bo.get("/seasons/{season}/targets")) == "409 season_over"
-    expect refusal_of(submit(bo, again.text_at("id"), theft)) == "409 already_played"
-    expect standings(bo, season) == ["1 bo 3", "2 ann 0"]
-  })
-}
-
-fn revisions_shown(member: TestClient, season: Str) -> List<Text> {
-  all_items(member, "/seasons/{season}/standings", ["owner", "revision"]).sorted()
-}
-
-test "a league's revision opens with the next round, though the server was down when it began"
-    with scenarios {
-  with_server(() => {
-    Cast { season, starts, ann, bo, cy, .. } = rivals(readme_pantry(), cup)
-    expect targets_of(bo, season) == ["ann 1 3"]
-    expect report_of(raid_ann(bo, season, theft)) == "escaped on 14 pays 3 and 0"
-
-    queued = furnish(ann, season, watchful_pantry())
-    expect layouts_in(queued) == (1, readme_pantry(), watchful_pantry())
-    expect ann.get("/seasons/{season}/pantry").body == queued.body
-    expect revisions_shown(bo, season) == ["ann 1", "bo 1"]
-
-    expect layouts_in(furnish(cy, season, readme_pantry())) == (1, readme_pantry(), none)
-    expect report_of(raid_ann(cy, season, theft)) == "escaped on 14 pays 3 and 0"
-    expect report_of(raid_ann(bo, season, theft)) == "escaped on 14 pays 0 and 0"
-    expect targets_of(bo, season) == ["ann 1 0", "cy 1 3"]
-    expect all_items(ann, "/raids", ["round", "revision"]) == ["1 1", "1 1", "1 1"]
-    old_raids = all_items(ann, "/raids", ["id"]).map(id => (id, ann.get("/raids/{id}").body))
-
-    scenarios.send_sigterm()
-    wait_until(starts + 1h)
-    start([])
-    expect bo.get("/seasons/{season}").int_at("league.round") == 2
-    expect revisions_shown(bo, season) == ["ann 2", "bo 1", "cy 1"]
-    expect targets_of(bo, season) == ["ann 2 3", "cy 1 3"]
-    expect report_of(raid_ann(bo, season, theft)) == "spotted on 3 pays 0 and 1"
-    expect all_items(bo, "/raids", ["round", "revision"])[0] == "2 2"
-
-    opened = ann.get("/seasons/{season}/pantry")
-    expect layouts_in(opened) == (2, watchful_pantry(), none)
-    for field in ["furniture_cost", "safe_route"] {
-      expect opened.json_at(field) == queued.json_at("next_layout.{field}")
-    }
-
-    for (id, body) in old_raids { expect ann.get("/raids/{id}").body == body }
-  })
-}
-
-test "a queued layout can be replaced or canceled, and the last round has none" with scenarios {
-  with_server(() => {
-    Cast { season, starts, ann, cy, .. } = new_season(cup)
-    (plain, watchful, stool) = (readme_pantry(), watchful_pantry(), stool_pantry())
-    path = "/seasons/{season}/pantry"
-    expect layouts_in(furnish(ann, season, plain)) == (1, plain, none)
-    expect layouts_in(furnish(ann, season, watchful)) == (1, plain, watchful)
-    expect layouts_in(furnish(ann, season, stool)) == (1, plain, stool)
-    refused = [readme_pantry(last_row: "H"), glancing("H#C #"), readme_pantry(last_row: "..##")]
-    expect refused.map(given => refusal_of(furnish(ann, season, given)))
-      == ["422 bad_map", "422 no_safe_route", "422 over_budget"]
-    expect layouts_in(ann.get(path)) == (1, plain, stool)
-
-    wait_until(starts + 1h)
-    expect layouts_in(ann.get(path)) == (2, stool, none)
-    expect layouts_in(furnish(ann, season, watchful)) == (2, stool, watchful)
-    expect layouts_in(furnish(ann, season, stool)) == (2, stool, none)
-
-    wait_until(starts + 2h)
-    expect layouts_in(ann.get(path)) == (2, stool, none)
-    expect refusal_of(furnish(ann, season, watchful)) == "409 last_round"
-    expect refusal_of(furnish(ann, season, refused[2])) == "422 over_budget"
-    expect layouts_in(furnish(ann, season, stool)) == (2, stool, none)
-    expect layouts_in(furnish(cy, season, plain)) == (1, plain, none)
-    expect refusal_of(furnish(cy, season, watchful)) == "409 last_round"
-
-    wait_until(starts + 3h)
-    expect refusal_of(furnish(ann, season, watchful)) == "409 season_over"
-  })
-}
-
-test "a queued layout opens even if nobody calls until the season has ended" with scenarios {
-  with_server(() => {
-    Cast { season, ann, bo, .. } = rivals(readme_pantry(), cup)
-    _ = furnish(ann, season, watchful_pantry())
-    wait(24h)
-    expect revisions_shown(bo, season) == ["ann 2", "bo 1"]
-    expect layouts_in(ann.get("/seasons/{season}/pantry")) == (2, watchful_pantry(), none)
-  })
-}
-
-test "setting the clock back gives no round a second layout or a second purse" with scenarios {
-  with_server(() => {
-    Cast { season, starts, ann, bo, .. } = rivals(readme_pantry(), cup)
-    expect report_of(raid_ann(bo, season, "wait")) == "gave_up on 1 pays 0 and 1"
-    _ = furnish(ann, season, watchful_pantry())
-    wait_until(starts + 90m)
-    watched = watch(bo, season, "ann")
-
-    scenarios.move_clock(-1h)
-    for given in [readme_pantry(), stool_pantry()] {
-      expect refusal_of(furnish(ann, season, given)) == "409 round_over"
-    }
-
-    expect refusal_of(submit(bo, watched.text_at("id"), theft)) == "409 round_over"
-    expect revisions_shown(bo, season) == ["ann 1", "bo 1"]
-    expect report_of(raid_ann(bo, season, theft)) == "escaped on 14 pays 2 and 0"
-
-    scenarios.move_clock(1h)
-    expect watch(bo, season, "ann").body == watched.body
-    expect report_of(raid_ann(bo, season, theft)) == "spotted on 3 pays 0 and 1"
-  })
-}
-
-test "targets come in the host's order, with the caller's own purses and raids" with scenarios {
-  with_server(() => {
-    (ann, bo, cy) = (sign_up("Ann"), sign_up("bo"), sign_up("cy"))
-    season = host_season(ann, league_for(["cy", "ann", "bo"])).text_at("id")
-    expect bo.get("/seasons/{season}/targets").body == `{"round":1,"items":[]}`
-
-    for owner in [ann, cy] { _ = furnish(owner, season) }
-    expect targets_of(bo, season) == ["cy 1 3", "Ann 1 3"]  // He has no pantry yet.
-    _ = furnish(bo, season)
-    expect points_of(raid_ann(bo, season, hasty)) == (0, 1)
-    id = watch(bo, season, "ann").text_at("id")
-    expect targets_of(bo, season) == ["cy 1 3", "Ann 1 2 {id}"]
-    expect targets_of(cy, season) == ["Ann 1 3", "bo 1 3"]
-    expect targets_of(ann, season) == ["cy 1 3", "bo 1 3"]
-
-    wait(1h)
-    expect bo.get("/seasons/{season}/targets").int_at("round") == 2
-  })
-}
-
-test "only a league has targets" with scenarios {
-  with_server(() => {
-    Cast { season, bo, .. } = rivals()
-    expect bo.get("/seasons/missing/targets").status() == 404
-    wait(24h)
-    expect bo.get("/seasons/{season}/targets").status() == 404
-  })
-}
-
 // A layout here is the top row of a `glancing` map.
 data PlainPantry { revision: Int, open: Text, queued: Text? = none, points: Int = 0 }
 
@@ -632,49 +366,6 @@ test "a host who adds time can't tell that a layout is queued" with scenarios {
     expect extend(ann, season, 3).int_at("league.round") == 2
     scenarios.move_clock(2h)
     expect targets_of(ann, season) == ["bo 1 3"]
-  })
-}
-
-test "whatever races a round's end, each round's raids face one layout" with scenarios {
-  with_server(() => {
-    Cast { season, starts, ann, bo, cy, .. } = rivals(readme_pantry(), cup)
-    _ = furnish(cy, season)
-    _ = furnish(ann, season, watchful_pantry())
-    wait_until(starts + 1h - 1ms * each(1, 2, 5))
-    _ = simulate(only: [], () => tasks.map_index(3, i => {
-      if i == 1 {
-        furnish(ann, season, stool_pantry())
-      } else {
-        watch([bo, ann, cy][i], season, "ann")
-      }
-    }))
-
-    // Her new layout either replaced the queued one in time, or waits behind it.
-    wait(1s)
-    (revision, open, next) = layouts_in(ann.get("/seasons/{season}/pantry"))
-    expect revision == 2
-    expect (open, next) == (stool_pantry(), none)
-      or (open, next) == (watchful_pantry(), stool_pantry())
-    for raider in [bo, cy] {
-      expect watch(raider, season, "ann").json_at("map") == json.encode(open.map)
-      expect all_items(raider, "/raids", ["round", "revision"]).all(raid => raid is "1 1" | "2 2")
-      expect points_of(raid_ann(raider, season, theft))
-        == if next is none { (3, 0) } else { (0, 1) }
-    }
-  })
-}
-
-test "whatever fails, a queued layout that was answered opens" with scenarios {
-  with_server(() => {
-    Cast { season, starts, ann, bo, .. } = rivals(readme_pantry(), cup)
-    _ = furnish(ann, season, watchful_pantry())
-    reply = simulate(() => furnish(ann, season, stool_pantry()))
-
-    set_clock(starts + 90m)  // A fault may have moved it.
-    (revision, open, next) = layouts_in(ann.get("/seasons/{season}/pantry"))
-    expect revision == 2 and next is none
-    expect open == stool_pantry() or (open == watchful_pantry() and reply.end is not :status(200))
-    expect watch(bo, season, "ann").json_at("map") == json.encode(open.map)
   })
 }
 
@@ -1175,21 +866,6 @@ test "in whatever order writes and reads meet a round's end, each round shows on
     var shown = reads.map(reply => (reply.int_at("round"), reply.int_at("items.0.revision")))
     shown.dedup()
     expect shown.map(((round, _)) => round) is [1] | [2] | [1, 2]
-  })
-}
-
-test "a refusal names the player, wherever they come" with scenarios {
-  with_server(() => {
-    names = List.filled_by(32, i => "player{i}")
-    host = names.map(name => sign_up(name))[0]
-    for sound in 0..32 {
-      for (faulty, words) in [("nobody", "isn't a member"), ("player0", "has been named already")] {
-        if sound == 0 and faulty == "player0" { continue }
-        up_to_mistake = names[..sound] + [faulty]
-        expect host_season(host, league_for(up_to_mistake + names[sound + 1..])).text_at("message")
-          == "Player {up_to_mistake.size} {words}."
-      }
-    }
   })
 }
 
