@@ -1,38 +1,16 @@
-// These tests run the real server on a simulated network, disk and clock.
+// A round or a season ends while a write to it is still being saved, or after one has failed. These
+// test src/saves.stet.
 import random
 import tasks
-import server/access_test { Customer }
-import server/request_search
 import server/scenarios { kill, Reply, start, TestClient, wait }
-import /test/helpers/layouts {
-  glancing, hasty, readme_pantry, stool_pantry, theft, watchful_pantry,
-}
+import /test/helpers/layouts { readme_pantry, stool_pantry, theft, watchful_pantry }
 import /test/helpers/replies { refusal_of, targets_of, values_of }
 import /test/helpers/steps {
-  Cast, cup, extend, furnish, host_season, league_for, log_in, restart, rivals, sign_up, submit,
-  Terms, wait_until, watch, with_server,
+  Cast, cup, extend, furnish, host_season, league_for, restart, rivals, submit, Terms, wait_until,
+  watch, with_server,
 }
 
-// By the saved terms, round 2 begins while the added time is still on its way to the disk.
-test "time that's added in a round's last instant gives away no queued layout" with scenarios {
-  list = each("standings", "targets")
-  with_server(() => {
-    Cast { season, starts, ann, bo, .. } = rivals(readme_pantry(), cup)
-    _ = furnish(bo, season, watchful_pantry())
-    path = "/seasons/{season}/{list}"
-    before = ann.get(path).body
-    wait_until(starts + 1h - 100ms)
-    scenarios.set_disk_fault(:slow(1s))
-    replies = tasks.map_index(2, i => {
-      if i == 0 { return extend(ann, season, 3) }
-      wait(200ms)
-      ann.get(path)
-    })
-
-    expect replies[0].int_at("league.round") == 1
-    expect replies[1].body == before
-  })
-}
+with scenarios
 
 // What's about to end: a league's first round, its only round, or a season that isn't a league.
 type Ending = round | league | season
@@ -60,35 +38,6 @@ fn before_ending(ending: Ending, has_queued: Bool = true) -> Countdown {
   if has_queued and ending is :round { expect furnish(ann, season, stool_pantry()).status() == 200 }
   raid = watch(bo, season, "ann").text_at("id")
   Countdown { ending, due: starts + time_left, season, ann, bo, raid }
-}
-
-test "a layout that's sent in a round's last instant shows one revision in the next round"
-    with scenarios {
-  list = each("standings", "targets")
-  cancels = each(true, false)
-  with_server(() => {
-    Countdown { due, season, ann, bo, .. } = before_ending(:round, has_queued: cancels)
-    sent = if cancels { readme_pantry() } else { stool_pantry() }
-    wait_until(due - 300ms)
-    scenarios.set_disk_fault(:slow(1_100ms))
-
-    // Bo reads every 100 ms, from before she sends it until after it's saved.
-    (reply, reads) = tasks.all(
-      () => {
-        wait(200ms)
-        furnish(ann, season, sent)
-      },
-      () => tasks.map_index(16, i => {
-        wait(100ms * i)
-        bo.get("/seasons/{season}/{list}")
-      }),
-    )
-
-    expect reply.int_at("revision") == 1  // It was in time.
-    expect reads.all(shown => shown.status() == 200 and shown.text_at("items.0.owner") == "ann")
-    expect reads.map(shown => shown.int_at("items.0.revision"))
-      == [1, 1, 1] + List.filled(13, if cancels { 1 } else { 2 })
-  })
 }
 
 type Move = add_time | send_open_layout | send_new_layout | watch_bo | send_plan
@@ -137,13 +86,72 @@ fn Countdown.read_everything(self, moves: [Move]) -> List<Text?> {
   })
 }
 
+// Bo's targets, the standings, the season, the list of seasons and his raid.
+fn Countdown.read_as_bo(self) -> List<Reply> {
+  at = "/seasons/{@season}"
+  ["{at}/targets", "{at}/standings", "{at}", "/seasons", "/raids/{@raid}"].map(
+    path => @bo.get(path)
+  )
+}
+
+// First, the disk is sound, but may be slow.
+
+// By the saved terms, round 2 begins while the added time is still on its way to the disk.
+test "time that's added in a round's last instant gives away no queued layout" {
+  list = each("standings", "targets")
+  with_server(() => {
+    Cast { season, starts, ann, bo, .. } = rivals(readme_pantry(), cup)
+    _ = furnish(bo, season, watchful_pantry())
+    path = "/seasons/{season}/{list}"
+    before = ann.get(path).body
+    wait_until(starts + 1h - 100ms)
+    scenarios.set_disk_fault(:slow(1s))
+    replies = tasks.map_index(2, i => {
+      if i == 0 { return extend(ann, season, 3) }
+      wait(200ms)
+      ann.get(path)
+    })
+
+    expect replies[0].int_at("league.round") == 1
+    expect replies[1].body == before
+  })
+}
+
+test "a layout that's sent in a round's last instant shows one revision in the next round" {
+  list = each("standings", "targets")
+  cancels = each(true, false)
+  with_server(() => {
+    Countdown { due, season, ann, bo, .. } = before_ending(:round, has_queued: cancels)
+    sent = if cancels { readme_pantry() } else { stool_pantry() }
+    wait_until(due - 300ms)
+    scenarios.set_disk_fault(:slow(1_100ms))
+
+    // Bo reads every 100 ms, from before she sends it until after it's saved.
+    (reply, reads) = tasks.all(
+      () => {
+        wait(200ms)
+        furnish(ann, season, sent)
+      },
+      () => tasks.map_index(16, i => {
+        wait(100ms * i)
+        bo.get("/seasons/{season}/{list}")
+      }),
+    )
+
+    expect reply.int_at("revision") == 1  // It was in time.
+    expect reads.all(shown => shown.status() == 200 and shown.text_at("items.0.owner") == "ann")
+    expect reads.map(shown => shown.int_at("items.0.revision"))
+      == [1, 1, 1] + List.filled(13, if cancels { 1 } else { 2 })
+  })
+}
+
 test "whatever is still being saved at an ending, reads after it show how things really ended" (
   ending: Ending,
   has_queued: Bool,
   first: Move,
   second: Move?,
   seed: u64,
-) with scenarios {
+) {
   set_time_limit(120s)
   with_server(() => {
     countdown = before_ending(ending, has_queued)
@@ -165,6 +173,29 @@ test "whatever is still being saved at an ending, reads after it show how things
   })
 }
 
+test "in whatever order writes and reads meet a round's end, each round shows one revision" {
+  move = each(Move.add_time, Move.send_open_layout)
+  with_server(() => {
+    countdown = before_ending(:round)
+    wait_until(countdown.due - 1ms * each(1, 3))
+    (_, seen) = simulate(
+      only: [],
+      () => tasks.all(
+        () => countdown.make(move),
+        () => List.filled_by(3, _ => countdown.bo.get("/seasons/{countdown.season}/targets")),
+      ),
+    )
+
+    wait(1s)
+    reads = seen + [countdown.bo.get("/seasons/{countdown.season}/targets")]
+    var shown = reads.map(reply => (reply.int_at("round"), reply.int_at("items.0.revision")))
+    shown.dedup()
+    expect shown.map(((round, _)) => round) is [1] | [2] | [1, 2]
+  })
+}
+
+// In the rest, the disk fails.
+
 // The disk takes one more write, and then fails every sync, truncation and other change.
 fn break_disk() {
   scenarios.main_host().edit_disk(disk => { disk.failing_changes = [1] + List.filled(10_000, 0) })
@@ -175,15 +206,7 @@ fn mend_disk() {
   scenarios.set_disk_fault(:ok)
 }
 
-// Bo's targets, the standings, the season, the list of seasons and his raid.
-fn Countdown.read_as_bo(self) -> List<Reply> {
-  at = "/seasons/{@season}"
-  ["{at}/targets", "{at}/standings", "{at}", "/seasons", "/raids/{@raid}"].map(
-    path => @bo.get(path)
-  )
-}
-
-test "a write that's unsure takes no round back at a restart" with scenarios {
+test "a write that's unsure takes no round back at a restart" {
   move = each(Move.add_time, Move.send_open_layout)
   with_server(() => {
     countdown = before_ending(:round)
@@ -229,7 +252,7 @@ test "whatever the disk does to a write, nothing that was shown as ended is take
   move: Move,
   trouble: DiskTrouble,
   recovery: Recovery,
-) with scenarios {
+) {
   set_time_limit(120s)
   with_server(() => {
     countdown = before_ending(ending, has_queued)
@@ -253,8 +276,7 @@ test "whatever the disk does to a write, nothing that was shown as ended is take
   })
 }
 
-test "an unsure write only holds back its own season, from its round's end until the disk is mended"
-    with scenarios {
+test "an unsure write only holds back its own season, from its round's end until the disk is mended" {
   with_server(() => {
     countdown = before_ending(:round)
     Countdown { due, ann, bo, .. } = countdown
@@ -282,7 +304,7 @@ test "an unsure write only holds back its own season, from its round's end until
 }
 
 // The answers are the same whatever she had queued, and whatever she sent.
-test "a disk that fails gives away no queued layout" with scenarios {
+test "a disk that fails gives away no queued layout" {
   has_queued = each(true, false)
   move = each(Move.all)
   with_server(() => {
@@ -298,56 +320,4 @@ test "a disk that fails gives away no queued layout" with scenarios {
       expect reply.body == `{"error":"unavailable","message":"it can't be done now"}`
     }
   })
-}
-
-test "in whatever order writes and reads meet a round's end, each round shows one revision"
-    with scenarios {
-  move = each(Move.add_time, Move.send_open_layout)
-  with_server(() => {
-    countdown = before_ending(:round)
-    wait_until(countdown.due - 1ms * each(1, 3))
-    (_, seen) = simulate(
-      only: [],
-      () => tasks.all(
-        () => countdown.make(move),
-        () => List.filled_by(3, _ => countdown.bo.get("/seasons/{countdown.season}/targets")),
-      ),
-    )
-
-    wait(1s)
-    reads = seen + [countdown.bo.get("/seasons/{countdown.season}/targets")]
-    var shown = reads.map(reply => (reply.int_at("round"), reply.int_at("items.0.revision")))
-    shown.dedup()
-    expect shown.map(((round, _)) => round) is [1] | [2] | [1, 2]
-  })
-}
-
-// The next two tests find each route by themselves, and start from what this sets up.
-fn set_up_customer(name: Str) -> Customer {
-  (owner, raider, spare) = (sign_up(name), sign_up("{name}-raider"), log_in(name))
-  season = host_season(owner).text_at("id")
-  _ = furnish(owner, season)
-  _ = furnish(raider, season)
-  _ = submit(raider, watch(raider, season, name).text_at("id"), hasty)
-  _ = watch(raider, season, name)
-
-  league = host_season(owner, league_for([name, "{name}-raider"])).text_at("id")
-  for player in [owner, raider] { _ = furnish(player, league) }
-  _ = furnish(owner, league, glancing("H.C#"))
-  _ = submit(raider, watch(raider, league, name).text_at("id"), hasty)
-  _ = watch(raider, league, name)
-  _ = raider.get("/seasons/{league}/targets")
-  _ = extend(owner, league, 1)
-  Customer { people: [owner, raider], leavers: [(spare, spare.new_request("POST", "/logout", ""))] }
-}
-
-test "each route keeps players apart" with scenarios {
-  set_time_limit(5m)
-  access_test.run(with_server, set_up_customer, [:shared("/seasons/*")])
-}
-
-// This sends thousands of generated requests, and fails if one breaks a rule in state.stet, causes
-// a panic or gets a 500.
-test "no sequence of requests breaks a rule" (seed: request_search.Seed) with scenarios {
-  request_search.run(with_server, seed, set_up_customer)
 }
