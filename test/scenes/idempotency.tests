@@ -1,9 +1,10 @@
 // Writes that are sent with an `idempotency-key`.
 import server/scenarios { anonymous, wait }
 import /src/samples { draft }
-import /test/helpers/replies { refusal_of }
+import /test/helpers/layouts { readme_pantry }
+import /test/helpers/replies { moment_at, refusal_of }
 import /test/helpers/steps {
-  Cast, furnish, host_season, log_in, restart, rivals, sign_up, submit, watch, with_server,
+  Cast, extend, furnish, host_season, log_in, restart, rivals, sign_up, submit, watch, with_server,
 }
 
 with scenarios
@@ -14,6 +15,17 @@ test "a season is saved once for each idempotency key, and survives a crash" {
     id = host_season(hal).text_at("id")
     restart()
     expect host_season(hal).text_at("id") == id
+  })
+}
+
+test "time is added once for each key, and a different write can't reuse the key" {
+  with_server(() => {
+    Cast { season, starts, ann, .. } = rivals(readme_pantry())
+    host = ann.with_header("idempotency-key", "k")
+    (first, again) = (extend(host, season, 1), extend(host, season, 1))
+    expect first.status() == 200 and again.status() == 200 and again.body == first.body
+    expect refusal_of(extend(host, season, 2)) == "409 key_reused"
+    expect moment_at(ann.get("/seasons/{season}"), "ends") == starts + 25h
   })
 }
 

@@ -4,9 +4,9 @@ import server/scenarios { TestClient, wait }
 import /src/layout { Draft }
 import /src/samples { draft, patrol }
 import /test/helpers/layouts { glancing, readme_pantry }
-import /test/helpers/replies { sentence_of }
+import /test/helpers/replies { refusal_of, sentence_of }
 import /test/helpers/steps {
-  Cast, furnish, host_season, league_for, rivals, sign_up, Terms, with_server,
+  Cast, furnish, host_season, league_for, new_season, rivals, sign_up, Terms, with_server,
 }
 
 with scenarios
@@ -44,6 +44,21 @@ test "a refused layout leaves the pantry as it was" {
     wait(24h)
     expect furnish(ann, season, glancing("HC")).text_at("error") == "season_over"
     expect ann.get("/seasons/{season}/pantry").body == opened.body
+  })
+}
+
+test "a layout is refused for its map, then for its sender, and for its route before its cost" {
+  with_server(() => {
+    Cast { season, ann, cy, .. } = new_season(league_for(["ann", "bo"]))
+    for id in [season, "missing"] {
+      expect refusal_of(furnish(cy, id, Draft { ..readme_pantry(), map: ["..."] })) == "422 bad_map"
+    }
+
+    var walled_in = readme_pantry()
+    walled_in.map[2] = "Hn...#C#"
+    expect walled_in.to_layout().room.cost() == 21
+    expect refusal_of(furnish(cy, season, walled_in)) == "403 not_in_league"
+    expect refusal_of(furnish(ann, season, walled_in)) == "422 no_safe_route"
   })
 }
 

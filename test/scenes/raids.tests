@@ -4,8 +4,8 @@ import random
 import tasks
 import server/scenarios { anonymous, as_user, wait }
 import /src/samples { draft, patrol }
-import /test/helpers/layouts { glancing, hasty, patient }
-import /test/helpers/replies { all_items, standings }
+import /test/helpers/layouts { glancing, hasty, patient, readme_pantry, theft }
+import /test/helpers/replies { all_items, report_of, sentence_of, standings }
 import /test/helpers/steps {
   Cast, furnish, raid_ann, restart, rivals, sign_up, submit, watch, with_server,
 }
@@ -123,6 +123,43 @@ test "a refused plan doesn't use up the raid, but the season's end does" {
   })
 }
 
+test "a step into a wall is refused even after the theft, but other actions there are kept" {
+  with_server(() => {
+    Cast { season, bo, .. } = rivals(readme_pantry())
+    id = watch(bo, season, "ann").text_at("id")
+    expect sentence_of(submit(bo, id, theft + "west"))
+      == "422 bad_plan Turn 15 steps into a wall or a crate."
+
+    words = theft + "wait wait"
+    raid = submit(bo, id, words)
+    expect raid.text_at("outcome") == "escaped" and raid.int_at("replay.size") == 15
+    expect raid.json_at("plan") == json.encode(words.words().list())
+  })
+}
+
+test "the hole blocks a cat's sight of the floor behind it" {
+  with_server(() => {
+    Cast { season, ann, bo, .. } = rivals(readme_pantry())
+    revised = furnish(ann, season, draft(".CH", [patrol(5, 0, "look_west")]))
+    expect revised.json_at("safe_route") == `["west","east"]`
+    expect watch(bo, season, "ann").text_at("watched.0.picture.0") == ".Cm--<.."
+    expect report_of(raid_ann(bo, season, "west east")) == "escaped on 2 pays 3 and 0"
+  })
+}
+
+test "a crumb in the hole or under a stool lures no cat, and a square holds only one" {
+  with_server(() => {
+    Cast { season, bo, .. } = rivals(readme_pantry())
+    raid = raid_ann(bo, season, "crumb east crumb crumb west")
+    expect raid.text_at("outcome") == "gave_up" and raid.int_at("replay.size") == 6
+    expect raid.json_at("replay.5.crumbs") == `[{"x":0,"y":2},{"x":1,"y":2}]`
+    expect raid.text_at("replay.5.picture.2") == "mn....C."
+    for turn in 0..=5 {
+      expect raid.json_at("replay.{turn}.cats") == raid.json_at("watched.{turn}.cats")
+    }
+  })
+}
+
 test "a comic shows what was watched, and then the replay" {
   with_server(() => {
     Cast { season, ann, bo, cy, .. } = rivals()
@@ -151,6 +188,19 @@ test "a comic says how its raid ended" {
       id = raid_ann(bo, season, words).text_at("id")
       expect bo.get("/raids/{id}/comic").body.lines()[0] == "In ann's pantry, bo's mouse {ending}."
     }
+  })
+}
+
+test "a comic shows where the mouse was pounced on" {
+  with_server(() => {
+    Cast { season, ann, bo, .. } = rivals(readme_pantry())
+    _ = furnish(ann, season, draft("H..C", [patrol(2, 0, "look_south west east")]))
+    raid = raid_ann(bo, season, "east east east")
+    expect report_of(raid) == "pounced on 2 pays 0 and 1"
+
+    comic = bo.get("/raids/{raid.text_at("id")}/comic").body.lines().map(line => "{line}")
+    expect comic[0] == "In ann's pantry, bo's mouse was pounced on."
+    expect comic[2].ends_with("turn 2: east") and comic[3].ends_with("H X . C . . . .")
   })
 }
 
