@@ -29,16 +29,28 @@ fn played(
   }
 }
 
+fn theft(to_raider: score.Points) -> Raid { played("east west", :escaped, to_raider) }
+
+// Saves one of Bo's raids on Ann, and credits both of them with its award.
+fn settle(edit state: State, id: Str, settled: Raid) {
+  state.raids.put(id, settled)
+  award = settled.award()
+  _ = state.pantries.update(("s", "bo"), row => { row.raid_points += award.to_raider })
+  _ = state.pantries.update(("s", "ann"), row => { row.guard_points += award.to_owner })
+}
+
+fn open_pantry(edit state: State, owner: Str) {
+  state.revisions.insert(("s", owner, 1), revision())
+  state.pantries.insert(("s", owner), Pantry { owner_name: owner, revision: 1 })
+}
+
+// Cy has revised once. Bo has played one raid on Ann, and has another waiting.
 fn mid_season() -> State {
   var state = State {}
   state.seasons.insert("s", season)
-  for owner in ["ann", "bo"] {
-    state.revisions.insert(("s", owner, 1), revision())
-    state.pantries.insert(("s", owner), Pantry { owner_name: owner, revision: 1 })
-  }
-
-  for number in 1..=2 { state.revisions.insert(("s", "cy", number), revision()) }
-  state.pantries.insert(("s", "cy"), Pantry { owner_name: "cy", revision: 2 })
+  for owner in ["ann", "bo", "cy"] { open_pantry(edit state, owner) }
+  state.revisions.insert(("s", "cy", 2), revision())
+  state.pantries.put(("s", "cy"), Pantry { owner_name: "cy", revision: 2 })
 
   state.raids.insert("r", raid)
   state.raids.insert("done", played("wait", :gave_up))
@@ -154,24 +166,17 @@ test "a raid's outcome is what its plan does on the layout that was watched" {
     == "a raid's outcome is what its plan does on the layout that was watched"
 }
 
-fn steal(edit state: State, id: Str, awarded: score.Points, credited: Int) {
-  state.raids.put(id, played("east west", :escaped, to_raider: awarded))
-  _ = state.pantries.update(("s", "bo"), row => { row.raid_points += credited })
-}
-
 test "a player's points are those that raids awarded" {
   rule = "a player's points are those that raids awarded"
-  expect broken_by("bo", state => steal(edit state, "r", 3, 3)) == ""
-  expect broken_by("bo", state => steal(edit state, "r", 3, each(0, 4))) == rule
-  expect broken_by("bo", state => state.raids.put("r", played("", :gave_up, to_owner: 1))) == rule
-}
+  expect broken_by("bo", state => settle(edit state, "r", theft(3))) == ""
 
-// Saves one of Bo's raids on Ann, and credits both of them with its award.
-fn settle(edit state: State, id: Str, settled: Raid) {
-  state.raids.put(id, settled)
-  award = settled.award()
-  _ = state.pantries.update(("s", "bo"), row => { row.raid_points += award.to_raider })
-  _ = state.pantries.update(("s", "ann"), row => { row.guard_points += award.to_owner })
+  miscounted = each(-3, 1)
+  expect broken_by("bo", state => {
+    settle(edit state, "r", theft(3))
+    _ = state.pantries.update(("s", "bo"), row => { row.raid_points += miscounted })
+  }) == rule
+
+  expect broken_by("bo", state => state.raids.put("r", played("", :gave_up, to_owner: 1))) == rule
 }
 
 fn fail_raids(edit state: State, count: Int) {
@@ -180,12 +185,12 @@ fn fail_raids(edit state: State, count: Int) {
 
 test "a purse is never overpaid" {
   rule = "a purse is never overpaid"
-  expect broken_by("bo", state => for id in ["r", "q"] { steal(edit state, id, 2, 2) }) == rule
+  expect broken_by("bo", state => for id in ["r", "q"] { settle(edit state, id, theft(2)) }) == rule
   expect broken_by("bo", state => fail_raids(edit state, 3)) == ""
   expect broken_by("bo", state => fail_raids(edit state, 4)) == rule
   expect broken_by("bo", state => {
     fail_raids(edit state, 1)
-    steal(edit state, "r", 3, 3)
+    settle(edit state, "r", theft(3))
   }) == rule
 
   expect broken_by("bo", state => settle(edit state, "r", played("east west", :escaped, 3, 1)))
@@ -214,7 +219,7 @@ test "a raid's points follow from its outcome and how long it lasted" {
 
 // The first raid empties the purse, so the rest pay nothing.
 fn add_raids(edit state: State, count: Int) {
-  steal(edit state, "0", 3, 3)
+  settle(edit state, "0", theft(3))
   for i in 1..count { state.raids.insert("{i}", played("", :gave_up)) }
 }
 
@@ -232,11 +237,6 @@ fn mid_league() -> State {
   state.seasons.insert("s", Season { ..season, league: terms })
   for owner in ["ann", "bo"] { open_pantry(edit state, owner) }
   state
-}
-
-fn open_pantry(edit state: State, owner: Str) {
-  state.revisions.insert(("s", owner, 1), revision())
-  state.pantries.insert(("s", owner), Pantry { owner_name: owner, revision: 1 })
 }
 
 fn start_of(round: Int) -> Moment { Moment.epoch() + 15m * (round - 1) }
@@ -287,7 +287,7 @@ test "a league's raid is played in the round that it began in" {
 
   var before = mid_league()
   before.raids.insert("r", waiting)
-  stolen = Raid { ..played("east west", :escaped, 3), round: 2 }
+  stolen = Raid { ..theft(3), round: 2 }
   expect broken_from(before, "bo", state => settle(edit state, "r", stolen), start_of(round))
     == broken
 }
@@ -302,9 +302,9 @@ test "a raid has a round just when it's in a league" {
 test "a league's purse belongs to the round, whatever the revision" {
   (round, revision_number) = (each(1, 2), each(1, 2))
   var before = mid_league()
-  earlier = Raid { ..played("east west", :escaped, 3), revision: revision_number, round: 1 }
+  earlier = Raid { ..theft(3), revision: revision_number, round: 1 }
   settle(edit before, "earlier", earlier)
-  stolen = Raid { ..played("east west", :escaped, 3), round }
+  stolen = Raid { ..theft(3), round }
   expect broken_from(before, "bo", state => {
     begin(edit state, stolen)
     settle(edit state, "r", stolen)
