@@ -1,5 +1,6 @@
 // The stored data, and the rules that every change to it follows.
-part purses, rounds, terms
+part purses, rounds
+part rules/seasons
 
 import server/saved_state { Tx }
 import server/store
@@ -161,29 +162,7 @@ pub State is saved_state.Stored {
     // A new table won't compile until it's listed here.
     State { seasons: _, pantries: _, revisions, raids } = after
 
-    kept_seasons = tx.keeps_rule(
-      "a season's terms never change, except for its length",
-      seasons_keep_their_terms(before, after),
-    )
-    proved require kept_seasons
-
-    kept_host = tx.keeps_rule(
-      "only its host moves a season's end, only in season, and only later",
-      only_hosts_add_time(before, after, tx),
-    )
-    proved require kept_host
-
-    kept_past = tx.keeps_rule(
-      "added time moves no round that has ended, and cuts none short",
-      rounds_only_stretch(before, after, tx),
-    )
-    proved require kept_past
-
-    kept_last = tx.keeps_rule(
-      "a league's last round ends with its season",
-      leagues_end_with_their_seasons(before, after),
-    )
-    proved require kept_last
+    keep_season_rules(before, after, edit tx)
 
     kept_layouts = tx.keeps_rule(
       "a layout never changes once it has opened",

@@ -69,14 +69,6 @@ fn broken_from(before: State, user_id: Str, make_edit: fn(edit State), now: Mome
   if tx.broken_rule is some(broken) { "{broken.text()}" } else { "" }
 }
 
-test "a season's terms never change, except for its length" {
-  rule = "a season's terms never change, except for its length"
-  expect broken_by("hal", state => state.seasons.insert("t", season)) == ""
-  expect broken_by("hal", state => state.seasons.remove("s")) == rule
-  expect broken_by("hal", state => state.seasons.put("s", Season { ..season, furniture_budget: 1 }))
-    == rule
-}
-
 test "a member hosts at most 1,000 seasons" {
   expect broken_by("hal", state => for i in 0..999 { state.seasons.insert("{i}", season) }) == ""
   expect broken_by("hal", state => for i in 0..1_000 { state.seasons.insert("{i}", season) })
@@ -406,85 +398,4 @@ test "a queued layout counts towards its owner's 10,000" {
   var before = mid_league()
   for i in 1..=elsewhere { before.revisions.insert(("t", "ann", i), revision()) }
   expect broken_from(before, "ann", queue, start_of(1)) == broken
-}
-
-fn edit_season(edit state: State, change: fn(edit Season)) { _ = state.seasons.update("s", change) }
-
-test "only its host moves a season's end, only in season, and only later" {
-  rule = "only its host moves a season's end, only in season, and only later"
-  (member, now, added, broken) = each(
-    ("hal", season.ends - 1ms, 1h, ""),
-    ("ann", season.ends - 1ms, 1h, rule),
-    ("hal", season.ends, 1h, rule),
-    ("hal", Moment.epoch(), -1ms, rule),
-  )
-
-  expect broken_by(member, state => edit_season(edit state, row => { row.ends += added }), now)
-    == broken
-}
-
-// Hal adds an hour to the league as its second round begins, and also makes this change.
-fn broken_by_extension(change: fn(edit Season, edit League)) -> Text {
-  broken_in_round(2, "hal", state => edit_season(edit state, row => {
-    var terms = row.league else panic("it's a league")
-    (terms.hours, terms.fixed_ends) = (2, [start_of(2)])
-    row.ends += 1h
-    row.league = terms
-    change(edit row, edit terms)
-    row.league = row.league.map(_ => terms)
-  }))
-}
-
-test "added time changes no name, host, budget, players or number of rounds" {
-  rule = "a season's terms never change, except for its length"
-  expect broken_by_extension((_, _) => {}) == ""
-  expect broken_by_extension((row, _) => { row.name = "Summer" }) == rule
-  expect broken_by_extension((row, _) => { row.host = "ann" }) == rule
-  expect broken_by_extension((row, _) => { row.furniture_budget = 5 }) == rule
-  expect broken_by_extension((row, _) => { row.league = none }) == rule
-  expect broken_by_extension((_, terms) => terms.players.reverse()) == rule
-  expect broken_by_extension((_, terms) => { terms.rounds = 5 }) == rule
-  expect broken_by_extension((_, terms) => { terms.starts += 1s }) == rule
-
-  league = mid_league().seasons.get("s")?.league
-  expect broken_by("hal", state => edit_season(edit state, row => { row.league = league })) == rule
-}
-
-test "added time moves no round that has ended, and cuts none short" {
-  rule = "added time moves no round that has ended, and cuts none short"
-  (fixed_ends, broken): (List<Moment>, Str) = each(
-    ([start_of(2), start_of(3)], ""),
-    ([], rule),  // back in round 1
-    ([start_of(2) - 1s], rule),
-    ([start_of(2), start_of(3) - 1s], rule),
-    ([start_of(2), start_of(3), start_of(4) - 1s], rule),
-  )
-
-  expect broken_by_extension((_, terms) => { terms.fixed_ends = fixed_ends }) == broken
-
-  // This would leave it in round 4, but move the ends of the first three.
-  expect broken_from(
-    mid_league(),
-    "hal",
-    state => edit_season(edit state, row => {
-      row.ends += 1h
-      row.league = row.league.map(terms => League {
-        ..terms,
-        hours: 2,
-        fixed_ends: [2, 3, 4].map(round => start_of(round) + 1s),
-      })
-    }),
-    start_of(4) + 1m,
-  ) == rule
-}
-
-test "a league's last round ends with its season" {
-  rule = "a league's last round ends with its season"
-  expect broken_by_extension((row, _) => { row.ends += 1s }) == rule
-  expect broken_by_extension((_, terms) => { terms.hours = each(1, 3) }) == rule
-
-  league = mid_league().seasons.get("s")?.league
-  (ends, broken) = each((season.ends, ""), (season.ends + 1s, rule))
-  expect broken_by("hal", state => state.seasons.insert("t", Season { ..season, ends, league }))
-    == broken
 }

@@ -2,6 +2,32 @@
 // calls `League.extended`, or a slip there would change the rule along with the route.
 part of state
 
+inline fn keep_season_rules(before: State, after: State, edit tx: Tx) {
+  terms_are_fixed = tx.keeps_rule(
+    "a season's terms never change, except for its length",
+    seasons_keep_their_terms(before, after),
+  )
+  proved require terms_are_fixed
+
+  host_moves_end = tx.keeps_rule(
+    "only its host moves a season's end, only in season, and only later",
+    only_hosts_add_time(before, after, tx),
+  )
+  proved require host_moves_end
+
+  rounds_stretch = tx.keeps_rule(
+    "added time moves no round that has ended, and cuts none short",
+    rounds_only_stretch(before, after, tx),
+  )
+  proved require rounds_stretch
+
+  ends_agree = tx.keeps_rule(
+    "a league's last round ends with its season",
+    leagues_end_with_their_seasons(before, after),
+  )
+  proved require ends_agree
+}
+
 fn seasons_keep_their_terms(before: State, after: State) -> Bool {
   after.seasons.all_changes(before.seasons, (_, old_season, new) => {
     was = old_season else return true
