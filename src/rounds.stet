@@ -27,16 +27,6 @@ pub fn Pantry.reach(edit self, round: Round) {
   @earlier.grow_to(round - 1, @revision)
 }
 
-// Whether this revision is waiting for a round that neither the clock nor its pantry has reached.
-fn is_queued(state: State, key: RevisionKey, now: Moment) -> Bool {
-  (id, owner, number) = key
-  state.seasons.get(id)?.league is some(terms)
-    and state.pantries.get((id, owner)) is some(pantry)
-    and pantry.has_queued
-    and number == pantry.revision + 1
-    and terms.round_at(now) <= pantry.round()
-}
-
 // Only the owner can change a round's revision, and only until the clock or the pantry reaches it.
 fn rounds_keep_their_layouts(before: State, after: State, tx: Tx) -> Bool {
   after.pantries.all_changes(before.pantries, ((id, owner), old_pantry, new) => {

@@ -1,6 +1,6 @@
 // The stored data, and the rules that every change to it follows.
 part purses, rounds
-part rules/seasons
+part rules/seasons, rules/layouts
 
 import server/saved_state { Tx }
 import server/store
@@ -160,34 +160,10 @@ pub State is saved_state.Stored {
   // Each `proved require` also says that no route can break its rule.
   fn rules(before: State, after: State, edit tx: Tx) {
     // A new table won't compile until it's listed here.
-    State { seasons: _, pantries: _, revisions, raids } = after
+    State { seasons: _, pantries: _, revisions: _, raids } = after
 
     keep_season_rules(before, after, edit tx)
-
-    kept_layouts = tx.keeps_rule(
-      "a layout never changes once it has opened",
-      revisions.all_changes(
-        before.revisions,
-        (key, was, _) => was is none or is_queued(before, key, tx.now),
-      ),
-    )
-    proved require kept_layouts
-
-    kept_safe =
-      tx.keeps_rule("a layout opens only with a safe route", new_layouts_are_safe(before, after))
-    proved require kept_safe
-
-    kept_terms = tx.keeps_rule(
-      "only its owner furnishes a pantry, in season and within budget",
-      new_layouts_are_allowed(before, after, tx),
-    )
-    proved require kept_terms
-
-    kept_opened = tx.keeps_rule(
-      "a pantry has a layout that its owner opened in season",
-      pantries_have_opened_layouts(before, after, tx),
-    )
-    proved require kept_opened
+    keep_layout_rules(before, after, edit tx)
 
     kept_raider = tx.keeps_rule(
       "only its raider moves a raid on, and only in season",
@@ -251,49 +227,6 @@ pub State is saved_state.Stored {
 
     guard_quotas(after, edit tx)
   }
-}
-
-fn new_layouts_are_safe(before: State, after: State) -> Bool {
-  after.revisions.all_changes(before.revisions, (_, _, new) => {
-    opened = new else return true
-    game.play(opened.layout, opened.safe_route).outcome is :escaped
-  })
-}
-
-fn new_layouts_are_allowed(before: State, after: State, tx: Tx) -> Bool {
-  after.revisions.all_changes(before.revisions, ((id, owner, _), _, new) => {
-    owner == tx.user_id
-      and after.seasons.get(id) is some(season)
-      and tx.now < season.ends
-      and (new?.layout.room.cost() else 0) <= season.furniture_budget
-  })
-}
-
-fn pantries_have_opened_layouts(before: State, after: State, tx: Tx) -> Bool {
-  after.pantries.all_changes(before.pantries, ((id, owner), old_pantry, new) => {
-    pantry = new else return false
-    if old_pantry?.revision == pantry.revision and old_pantry?.has_queued == pantry.has_queued {
-      return true
-    }
-
-    season = after.seasons.get(id) else return false
-    if tx.now >= season.ends { return false }
-
-    // Whoever comes first in a round records that the queued layout has opened.
-    if season.league is not none
-        and old_pantry is some(was)
-        and was.has_queued
-        and not pantry.has_queued
-        and pantry.revision == was.revision + 1 {
-      return true
-    }
-
-    owner == tx.user_id
-      and after.revisions.has((id, owner, pantry.revision))
-      and (season.league is none
-        or not pantry.has_queued
-        or after.revisions.has((id, owner, pantry.revision + 1)))
-  })
 }
 
 fn raids_are_allowed(before: State, after: State, tx: Tx) -> Bool {
