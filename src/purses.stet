@@ -1,5 +1,5 @@
-// What one raider's raids on one layout have paid out, and the rules about that. In a league, it's
-// their raids on one pantry in one round.
+// What one raider's raids on one layout have paid out. In a league, it's their raids on one pantry
+// in one round.
 part of state
 
 // This counts raids, since a proof can follow an index's counts through a change, but not its
@@ -19,34 +19,6 @@ pub fn State.save_played(edit self, id: Str, raid: Raid) {
   }
 
   @raids.put(id, raid)
-}
-
-// `paid_from` wouldn't count a raid that paid more than 3 by itself.
-fn awards_fit_purses(before: State, after: State) -> Bool {
-  after.raids.all_changes(before.raids, (_, _, new) => {
-    new is some(raid)
-      and raid.award().total() <= 3
-      and (raid.played is none or after.paid_from(raid.purse_key()) <= 3)
-  })
-}
-
-// A theft empties the purse for the raider. Any other raid pays the owner 1, or 2 if it lasted over
-// 6 turns, and only pays less if that empties the purse. This doesn't call `score.award` or
-// `Replay.last_turn`, or a slip there would change the rule along with the route.
-fn awards_fit_outcomes(before: State, after: State) -> Bool {
-  after.raids.all_changes(before.raids, (_, _, new) => {
-    raid = new else return true
-    Played { plan, outcome, award } = raid.played else return true
-    is_empty = after.paid_from(raid.purse_key()) == 3
-    if outcome is :escaped {
-      award.to_owner == 0 and is_empty
-    } else {
-      watched = after.revisions.get((raid.season, raid.owner, raid.revision)) else return false
-      turns = game.play(watched.layout, plan).scenes.size - 1
-      due = if turns <= 6 { 1 } else { 2 }
-      award.to_raider == 0 and (award.to_owner == due or (award.to_owner < due and is_empty))
-    }
-  })
 }
 
 // The route and the rules both trust `paid_from`, so these two show that it adds up the raids

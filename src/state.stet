@@ -1,6 +1,6 @@
 // The stored data, and the rules that every change to it follows.
 part purses, rounds
-part rules/seasons, rules/layouts
+part rules/seasons, rules/layouts, rules/raids, rules/points
 
 import server/saved_state { Tx }
 import server/store
@@ -160,47 +160,12 @@ pub State is saved_state.Stored {
   // Each `proved require` also says that no route can break its rule.
   fn rules(before: State, after: State, edit tx: Tx) {
     // A new table won't compile until it's listed here.
-    State { seasons: _, pantries: _, revisions: _, raids } = after
+    State { seasons: _, pantries: _, revisions: _, raids: _ } = after
 
     keep_season_rules(before, after, edit tx)
     keep_layout_rules(before, after, edit tx)
-
-    kept_raider = tx.keeps_rule(
-      "only its raider moves a raid on, and only in season",
-      raids_are_allowed(before, after, tx),
-    )
-    proved require kept_raider
-
-    kept_watched = tx.keeps_rule(
-      "a raid keeps the layout that was open when it began",
-      raids_keep_their_layouts(before, after),
-    )
-    proved require kept_watched
-
-    kept_once = tx.keeps_rule(
-      "a raid is played only once",
-      raids.all_old_rows(before.raids, raid => raid.played is none),
-    )
-    proved require kept_once
-
-    kept_outcome = tx.keeps_rule(
-      "a raid's outcome is what its plan does on the layout that was watched",
-      outcomes_are_true(before, after),
-    )
-    proved require kept_outcome
-
-    kept_points =
-      tx.keeps_rule("a player's points are those that raids awarded", points_add_up(before, after))
-    proved require kept_points
-
-    kept_purse = tx.keeps_rule("a purse is never overpaid", awards_fit_purses(before, after))
-    proved require kept_purse
-
-    kept_awards = tx.keeps_rule(
-      "a raid's points follow from its outcome and how long it lasted",
-      awards_fit_outcomes(before, after),
-    )
-    proved require kept_awards
+    keep_raid_rules(before, after, edit tx)
+    keep_point_rules(before, after, edit tx)
 
     kept_players = tx.keeps_rule(
       "only a league's players furnish, raid or score in it",
@@ -227,57 +192,6 @@ pub State is saved_state.Stored {
 
     guard_quotas(after, edit tx)
   }
-}
-
-fn raids_are_allowed(before: State, after: State, tx: Tx) -> Bool {
-  after.raids.all_changes(before.raids, (_, _, new) => {
-    new is some(raid)
-      and raid.raider == tx.user_id
-      and after.seasons.get(raid.season) is some(season)
-      and tx.now < season.ends
-  })
-}
-
-fn raids_keep_their_layouts(before: State, after: State) -> Bool {
-  after.raids.all_changes(before.raids, (_, old_raid, new) => match (old_raid, new) {
-    (none, some(raid)) => after.pantries.get((raid.season, raid.owner)) is some(pantry)
-      and pantry.revision_in(raid.round) == raid.revision
-      and (raid.round else 1) <= pantry.round()
-    (some(was), some(raid)) => Raid { ..was, played: raid.played } == raid
-    (_, none) => false
-  })
-}
-
-fn outcomes_are_true(before: State, after: State) -> Bool {
-  after.raids.all_changes(before.raids, (_, _, new) => {
-    raid = new else return true
-    played = raid.played else return true
-    after.revisions.get((raid.season, raid.owner, raid.revision)) is some(watched)
-      and game.play(watched.layout, played.plan).outcome == played.outcome
-  })
-}
-
-// This doesn't call `Raid.award`, or a slip there would change the rule along with the route.
-fn points_add_up(before: State, after: State) -> Bool {
-  raid_points_add_up = after.raids.totals_match(
-    before.raids,
-    key: raid => (raid.season, raid.raider),
-    amount: raid => raid.played?.award.to_raider else 0,
-    totals: after.pantries,
-    totals_before: before.pantries,
-    total: pantry => pantry.raid_points,
-  )
-
-  guard_points_add_up = after.raids.totals_match(
-    before.raids,
-    key: raid => (raid.season, raid.owner),
-    amount: raid => raid.played?.award.to_owner else 0,
-    totals: after.pantries,
-    totals_before: before.pantries,
-    total: pantry => pantry.guard_points,
-  )
-
-  raid_points_add_up and guard_points_add_up
 }
 
 // Points are kept in pantries, so nobody scores without one. This doesn't call `Season.admits`, or

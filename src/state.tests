@@ -87,88 +87,6 @@ test "a member opens at most 10,000 layouts" {
 
 const return_raid = Raid { ..raid, owner: "bo", raider: "ann" }
 
-test "only its raider moves a raid on, and only in season" {
-  rule = "only its raider moves a raid on, and only in season"
-  expect broken_by("ann", state => state.raids.insert("q", return_raid)) == ""
-  expect broken_by("bo", state => state.raids.insert("q", return_raid)) == rule
-  expect broken_by("ann", state => state.raids.insert("q", return_raid), now: season.ends) == rule
-  expect broken_by("bo", state => state.raids.remove("r")) == rule
-}
-
-test "a raid keeps the layout that was open when it began" {
-  rule = "a raid keeps the layout that was open when it began"
-  expect broken_by("ann", state => state.raids.insert("q", Raid { ..return_raid, revision: 2 }))
-    == rule
-  expect broken_by("bo", state => state.raids.put("r", Raid { ..raid, revision: 2 })) == rule
-}
-
-test "a raid is played only once" {
-  expect broken_by("bo", state => state.raids.put("done", played("east west", :escaped)))
-    == "a raid is played only once"
-}
-
-test "the points that a raid has paid never change" {
-  expect broken_by("bo", state => settle(edit state, "done", played("wait", :gave_up, 0, 1)))
-    == "a raid is played only once"
-}
-
-test "a raid's outcome is what its plan does on the layout that was watched" {
-  expect broken_by("bo", state => settle(edit state, "r", played("east", :gave_up, 0, 1))) == ""
-  expect broken_by("bo", state => state.raids.put("r", played("east", :escaped)))
-    == "a raid's outcome is what its plan does on the layout that was watched"
-}
-
-test "a player's points are those that raids awarded" {
-  rule = "a player's points are those that raids awarded"
-  expect broken_by("bo", state => settle(edit state, "r", theft(3))) == ""
-
-  miscounted = each(-3, 1)
-  expect broken_by("bo", state => {
-    settle(edit state, "r", theft(3))
-    _ = state.pantries.update(("s", "bo"), row => { row.raid_points += miscounted })
-  }) == rule
-
-  expect broken_by("bo", state => state.raids.put("r", played("", :gave_up, to_owner: 1))) == rule
-}
-
-fn fail_raids(edit state: State, count: Int) {
-  for i in 0..count { settle(edit state, "{i}", played("", :gave_up, to_owner: 1)) }
-}
-
-test "a purse is never overpaid" {
-  rule = "a purse is never overpaid"
-  expect broken_by("bo", state => for id in ["r", "q"] { settle(edit state, id, theft(2)) }) == rule
-  expect broken_by("bo", state => fail_raids(edit state, 3)) == ""
-  expect broken_by("bo", state => fail_raids(edit state, 4)) == rule
-  expect broken_by("bo", state => {
-    fail_raids(edit state, 1)
-    settle(edit state, "r", theft(3))
-  }) == rule
-
-  expect broken_by("bo", state => settle(edit state, "r", played("east west", :escaped, 3, 1)))
-    == rule
-}
-
-test "a raid's points follow from its outcome and how long it lasted" {
-  rule = "a raid's points follow from its outcome and how long it lasted"
-  (failures, to_raider, to_owner) = (each(0..=3), each(0..=3), each(0..=3))
-  left = 3 - failures
-  if to_raider + to_owner > left { return }  // That overpays the purse, which is another rule.
-
-  (waits, words, outcome, due) = each(
-    (0, "east west", Outcome.escaped, (left, 0)),
-    (6, "east west", Outcome.escaped, (left, 0)),
-    (0, "east", Outcome.gave_up, (0, min(left, 1))),
-    (5, "east", Outcome.gave_up, (0, min(left, 1))),
-    (6, "east", Outcome.gave_up, (0, min(left, 2))),
-  )
-
-  expect broken_by("bo", state => {
-    fail_raids(edit state, failures)
-    settle(edit state, "r", played("wait ".repeat(waits) + words, outcome, to_raider, to_owner))
-  }) == if (to_raider, to_owner) == due { "" } else { rule }
-}
-
 // The first raid empties the purse, so the rest pay nothing.
 fn add_raids(edit state: State, count: Int) {
   settle(edit state, "0", theft(3))
@@ -251,18 +169,6 @@ test "a raid has a round just when it's in a league" {
     == rule
 }
 
-test "a league's purse belongs to the round, whatever the revision" {
-  (round, revision_number) = (each(1, 2), each(1, 2))
-  var before = mid_league()
-  earlier = Raid { ..theft(3), revision: revision_number, round: 1 }
-  settle(edit before, "earlier", earlier)
-  stolen = Raid { ..theft(3), round }
-  expect broken_from(before, "bo", state => {
-    begin(edit state, stolen)
-    settle(edit state, "r", stolen)
-  }, start_of(round)) == if round == 1 { "a purse is never overpaid" } else { "" }
-}
-
 // Ann queues her second layout.
 fn queue(edit state: State) {
   revise(edit state, revision("HC#"))
@@ -307,16 +213,6 @@ test "a league's pantry has one layout for each round" {
 
   // Nobody else may put it off, either.
   expect broken_after_queuing(1, "bo", state => set_rounds(edit state, [1, 1], 2)) == rule
-}
-
-test "a league's raid gets its round's layout, and makes that final" {
-  rule = "a raid keeps the layout that was open when it began"
-  (round, number) = (each(1, 2), each(1, 2))
-  begun = Raid { ..raid, revision: number, round }
-  expect broken_after_queuing(round, "bo", state => begin(edit state, begun))
-    == if number == round { "" } else { rule }
-  expect broken_after_queuing(2, "bo", state => state.raids.insert("r", Raid { ..begun, round: 2 }))
-    == rule
 }
 
 // So a layout that opens by itself can never take its owner over the quota.
