@@ -1,8 +1,9 @@
 // A league's terms: who plays in it, and when each of its rounds ends.
 
+pub const max_rounds = 100
 pub const max_hours = 87_600  // ten years
 
-pub type Round = Int where 1 <= it <= 100
+pub type Round = Int where 1 <= it <= max_rounds
 pub type Hours = Int where 1 <= it <= max_hours
 
 // A host may add time again and again, so this allows more than the whole range of a Moment.

@@ -1,12 +1,12 @@
-// The stored data, and the rules that every change to it follows.
+// The stored data. The rules that every change to it follows are in rules/, a file to each subject.
 part purses, rounds
-part rules/seasons, rules/layouts, rules/raids, rules/points
+part rules/seasons, rules/layouts, rules/raids, rules/points, rules/leagues, rules/quotas
 
 import server/saved_state { Tx }
 import server/store
 import ./game { Outcome, Plan }
 import ./layout { Layout }
-import ./league { League, Round }
+import ./league { League, max_rounds, Round }
 import ./score { Award }
 
 pub type SeasonName = Text where 1 <= it.char_count() <= 80
@@ -157,7 +157,7 @@ pub State is saved_state.Stored {
   keeps_members = true
 
   // This runs after every change, whichever route made it. If a rule is broken, nothing is saved.
-  // Each `proved require` also says that no route can break its rule.
+  // The `proved require` after a rule also says that no route can break it.
   fn rules(before: State, after: State, edit tx: Tx) {
     // A new table won't compile until it's listed here.
     State { seasons: _, pantries: _, revisions: _, raids: _ } = after
@@ -166,81 +166,7 @@ pub State is saved_state.Stored {
     keep_layout_rules(before, after, edit tx)
     keep_raid_rules(before, after, edit tx)
     keep_point_rules(before, after, edit tx)
-
-    kept_players = tx.keeps_rule(
-      "only a league's players furnish, raid or score in it",
-      only_players_play(before, after),
-    )
-    proved require kept_players
-
-    kept_round = tx.keeps_rule(
-      "a league's raid is played in the round that it began in",
-      raids_keep_to_their_rounds(before, after, tx),
-    )
-    proved require kept_round
-
-    kept_fixed = tx.keeps_rule(
-      "a league's pantry has one layout for each round",
-      rounds_keep_their_layouts(before, after, tx),
-    )
-    proved require kept_fixed
-
-    if not tx.skips_proof {
-      proved require if before.has_raids_on_record() { after.has_raids_on_record() }
-      proved require if before.has_raids_on_record() { keeps_raided_layouts(before, after) }
-    }
-
+    keep_league_rules(before, after, edit tx)
     guard_quotas(after, edit tx)
   }
-}
-
-// Points are kept in pantries, so nobody scores without one. This doesn't call `Season.admits`, or
-// a slip there would change the rule along with the routes.
-fn only_players_play(before: State, after: State) -> Bool {
-  after.revisions.all_changes(
-    before.revisions,
-    ((id, owner, _), _, _) => may_play(after, id, owner),
-  )
-    and after.pantries.all_changes(before.pantries, ((id, owner), old_pantry, _) => {
-      old_pantry is not none or may_play(after, id, owner)
-    })
-    and after.raids.all_changes(before.raids, (_, old_raid, new) => {
-      old_raid is not none or (new is some(raid) and may_play(after, raid.season, raid.raider))
-    })
-}
-
-fn may_play(state: State, season: Str, member: Str) -> Bool {
-  terms = state.seasons.get(season)?.league else return true
-  terms.players.any(player => player.id == member)
-}
-
-// This also says that a raid has a round just when it's in a league, which decides its purse.
-fn raids_keep_to_their_rounds(before: State, after: State, tx: Tx) -> Bool {
-  after.raids.all_changes(before.raids, (_, _, new) => {
-    new is some(raid) and after.seasons.get(raid.season) is some(season) and match season.league {
-      none => raid.round is none
-      some(terms) => raid.round == terms.round_at(tx.now)
-    }
-  })
-}
-
-// A request may break these, and then gets 409 with the message.
-fn guard_quotas(after: State, edit tx: Tx) {
-  tx.guard_rule(
-    "a member hosts at most 1,000 seasons",
-    after.seasons.count_by(it => it.host, tx.user_id) <= 1_000,
-    message: "You have hosted too many seasons.",
-  )
-
-  tx.guard_rule(
-    "a member opens at most 10,000 layouts",
-    after.revisions.count_by(it => it.owner, tx.user_id) <= 10_000,
-    message: "You have opened too many layouts.",
-  )
-
-  tx.guard_rule(
-    "a member makes at most 100,000 raids",
-    after.raids.count_by(it => it.raider, tx.user_id) <= 100_000,
-    message: "You have made too many raids.",
-  )
 }

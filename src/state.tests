@@ -1,5 +1,5 @@
-// These tests break each rule in `State.rules` on purpose. The routes never do, so nothing else
-// would notice if a rule were weakened or removed.
+// What the tests in rules/ share. They break each rule in `State.rules` on purpose. The routes
+// never do, so nothing else would notice if a rule were weakened or removed.
 import ./league { Player }
 import ./samples { idle_cat, pantry, plan }
 
@@ -69,35 +69,11 @@ fn broken_from(before: State, user_id: Str, make_edit: fn(edit State), now: Mome
   if tx.broken_rule is some(broken) { "{broken.text()}" } else { "" }
 }
 
-test "a member hosts at most 1,000 seasons" {
-  expect broken_by("hal", state => for i in 0..999 { state.seasons.insert("{i}", season) }) == ""
-  expect broken_by("hal", state => for i in 0..1_000 { state.seasons.insert("{i}", season) })
-    == "You have hosted too many seasons."
-}
-
 fn revise(edit state: State, take opened: Revision, number: Int = 2) {
   state.revisions.put(("s", "ann", number), opened)
 }
 
-test "a member opens at most 10,000 layouts" {
-  expect broken_by("ann", state => for i in 2..=10_000 { revise(edit state, revision(), i) }) == ""
-  expect broken_by("ann", state => for i in 2..=10_001 { revise(edit state, revision(), i) })
-    == "You have opened too many layouts."
-}
-
 const return_raid = Raid { ..raid, owner: "bo", raider: "ann" }
-
-// The first raid empties the purse, so the rest pay nothing.
-fn add_raids(edit state: State, count: Int) {
-  settle(edit state, "0", theft(3))
-  for i in 1..count { state.raids.insert("{i}", played("", :gave_up)) }
-}
-
-test "a member makes at most 100,000 raids" {
-  set_time_limit(120s)
-  expect broken_by("bo", state => add_raids(edit state, 99_998)) == ""  // Bo has made two already.
-  expect broken_by("bo", state => add_raids(edit state, 99_999)) == "You have made too many raids."
-}
 
 // Ann, Bo and Cy play four rounds of 15 minutes. Ann and Bo have opened their pantries.
 fn mid_league() -> State {
@@ -116,30 +92,6 @@ fn broken_in_round(round: Int, user_id: Str, make_edit: fn(edit State)) -> Text 
   broken_from(mid_league(), user_id, make_edit, start_of(round))
 }
 
-test "only a league's players furnish, raid or score in it" {
-  rule = "only a league's players furnish, raid or score in it"
-  (member, broken) = each(("cy", ""), ("dee", rule), ("hal", rule))
-  expect broken_in_round(1, member, state => open_pantry(edit state, member)) == broken
-  expect broken_in_round(1, member, state => state.revisions.insert(("s", member, 1), revision()))
-    == broken
-  expect broken_in_round(1, member, state => state.raids.insert("r", Raid {
-    ..raid,
-    raider: member,
-    round: 1,
-  })) == broken
-
-  // The layout is there already, so only the pantry is new.
-  var before = mid_league()
-  before.revisions.insert(("s", member, 1), revision())
-  opened = Pantry { owner_name: member, revision: 1 }
-  expect broken_from(
-    before,
-    member,
-    state => state.pantries.insert(("s", member), opened),
-    Moment.epoch(),
-  ) == broken
-}
-
 fn edit_pantry(edit state: State, change: fn(edit Pantry)) {
   _ = state.pantries.update(("s", "ann"), change)
 }
@@ -147,26 +99,6 @@ fn edit_pantry(edit state: State, change: fn(edit Pantry)) {
 fn begin(edit state: State, begun: Raid) {
   edit_pantry(edit state, row => row.reach(begun.round else 1))
   state.raids.insert("r", begun)
-}
-
-test "a league's raid is played in the round that it began in" {
-  rule = "a league's raid is played in the round that it began in"
-  (round, broken) = each((1, rule), (2, ""), (3, rule))
-  waiting = Raid { ..raid, round: 2 }
-  expect broken_in_round(round, "bo", state => begin(edit state, waiting)) == broken
-
-  var before = mid_league()
-  before.raids.insert("r", waiting)
-  stolen = Raid { ..theft(3), round: 2 }
-  expect broken_from(before, "bo", state => settle(edit state, "r", stolen), start_of(round))
-    == broken
-}
-
-test "a raid has a round just when it's in a league" {
-  rule = "a league's raid is played in the round that it began in"
-  expect broken_in_round(1, "bo", state => state.raids.insert("r", raid)) == rule
-  expect broken_by("ann", state => state.raids.insert("q", Raid { ..return_raid, round: 1 }))
-    == rule
 }
 
 // Ann queues her second layout.
@@ -191,34 +123,4 @@ fn broken_after_queuing(
   queue(edit before)
   edit_pantry(edit before, row => row.reach(reached))
   broken_from(before, user_id, make_edit, start_of(round))
-}
-
-fn set_rounds(edit state: State, earlier: List<Int>, number: Int) {
-  state.pantries.put(("s", "ann"), Pantry { owner_name: "ann", revision: number, earlier })
-}
-
-test "a league's pantry has one layout for each round" {
-  rule = "a league's pantry has one layout for each round"
-  member = each("ann", "bo")
-  expect broken_after_queuing(3, member, state => set_rounds(edit state, [1, 2], 2)) == ""
-  expect broken_after_queuing(1, member, state => set_rounds(edit state, [], 2)) == rule  // early
-
-  // late
-  expect broken_after_queuing(3, member, state => set_rounds(edit state, [1, 1], 2)) == rule
-  expect broken_after_queuing(3, member, state => set_rounds(edit state, [1], 2), reached: 3)
-    == rule
-
-  // This would open in round 2, which has begun.
-  expect broken_in_round(2, "ann", queue) == rule
-
-  // Nobody else may put it off, either.
-  expect broken_after_queuing(1, "bo", state => set_rounds(edit state, [1, 1], 2)) == rule
-}
-
-// So a layout that opens by itself can never take its owner over the quota.
-test "a queued layout counts towards its owner's 10,000" {
-  (elsewhere, broken) = each((9_998, ""), (9_999, "You have opened too many layouts."))
-  var before = mid_league()
-  for i in 1..=elsewhere { before.revisions.insert(("t", "ann", i), revision()) }
-  expect broken_from(before, "ann", queue, start_of(1)) == broken
 }
