@@ -167,6 +167,16 @@ pub State is saved_state.Stored {
     keep_raid_rules(before, after, edit tx)
     keep_point_rules(before, after, edit tx)
     keep_league_rules(before, after, edit tx)
+
+    // These show that a league's raids in one round face one layout (rules/leagues.stet). They're
+    // about every raid, so they're proved but never run. The `if` lets off the tests that break a
+    // rule on purpose, and package.stet lets no route skip its proof. They stay in this function,
+    // since the prover only passes the groups' rules on to the routes if it has some of its own.
+    if not tx.skips_proof {
+      proved require if before.has_raids_on_record() { after.has_raids_on_record() }
+      proved require if before.has_raids_on_record() { keeps_raided_layouts(before, after) }
+    }
+
     guard_quotas(after, edit tx)
   }
 }

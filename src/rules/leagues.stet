@@ -20,14 +20,6 @@ inline fn keep_league_rules(before: State, after: State, edit tx: Tx) {
     rounds_keep_their_layouts(before, after, tx),
   )
   proved require round_layouts_are_fixed
-
-  // These two are proved but never run, since they're about every raid, and not just the changed
-  // ones. The `if` lets off the tests that break a rule on purpose. package.stet sees to it that no
-  // route skips its proof.
-  if not tx.skips_proof {
-    proved require if before.has_raids_on_record() { after.has_raids_on_record() }
-    proved require if before.has_raids_on_record() { keeps_raided_layouts(before, after) }
-  }
 }
 
 // Points are kept in pantries, so nobody scores without one. This doesn't call `Season.admits`, or
@@ -86,7 +78,8 @@ fn has_same_revisions(was: Pantry, pantry: Pantry, last_round: Int) -> Bool {
 }
 
 // The rules each look at one change. The rest shows what they add up to: all raids on a league's
-// pantry in one round face the same layout, however the clock moves.
+// pantry in one round face the same layout, however the clock moves. `State.rules` requires the
+// next two of every change.
 
 // Each league's raid has the revision that its pantry has on record for its round. That's also true
 // of any data from before there were leagues.
