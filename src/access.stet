@@ -1,6 +1,26 @@
-// Who may see a raid, and who may play it.
+// Who may play in a season, who may see a raid, and who may play it.
 import error
-import ./state { Raid, State }
+import ./state { Raid, Season, State }
+
+// Returns a season that may still be played in.
+pub fn running_season(state: State, id: Str, now: Moment) -> Season {
+  season = error.found(state.seasons.get(id))
+  if season.is_over(now) {
+    fail error.conflict("The season has ended.", code: "season_over")
+  }
+
+  season
+}
+
+// Returns a season that this member may still play in.
+pub fn season_to_play(state: State, id: Str, member: Str, now: Moment) -> Season {
+  season = running_season(state, id, now)
+  if not season.admits(member) {
+    fail error.forbidden("Only the league's players may do that.", code: "not_in_league")
+  }
+
+  season
+}
 
 // Anyone but the two sides gets 404, as if there were no such raid.
 pub fn raid_to_see(state: State, member: Str, id: Str) -> Raid {

@@ -4,13 +4,13 @@ import format
 import json { Json }
 import server/http { Request, Response, SignedIn }
 import server/verbs { Verbs }
+import ./access
 import ./game { Plan }
 import ./layout { Draft, Layout, Patrols, refusal }
 import ./league { League }
 import ./saves
 import ./search
-import ./seasons
-import ./state { database, Pantry, Revision, Season, State }
+import ./state { database, Pantry, Revision, State }
 
 pub fn add_routes(edit router: http.Router<Text>) {
   router.write("PUT /seasons/:id/pantry", furnish)
@@ -59,20 +59,20 @@ fn furnish(caller: SignedIn<Text>, request: Request, id: Str, draft: Draft) -> R
   proposed = draft.to_layout()
   solution = request.compute(() => search.solve(proposed))
   saves.write(request, caller, id, (state, tx) => {
-    Season { furniture_budget: budget, league, .. } = seasons.open_to(state, id, tx.user_id, tx.now)
+    season = access.season_to_play(state, id, tx.user_id, tx.now)
     solved = solution else fail refusal(
       "No mouse could fetch the cheese in {game.turn_limit} turns without using crumbs.",
       "no_safe_route",
     )
 
-    cost = solved.layout.room.cost()
+    (cost, budget) = (solved.layout.room.cost(), season.furniture_budget)
     if cost > budget {
       fail refusal("The furniture costs {cost}, and the budget is {budget}.", "over_budget")
     }
 
     member = tx.members.get(tx.user_id) else panic("the caller is a member")
     revision = Revision { layout: solved.layout, safe_route: solved.route }
-    if league is some(terms) and state.pantries.has((id, tx.user_id)) {
+    if season.league is some(terms) and state.pantries.has((id, tx.user_id)) {
       queue(edit state, id, tx.user_id, terms, tx.now, revision)
     } else {
       revise(edit state, id, tx.user_id, member.name, revision)

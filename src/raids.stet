@@ -10,7 +10,6 @@ import ./paging { Page, Wanted }
 import ./raid_view { RaidView, Summary }
 import ./saves
 import ./score { Points }
-import ./seasons
 import ./state { database, Played, Raid, State, waiting_key }
 
 pub fn add_routes(edit router: http.Router<Text>) {
@@ -27,7 +26,7 @@ data Target is Json { owner: Text }
 // A raider who already has a raid waiting on this pantry gets that one again, unless it has lapsed.
 fn watch(caller: SignedIn<Text>, request: Request, id: Str, target: Target) -> Response {
   saves.write(request, caller, id, (state, tx) => {
-    round = seasons.open_to(state, id, tx.user_id, tx.now).round_at(tx.now)
+    round = access.season_to_play(state, id, tx.user_id, tx.now).round_at(tx.now)
 
     // A name may look like an email address. It's never confirmed, and only picks out a player.
     owner = error.found(tx.members.any_by_name(target.owner)).id
@@ -80,7 +79,7 @@ pub fn play_plan(edit state: State, member: Str, now: Moment, id: Str, plan: Pla
     fail error.conflict("This raid has been played.", code: "already_played")
   }
 
-  if seasons.running(state, raid.season, now).round_at(now) != raid.round {
+  if access.running_season(state, raid.season, now).round_at(now) != raid.round {
     fail error.conflict("The raid's round has ended.", code: "round_over")
   }
 

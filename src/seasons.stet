@@ -5,6 +5,7 @@ import json { Json }
 import server/http { Created, Reply, Request, Response, SignedIn }
 import server/members { Members }
 import server/verbs { Verbs }
+import ./access
 import ./league { Hours, League, max_hours, Player, Round }
 import ./paging { Page, Wanted }
 import ./saves
@@ -16,26 +17,6 @@ pub fn add_routes(edit router: http.Router<Text>) {
   router.read("GET /seasons", list)
   router.read("GET /seasons/:id", show)
   router.read("GET /seasons/:id/standings", standings)
-}
-
-// Returns a season that may still be played in.
-pub fn running(state: State, id: Str, now: Moment) -> Season {
-  season = error.found(state.seasons.get(id))
-  if season.is_over(now) {
-    fail error.conflict("The season has ended.", code: "season_over")
-  }
-
-  season
-}
-
-// Returns a season that this member may still play in.
-pub fn open_to(state: State, id: Str, member: Str, now: Moment) -> Season {
-  season = running(state, id, now)
-  if not season.admits(member) {
-    fail error.forbidden("Only the league's players may do that.", code: "not_in_league")
-  }
-
-  season
 }
 
 // A saved season may have a name that a new one can't.
@@ -154,7 +135,7 @@ fn add_time(edit state: State, member: Str, now: Moment, id: Str, hours: Hours) 
   claim state.seasons.differs_only_at((old state).seasons, id)
   claim if fails { identical(state, old state) }
 
-  season = running(state, id, now)
+  season = access.running_season(state, id, now)
   if member != season.host {
     fail error.forbidden("Only the season's host may add time.", code: "not_host")
   }

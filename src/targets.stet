@@ -3,10 +3,10 @@ import error
 import json { Json }
 import server/http { Request, SignedIn }
 import server/verbs { Verbs }
+import ./access
 import ./league { Player, Round }
 import ./saves
 import ./score
-import ./seasons
 import ./state { database, State, waiting_key }
 
 pub fn add_routes(edit router: http.Router<Text>) { router.read("GET /seasons/:id/targets", list) }
@@ -20,7 +20,7 @@ fn list(caller: SignedIn<Text>, request: Request, id: Str) -> Targets {
   now = saves.league_now(id)
   database.read(request, state => {
     terms = error.found(state.seasons.get(id)?.league)
-    _ = seasons.open_to(state, id, caller.id, now)
+    _ = access.season_to_play(state, id, caller.id, now)
     round = terms.round_at(now)
     Targets {
       round,
