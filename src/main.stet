@@ -10,6 +10,7 @@ import server/http
 import server/members
 import server/saved_state
 import ./accounts
+import ./added_time
 import ./pantries
 import ./patrolling
 import ./privacy
@@ -22,6 +23,7 @@ import ./targets
 fn add_routes(edit router: http.Router<Text>) {
   accounts.add_routes(edit router)
   seasons.add_routes(edit router)
+  added_time.add_routes(edit router)
   pantries.add_routes(edit router)
   raids.add_routes(edit router)
   targets.add_routes(edit router)
