@@ -17,6 +17,7 @@ import ./privacy
 import ./raids
 import ./saves { OpenSaves, Saves }
 import ./seasons
+import ./standings
 import ./state { database }
 import ./targets
 
@@ -24,6 +25,7 @@ fn add_routes(edit router: http.Router<Text>) {
   accounts.add_routes(edit router)
   seasons.add_routes(edit router)
   added_time.add_routes(edit router)
+  standings.add_routes(edit router)
   pantries.add_routes(edit router)
   raids.add_routes(edit router)
   targets.add_routes(edit router)

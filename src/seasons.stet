@@ -1,8 +1,7 @@
 // The routes for seasons. Any member may host one, and every member may see them all.
 import error
-import format
 import json { Json }
-import server/http { Created, Reply, Request, Response, SignedIn }
+import server/http { Created, Request, Response, SignedIn }
 import server/members { Members }
 import server/verbs { Verbs }
 import ./league { Hours, League, Player, Round }
@@ -14,7 +13,6 @@ pub fn add_routes(edit router: http.Router<Text>) {
   router.write("POST /seasons", create)
   router.read("GET /seasons", list)
   router.read("GET /seasons/:id", show)
-  router.read("GET /seasons/:id/standings", standings)
 }
 
 // A saved season may have a name that a new one can't.
@@ -118,61 +116,4 @@ fn list(_: SignedIn<Text>, request: Request, wanted: Wanted) -> Page<SeasonView>
 fn show(_: SignedIn<Text>, id: Str) -> SeasonView {
   now = saves.settled_now((shown, _) => shown == id)
   view(id, error.found(database.state().seasons.get(id)), now)
-}
-
-data Standing is Json {
-  rank: Int,
-  owner: Text,
-  revision: Int,
-  points: Int,
-  raid_points: Int,
-  guard_points: Int,
-}
-
-// `changed` is left out unless it's true.
-data Standings is Json { page: format.Flat<Page<Standing>>, changed: Bool? }
-
-// How far a reading of the standings has got, and the season's tally at its first page.
-data Bookmark { tally: Int, cursor: Text }
-
-fn Bookmark.to_next(self, season: Str) -> Text { "{season}.{@tally}.{@cursor}" }
-
-fn parse_bookmark(next: Str, season: Str) -> Bookmark? {
-  (tally, cursor) = (try next.strip_prefix("{season}.")).cut('.')
-  Bookmark { tally: try tally.to_int(), cursor: try cursor }
-}
-
-// Every open pantry of a season, with the leader first. Players with equal points share a rank.
-fn standings(_: SignedIn<Text>, request: Request, id: Str, wanted: Wanted) -> Standings {
-  now = saves.league_now(id)
-  database.read(request, state => {
-    round = error.found(state.seasons.get(id)).round_at(now)
-    tally = state.tally(id)
-    from = if wanted.from == "" {
-      Bookmark { tally, cursor: "" }
-    } else {
-      error.check_field("from", parse_bookmark(wanted.from, id), "isn't a next of these standings")
-    }
-
-    page = state.pantries
-      .all_by(it => it.standing)
-      .under(id)
-      .page(from.cursor, wanted.limit, (_, pantry) => {
-        ahead = state.pantries.all_by(it => it.standing).under(id).before((id, -pantry.points()))
-        Standing {
-          rank: ahead.count() + 1,
-          owner: pantry.owner_name,
-          revision: pantry.revision_in(round),
-          points: pantry.points(),
-          raid_points: pantry.raid_points,
-          guard_points: pantry.guard_points,
-        }
-      })
-
-    next = page.next.map(cursor => Bookmark { ..from, cursor }.to_next(id))
-    Standings {
-      page: format.Flat(Page { items: page.items, next }),
-      changed: if tally != from.tally { true } else { none },
-    }
-  })
 }

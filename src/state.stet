@@ -57,13 +57,15 @@ pub data Pantry {
 
 pub fn Pantry.points(self) -> Int { @raid_points + @guard_points }
 
-// The points are negated, so that a season's leader comes first.
-pub data PantryIndexes { standing: store.Index<(Text, Int)>, tally: store.Index<Text> }
+pub data PantryIndexes {
+  standing: store.Index<(Text, Int)>,  // by season, and points negated so that the leader is first
+  points: store.Index<Text>,           // by season, to sum its pantries' points
+}
 
 pub PantryIndexes is store.Indexes<PantryKey, Pantry> {
   fn add_keys(edit self, key: PantryKey, pantry: Pantry) {
     @standing.add((key.0, -pantry.points()))
-    @tally.add_amount(key.0, 1 + pantry.points())
+    @points.add_amount(key.0, pantry.points())
   }
 }
 
@@ -144,10 +146,6 @@ pub const database = saved_state.Database<State>.new()
 pub fn State.pantry(self, key: PantryKey) -> Pantry {
   @pantries.get(key) else panic("both sides of a raid have a pantry, which is never removed")
 }
-
-// A season's pantries and their points, added together. Neither is ever taken away, so this changes
-// exactly when someone scores or opens their first pantry.
-pub fn State.tally(self, season: Str) -> Int { @pantries.sum_by(it => it.tally, season) }
 
 pub fn State.revision(self, key: RevisionKey) -> Revision {
   @revisions.get(key) else panic("a revision that a row names is never removed")
