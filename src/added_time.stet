@@ -5,6 +5,7 @@ import server/http { Request, Response, SignedIn }
 import server/verbs { Verbs }
 import ./access
 import ./league { Hours, max_hours }
+import ./refusals { against_rules }
 import ./saves
 import ./seasons
 import ./state { Season, State }
@@ -49,7 +50,7 @@ fn add_time(edit state: State, member: Str, now: Moment, id: Str, hours: Hours) 
 
   ends = season.ends + 1h * hours
   if ends - now > 1h * max_hours {
-    fail error.new(422, "A season can't end over {max_hours} hours from now.", code: "too_long")
+    fail against_rules("A season can't end over {max_hours} hours from now.", "too_long")
   }
 
   longer = Season { ..season, ends, league: season.league.map(terms => terms.extended(hours, now)) }

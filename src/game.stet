@@ -1,7 +1,8 @@
 // Plays a mouse's plan against a layout. The same two always give the same replay.
 import json { Json }
 import ./cats { Cat }
-import ./layout { Layout, refusal }
+import ./layout { Layout }
+import ./refusals { against_rules }
 import ./room { Room, Square }
 
 pub const turn_limit = 40
@@ -47,7 +48,7 @@ pub fn check_plan(room: Room, hole: Square, plan: Plan) {
   var at = hole
   for index, action in plan {
     at = destination(room, at, action)
-      else fail refusal("Turn {index + 1} steps into a wall or a crate.", "bad_plan")
+      else fail against_rules("Turn {index + 1} steps into a wall or a crate.", "bad_plan")
   }
 }
 

@@ -1,7 +1,7 @@
 // A furnished room with its cats' patrols, and what makes one legal.
-import error
 import json { Json }
 import server/store
+import ./refusals { against_rules }
 import ./room { Direction, Pose, Room, Square, Tile }
 
 const max_cats = 3
@@ -48,11 +48,11 @@ pub Layout is store.Row
 
 pub fn Draft.to_layout(self) -> Layout {
   furnished = room.parse(@map)
-    else fail refusal("The map must be 8 rows of 8 symbols, each one of . # n H C", "bad_map")
+    else fail against_rules("The map must be 8 rows of 8 symbols, each one of . # n H C", "bad_map")
 
   hole = only(furnished, :hole)
   cheese = only(furnished, :cheese)
-  if not hole.is_by_wall() { fail refusal("The hole must be by a wall.", "bad_map") }
+  if not hole.is_by_wall() { fail against_rules("The hole must be by a wall.", "bad_map") }
   for index, patrol in @patrols { check_patrol(furnished, index + 1, patrol) }
 
   Layout { room: furnished, hole, cheese, patrols: @patrols }
@@ -62,7 +62,7 @@ fn only(furnished: Room, wanted: Tile) -> Square {
   claim if succeeds { furnished.tile(result) == wanted }
 
   [at] = room.squares().filter(at => furnished.tile(at) == wanted)
-    else fail refusal("The map must have exactly one {wanted}.", "bad_map")
+    else fail against_rules("The map must have exactly one {wanted}.", "bad_map")
 
   at
 }
@@ -73,7 +73,7 @@ fn check_patrol(furnished: Room, cat: Int, patrol: Patrol) {
 
   var at = patrol.start
   if not furnished.tile(at).is_clear {
-    fail refusal("Patrol {cat} starts on furniture or in the hole.", "bad_patrol")
+    fail against_rules("Patrol {cat} starts on furniture or in the hole.", "bad_patrol")
   }
 
   for index, beat in patrol.beats {
@@ -86,9 +86,9 @@ fn check_patrol(furnished: Room, cat: Int, patrol: Patrol) {
 
     if not beat.walks { continue }
     at = at.next(beat.facing)
-      else fail refusal("Beat {index + 1} of patrol {cat} walks into a wall.", "bad_patrol")
+      else fail against_rules("Beat {index + 1} of patrol {cat} walks into a wall.", "bad_patrol")
     if not furnished.tile(at).is_clear {
-      fail refusal(
+      fail against_rules(
         "Beat {index + 1} of patrol {cat} walks into a {furnished.tile(at)}.",
         "bad_patrol",
       )
@@ -96,13 +96,8 @@ fn check_patrol(furnished: Room, cat: Int, patrol: Patrol) {
   }
 
   if at != patrol.start {
-    fail refusal("Patrol {cat} doesn't end where it starts.", "bad_patrol")
+    fail against_rules("Patrol {cat} doesn't end where it starts.", "bad_patrol")
   }
-}
-
-// For a layout or a plan that's well formed, but against the rules of the game.
-pub fn refusal(reason: error.Sentence, code: error.Sentence) -> error.Error {
-  error.new(422, reason, code)
 }
 
 // The rest is what the claims above mean.

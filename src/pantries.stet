@@ -6,8 +6,9 @@ import server/http { Request, Response, SignedIn }
 import server/verbs { Verbs }
 import ./access
 import ./game { Plan }
-import ./layout { Draft, Layout, Patrols, refusal }
+import ./layout { Draft, Layout, Patrols }
 import ./league { League }
+import ./refusals { against_rules }
 import ./saves
 import ./search
 import ./state { database, Pantry, Revision, State }
@@ -60,14 +61,14 @@ fn furnish(caller: SignedIn<Text>, request: Request, id: Str, draft: Draft) -> R
   solution = request.compute(() => search.solve(proposed))
   saves.write(request, caller, id, (state, tx) => {
     season = access.season_to_play(state, id, tx.user_id, tx.now)
-    solved = solution else fail refusal(
+    solved = solution else fail against_rules(
       "No mouse could fetch the cheese in {game.turn_limit} turns without using crumbs.",
       "no_safe_route",
     )
 
     (cost, budget) = (solved.layout.room.cost(), season.furniture_budget)
     if cost > budget {
-      fail refusal("The furniture costs {cost}, and the budget is {budget}.", "over_budget")
+      fail against_rules("The furniture costs {cost}, and the budget is {budget}.", "over_budget")
     }
 
     member = tx.members.get(tx.user_id) else panic("the caller is a member")

@@ -6,6 +6,7 @@ import server/members { Members }
 import server/verbs { Verbs }
 import ./league { Hours, League, Player, Round }
 import ./paging { Page, Wanted }
+import ./refusals { against_rules }
 import ./saves
 import ./state { Budget, database, Season, SeasonName }
 
@@ -91,9 +92,9 @@ fn find_players(everyone: Members, names: [Text]) -> List<Player> {
   var players = List<Player>()
   for index, name in names {
     member = everyone.any_by_name(name)
-      else fail error.new(422, "Player {index + 1} isn't a member.", code: "bad_players")
+      else fail against_rules("Player {index + 1} isn't a member.", "bad_players")
     if players.any(player => player.id == member.id) {
-      fail error.new(422, "Player {index + 1} has been named already.", code: "bad_players")
+      fail against_rules("Player {index + 1} has been named already.", "bad_players")
     }
 
     players.push(Player { id: member.id, name: member.name })
