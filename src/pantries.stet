@@ -51,7 +51,7 @@ fn own_layout(revision: Revision) -> OwnLayout {
 }
 
 fn show(caller: SignedIn<Text>, id: Str) -> OwnPantry {
-  now = saves.league_now(id)
+  now = saves.wait_and_get_time(:pantries_in(id))
   own_pantry(database.state(), id, caller.id, now)
 }
 

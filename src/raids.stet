@@ -66,6 +66,8 @@ fn watch(caller: SignedIn<Text>, request: Request, id: Str, target: Target) -> R
 data Submission is Json { plan: Plan }
 
 fn play(caller: SignedIn<Text>, request: Request, id: Str, submission: Submission) -> Response {
+  // Reads have to know this write's season before it begins, and the path doesn't give it. A raid's
+  // season never changes. All the checks are made inside the write, even that the raid exists.
   season = database.state().raids.get(id)?.season
   saves.write(request, caller, season, (state, tx) => {
     http.json_of(200, play_plan(edit state, tx.user_id, tx.now, id, submission.plan))
@@ -109,7 +111,7 @@ fn pay_out(edit state: State, raid: Raid) {
 
 // The raids that the caller is on either side of, with the newest first.
 fn list(caller: SignedIn<Text>, request: Request, wanted: Wanted) -> Page<Summary> {
-  _ = saves.settled_now((season, _) => database.state().pantries.has((season, caller.id)))
+  saves.wait_for(:raids_of(caller.id))
   database.read(request, state => {
     raids = state.raids.all_with_key(it => it.side, caller.id).reversed()
     page = raids.page(wanted.from, wanted.limit, (id, raid) => raid_view.summary(state, id, raid))
@@ -121,7 +123,7 @@ fn list(caller: SignedIn<Text>, request: Request, wanted: Wanted) -> Page<Summar
 // that came in time.
 fn show(caller: SignedIn<Text>, id: Str) -> RaidView {
   raid = access.raid_to_see(database.state(), caller.id, id)
-  if raid.played is none { _ = saves.settled_now((season, _) => season == raid.season) }
+  if raid.played is none { saves.wait_for(:season(raid.season)) }
   view(database.state(), caller.id, id)
 }
 

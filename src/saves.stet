@@ -84,31 +84,50 @@ pub fn settle_unsure_writes() {
   }
 }
 
-// The time for a read of the seasons that `shows` picks. Call it before you get the state. It waits
-// for their writes that began before an ending that has passed, and fails with 503 if one is
-// unsure. A write that begins later comes too late to change what had ended by this time.
-pub fn settled_now(shows: nonblocking fn(Str, Season) -> Bool) -> Moment {
-  now = Clock.now()
-  if overdue(now, shows).is_empty() { return now }
-  _ = changed.wait_until(forever, () => overdue(now, shows).all(save => save.is_unsure))
-  if not overdue(now, shows).is_empty() {
-    fail error.unavailable("a write from before a round's or a season's end may yet count")
-  }
+// What a read shows, which decides the seasons whose writes it may have to wait for.
+pub type Scope = every_season | season(Str) | pantries_in(season: Str) | raids_of(member: Str)
 
+fn Scope.covers(self, state: State, id: Str, season: Season) -> Bool {
+  match self {
+    :every_season => true
+    :season(shown) => id == shown
+
+    // Only a league's pantries change by the clock, so in any other season there's no wait.
+    :pantries_in(shown) => id == shown and season.league is not none
+
+    // Both sides of a raid have a pantry in its season. So this finds every season that could add
+    // to the member's raids, even by one that's still being saved.
+    :raids_of(member) => state.pantries.has((id, member))
+  }
+}
+
+// A read calls this before it gets the state. It waits for the writes in its scope that began
+// before an ending that has passed, and fails with 503 if one is unsure.
+pub fn wait_for(scope: Scope) { wait_as_of(Clock.now(), scope) }
+
+// The same, for a read that goes by the clock. It has to use the time that this returns, since
+// something else may have ended during the wait.
+pub fn wait_and_get_time(scope: Scope) -> Moment {
+  now = Clock.now()
+  wait_as_of(now, scope)
   now
 }
 
-// The time for a read of a season's pantries, which only a league's rounds can change.
-pub fn league_now(id: Str) -> Moment {
-  settled_now((shown, season) => shown == id and season.league is not none)
+// A write that begins after `now` comes too late to change what had ended by then.
+fn wait_as_of(now: Moment, scope: Scope) {
+  if overdue(now, scope).is_empty() { return }
+  _ = changed.wait_until(forever, () => overdue(now, scope).all(save => save.is_unsure))
+  if not overdue(now, scope).is_empty() {
+    fail error.unavailable("a write from before a round's or a season's end may yet count")
+  }
 }
 
-fn overdue(now: Moment, shows: nonblocking fn(Str, Season) -> Bool) -> List<Save> {
+fn overdue(now: Moment, scope: Scope) -> List<Save> {
   // In this order, since the state then has any added time that's no longer among the saves.
   saves = Saves.all()
   state = database.state()
   saves.filter(save => {
     season = state.seasons.get(save.season) else return false
-    shows(save.season, season) and season.has_ending_between(save.since, now)
+    scope.covers(state, save.season, season) and season.has_ending_between(save.since, now)
   })
 }

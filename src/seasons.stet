@@ -105,7 +105,7 @@ fn find_players(everyone: Members, names: [Text]) -> List<Player> {
 
 // The newest come first.
 fn list(_: SignedIn<Text>, request: Request, wanted: Wanted) -> Page<SeasonView> {
-  now = saves.settled_now((_, _) => true)
+  now = saves.wait_and_get_time(:every_season)
   database.read(request, state => {
     page = state.seasons.all()
       .reversed()
@@ -115,6 +115,6 @@ fn list(_: SignedIn<Text>, request: Request, wanted: Wanted) -> Page<SeasonView>
 }
 
 fn show(_: SignedIn<Text>, id: Str) -> SeasonView {
-  now = saves.settled_now((shown, _) => shown == id)
+  now = saves.wait_and_get_time(:season(id))
   view(id, error.found(database.state().seasons.get(id)), now)
 }

@@ -44,7 +44,7 @@ fn parse_bookmark(next: Str, season: Str) -> Bookmark? {
 
 // Every open pantry of a season, with the leader first.
 fn list(_: SignedIn<Text>, request: Request, id: Str, wanted: Wanted) -> Standings {
-  now = saves.league_now(id)
+  now = saves.wait_and_get_time(:pantries_in(id))
   database.read(request, state => {
     round = error.found(state.seasons.get(id)).round_at(now)
     tally = tally_of(state, id)

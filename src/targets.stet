@@ -17,7 +17,7 @@ pub data Target { owner: Text, revision: Int, points_left: Int, raid: Text? }
 pub data Targets is Json { round: Int, items: List<Target> }
 
 fn list(caller: SignedIn<Text>, request: Request, id: Str) -> Targets {
-  now = saves.league_now(id)
+  now = saves.wait_and_get_time(:pantries_in(id))
   database.read(request, state => {
     terms = error.found(state.seasons.get(id)?.league)
     _ = access.season_to_play(state, id, caller.id, now)
