@@ -4,7 +4,7 @@ part of state
 
 // This counts raids, since a proof can follow an index's counts through a change, but not its
 // `sum_by`.
-pub fn State.paid_from(self, purse: PurseKey) -> Int {
+pub fn State.paid_from(self, purse: Matchup) -> Int {
   @raids.count_by(it => it.paid, (purse, 1))
     + 2 * @raids.count_by(it => it.paid, (purse, 2))
     + 3 * @raids.count_by(it => it.paid, (purse, 3))
@@ -23,13 +23,13 @@ pub fn State.save_played(edit self, id: Str, raid: Raid) {
 
 // The route and the rules both trust `paid_from`, so these two show that it adds up the raids
 // themselves. The second covers each save that the rules allow, short of 2^40 raids.
-pub proof fn purses_start_unpaid(purse: PurseKey) { claim State {}.paid_from(purse) == 0 }
+pub proof fn purses_start_unpaid(purse: Matchup) { claim State {}.paid_from(purse) == 0 }
 
 pub fn paid_from_follows_raids(
   edit state: State,
   id: Text,
   raid: Raid,
-  purse: PurseKey,
+  purse: Matchup,
 ) -> ProofOnly<Bool> {
   claim result
 
@@ -43,13 +43,13 @@ pub fn paid_from_follows_raids(
   proof_only(after == before + paid_by(raid, purse))
 }
 
-spec fn paid_by(raid: Raid, purse: PurseKey) -> Int {
+spec fn paid_by(raid: Raid, purse: Matchup) -> Int {
   played = raid.played else return 0
-  if (raid.season, raid.owner, raid.raider) != (purse.0, purse.1, purse.3) { return 0 }
+  if (raid.season, raid.owner, raid.raider) != (purse.0, purse.1, purse.2) { return 0 }
   is_from_purse = if raid.round is some(round) {
-    round == purse.2
+    round == purse.3
   } else {
-    raid.revision == purse.2
+    raid.revision == purse.3
   }
 
   if not is_from_purse { return 0 }

@@ -97,16 +97,20 @@ pub data Raid {
 
 pub fn Raid.revision_key(self) -> RevisionKey { (@season, @owner, @revision) }
 
-// The season, the owner, the revision or in a league the round, and the raider.
-pub type PurseKey = (Text, Text, Int, Text)
+// One raider's raids on one pantry, in one period: the season, the owner, the raider and the
+// period's number. In a league, a period is a round.
+pub type Matchup = (Text, Text, Text, Int)
 
-pub fn Raid.purse_key(self) -> PurseKey { (@season, @owner, @round else @revision, @raider) }
+// The raids that share a purse. Outside a league, each revision has its own.
+pub fn purse_key(season: Str, owner: Str, raider: Str, round: Round?, revision: Int) -> Matchup {
+  (season, owner, raider, round else revision)
+}
 
-// The season, the owner, the raider, and the round or else 0. A raid that has lapsed is still
-// unplayed, so the round keeps it out of the next one's way.
-pub type WaitingKey = (Text, Text, Text, Int)
+pub fn Raid.purse_key(self) -> Matchup { purse_key(@season, @owner, @raider, @round, @revision) }
 
-pub fn waiting_key(season: Str, owner: Str, raider: Str, round: Round?) -> WaitingKey {
+// The raids of which only one may be unplayed. Outside a league, that's all of them, whatever their
+// revision. One that has lapsed is still unplayed, so its round keeps it out of the next one's way.
+pub fn waiting_key(season: Str, owner: Str, raider: Str, round: Round?) -> Matchup {
   (season, owner, raider, round else 0)
 }
 
@@ -115,8 +119,8 @@ pub fn Raid.award(self) -> Award { @played?.award else Award { to_raider: 0, to_
 pub data RaidIndexes {
   side: store.Index<Text>,
   raider: store.Index<Text>,
-  waiting: store.Index<WaitingKey>,
-  paid: store.Index<(PurseKey, Int)>,  // by purse, and the points that the raid paid out
+  waiting: store.Index<Matchup>,
+  paid: store.Index<(Matchup, Int)>,  // by purse, and the points that the raid paid out
 }
 
 pub RaidIndexes is store.Indexes<Text, Raid> {

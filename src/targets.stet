@@ -7,7 +7,7 @@ import ./access
 import ./league { Player, Round }
 import ./saves
 import ./score
-import ./state { database, State, waiting_key }
+import ./state { database, purse_key, State, waiting_key }
 
 pub fn add_routes(edit router: http.Router<Text>) { router.read("GET /seasons/:id/targets", list) }
 
@@ -33,11 +33,13 @@ fn list(caller: SignedIn<Text>, request: Request, id: Str) -> Targets {
 pub fn target(state: State, season: Str, owner: Player, raider: Str, round: Round) -> Target? {
   if owner.id == raider { return none }
   pantry = try state.pantries.get((season, owner.id))
+  revision = pantry.revision_in(round)
+  paid = state.paid_from(purse_key(season, owner.id, raider, round, revision))
   waiting = state.raids.find(it => it.waiting, waiting_key(season, owner.id, raider, round))
   Target {
     owner: owner.name,
-    revision: pantry.revision_in(round),
-    points_left: score.purse - state.paid_from((season, owner.id, round, raider)),
+    revision,
+    points_left: score.purse - paid,
     raid: waiting.map(((id, _)) => id),
   }
 }
