@@ -34,8 +34,8 @@ fn add_time(edit state: State, member: Str, now: Moment, id: Str, hours: Hours) 
     state.seasons.row(id) == result and result.ends == was.ends + 1h * hours
   }
 
-  claim if succeeds and (old state).seasons.row(id)?.league is some(terms) {
-    result.league == terms.extended(hours, now)
+  claim if succeeds and (old state).seasons.row(id)?.league is some(league) {
+    result.league == league.extended(hours, now)
   }
 
   // Nobody loses a pantry, a layout, a raid or a point.
@@ -53,7 +53,12 @@ fn add_time(edit state: State, member: Str, now: Moment, id: Str, hours: Hours) 
     fail against_rules("A season can't end over {max_hours} hours from now.", "too_long")
   }
 
-  longer = Season { ..season, ends, league: season.league.map(terms => terms.extended(hours, now)) }
+  longer = Season {
+    ..season,
+    ends,
+    league: season.league.map(league => league.extended(hours, now)),
+  }
+
   state.seasons.put(id, longer)
   longer
 }

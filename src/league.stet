@@ -1,4 +1,4 @@
-// A league's terms: who plays in it, and when each of its rounds ends.
+// Who plays in a league, and when each of its rounds ends.
 
 pub const max_rounds = 100
 pub const max_hours = 87_600  // ten years

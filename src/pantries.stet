@@ -73,17 +73,19 @@ fn furnish(caller: SignedIn<Text>, request: Request, id: Str, draft: Draft) -> R
 
     member = tx.members.get(tx.user_id) else panic("the caller is a member")
     revision = Revision { layout: solved.layout, safe_route: solved.route }
-    if season.league is some(terms) and state.pantries.has((id, tx.user_id)) {
-      queue(edit state, id, tx.user_id, terms, tx.now, revision)
+    if season.league is some(league) and state.pantries.has((id, tx.user_id)) {
+      queue(edit state, id, tx.user_id, league, tx.now, revision)
     } else {
-      revise(edit state, id, tx.user_id, member.name, revision)
+      open_now(edit state, id, tx.user_id, member.name, revision)
     }
 
     http.json_of(200, own_pantry(state, id, tx.user_id, tx.now))
   })
 }
 
-fn revise(edit state: State, season: Str, owner: Str, owner_name: Str, revision: Revision) {
+// Opens the owner's first layout, or outside a league a later one. If it's the one that's open
+// already, nothing changes.
+fn open_now(edit state: State, season: Str, owner: Str, owner_name: Str, revision: Revision) {
   var pantry = Pantry { owner_name, revision: 1 }
   if state.pantries.get((season, owner)) is some(current) {
     if state.revision((season, owner, current.revision)).layout == revision.layout { return }
@@ -99,12 +101,12 @@ pub fn queue(
   edit state: State,
   season: Str,
   owner: Str,
-  terms: League,
+  league: League,
   now: Moment,
   revision: Revision,
 ) {
   var pantry = state.pantry((season, owner))
-  round = terms.round_at(now)
+  round = league.round_at(now)
   if round < pantry.round() {
     fail error.conflict(
       "The clock has been set back to a round that has ended.",
@@ -114,7 +116,7 @@ pub fn queue(
 
   pantry.reach(round)
   is_new = state.revision((season, owner, pantry.revision)).layout != revision.layout
-  if is_new and round == terms.rounds {
+  if is_new and round == league.rounds {
     fail error.conflict("There's no later round for this layout to open in.", code: "last_round")
   }
 

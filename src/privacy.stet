@@ -138,11 +138,11 @@ pub fn secrets_change_no_pantry(
 fn try_to_queue(
   edit state: State,
   key: PantryKey,
-  terms: League,
+  league: League,
   now: Moment,
   sent: Revision,
 ) -> Bool {
-  pantries.queue(edit state, key.0, key.1, terms, now, sent) catch _ { return false }
+  pantries.queue(edit state, key.0, key.1, league, now, sent) catch _ { return false }
   true
 }
 
@@ -153,15 +153,15 @@ pub fn queues_change_no_target(
   shown: Player,
   round: Round,
   key: PantryKey,
-  terms: League,
+  league: League,
   now: Moment,
   sent: Revision,
 ) -> ProofOnly<Bool> fails nothing {
   claim result
 
-  if round > terms.round_at(now) { return proof_only(true) }
+  if round > league.round_at(now) { return proof_only(true) }
   before = targets.target(state, key.0, shown, viewer, round)
-  if not try_to_queue(edit state, key, terms, now, sent) { return proof_only(true) }
+  if not try_to_queue(edit state, key, league, now, sent) { return proof_only(true) }
   proof_only(identical(before, targets.target(state, key.0, shown, viewer, round)))
 }
 
@@ -172,15 +172,15 @@ pub fn queues_change_no_standing(
   shown: PantryKey,
   round: Round,
   key: PantryKey,
-  terms: League,
+  league: League,
   now: Moment,
   sent: Revision,
 ) -> ProofOnly<Bool> fails nothing {
   claim result
 
-  if round > terms.round_at(now) { return proof_only(true) }
+  if round > league.round_at(now) { return proof_only(true) }
   before = standing(state, shown, round)
-  if not try_to_queue(edit state, key, terms, now, sent) { return proof_only(true) }
+  if not try_to_queue(edit state, key, league, now, sent) { return proof_only(true) }
   proof_only(identical(before, standing(state, shown, round)))
 }
 
@@ -195,7 +195,7 @@ pub fn queues_change_no_raid(
   viewer: Str,
   id: Str,
   key: PantryKey,
-  terms: League,
+  league: League,
   now: Moment,
   sent: Revision,
 ) -> ProofOnly<Bool> fails nothing {
@@ -207,7 +207,7 @@ pub fn queues_change_no_raid(
   }
 
   before = reply(() => raids.view(state, viewer, id))
-  if not try_to_queue(edit state, key, terms, now, sent) { return proof_only(true) }
+  if not try_to_queue(edit state, key, league, now, sent) { return proof_only(true) }
   proof_only(identical(before, reply(() => raids.view(state, viewer, id))))
 }
 
@@ -217,7 +217,7 @@ pub fn queues_change_no_other_pantry(
   viewer: Str,
   season: Str,
   key: PantryKey,
-  terms: League,
+  league: League,
   now: Moment,
   sent: Revision,
 ) -> ProofOnly<Bool> fails nothing {
@@ -225,6 +225,6 @@ pub fn queues_change_no_other_pantry(
 
   if viewer == key.1 { return proof_only(true) }
   before = reply(() => pantries.own_pantry(state, season, viewer, now))
-  if not try_to_queue(edit state, key, terms, now, sent) { return proof_only(true) }
+  if not try_to_queue(edit state, key, league, now, sent) { return proof_only(true) }
   proof_only(identical(before, reply(() => pantries.own_pantry(state, season, viewer, now))))
 }

@@ -21,15 +21,15 @@ pub fn add_routes(edit router: http.Router<Text>) {
 }
 
 // `owner` is a player's name.
-data Target is Json { owner: Text }
+data NewRaid is Json { owner: Text }
 
 // A raider who already has a raid waiting on this pantry gets that one again, unless it has lapsed.
-fn watch(caller: SignedIn<Text>, request: Request, id: Str, target: Target) -> Response {
+fn watch(caller: SignedIn<Text>, request: Request, id: Str, new: NewRaid) -> Response {
   saves.write(request, caller, id, (state, tx) => {
     round = access.season_to_play(state, id, tx.user_id, tx.now).round_at(tx.now)
 
     // A name may look like an email address. It's never confirmed, and only picks out a player.
-    owner = error.found(tx.members.any_by_name(target.owner)).id
+    owner = error.found(tx.members.any_by_name(new.owner)).id
     var pantry = error.found(state.pantries.get((id, owner)))
     if owner == tx.user_id {
       fail error.conflict("You can't raid your own pantry.", code: "own_pantry")

@@ -52,17 +52,17 @@ pub fn view(id: Str, season: Season, now: Moment) -> SeasonView {
     furniture_budget: season.furniture_budget,
     ends: season.ends,
     is_over: season.is_over(now),
-    league: season.league.map(terms => league_view(terms, now)),
+    league: season.league.map(league => league_view(league, now)),
   }
 }
 
-fn league_view(terms: League, now: Moment) -> LeagueView {
-  round = terms.round_at(now)
+fn league_view(league: League, now: Moment) -> LeagueView {
+  round = league.round_at(now)
   LeagueView {
-    players: terms.players.map(player => player.name),
-    rounds: terms.rounds,
+    players: league.players.map(player => player.name),
+    rounds: league.rounds,
     round,
-    round_ends: terms.round_ends(round),
+    round_ends: league.round_ends(round),
   }
 }
 

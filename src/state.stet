@@ -23,7 +23,7 @@ pub data Season {
 pub fn Season.is_over(self, now: Moment) -> Bool { now >= @ends }
 
 // Only a league has rounds.
-pub fn Season.round_at(self, now: Moment) -> Round? { @league.map(terms => terms.round_at(now)) }
+pub fn Season.round_at(self, now: Moment) -> Round? { @league.map(league => league.round_at(now)) }
 
 // Whether a round or the season itself ends after `since`, and by `now`.
 pub fn Season.has_ending_between(self, since: Moment, now: Moment) -> Bool {
@@ -31,7 +31,7 @@ pub fn Season.has_ending_between(self, since: Moment, now: Moment) -> Bool {
 }
 
 pub fn Season.admits(self, member: Str) -> Bool {
-  if @league is some(terms) { terms.players.any(player => player.id == member) } else { true }
+  if @league is some(league) { league.players.any(player => player.id == member) } else { true }
 }
 
 pub data SeasonIndexes { host: store.Index<Text> }

@@ -78,9 +78,9 @@ const return_raid = Raid { ..raid, owner: "bo", raider: "ann" }
 // Ann, Bo and Cy play four rounds of 15 minutes. Ann and Bo have opened their pantries.
 fn mid_league() -> State {
   players = ["ann", "bo", "cy"].map(name => Player { id: name, name })
-  terms = League { players, rounds: 4, starts: Moment.epoch(), hours: 1 }
+  league = League { players, rounds: 4, starts: Moment.epoch(), hours: 1 }
   var state = State {}
-  state.seasons.insert("s", Season { ..season, league: terms })
+  state.seasons.insert("s", Season { ..season, league: league })
   for owner in ["ann", "bo"] { open_pantry(edit state, owner) }
   state
 }

@@ -19,12 +19,12 @@ pub data Targets is Json { round: Int, items: List<Target> }
 fn list(caller: SignedIn<Text>, request: Request, id: Str) -> Targets {
   now = saves.wait_and_get_time(:pantries_in(id))
   database.read(request, state => {
-    terms = error.found(state.seasons.get(id)?.league)
+    league = error.found(state.seasons.get(id)?.league)
     _ = access.season_to_play(state, id, caller.id, now)
-    round = terms.round_at(now)
+    round = league.round_at(now)
     Targets {
       round,
-      items: terms.players.filter_map(owner => target(state, id, owner, caller.id, round)),
+      items: league.players.filter_map(owner => target(state, id, owner, caller.id, round)),
     }
   })
 }

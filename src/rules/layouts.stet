@@ -34,11 +34,11 @@ fn only_queued_layouts_change(before: State, after: State, tx: Tx) -> Bool {
 // Whether this revision is waiting for a round that neither the clock nor its pantry has reached.
 fn is_queued(state: State, key: RevisionKey, now: Moment) -> Bool {
   (id, owner, number) = key
-  state.seasons.get(id)?.league is some(terms)
+  state.seasons.get(id)?.league is some(league)
     and state.pantries.get((id, owner)) is some(pantry)
     and pantry.has_queued
     and number == pantry.revision + 1
-    and terms.round_at(now) <= pantry.round()
+    and league.round_at(now) <= pantry.round()
 }
 
 fn new_layouts_are_safe(before: State, after: State) -> Bool {

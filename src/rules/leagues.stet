@@ -38,8 +38,8 @@ fn only_players_play(before: State, after: State) -> Bool {
 }
 
 fn may_play(state: State, season: Str, member: Str) -> Bool {
-  terms = state.seasons.get(season)?.league else return true
-  terms.players.any(player => player.id == member)
+  league = state.seasons.get(season)?.league else return true
+  league.players.any(player => player.id == member)
 }
 
 // This also says that a raid has a round just when it's in a league, which decides its purse.
@@ -47,7 +47,7 @@ fn raids_keep_to_their_rounds(before: State, after: State, tx: Tx) -> Bool {
   after.raids.all_changes(before.raids, (_, _, new) => {
     new is some(raid) and after.seasons.get(raid.season) is some(season) and match season.league {
       none => raid.round is none
-      some(terms) => raid.round == terms.round_at(tx.now)
+      some(league) => raid.round == league.round_at(tx.now)
     }
   })
 }
@@ -56,11 +56,11 @@ fn raids_keep_to_their_rounds(before: State, after: State, tx: Tx) -> Bool {
 // So for anyone else, every round that a league could have is fixed.
 fn rounds_keep_their_layouts(before: State, after: State, tx: Tx) -> Bool {
   after.pantries.all_changes(before.pantries, ((id, owner), old_pantry, new) => {
-    terms = after.seasons.get(id)?.league else return true
+    league = after.seasons.get(id)?.league else return true
     was = old_pantry else return true
     pantry = new else return false
     last_fixed = if owner == tx.user_id {
-      max(terms.round_at(tx.now), was.round())
+      max(league.round_at(tx.now), was.round())
     } else {
       max_rounds
     }

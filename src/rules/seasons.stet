@@ -35,8 +35,8 @@ fn seasons_keep_their_terms(before: State, after: State) -> Bool {
     Season { ..was, ends: season.ends, league: season.league } == season
       and match (was.league, season.league) {
         (none, none) => true
-        (some(old_terms), some(terms)) =>
-          League { ..old_terms, hours: terms.hours, fixed_ends: terms.fixed_ends } == terms
+        (some(old_league), some(league)) =>
+          League { ..old_league, hours: league.hours, fixed_ends: league.fixed_ends } == league
         else => false
       }
   })
@@ -54,14 +54,14 @@ fn only_hosts_add_time(before: State, after: State, tx: Tx) -> Bool {
 fn rounds_only_stretch(before: State, after: State, tx: Tx) -> Bool {
   after.seasons.all_changes(before.seasons, (_, old_season, new) => {
     was = old_season?.league else return true
-    terms = new?.league else return false
+    league = new?.league else return false
     current = was.round_at(tx.now)
     for round in 1..=was.rounds {
-      (old_end, end) = (was.round_ends(round), terms.round_ends(round))
+      (old_end, end) = (was.round_ends(round), league.round_ends(round))
       if end < old_end or (round < current and end != old_end) { return false }
     }
 
-    terms.round_at(tx.now) == current
+    league.round_at(tx.now) == current
   })
 }
 
@@ -74,6 +74,6 @@ fn leagues_end_with_their_seasons(before: State, after: State) -> Bool {
 }
 
 fn ends_with_last_round(season: Season) -> Bool {
-  terms = season.league else return true
-  terms.round_ends(terms.rounds) == season.ends
+  league = season.league else return true
+  league.round_ends(league.rounds) == season.ends
 }

@@ -24,12 +24,12 @@ test "only its host moves a season's end, only in season, and only later" {
 // Hal adds an hour to the league as its second round begins, and also makes this change.
 fn broken_by_extension(change: fn(edit Season, edit League)) -> Text {
   broken_in_round(2, "hal", state => edit_season(edit state, row => {
-    var terms = row.league else panic("it's a league")
-    (terms.hours, terms.fixed_ends) = (2, [start_of(2)])
+    var league = row.league else panic("it's a league")
+    (league.hours, league.fixed_ends) = (2, [start_of(2)])
     row.ends += 1h
-    row.league = terms
-    change(edit row, edit terms)
-    row.league = row.league.map(_ => terms)
+    row.league = league
+    change(edit row, edit league)
+    row.league = row.league.map(_ => league)
   }))
 }
 
@@ -40,9 +40,9 @@ test "added time changes no name, host, budget, players or number of rounds" {
   expect broken_by_extension((row, _) => { row.host = "ann" }) == rule
   expect broken_by_extension((row, _) => { row.furniture_budget = 5 }) == rule
   expect broken_by_extension((row, _) => { row.league = none }) == rule
-  expect broken_by_extension((_, terms) => terms.players.reverse()) == rule
-  expect broken_by_extension((_, terms) => { terms.rounds = 5 }) == rule
-  expect broken_by_extension((_, terms) => { terms.starts += 1s }) == rule
+  expect broken_by_extension((_, league) => league.players.reverse()) == rule
+  expect broken_by_extension((_, league) => { league.rounds = 5 }) == rule
+  expect broken_by_extension((_, league) => { league.starts += 1s }) == rule
 
   league = mid_league().seasons.get("s")?.league
   expect broken_by("hal", state => edit_season(edit state, row => { row.league = league })) == rule
@@ -58,7 +58,7 @@ test "added time moves no round that has ended, and cuts none short" {
     ([start_of(2), start_of(3), start_of(4) - 1s], rule),
   )
 
-  expect broken_by_extension((_, terms) => { terms.fixed_ends = fixed_ends }) == broken
+  expect broken_by_extension((_, league) => { league.fixed_ends = fixed_ends }) == broken
 
   // This would leave it in round 4, but move the ends of the first three.
   expect broken_from(
@@ -66,8 +66,8 @@ test "added time moves no round that has ended, and cuts none short" {
     "hal",
     state => edit_season(edit state, row => {
       row.ends += 1h
-      row.league = row.league.map(terms => League {
-        ..terms,
+      row.league = row.league.map(league => League {
+        ..league,
         hours: 2,
         fixed_ends: [2, 3, 4].map(round => start_of(round) + 1s),
       })
@@ -79,7 +79,7 @@ test "added time moves no round that has ended, and cuts none short" {
 test "a league's last round ends with its season" {
   rule = "a league's last round ends with its season"
   expect broken_by_extension((row, _) => { row.ends += 1s }) == rule
-  expect broken_by_extension((_, terms) => { terms.hours = each(1, 3) }) == rule
+  expect broken_by_extension((_, league) => { league.hours = each(1, 3) }) == rule
 
   league = mid_league().seasons.get("s")?.league
   (ends, broken) = each((season.ends, ""), (season.ends + 1s, rule))
