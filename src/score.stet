@@ -16,9 +16,7 @@ pub fn Award.total(self) -> Size { @to_raider + @to_owner }
 // theft takes all that's left. `paid` is what this raider's earlier raids on this purse have paid
 // out.
 pub fn award(outcome: Outcome, turns: Int, paid: Points) -> Award {
-  claim paid + result.to_raider + result.to_owner <= 3
   claim if outcome is :escaped { result.to_owner == 0 } else { result.to_raider == 0 }
-  claim if paid < 3 { result.to_raider + result.to_owner > 0 }
   claim if outcome is :escaped { paid + result.to_raider == 3 }
   claim if outcome is not :escaped and turns <= 6 { result.to_owner == min(1, 3 - paid) }
   claim if outcome is not :escaped and turns >= 7 { result.to_owner == min(2, 3 - paid) }
