@@ -12,14 +12,17 @@ import server/saved_state
 import ./accounts
 import ./added_time
 import ./pantries
-import ./patrolling
-import ./privacy
 import ./raids
 import ./saves { OpenSaves, Saves }
 import ./seasons
 import ./standings
 import ./state { database }
 import ./targets
+
+// These two hold only proofs, and nothing calls them. The imports make their claims part of the
+// program, so that a release has to prove them.
+import ./patrolling
+import ./privacy
 
 fn add_routes(edit router: http.Router<Text>) {
   accounts.add_routes(edit router)

@@ -25,6 +25,10 @@ data Targets is Json { items: List<Target> }
 data Standing is Json { owner: Text }
 data Standings is Json { items: List<Standing>, next: Text?, changed: Bool = false }
 
+// The largest league has Ann and these others.
+const other_players = List.filled_by(31, i => "player{i}")
+const largest_league = League { players: other_players + ["ann"], rounds: 100 }
+
 // Starts the server, and waits until it says that it's ready.
 fn start() -> exec.Child {
   program = settings.program("PROGRAM") else panic("PROGRAM isn't set")
@@ -53,23 +57,21 @@ fn furnish(owner: web.Client, season: Str, top_rows: [Str]) -> u16? {
   owner.send("/seasons/{season}/pantry", web.Request { method: "PUT", body: :json(body) }).status()
 }
 
-// Ann hosts 100 rounds for herself and 31 others, robs each of them, and queues a layout. Returns
-// the season's id.
+// Ann hosts the largest league, robs each of the others, and queues a layout. Returns its id.
 fn play_largest_league(ann: web.Client, terms: Terms) -> Text {
-  names = List.filled_by(31, i => "player{i}")
-  others = names.map(name => join(name))
-  league = League { players: names + ["ann"], rounds: 100 }
-  season = ann.post_json<Made>("/seasons", json.encode(Terms { ..terms, league })).id
+  others = other_players.map(name => join(name))
+  season =
+    ann.post_json<Made>("/seasons", json.encode(Terms { ..terms, league: largest_league })).id
   if furnish(ann, season, ["HC......"]) != 200 { panic("a player's pantry didn't open") }
   for i, other in others {
     if furnish(other, season, ["HC......"]) != 200 { panic("a player's pantry didn't open") }
-    target = json.object().put("owner", names[i]).finish()
+    target = json.object().put("owner", other_players[i]).finish()
     id = ann.post_json<Made>("/seasons/{season}/raids", target).id
     _ = ann.post_json<Raid>("/raids/{id}/plan", `{"plan":["east","west"]}`)
   }
 
   targets = ann.get_json<Targets>("/seasons/{season}/targets").items
-  if targets != names.map(owner => Target { owner, points_left: 0 }) {
+  if targets != other_players.map(owner => Target { owner, points_left: 0 }) {
     panic("the targets are wrong")
   }
 
@@ -89,8 +91,8 @@ fn count_standings(member: web.Client, season: Str) -> Int {
 
 // Ann gives the largest league all the time that she can. Returns it as it's shown then.
 fn extend_largest_league(ann: web.Client, terms: Terms) -> Season {
-  league = League { players: List.filled_by(31, i => "player{i}") + ["ann"], rounds: 100 }
-  made = ann.post_json<Season>("/seasons", json.encode(Terms { ..terms, length_hours: 1, league }))
+  shortest = Terms { ..terms, length_hours: 1, league: largest_league }
+  made = ann.post_json<Season>("/seasons", json.encode(shortest))
   longer = ann.post_json<Season>("/seasons/{made.id}/extend", `{"hours":87599}`)
   if longer.ends != made.ends + 87_599h { panic("the time wasn't added") }
   longer
