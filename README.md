@@ -1,10 +1,17 @@
 # Cats in the Pantry
 
-A stealth game for two absent opponents, served over HTTP. You furnish a small pantry and give its
-cats looping patrols. Then you watch somebody else's from the mousehole, and send in a whole plan for
-stealing their cheese. The service plays it, and you both get the replay.
+This is an HTTP service for a stealth game, whose opponents needn't be there at the same time. You furnish
+a small pantry and give its cats looping patrols. Then you watch somebody else's from the mousehole, and
+send in a whole plan for stealing their cheese. The service plays it, and you both get the replay.
+
+This page shows how to [run it](#run-it) and play [a first raid](#a-first-raid). It then gives
+[the rules of the game](#the-game) and [the routes](#routes), and says
+[what's proved and what's only tested](#whats-proved-and-whats-only-tested). NOTES.md has the finer
+points, and AGENTS.md shows a programmer around the code.
 
 ## Run it
+
+Build the server and start it:
 
     stet build
     tmp/main
@@ -12,14 +19,19 @@ stealing their cheese. The service plays it, and you both get the replay.
 It listens on 127.0.0.1:8080 and saves to data/. Set HOST, PORT and DATA to change those, and HOSTS
 to the names that it's reached by.
 
-**Anyone who can reach it may sign up, host and play,** so take care who can. A player can use second
-accounts to feed themselves points, though in a league only those that its host has named. And many
-accounts can fill the server's memory: one at its quota of raids takes about 85 MB, and nothing limits
-how many there are.
+**Anyone who can reach it may sign up, host and play,** so take care who can:
+- A player can use second accounts to feed themselves points, though in a league only those that its
+  host has named.
+- Players' names can look alike. For example, `аnn` with a Cyrillic а can sign up beside `ann`.
+- One account can host 1,000 seasons, and so bury the others in the list. Nobody can remove them.
+- Many accounts can fill the server's memory, and nothing limits how many there are. One at its quota of
+  raids takes about 85 MB. The replies that are kept for a day for its idempotency keys come on top of
+  that, and took 79 MB for 5,000 plans of 40 turns.
 
 ## A first raid
 
-Ann hosts a season, and she and Bo each open a pantry:
+With the server running on a new data folder, paste these commands into another terminal. They need curl
+7.82 or later. Ann hosts a season, and she and Bo each open a pantry:
 
     api=127.0.0.1:8080
     field() { sed -E "s/.*\"$1\":\"([^\"]*)\".*/\1/"; }
@@ -57,6 +69,10 @@ Bo watches Ann's, and tries his luck:
       ["east", "east", "east", "east", "east", "east", "west", "west", "west", "west", "west", "west"]}'
     curl -s $api/raids/$raid/comic -H "$ann"
     curl -s $api/seasons/$season/standings -H "$ann"
+
+The first comic shows the six turns that he watched. The second is the replay, and begins "In ann's pantry,
+bo's mouse was spotted." That happened on turn 7, so the standings give Ann 2 points. With 7 steps east
+and 7 west, he would have got away with the cheese.
 
 ## A league
 
@@ -111,11 +127,12 @@ cheese (`C`), one mousehole by a wall (`H`), and as much furniture as the season
 | `#` crate | 2 | can't pass it or see through it | can't pass it |
 | `n` stool | 1 | can't pass it, or see through or under it | can hide under it |
 
-The hole hides the mouse as a stool does.
+The hole is like a stool. It hides the mouse, and a cat can't pass it or see the floor behind it.
 
 **A patrol** is 1 to 12 beats that end where they start, and repeat. A beat is a step (`north`,
 `east`, `south`, `west`), or a turn on the spot (`look_north` and so on). A pantry has 1 to 3 cats.
-Each sees in a straight line, the way that it last stepped or looked, up to the furniture or the wall.
+Each sees in a straight line, the way that it last stepped or looked, up to the furniture, the hole or
+the wall.
 
 **A pantry opens** only if the service finds a way to fetch the cheese back to the hole within 40
 turns, without crumbs. Its owner is shown that route, and may revise the pantry at any time.
@@ -174,9 +191,15 @@ All but `/join`, `/login` and `GET /healthz` need `Authorization: Bearer TOKEN`.
 | `GET /raids/:id` | The frames that were `watched`, and once it's played, the `outcome` and `replay` |
 | `GET /raids/:id/comic` | The same as a comic strip, in plain text |
 
-A list other than the targets gives `items` and `next`, and takes `?limit=` and `?from=NEXT`. A refusal
-gives an `error` code and a `message`. It's 400 for a malformed body, 422 for a layout or a plan that's
-against the rules, and 409 for one that comes at the wrong time.
+A list other than the targets gives `items` and `next`. Pass `?from=NEXT` for the next page. A page has 50
+items, unless you ask for 1 to 200 with `?limit=`.
+
+A refusal gives an `error` code and a `message`:
+- It's 400 for a body that's malformed or over a limit. That includes a fourth cat or crumb, a 13th beat,
+  a 41st action and a cat that starts off the map.
+- It's 422 for a layout or a plan that's against the game's other rules, such as a map with no cheese, a
+  patrol that isn't a loop or a step into a wall.
+- It's 409 for a request that comes at the wrong time.
 
 ### Paging through the standings
 Pages are live, so a player who scores between two of them can be on both, or on neither. A later page
@@ -200,93 +223,97 @@ show which. So **once the round or the season that it was sent in has ended, the
 That lasts until the service restarts or undoes the write, which it tries every second. Other reads go on
 as usual, and a healthy disk refuses none.
 
-## What's proved, and what's tested
+## What's proved, and what's only tested
+
+Find the subject below, and each row says how its rule is checked:
+- **Proved** means that `stet prove --thorough` shows it for every layout, plan and sequence of requests,
+  given [what the proofs take on trust](#what-the-proofs-take-on-trust).
+- **Checked** means that the server tests it each time, and refuses to go on if it's false.
+- **Tested** means that `stet test --thorough --scripts` tries it, but nothing proves it.
 
 ### Cats and mice
-**Proved,** of every layout and every replay:
-- Each patrol is a loop that keeps off the furniture and the hole. If the plan has no crumbs, each cat
-  plays its beats in order, one a turn, and starts over at the end.
-- A cat moves at most one square a turn, and is never on furniture, in the hole or in a wall, even on
-  its way to a crumb and back.
-- The mouse is only spotted by a cat that faces it, with no furniture between them or over the mouse. A
-  cat only notices a crumb in the same way, or by standing on it.
-- The mouse follows its plan unless it meets a cat head on. It never swaps squares with a cat, steps
-  onto a crate or moves more than one square a turn. Crumbs appear only where it drops them.
-- A raid ends on the first turn that the mouse is caught or home with the cheese, and its outcome says
-  which.
-- A mouse that escapes went from the hole to the cheese and back within 40 turns. It was never on a
-  cat's square, or in plain sight of one that wasn't eating.
+| How | Rule |
+|-|-|
+| Proved | Each patrol is a loop that keeps off the furniture and the hole. If the plan has no crumbs, each cat plays its beats in order, one a turn, and starts over at the end. |
+| Proved | A cat moves at most one square a turn, and is never on furniture, in the hole or in a wall, even on its way to a crumb and back. |
+| Proved | The mouse is only spotted by a cat that faces it, with neither furniture nor the hole between them or over the mouse. A cat only notices a crumb in the same way, or by standing on it. |
+| Proved | The mouse follows its plan unless it meets a cat head on. It never swaps squares with a cat, steps onto a crate or moves more than one square a turn. Crumbs appear only where it drops them. |
+| Proved | A raid ends on the first turn that the mouse is caught or home with the cheese, and its outcome says which. |
+| Proved | A mouse that escapes went from the hole to the cheese and back within 40 turns. It was never on a cat's square, or in plain sight of one that wasn't eating. |
+| Tested | A cat goes for a crumb, eats it and takes up its patrol again. This is compared with a separate model of the game. |
+| Tested | Frames and comics show what happened. |
 
-**Only tested:** how a cat goes for a crumb, eats it and takes up its patrol again, and that a pantry
-with a safe route is never refused for lack of one. Both are compared with a separate model of the
-rules. Reading a map, the other rules for a legal layout or plan, and drawing frames and comics are only
-tested too.
+### Pantries
+| How | Rule |
+|-|-|
+| Proved | Only its owner furnishes a pantry, within the budget and before the season's end. |
+| Proved | A layout never changes once it has opened. |
+| Checked | A layout is saved only with a route that escapes. The service plays each route that it finds. |
+| Tested | A pantry with a safe route is never refused for lack of one. This is compared with the model of the game. |
+| Tested | A map is read as it was written, and the other rules for a legal layout are enforced. |
 
-### Pantries, raids and points
-**Proved,** whatever requests are sent:
-- Only its owner furnishes a pantry, and within the budget. Only its raider plays a raid. Neither
-  happens after the season's end.
-- A raid gets the layout that's open when it begins, and that layout never changes. The raid is played
-  once, and its saved outcome is what its saved plan does there.
-- A purse pays out at most 3 points. A theft pays the raider all that's left, and the owner nothing. Any
-  other raid pays the owner 1 if it lasted 6 turns or fewer and 2 if it lasted longer, or what's left if
-  that's less, and the raider nothing.
-- A player's points are the sum of what raids paid them, and what a raid has paid never changes.
-- Scouting costs more than it brings. If a purse has points left, a failed raid of over 6 turns pays the
-  owner more than any later raid on that purse can pay the raider. But scouting is free once a purse is
-  empty, and what's learned can be used by a second account, or in a later revision or round.
+### Raids
+| How | Rule |
+|-|-|
+| Proved | Only its raider plays a raid, and only before the season's end. |
+| Proved | A raid gets the layout that's open when it begins. It's played once, and its saved outcome is what its saved plan does there. |
+| Checked | A replay is shown only if it ends with its raid's saved outcome. |
+| Tested | A plan that isn't legal is refused. |
 
-**Checked as it runs:**
-- A layout is saved only with a route that escapes. The service plays each route that it finds.
-- Every change keeps within the quotas.
-- A replay is shown only if it ends with its raid's saved outcome.
+### Points and standings
+| How | Rule |
+|-|-|
+| Proved | A purse pays out at most 3 points. |
+| Proved | A theft pays the raider all that's left, and the owner nothing. Any other raid pays the raider nothing. It pays the owner 1 if it lasted 6 turns or fewer and 2 if it lasted longer, or what's left if that's less. |
+| Proved | A player's points are the sum of what raids paid them, and what a raid has paid never changes. |
+| Proved | If a purse has points left, a failed raid of over 6 turns pays the owner more than any later raid on that purse can pay the raider. But scouting is free once a purse is empty, and what's learned can be used by a second account, or in a later revision or round. |
+| Tested | The standings show each player's points and rank, and a later page says if they've `changed`. |
 
-**Only tested:** that valid requests are accepted and saved as they were sent, which refusal a bad one
-gets, the lists, and the standings with their `changed`. So is that races, crashes and disk faults lose
-no raid and score none twice.
+### Seasons and added time
+| How | Rule |
+|-|-|
+| Proved | A season's name, host, budget, players and number of rounds never change. |
+| Proved | Only its host moves a season's end, only while it's running, and only later. |
+| Proved | The code that adds time allows just the extensions that "More time" describes, and moves the end by exactly the hours that it's given. It changes no pantry, layout, raid or other season. |
+| Proved | Added time leaves a league in the round that it's in, moves no round that has ended, and cuts none short. |
+| Tested | The route passes that code the `hours` that were sent, and sends back the longer season. |
+| Tested | A new season gets its maker as host, and the start, length and players that were asked for. |
 
-### Leagues and added time
-**Proved,** whatever requests are sent:
-- Only a league's players furnish, raid or score in it.
-- All raids on a league's pantry in one round face the same layout, even if the clock is set back. Each
-  is played in the round that it began in, or never.
-- Only its host moves a season's end, only while it's running, and only later. Its name, host, budget,
-  players and number of rounds never change.
-- Added time leaves a league in the round that it's in, moves no round that has ended, and cuts none
-  short. A league's last round ends with its season.
-
-**Proved,** of the code that adds time and works out rounds:
-- It allows just the extensions that "More time" describes, and moves the end by exactly the hours that
-  it's given. It changes no pantry, layout, raid or other season.
-- Rounds end on the seconds that are given above.
-
-**Only tested:** that a new season gets its maker as host, and the start, length and players that were
-asked for. So are reading `hours`, the season that's sent back, the targets, and that the last layout to
-be queued opens with the next round. The targets, the queue and added time are compared with a separate
-model of a league. That a slow or failing disk takes back no ending and changes no round's revision is
-only tested too, on every route that reads.
+### Leagues
+| How | Rule |
+|-|-|
+| Proved | Only a league's players furnish, raid or score in it. |
+| Proved | All raids on a league's pantry in one round face the same layout, even if the clock is set back. Each is played in the round that it began in, or never. |
+| Proved | The code that works out rounds ends them on the seconds that are given above. A league's last round ends with its season. |
+| Tested | The targets show what's left to raid, and the last layout to be queued opens with the next round. These and added time are compared with a separate model of a league. |
 
 ### Secrets
-**Proved,** of reading a raid, sending a plan and reading a pantry, including their refusals:
-- A raider learns only a layout's map, where its cats start, and their beats for the 6 turns that were
-  watched and any more that the raid lasted. A refused plan adds no turns.
-- Apart from its owner, nobody else learns anything of a layout.
-- A raid is shown to its two sides, and to nobody else. They both read the same thing.
+These proofs cover the code that works out a reply or a refusal. They don't cover the route that passes it
+the caller and sends the reply, or how long that takes. The tests compare whole replies, from worlds that
+differ only in a secret.
 
-**Proved,** of queuing, replacing or canceling a layout: until the next round, it changes nothing in
-anyone's targets, a saved raid or another player's pantry, nor the pantry's revision or points.
+| How | Rule |
+|-|-|
+| Proved | By reading a raid, sending a plan or reading a pantry, a raider learns only a layout's map, where its cats start, and their beats for the 6 turns that were watched and any more that the raid lasted. A refused plan adds no turns. |
+| Proved | Apart from its owner, nobody else learns anything of a layout in those three ways. |
+| Proved | Only a raid's two sides can read it, and they both read the same thing. |
+| Proved | Until the next round, queuing, replacing or canceling a layout changes nothing in anyone's targets, a saved raid or another player's pantry, nor the pantry's revision or points. |
+| Tested | Every route keeps these secrets. That includes beginning a raid, the comic, the lists and the standings. |
+| Tested | Others learn no more of a raid than its points. |
+| Tested | Adding time, a late cancellation or a failing disk gives away no queued layout. |
 
-These proofs cover the code that works out a reply. They don't cover the route that passes it the caller
-and sends the reply, or how long that takes.
+### Requests, failures and old data
+| How | Rule |
+|-|-|
+| Checked | Every change keeps within a member's quotas. |
+| Tested | A valid request is accepted and saved as it was sent, and a bad one gets the right refusal. |
+| Tested | Logging in and out, idempotency keys and the lists work as described. |
+| Tested | Races, crashes and disk faults lose no raid, and score none twice. |
+| Tested | A slow or failing disk takes back no ending and changes no round's revision, on any route that reads. |
+| Tested | Data from older releases opens and reads as it did, and 78 recorded raids replay the same way. |
 
-**Only tested:** that whole replies keep these secrets, on every route. That includes beginning a raid,
-the comic, the lists and the standings, that others learn no more of a raid than its points, and that
-adding time, a late cancellation or a failing disk gives away no queued layout. The tests compare worlds
-that differ only in a secret.
-
-### What all the proofs take on trust
+### What the proofs take on trust
 - The store and signing in work as they should.
 - The server's clock is right. Setting it back can reopen a season or a round.
-- Data from an older release may not follow today's rules. For example, every failed raid once paid 1,
-  and the long ones keep that. That old data opens and reads as it did is only tested. So is that old
-  raids replay the same way, against 78 recorded ones.
+- The proofs are about what today's program saves, and data from an older release may not follow today's
+  rules. For example, every failed raid once paid 1, and the long ones keep that.
