@@ -88,8 +88,8 @@ None.
 
 ### The clock and the disk
 - Setting the server's clock back can open a season again, or return a league to an earlier round, with
-  that round's layouts, purses and unplayed raids. Until the clock is in a later round again, a pantry
-  that was revised or watched in it can't be revised, and its raids can't be played. Both get 409
+  that round's layouts, purses and unplayed raids. A pantry that was revised or watched in a later round
+  can't be revised until the clock is there again, and a later round's raid can't be played. Both get 409
   `round_over`. A round that was over when time was added keeps its end, wherever the clock is set.
 - A write belongs to the round in which it gets its turn, and reads see it once it's on disk.
 - Every write to a season holds back the same reads, whatever it is and whoever sent it. So a wait or a
